@@ -1,0 +1,163 @@
+// The code only tests a line's points, but the pen draws all that lies between them. This module
+// gives claims a name for those places, and proves how much extra room the points need. None of it
+// is built into the program.
+import ./geometry { Point, cross, distance_squared, dot, is_clear_of_edge, square }
+
+pub spec data Fraction { part: Int, whole: Int }
+
+pub spec fn Fraction.is_proper(self) -> Bool { @whole > 0 and 0 <= @part <= @whole }
+
+// The place (x / scale, y / scale), which needn't be a whole micrometre.
+pub spec data Spot { x: Int, y: Int, scale: Int }
+
+pub spec fn spot_at(point: Point) -> Spot { Spot { x: point.x, y: point.y, scale: 1 } }
+
+pub spec fn spot_between(start: Point, end: Point, way: Fraction) -> Spot {
+  rest = way.whole - way.part
+  Spot {
+    x: start.x * rest + end.x * way.part,
+    y: start.y * rest + end.y * way.part,
+    scale: way.whole,
+  }
+}
+
+// Whether the distance between two spots is at least the root of `limit_squared`.
+pub spec fn are_apart(a: Spot, b: Spot, limit_squared: Int) -> Bool {
+  scaled_distance_squared(a, b) >= limit_squared * square(a.scale * b.scale)
+}
+
+spec fn scaled_distance_squared(a: Spot, b: Spot) -> Int {
+  square(a.x * b.scale - b.x * a.scale) + square(a.y * b.scale - b.y * a.scale)
+}
+
+// A step keeps its distance from a spot if both its ends have half the step to spare, in the sense
+// of Pythagoras.
+pub proof fn step_keeps_away(
+  start: Point,
+  end: Point,
+  way: Fraction,
+  other: Spot,
+  limit_squared: Int,
+  half_step: Int,
+) {
+  require way.is_proper(), distance_squared(start, end) <= 4 * square(half_step)
+  require are_apart(spot_at(start), other, limit_squared + square(half_step))
+  require are_apart(spot_at(end), other, limit_squared + square(half_step))
+  claim are_apart(spot_between(start, end, way), other, limit_squared)
+
+  spec from_start = scaled_distance_squared(spot_at(start), other)
+  spec from_end = scaled_distance_squared(spot_at(end), other)
+  spec scale = square(other.scale)
+  spec step = distance_squared(start, end) * scale
+  spec rest = way.whole - way.part
+
+  // This is Stewart's theorem.
+  prove scaled_distance_squared(spot_between(start, end, way), other)
+    == way.whole * (rest * from_start + way.part * from_end) - way.part * rest * step
+  scaling_keeps_order(distance_squared(start, end), 4 * square(half_step), scale)
+  blend_dips_little(
+    way,
+    from_start,
+    from_end,
+    step,
+    limit_squared * scale,
+    square(half_step) * scale,
+  )
+}
+
+proof fn blend_dips_little(
+  way: Fraction,
+  first: Int,
+  last: Int,
+  step: Int,
+  limit: Int,
+  spare: Int,
+) {
+  require way.is_proper(), 0 <= step <= 4 * spare, first >= limit + spare, last >= limit + spare
+  claim way.whole * ((way.whole - way.part) * first + way.part * last)
+      - way.part * (way.whole - way.part) * step
+    >= limit * square(way.whole)
+
+  spec rest = way.whole - way.part
+  scaling_keeps_order(limit + spare, first, way.whole * rest)
+  scaling_keeps_order(limit + spare, last, way.whole * way.part)
+  scaling_keeps_order(step, 4 * spare, way.part * rest)
+  scaling_keeps_order(0, square(way.part - rest), spare)
+}
+
+proof fn scaling_keeps_order(low: Int, high: Int, factor: Int) {
+  require low <= high, factor >= 0
+  claim low * factor <= high * factor
+}
+
+// Two steps keep their distance if each pair of their ends has half of both steps to spare.
+pub proof fn steps_keep_apart(
+  a: Point,
+  b: Point,
+  way_ab: Fraction,
+  c: Point,
+  d: Point,
+  way_cd: Fraction,
+  limit_squared: Int,
+  half_step: Int,
+) {
+  require way_ab.is_proper(), distance_squared(a, b) <= 4 * square(half_step)
+  require way_cd.is_proper(), distance_squared(c, d) <= 4 * square(half_step)
+  require min(distance_squared(a, c), distance_squared(a, d))
+    >= limit_squared + 2 * square(half_step)
+  require min(distance_squared(b, c), distance_squared(b, d))
+    >= limit_squared + 2 * square(half_step)
+  claim are_apart(spot_between(a, b, way_ab), spot_between(c, d, way_cd), limit_squared)
+
+  step_keeps_away(c, d, way_cd, spot_at(a), limit_squared + square(half_step), half_step)
+  step_keeps_away(c, d, way_cd, spot_at(b), limit_squared + square(half_step), half_step)
+  step_keeps_away(a, b, way_ab, spot_between(c, d, way_cd), limit_squared, half_step)
+}
+
+// `is_clear_of_edge` means what it says.
+pub proof fn edge_keeps_away(
+  point: Point,
+  start: Point,
+  end: Point,
+  way: Fraction,
+  limit_squared: Int,
+) {
+  require way.is_proper(), is_clear_of_edge(point, start, end, limit_squared)
+  claim are_apart(spot_at(point), spot_between(start, end, way), limit_squared)
+
+  spec actual = scaled_distance_squared(spot_at(point), spot_between(start, end, way))
+  spec edge = distance_squared(start, end)
+  spec along = dot(start, end, point)
+  spec whole = square(way.whole)
+  spec rest = way.whole - way.part
+  if along <= 0 {
+    prove actual
+      == distance_squared(point, start) * whole
+        - along * (2 * way.whole * way.part)
+        + edge * square(way.part)
+    scaling_keeps_order(limit_squared, distance_squared(point, start), whole)
+    scaling_keeps_order(along, 0, 2 * way.whole * way.part)
+    scaling_keeps_order(0, edge, square(way.part))
+  } else if along >= edge {
+    prove actual
+      == distance_squared(point, end) * whole
+        + (along - edge) * (2 * way.whole * rest)
+        + edge * square(rest)
+    scaling_keeps_order(limit_squared, distance_squared(point, end), whole)
+    scaling_keeps_order(0, along - edge, 2 * way.whole * rest)
+    scaling_keeps_order(0, edge, square(rest))
+  } else {
+    spec across = square(cross(start, end, point))
+    prove actual * edge == across * whole + square(along * way.whole - edge * way.part)
+    foot_is_nearest(actual, edge, across, whole, along * way.whole - edge * way.part, limit_squared)
+  }
+}
+
+proof fn foot_is_nearest(actual: Int, edge: Int, across: Int, whole: Int, slide: Int, limit: Int) {
+  require actual * edge == across * whole + square(slide)
+  require edge > 0, whole >= 0, across >= limit * edge
+  claim actual >= limit * whole
+
+  scaling_keeps_order(limit * edge, across, whole)
+  if actual < limit * whole { scaling_keeps_order(actual + 1, limit * whole, edge) }
+}
