@@ -29,6 +29,18 @@ pub fn Grid.add(edit self, point: Point) {
   @cells.get_or_insert(cell_of(point, @cell_size), []).push(point)
 }
 
+pub fn Grid.add_all(edit self, points: [Point]) {
+  claim every other: Point { @has(other) == (points.has(other) or (old self).has(other)) }
+
+  for at, point in points {
+    invariant every other: Point {
+      @has(other) == (points[..at].has(other) or (old self).has(other))
+    }
+
+    @add(point)
+  }
+}
+
 // Whether no point is nearer than `radius` to `center`.
 pub fn Grid.is_clear(self, center: Point, radius: Radius) -> Bool {
   claim if result {

@@ -1,0 +1,184 @@
+// The lines that have been accepted. However a line was traced, it can only get onto the sheet
+// through `add`, so the claims on Sheet hold for every print.
+import ./geometry { Area, Length, Point, distance_squared, path_length, square }
+import ./grid { Grid, Radius }
+import ./obstacle { Obstacle }
+import ./spots { Fraction, are_apart, spot_between }
+
+pub type PositiveLength = Int where 1 <= it <= geometry.max_length
+
+pub data Rules {
+  area: Area,
+  obstacles: List<Obstacle>,
+  gap: PositiveLength,
+  min_length: Length,
+  half_step: Length,  // A line's points are at most twice this far from one to the next.
+}
+
+pub data Line { points: List<Point> }
+
+// How far the points of separate lines must be from each other. It's a little over the gap, since
+// two lines can be closer between their points.
+pub fn Rules.clearance(self) -> Radius {
+  claim square(result) >= square(@gap) + 2 * square(@half_step)
+
+  (@gap * @gap + 2 * @half_step * @half_step).isqrt() + 1
+}
+
+// Lines stay half the gap from an obstacle, so a pen as wide as the gap still leaves it clean.
+pub fn Rules.halo(self) -> Length { @gap.ceil_div(2) }
+
+// Whether a line may have this point, leaving other lines aside.
+pub fn Rules.allow_point(self, point: Point) -> Bool {
+  @area.has(point) and @obstacles.all(obstacle => {
+    reach = obstacle.rim + @halo()
+    obstacle.is_clear_of(point, reach * reach + @half_step * @half_step)
+  })
+}
+
+// Whether the sheet may have this line, leaving other lines aside.
+pub fn Rules.allow_line(self, points: [Point]) -> Bool {
+  claim result == @are_kept_by(points)
+
+  if points.size < 2 or path_length(points) < @min_length { return false }
+  for i in 1..points.size {
+    if distance_squared(points[i - 1], points[i]) > 4 * @half_step * @half_step { return false }
+  }
+
+  points.all(point => @allow_point(point))
+}
+
+pub spec fn Rules.are_kept_by(self, points: [Point]) -> Bool {
+  points.size >= 2
+    and path_length(points) >= @min_length
+    and every point in points { @allow_point(point) }
+    and every i in 1..points.size {
+      distance_squared(points[i - 1], points[i]) <= 4 * square(@half_step)
+    }
+}
+
+spec fn are_separate(one: [Point], other: [Point], clearance: Int) -> Bool {
+  every a in one {
+    every b in other { distance_squared(a, b) >= square(clearance) }
+  }
+}
+
+pub type Sheet { pub readonly rules: Rules, pub readonly lines: List<Line>, ink: Grid }
+  claim every line in @lines { @rules.are_kept_by(line.points) }
+  claim every i in 0..@lines.size {
+    every j in 0..i {
+      are_separate(@lines[i].points, @lines[j].points, @rules.clearance())
+    }
+  }
+  claim every line in @lines {
+    every point in line.points { @ink.has(point) }
+  }
+  claim every point: Point {
+    if @ink.has(point) {
+      any line in @lines { line.points.has(point) }
+    }
+  }
+
+pub fn Sheet.new(take rules: Rules) -> Sheet {
+  claim result.lines.is_empty() and result.rules == old rules
+
+  ink = Grid(3 * Int(rules.gap) + 4 * rules.half_step)
+  Sheet { rules, lines: [], ink }
+}
+
+// Whether a new line may have this point, and it's at least `room` from the accepted lines' points.
+pub fn Sheet.has_room(self, point: Point, room: Radius) -> Bool {
+  @ink.is_clear(point, room) and @rules.allow_point(point)
+}
+
+// Returns false, and leaves the line out, if it would break a rule.
+pub fn Sheet.add(edit self, line: Line) -> Bool {
+  claim result
+    == (@rules.are_kept_by(line.points)
+      and every other in old @lines { are_separate(line.points, other.points, @rules.clearance()) })
+  claim @lines == if result { old @lines + [line] } else { old @lines }
+  claim @rules == old @rules
+
+  if not @rules.allow_line(line.points) { return false }
+  clearance = @rules.clearance()
+  if not line.points.all(point => @ink.is_clear(point, clearance)) { return false }
+
+  @ink.add_all(line.points)
+  @lines.push(line)
+  true
+}
+
+// A place where the pen touches the paper: some of the way to a line's point from the one before.
+pub spec data Ink { line: Int, point: Int, way: Fraction }
+
+pub spec fn Sheet.has_ink(self, ink: Ink) -> Bool {
+  0 <= ink.line < @lines.size
+    and 1 <= ink.point < @lines[ink.line].points.size
+    and ink.way.is_proper()
+}
+
+pub spec fn Sheet.spot_of(self, ink: Ink) -> spots.Spot {
+  require @has_ink(ink)
+
+  points = @lines[ink.line].points
+  spot_between(points[ink.point - 1], points[ink.point], ink.way)
+}
+
+pub proof fn separate_lines_keep_the_gap(sheet: Sheet, one: Ink, other: Ink) {
+  require sheet.has_ink(one), sheet.has_ink(other), one.line != other.line
+  claim are_apart(sheet.spot_of(one), sheet.spot_of(other), square(sheet.rules.gap))
+
+  spec first = sheet.lines[one.line].points
+  spec second = sheet.lines[other.line].points
+  spots.steps_keep_apart(
+    first[one.point - 1],
+    first[one.point],
+    one.way,
+    second[other.point - 1],
+    second[other.point],
+    other.way,
+    square(sheet.rules.gap),
+    sheet.rules.half_step,
+  )
+}
+
+// No ink comes within half the gap of an obstacle's outline, so a line that has a point outside an
+// obstacle is outside it all along.
+pub proof fn lines_keep_off_obstacles(
+  sheet: Sheet,
+  ink: Ink,
+  obstacle: Obstacle,
+  edge: Size,
+  way: Fraction,
+) {
+  require sheet.has_ink(ink), sheet.rules.obstacles.has(obstacle)
+  require edge < obstacle.corners.size, way.is_proper()
+  claim are_apart(
+    sheet.spot_of(ink),
+    spot_between(obstacle.corners[edge], obstacle.edge_end(edge), way),
+    square(obstacle.rim + sheet.rules.gap.ceil_div(2)),
+  )
+  claim every point in sheet.lines[ink.line].points { obstacle.winding_number(point) == 0 }
+
+  spec points = sheet.lines[ink.line].points
+  spec start = obstacle.corners[edge]
+  spec end = obstacle.edge_end(edge)
+  spec limit = square(obstacle.rim + sheet.rules.halo())
+  spec half_step = sheet.rules.half_step
+  spots.edge_keeps_away(points[ink.point - 1], start, end, way, limit + square(half_step))
+  spots.edge_keeps_away(points[ink.point], start, end, way, limit + square(half_step))
+  spots.step_keeps_away(
+    points[ink.point - 1],
+    points[ink.point],
+    ink.way,
+    spot_between(start, end, way),
+    limit,
+    half_step,
+  )
+}
+
+pub proof fn lines_are_long_enough_and_inside_the_margin(sheet: Sheet, line: Line) {
+  require sheet.lines.has(line)
+  claim path_length(line.points) >= sheet.rules.min_length
+  claim every point in line.points { sheet.rules.area.has(point) }
+}
