@@ -1,5 +1,6 @@
 // Exact geometry. Lengths are whole micrometres, which is also what the SVG holds, so a rule that
 // holds here isn't spoiled by rounding on the way out. x runs to the right, and y down the page.
+import vectors { Vec2, vec2 }
 
 // Ten metres is beyond any plotter, and keeps the square of a distance inside an Int.
 pub const max_length = 10_000_000
@@ -7,6 +8,18 @@ pub const max_length = 10_000_000
 pub type Coordinate = Int where -max_length <= it <= max_length
 pub type Length = Int where 0 <= it <= max_length
 pub data Point { x: Coordinate, y: Coordinate }
+
+// Tracing needs no exactness, so it works in floats, which are micrometres too.
+pub type Vector = Vec2<F64>
+
+pub fn Point.vector(self) -> Vector { vec2(F64(@x), F64(@y)) }
+
+// Returns none for a place that's too far away to be on any page.
+pub fn Point.nearest(place: Vector) -> Point? {
+  x = try place.x.round().to_int(-max_length, max_length)
+  y = try place.y.round().to_int(-max_length, max_length)
+  Point { x, y }
+}
 
 // A rectangle that includes its edges.
 pub data Area { top_left: Point, bottom_right: Point }

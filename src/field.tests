@@ -1,0 +1,35 @@
+const still = vec2(0.0, 0.0)
+const eastward = vec2(1.0, 0.0)
+const origin = Point { x: 0, y: 0 }
+
+fn points_along(field: Field, place: Vector, expected: Vector) -> Bool {
+  field.direction_at(place) is some(actual)
+    and (actual - expected.normalize_or_zero()).length() < 0.001
+}
+
+test "a whirl turns clockwise, and is still in its eye" {
+  field = Field(still, [Eddy { center: origin, radius: 1000, spin: 1.0 }], [], 0.0)
+  expect points_along(field, vec2(0.0, -500.0), eastward)
+  expect points_along(field, vec2(500.0, 0.0), vec2(0.0, 1.0))
+  expect field.direction_at(still) is none
+}
+
+test "a source is as strong as the drift at its radius" {
+  field = Field(eastward, [Eddy { center: origin, radius: 1000, outflow: 1.0 }], [], 0.0)
+  expect points_along(field, vec2(0.0, 1000.0), vec2(1.0, 1.0))
+  expect field.direction_at(vec2(-1000.0, 0.0)) is none
+}
+
+test "the flow around a circle is an ideal fluid's" {
+  field = Field(eastward, [], [Obstacle { corners: [origin], rim: 1000 }], 0.0)
+  x = each(-3000.0, -900.0, 0.0, 1500.0)
+  y = each(-1100.0, 1300.0, 5000.0)
+  pull = 1e6 / (x * x + y * y).powi(2)
+  expect points_along(field, vec2(x, y), vec2(1.0 - pull * (x * x - y * y), -pull * 2.0 * x * y))
+}
+
+test "the flow slides along a polygon's edge" {
+  corners = [origin, Point { x: 9000, y: 9000 }, Point { x: 9000, y: 0 }]
+  field = Field(eastward, [], [Obstacle { corners }], 100.0)
+  expect points_along(field, vec2(4000.0, 4142.0), vec2(1.0, 1.0))
+}
