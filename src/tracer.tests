@@ -1,0 +1,64 @@
+import vectors { vec2 }
+import ./field { Eddy }
+import ./geometry { Area, distance }
+import ./sheet { Line, Rules }
+
+const center = Point { x: 50_000, y: 50_000 }
+
+fn empty_sheet() -> Sheet {
+  Sheet(Rules {
+    area: Area { top_left: Point { x: 0, y: 0 }, bottom_right: Point { x: 100_000, y: 100_000 } },
+    obstacles: [],
+    gap: 1000,
+    min_length: 0,
+    half_step: 250,
+  })
+}
+
+fn trace_on(sheet: Sheet, drift: Vector, eddies: [Eddy], seed: Point) -> List<Point> {
+  Tracer(Field(drift, eddies, [], 0.0), sheet.rules, 2000).trace(sheet, seed)
+}
+
+fn trace_around(eddy: Eddy) -> List<Point> {
+  trace_on(empty_sheet(), vec2(0.0, 0.0), [eddy], Point { x: 70_000, y: 50_000 })
+}
+
+test "a drift carries a line from one side of the page to the other" {
+  points = trace_on(empty_sheet(), vec2(1.0, 0.0), [], center)
+  expect points.all(point => point.y == center.y)
+  expect points[0].x < 500 and points[points.size - 1].x > 99_500
+  expect empty_sheet().rules.allow_line(points)
+}
+
+test "a line stops just short of one that's in its way" {
+  var sheet = empty_sheet()
+  expect sheet.add(Line { points: trace_on(sheet, vec2(0.0, 1.0), [], center) })
+
+  points = trace_on(sheet, vec2(1.0, 0.0), [], Point { x: 10_000, y: 30_000 })
+  expect 48_400 < points[points.size - 1].x <= 49_000
+  expect sheet.add(Line { points })
+}
+
+test "a line around a whirl closes into one ring" {
+  points = trace_around(Eddy { center, radius: 10_000, spin: 1.0 })
+  expect points.first() == points.last()
+  expect points.all(point => (distance(point, center) - 20_000).abs() <= 2)
+  expect 125_400 < geometry.path_length(points) < 125_700
+  expect empty_sheet().rules.allow_line(points)
+}
+
+test "a spiral that's too tight stops before it crowds itself" {
+  points = trace_around(Eddy { center, radius: 10_000, spin: 1.0, outflow: -0.005 })
+  expect distance(points[0], points[points.size - 1]) >= 1000
+  expect 120_000 < geometry.path_length(points) < 125_700
+}
+
+test "a line ends at a sink, and doesn't dither there" {
+  points = trace_around(Eddy { center, radius: 10_000, outflow: -1.0 })
+  expect points.all(point => point.y == center.y and point.x >= center.x)
+  expect points.size == 60 + 1 + 40  // Steps of 498, for 30 mm before the seed and 20 mm after it.
+}
+
+test "no line grows where nothing flows" {
+  expect trace_on(empty_sheet(), vec2(0.0, 0.0), [], center) == [center]
+}
