@@ -1,0 +1,82 @@
+// Fills the page, by starting each new line beside one that's already accepted. The method is
+// Jobard and Lefer's, from "Creating Evenly-Spaced Streamlines of Arbitrary Density".
+import ./design { Design }
+import ./geometry { Point, path_length }
+import ./grid { Grid, Radius }
+import ./sheet { Line, Sheet }
+import ./tracer { Tracer }
+
+type Comb {
+  tracer: Tracer,
+  seed_offset: F64,   // How far beside a line its neighbours start.
+  seed_room: Radius,  // How much room a seed needs. It's a little less, to allow for curves.
+  // Lines that were too short. A seed on one would only trace it again.
+  rejects: Grid,
+}
+
+pub fn comb(design: Design) -> Sheet {
+  claim result.rules == design.rules()
+
+  var sheet = Sheet(design.rules())
+  var comb = Comb(design, sheet.rules)
+  for seed in first_seeds(design) {
+    invariant sheet.rules == design.rules()
+
+    first_new = sheet.lines.size
+    comb.try_seed(edit sheet, seed)
+    comb.spread(edit sheet, first_new)
+  }
+
+  sheet
+}
+
+fn Comb.new(design: Design, rules: sheet.Rules) -> Comb {
+  seed_offset = max(Int(design.spacing), rules.clearance() * 21 / 20)
+  Comb {
+    tracer: Tracer(design.field(), rules, design.spacing),
+    seed_offset: F64(seed_offset),
+    seed_room: seed_offset * 97 / 100,
+    rejects: Grid(design.spacing),
+  }
+}
+
+// The middle of the page, and then a lattice, for the places that spreading can't reach.
+fn first_seeds(design: Design) -> List<Point> {
+  var seeds: List<Point> = [Point { x: design.width / 2, y: design.height / 2 }]
+  for y in Int(design.margin)..=design.height - design.margin by design.spacing {
+    for x in Int(design.margin)..=design.width - design.margin by design.spacing {
+      seeds.push(Point { x, y })
+    }
+  }
+
+  seeds
+}
+
+// Starts lines on both sides of each line from `first` on, including those that it adds.
+fn Comb.spread(edit self, edit sheet: Sheet, first: Size) {
+  claim sheet.rules == (old sheet).rules
+
+  var next = first
+  while next < sheet.lines.size {
+    points = sheet.lines[next].points
+    for i in 1..points.size {
+      place = points[i].vector()
+      heading = (place - points[i - 1].vector()).normalize_or_zero()
+      for side in [1.0, -1.0] {
+        seed = Point.nearest(place + heading.perpendicular() * (side * @seed_offset)) else continue
+        @try_seed(edit sheet, seed)
+      }
+    }
+
+    next += 1
+  }
+}
+
+fn Comb.try_seed(edit self, edit sheet: Sheet, seed: Point) {
+  claim sheet.rules == (old sheet).rules
+
+  if not sheet.has_room(seed, @seed_room) or not @rejects.is_clear(seed, @seed_room / 4) { return }
+
+  line = Line { points: @tracer.trace(sheet, seed) }
+  if not sheet.add(line) { @rejects.add_all(line.points) }
+}

@@ -1,0 +1,60 @@
+import vectors { vec2 }
+import ./field { Eddy }
+import ./geometry { distance }
+import ./obstacle { Obstacle }
+
+const plain = Design {
+  width: 60_000,
+  height: 40_000,
+  margin: 5000,
+  spacing: 2000,
+  gap: 1000,
+  min_length: 4000,
+  drift: vec2(1.0, 0.0),
+}
+
+const middle = Point { x: 30_000, y: 20_000 }
+
+test "a plain drift rules the page at the spacing" {
+  lines = comb(plain).lines
+  expect lines.map(line => Int(line.points[0].y)).sorted()
+    == List.filled_by(15, i => 6000 + 2000 * i)
+  expect lines.all(line => path_length(line.points) > 49_000)
+}
+
+test "lines still start beside each other when the gap is the whole spacing" {
+  expect comb(Design { ..plain, gap: 2000 }).lines.size == 15
+}
+
+test "a part of the page that's walled off is filled too" {
+  wall = Obstacle {
+    corners: [Point { x: 0, y: 12_000 }, Point { x: 60_000, y: 12_000 }],
+    rim: 3000,
+  }
+
+  lines = comb(Design { ..plain, obstacles: [wall] }).lines
+  expect lines.any(line => line.points[0].y < 9000) and lines.any(line => line.points[0].y > 15_000)
+}
+
+test "no part of a busy page is left bald" {
+  stone = Point { x: 45_000, y: 25_000 }
+  sheet = comb(Design {
+    ..plain,
+    eddies: [
+      Eddy { center: middle, radius: 9000, spin: 1.0 },
+      Eddy { center: Point { x: 12_000, y: 12_000 }, radius: 5000, outflow: 1.0 },
+    ],
+    obstacles: [Obstacle { corners: [stone], rim: 4000 }],
+  })
+
+  for x in 6000..55_000 by 1000 {
+    for y in 6000..35_000 by 1000 {
+      place = Point { x, y }
+      if distance(place, stone) > 5000 { expect not sheet.has_room(place, 3000) }
+    }
+  }
+}
+
+test "a page is left empty if no line on it is long enough" {
+  expect comb(Design { ..plain, min_length: 51_000 }).lines.is_empty()
+}

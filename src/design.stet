@@ -1,0 +1,42 @@
+// What the artist asked for.
+import ./field { Eddy, Field }
+import ./geometry { Area, Length, Point, Vector }
+import ./obstacle { Obstacle }
+import ./sheet { PositiveLength, Rules }
+
+// Finer than any pen, and coarse enough that a step is many micrometres long.
+pub type Spacing = Int where 50 <= it <= geometry.max_length
+
+pub data Design {
+  width: PositiveLength,
+  height: PositiveLength,
+  margin: Length,
+  spacing: Spacing,     // New lines start this far from their neighbours.
+  gap: PositiveLength,  // They end before they get this close.
+  min_length: Length,
+  drift: Vector,
+  eddies: List<Eddy> = [],
+  obstacles: List<Obstacle> = [],
+}
+
+pub fn Design.rules(self) -> Rules {
+  claim result.gap == @gap and result.min_length == @min_length and result.obstacles == @obstacles
+  claim every point: Point {
+    result.area.has(point)
+      == (@margin <= point.x <= @width - @margin and @margin <= point.y <= @height - @margin)
+  }
+
+  Rules {
+    area: Area {
+      top_left: Point { x: @margin, y: @margin },
+      bottom_right: Point { x: @width - @margin, y: @height - @margin },
+    },
+    obstacles: @obstacles,
+    gap: @gap,
+    min_length: @min_length,
+    // Steps of half a millimetre look smooth. Very fine or coarse prints scale them to suit.
+    half_step: 250.clamp(@spacing / 32, @spacing / 8),
+  }
+}
+
+pub fn Design.field(self) -> Field { Field(@drift, @eddies, @obstacles, F64(@rules().halo())) }
