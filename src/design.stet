@@ -5,7 +5,9 @@ import ./obstacle { Obstacle }
 import ./sheet { PositiveLength, Rules }
 
 // Finer than any pen, and coarse enough that a step is many micrometres long.
-pub type Spacing = Int where 50 <= it <= geometry.max_length
+pub const min_spacing = 50
+
+pub type Spacing = Int where min_spacing <= it <= geometry.max_length
 
 pub data Design {
   width: PositiveLength,

@@ -1,0 +1,168 @@
+// Reads a design file. README.md describes the format.
+import vectors { vec2 }
+import ./design { Design, Spacing, min_spacing }
+import ./field { Eddy }
+import ./geometry { Length, Point, Vector, max_length }
+import ./obstacle { Obstacle }
+import ./sheet { PositiveLength }
+import ./statement { Mistake, Options, Statement }
+
+const max_strength = 1000.0
+
+// `is_single` says that a design may only have one such line.
+table Keyword | word: Str    | is_single: Bool {
+  page        | "page"       | true
+  margin      | "margin"     | true
+  spacing     | "spacing"    | true
+  gap         | "gap"        | true
+  min_length  | "min-length" | true
+  drift       | "drift"      | true
+  whirl       | "whirl"      | false
+  source      | "source"     | false
+  sink        | "sink"       | false
+  circle      | "circle"     | false
+  bar         | "bar"        | false
+  box         | "box"        | false
+  polygon     | "polygon"    | false
+}
+
+// What's been read so far. The optional settings have defaults that depend on each other.
+type Draft {
+  seen: List<Keyword> = [],
+  width: PositiveLength = 297_000,
+  height: PositiveLength = 210_000,
+  margin: Length = 15_000,
+  spacing: Spacing? = none,
+  gap: PositiveLength? = none,
+  min_length: Length? = none,
+  drift: Vector = vec2(0.0, 0.0),
+  eddies: List<Eddy> = [],
+  obstacles: List<Obstacle> = [],
+}
+
+pub fn parse(text: Str) -> Design {
+  var draft = Draft {}
+  for index, line in text.trim_prefix("\u{feff}").lines() {
+    var statement = Statement(line)
+    if statement.is_finished() { continue }
+    draft.read(edit statement) catch mistake {
+      fail Mistake { message: "line {index + 1}: {mistake.message}" }
+    }
+  }
+
+  draft.finish()
+}
+
+fn Draft.read(edit self, edit statement: Statement) {
+  word = statement.value("the first word")
+  keyword = Keyword.all.first_where(keyword => keyword.word == word.text)
+    else fail word.should_be("one of {Keyword.all.map(keyword => keyword.word).join(", ")}")
+  if keyword.is_single and @seen.has(keyword) {
+    fail Mistake { message: "{keyword.word} is given twice" }
+  }
+
+  @seen.push_unique(keyword)
+
+  match keyword {
+    :page => {
+      @width = statement.value("the width").length(at_least: 1)
+      @height = statement.value("the height").length(at_least: 1)
+    }
+    :margin => @margin = statement.value("the margin").length()
+    :spacing => @spacing = statement.value("the spacing").length(at_least: min_spacing)
+    :gap => @gap = statement.value("the gap").length(at_least: min_spacing / 2)
+    :min_length => @min_length = statement.value("the length").length()
+    :drift => @drift = read_drift(edit statement)
+    :whirl => @eddies.push(read_whirl(edit statement))
+    :source => @eddies.push(read_source(edit statement, 1.0))
+    :sink => @eddies.push(read_source(edit statement, -1.0))
+    :circle => @obstacles.push(read_rounded([statement.point()], edit statement))
+    :bar => @obstacles.push(read_rounded([statement.point(), statement.point()], edit statement))
+    :box => @obstacles.push(read_box(edit statement))
+    :polygon => @obstacles.push(read_polygon(edit statement))
+  }
+
+  _ = statement.options([])
+}
+
+fn strength(options: Options) -> F64 {
+  options.get("strength")?.number(-max_strength, max_strength) else 1.0
+}
+
+fn read_drift(edit statement: Statement) -> Vector {
+  angle = statement.value("the angle").number(-360.0, 360.0).to_radians()
+  vec2(angle.cos(), angle.sin()) * strength(statement.options(["strength"]))
+}
+
+fn read_whirl(edit statement: Statement) -> Eddy {
+  center = statement.point()
+  options = statement.options(["radius", "strength", "pull"])
+  spin = strength(options)
+  pull = options.get("pull")?.number(-max_strength, max_strength) else 0.0
+  Eddy {
+    center,
+    radius: options.required("radius").length(at_least: 1),
+    spin,
+    outflow: -pull * spin.abs(),
+  }
+}
+
+fn read_source(edit statement: Statement, sign: F64) -> Eddy {
+  center = statement.point()
+  options = statement.options(["radius", "strength"])
+  Eddy {
+    center,
+    radius: options.required("radius").length(at_least: 1),
+    outflow: sign * strength(options),
+  }
+}
+
+fn read_rounded(corners: [Point], edit statement: Statement) -> Obstacle {
+  Obstacle { corners, rim: statement.options(["radius"]).required("radius").length() }
+}
+
+fn read_rim(edit statement: Statement) -> Length {
+  statement.options(["rim"]).get("rim")?.length() else 0
+}
+
+fn read_box(edit statement: Statement) -> Obstacle {
+  first = statement.point()
+  opposite = statement.point()
+  Obstacle {
+    corners: [first, Point { ..first, x: opposite.x }, opposite, Point { ..opposite, x: first.x }],
+    rim: read_rim(edit statement),
+  }
+}
+
+fn read_polygon(edit statement: Statement) -> Obstacle {
+  corners = statement.points()
+  if corners.size < 3 {
+    fail Mistake { message: "a polygon needs at least three corners" }
+  }
+
+  Obstacle { corners, rim: read_rim(edit statement) }
+}
+
+fn Draft.finish(self) -> Design {
+  spacing: Spacing = @spacing else (@gap.map(gap => min(2 * gap, max_length)) else 1400)
+  gap = @gap else (spacing / 2)
+  if gap > spacing {
+    fail Mistake { message: "the gap can't be more than the spacing" }
+  }
+
+  if 2 * @margin >= min(@width, @height) {
+    fail Mistake { message: "the margin covers the whole page" }
+  }
+
+  Design {
+    width: @width,
+    height: @height,
+    margin: @margin,
+    spacing,
+    gap,
+    min_length: @min_length else min(4 * spacing, max_length),
+    drift: @drift,
+    eddies: @eddies,
+    obstacles: @obstacles,
+  }
+}

@@ -1,0 +1,89 @@
+fn at(x: Int, y: Int) -> Point { Point { x: x * 1000, y: y * 1000 } }
+
+fn mistake_in(text: Str) -> Text {
+  _ = parse(text) catch mistake { return mistake.message }
+  "none"
+}
+
+test "every kind of line is read" {
+  design = parse("""
+    # A comment, and then a blank line.
+
+    page 100 80.5
+    margin 5
+    spacing 2
+    gap 1.5  # Another comment.
+    min-length 0
+    drift 0 strength 2
+    whirl 10 20 radius 30 strength -2 pull 0.25
+    source 1 2 radius 3
+    sink -1 -2 strength 4 radius 3
+    circle 5 6 radius 7
+    bar 1 2 3 4 radius 1
+    box 1 2 3 4
+    polygon 0 0 9 0 0 9 rim 2
+    """)
+  expect design == Design {
+    width: 100_000,
+    height: 80_500,
+    margin: 5000,
+    spacing: 2000,
+    gap: 1500,
+    min_length: 0,
+    drift: vec2(2.0, 0.0),
+    eddies: [
+      Eddy { center: at(10, 20), radius: 30_000, spin: -2.0, outflow: -0.5 },
+      Eddy { center: at(1, 2), radius: 3000, outflow: 1.0 },
+      Eddy { center: at(-1, -2), radius: 3000, outflow: -4.0 },
+    ],
+    obstacles: [
+      Obstacle { corners: [at(5, 6)], rim: 7000 },
+      Obstacle { corners: [at(1, 2), at(3, 4)], rim: 1000 },
+      Obstacle { corners: [at(1, 2), at(3, 2), at(3, 4), at(1, 4)] },
+      Obstacle { corners: [at(0, 0), at(9, 0), at(0, 9)], rim: 2000 },
+    ],
+  }
+}
+
+fn texture_of(text: Str) -> (Int, Int, Int) {
+  design = parse(text)
+  (design.spacing, design.gap, design.min_length)
+}
+
+test "the spacing, the gap and the minimum length default to suit each other" {
+  expect texture_of("") == (1400, 700, 5600)
+  expect texture_of("gap 1") == (2000, 1000, 8000)
+  expect texture_of("\u{feff}spacing 3\r\n") == (3000, 1500, 12_000)
+  expect texture_of("gap 0.025") == (50, 25, 200)
+  expect texture_of("gap 10000") == (max_length, max_length, max_length)
+}
+
+test "a mistake is reported with its line" {
+  expect mistake_in("\nswirl 1 2")
+    .starts_with("line 2: the first word should be one of page, margin, ")
+  expect mistake_in("gap 1\ngap 2") == "line 2: gap is given twice"
+  expect mistake_in("gap 0") == "line 1: the gap should be from 0.025 to 10000, but is '0'"
+  expect mistake_in("page 100 100 100") == "line 1: expected the end of the line, but found '100'"
+  expect mistake_in("whirl 1 2") == "line 1: radius is missing"
+  expect mistake_in("polygon 0 0 1 1") == "line 1: a polygon needs at least three corners"
+  expect mistake_in("gap 2\nspacing 1") == "the gap can't be more than the spacing"
+  expect mistake_in("page 100 30") == "the margin covers the whole page"
+}
+
+table Word | text: Str {
+  zero     | "0"
+  tiny     | "0.0001"
+  one      | "1"
+  negative | "-3"
+  largest  | "10000"
+  huge     | "1e308"
+  radius   | "radius"
+  strength | "strength"
+  rim      | "rim"
+  accent   | "é"
+}
+
+test "no jumble of words makes the parser panic" (lines: List<(Keyword, List<Word>)>) {
+  texts = lines.map(((keyword, words)) => "{keyword.word} {words.map(word => word.text).join(" ")}")
+  _ = mistake_in(texts.join("\n"))
+}
