@@ -6,7 +6,7 @@ const tiny_design = "page 4 5\nmargin 1\nspacing 4\nmin-length 1\ndrift 0\n"
 const tiny_svg = """
   <svg xmlns="http://www.w3.org/2000/svg" width="4mm" height="5mm" viewBox="0 0 4 5">
   <g fill="none" stroke="black" stroke-width="0.3" stroke-linecap="round" stroke-linejoin="round">
-  <polyline points="1.004,2.5 1.502,2.5 2,2.5 2.498,2.5 2.996,2.5"/>
+  <polyline points="1.044,2.5 1.522,2.5 2,2.5 2.478,2.5 2.956,2.5"/>
   </g>
   </svg>
 

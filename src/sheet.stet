@@ -91,17 +91,22 @@ pub fn Sheet.has_room(self, point: Point, room: Radius) -> Bool {
   @ink.is_clear(point, room) and @rules.allow_point(point)
 }
 
+pub fn Sheet.would_accept(self, points: [Point]) -> Bool {
+  claim result
+    == (@rules.are_kept_by(points)
+      and every other in @lines { are_separate(points, other.points, @rules.clearance()) })
+
+  clearance = @rules.clearance()
+  @rules.allow_line(points) and points.all(point => @ink.is_clear(point, clearance))
+}
+
 // Returns false, and leaves the line out, if it would break a rule.
 pub fn Sheet.add(edit self, line: Line) -> Bool {
-  claim result
-    == (@rules.are_kept_by(line.points)
-      and every other in old @lines { are_separate(line.points, other.points, @rules.clearance()) })
+  claim result == (old self).would_accept(line.points)
   claim @lines == if result { old @lines + [line] } else { old @lines }
   claim @rules == old @rules
 
-  if not @rules.allow_line(line.points) { return false }
-  clearance = @rules.clearance()
-  if not line.points.all(point => @ink.is_clear(point, clearance)) { return false }
+  if not @would_accept(line.points) { return false }
 
   @ink.add_all(line.points)
   @lines.push(line)

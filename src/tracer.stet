@@ -12,8 +12,8 @@ pub type Tracer {
 }
 
 pub fn Tracer.new(take field: Field, rules: sheet.Rules, spacing: Int) -> Tracer {
-  // Rounding both ends of a step to micrometres can lengthen it by up to the root of 2.
-  step = 2 * rules.half_step - 2
+  // Closing a ring stretches its steps a little, and so does rounding their ends to micrometres.
+  step = 2 * rules.half_step * 24 / 25 - 2
   tightest_radius = F64(spacing) / 2.0
   Tracer {
     field,
@@ -27,7 +27,7 @@ pub fn Tracer.new(take field: Field, rules: sheet.Rules, spacing: Int) -> Tracer
 pub fn Tracer.trace(self, sheet: Sheet, seed: Point) -> List<Point> {
   var points: List<Point> = [seed]
   @grow(sheet, edit points, @step)
-  if @closing_arc(sheet, points) is some(arc) { return points + arc }
+  if @close_ring(points) is some(ring) and sheet.would_accept(ring) { return ring }
 
   points.reverse()
   @grow(sheet, edit points, -@step)
@@ -60,24 +60,34 @@ fn Tracer.advance(self, place: Vector, step: F64) -> Vector? {
   place + (try (first + (second + third) * 2.0 + last).normalize()) * step
 }
 
-// If the line stopped because it was about to meet its own start, returns the points that join it
-// up. A line that would miss its start is a spiral, and stays open.
-fn Tracer.closing_arc(self, sheet: Sheet, points: [Point]) -> List<Point>? {
-  if points.size <= @neck { return none }
+// If the line was about to meet its own start, returns it as a ring. Left open, a whirl's rings
+// would all break at the same angle, which shows as a crack. The flow seldom comes back to the very
+// same place, so the miss is shared out along the line.
+fn Tracer.close_ring(self, points: [Point]) -> List<Point>? {
+  start = points[0].vector()
+  var place = points[points.size - 1].vector()
+  if points.size <= 2 * @neck or (start - place).length() > F64(@neck) * @step { return none }
 
-  start = points[0]
-  var arc = List<Point>(), place = points[points.size - 1].vector()
+  var places = points.map(point => point.vector())
   for _ in 0..@neck {
     next = try @advance(place, @step)
-    to_start = start.vector() - place
-    if to_start.length() <= @step {
-      is_in_line = (next - place).cross(to_start).abs() <= @step * @step / 8.0
-      return if is_in_line { arc + [start] } else { none }
+    heading = (next - place) / @step
+    ahead = heading.dot(start - place)
+    if ahead <= 0.0 { return none }
+    if ahead <= @step {
+      miss = start - place - heading * ahead
+      if miss.length() > F64(@neck) * @step / 2.0 { return none }
+
+      var ring = List<Point>()
+      for i, traced in places {
+        ring.push(try Point.nearest(traced + miss * (F64(i) / F64(places.size))))
+      }
+
+      ring.push(points[0])
+      return ring
     }
 
-    point = try Point.nearest(next)
-    if not sheet.has_room(point, sheet.rules.clearance()) { return none }
-    arc.push(point)
+    places.push(next)
     place = next
   }
 

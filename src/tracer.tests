@@ -47,16 +47,25 @@ test "a line around a whirl closes into one ring" {
   expect empty_sheet().rules.allow_line(points)
 }
 
-test "a spiral that's too tight stops before it crowds itself" {
+test "a line that would just miss its start is closed too" {
   points = trace_around(Eddy { center, radius: 10_000, spin: 1.0, outflow: -0.005 })
-  expect distance(points[0], points[points.size - 1]) >= 1000
+  expect points.first() == points.last()
   expect 120_000 < geometry.path_length(points) < 125_700
+  expect empty_sheet().rules.allow_line(points)
+}
+
+test "a spiral stays open, and stops before it crowds itself" {
+  points = trace_around(Eddy { center, radius: 10_000, spin: 1.0, outflow: -0.02 })
+  expect geometry.path_length(points) > 500_000
+  for i, point in points {
+    expect points[..max(i - 10, 0)].all(earlier => distance(earlier, point) >= 1000)
+  }
 }
 
 test "a line ends at a sink, and doesn't dither there" {
   points = trace_around(Eddy { center, radius: 10_000, outflow: -1.0 })
   expect points.all(point => point.y == center.y and point.x >= center.x)
-  expect points.size == 60 + 1 + 40  // Steps of 498, for 30 mm before the seed and 20 mm after it.
+  expect points.size == 62 + 1 + 41  // Steps of 478, for 30 mm before the seed and 20 mm after it.
 }
 
 test "no line grows where nothing flows" {
