@@ -1,5 +1,6 @@
 // Fills the page, by starting each new line beside one that's already accepted. The method is
 // Jobard and Lefer's, from "Creating Evenly-Spaced Streamlines of Arbitrary Density".
+import random
 import ./design { Design }
 import ./geometry { Point, path_length }
 import ./grid { Grid, Radius }
@@ -12,6 +13,7 @@ type Comb {
   seed_room: Radius,  // How much room a seed needs. It's a little less, to allow for curves.
   // Lines that were too short. A seed on one would only trace it again.
   rejects: Grid,
+  rng: random.Rng,
 }
 
 pub fn comb(design: Design) -> Sheet {
@@ -37,6 +39,7 @@ fn Comb.new(design: Design, rules: sheet.Rules) -> Comb {
     seed_offset: F64(seed_offset),
     seed_room: seed_offset * 97 / 100,
     rejects: Grid(design.spacing),
+    rng: random.new(design.seed),
   }
 }
 
@@ -59,7 +62,11 @@ fn Comb.spread(edit self, edit sheet: Sheet, first: Size) {
   var next = first
   while next < sheet.lines.size {
     points = sheet.lines[next].points
-    for i in 1..points.size {
+
+    // In order, each line would start level with the last, and so end level with it, as a crack.
+    var order = List.filled_by(points.size - 1, i => i + 1)
+    @rng.shuffle(edit order)
+    for i in order {
       place = points[i].vector()
       heading = (place - points[i - 1].vector()).normalize_or_zero()
       for side in [1.0, -1.0] {

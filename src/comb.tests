@@ -58,3 +58,9 @@ test "no part of a busy page is left bald" {
 test "a page is left empty if no line on it is long enough" {
   expect comb(Design { ..plain, min_length: 51_000 }).lines.is_empty()
 }
+
+test "the seed alone decides where lines start" {
+  design = Design { ..plain, eddies: [Eddy { center: middle, radius: 9000, spin: 1.0 }] }
+  expect comb(design).lines == comb(design).lines
+  expect comb(design).lines != comb(Design { ..design, seed: 2 }).lines
+}

@@ -16,6 +16,7 @@ pub data Design {
   spacing: Spacing,     // New lines start this far from their neighbours.
   gap: PositiveLength,  // They end before they get this close.
   min_length: Length,
+  seed: Int = 1,  // Another seed combs the same field a little differently.
   drift: Vector,
   eddies: List<Eddy> = [],
   obstacles: List<Obstacle> = [],

@@ -16,6 +16,7 @@ table Keyword | word: Str    | is_single: Bool {
   spacing     | "spacing"    | true
   gap         | "gap"        | true
   min_length  | "min-length" | true
+  seed        | "seed"       | true
   drift       | "drift"      | true
   whirl       | "whirl"      | false
   source      | "source"     | false
@@ -35,6 +36,7 @@ type Draft {
   spacing: Spacing? = none,
   gap: PositiveLength? = none,
   min_length: Length? = none,
+  seed: Int = 1,
   drift: Vector = vec2(0.0, 0.0),
   eddies: List<Eddy> = [],
   obstacles: List<Obstacle> = [],
@@ -72,6 +74,7 @@ fn Draft.read(edit self, edit statement: Statement) {
     :spacing => @spacing = statement.value("the spacing").length(at_least: min_spacing)
     :gap => @gap = statement.value("the gap").length(at_least: min_spacing / 2)
     :min_length => @min_length = statement.value("the length").length()
+    :seed => @seed = statement.value("the seed").whole_number()
     :drift => @drift = read_drift(edit statement)
     :whirl => @eddies.push(read_whirl(edit statement))
     :source => @eddies.push(read_source(edit statement, 1.0))
@@ -161,6 +164,7 @@ fn Draft.finish(self) -> Design {
     spacing,
     gap,
     min_length: @min_length else min(4 * spacing, max_length),
+    seed: @seed,
     drift: @drift,
     eddies: @eddies,
     obstacles: @obstacles,

@@ -14,6 +14,7 @@ test "every kind of line is read" {
     spacing 2
     gap 1.5  # Another comment.
     min-length 0
+    seed 7
     drift 0 strength 2
     whirl 10 20 radius 30 strength -2 pull 0.25
     source 1 2 radius 3
@@ -30,6 +31,7 @@ test "every kind of line is read" {
     spacing: 2000,
     gap: 1500,
     min_length: 0,
+    seed: 7,
     drift: vec2(2.0, 0.0),
     eddies: [
       Eddy { center: at(10, 20), radius: 30_000, spin: -2.0, outflow: -0.5 },

@@ -77,6 +77,12 @@ pub fn Value.number(self, low: F64, high: F64) -> F64 {
   number
 }
 
+pub fn Value.whole_number(self) -> Int {
+  number = @text.to_int() else fail @should_be("a whole number")
+  if number < 0 { fail @should_be("0 or more") }
+  number
+}
+
 // The file has millimetres, and these return the nearest micrometre.
 pub fn Value.coordinate(self) -> Coordinate { @micrometres(-max_length) }
 pub fn Value.length(self, at_least: Length = 0) -> Length { @micrometres(at_least) }
