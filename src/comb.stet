@@ -21,6 +21,14 @@ pub fn comb(design: Design) -> Sheet {
 
   var sheet = Sheet(design.rules())
   var comb = Comb(design, sheet.rules)
+
+  // The lines along the obstacles go first, so that nothing is in their way and shapes are crisp.
+  for seed in design.field().shores(F64(design.spacing)).filter_map(Point.nearest) {
+    invariant sheet.rules == design.rules()
+
+    comb.try_seed(edit sheet, seed)
+  }
+
   for seed in first_seeds(design) {
     invariant sheet.rules == design.rules()
 

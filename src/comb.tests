@@ -64,3 +64,11 @@ test "the seed alone decides where lines start" {
   expect comb(design).lines == comb(design).lines
   expect comb(design).lines != comb(Design { ..design, seed: 2 }).lines
 }
+
+test "lines run close along an obstacle" {
+  sheet = comb(Design { ..plain, obstacles: [Obstacle { corners: [middle], rim: 8000 }] })
+  angle = F64(each(45, 70, 90, 120, 235, 270, 315)).to_radians()
+  shore = Point.nearest(middle.vector() + vec2(angle.cos(), angle.sin()) * 8800.0)
+    else panic("on the page")
+  expect sheet.lines.any(line => line.points.any(point => distance(point, shore) < 400))
+}

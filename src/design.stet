@@ -42,4 +42,9 @@ pub fn Design.rules(self) -> Rules {
   }
 }
 
-pub fn Design.field(self) -> Field { Field(@drift, @eddies, @obstacles, F64(@rules().halo())) }
+pub fn Design.field(self) -> Field {
+  // The flow is steered clear of the room that the rules need, so that lines slide past an obstacle
+  // instead of ending at it.
+  rules = @rules()
+  Field(@drift, @eddies, @obstacles, F64(rules.halo() + rules.half_step))
+}

@@ -1,5 +1,5 @@
 // Which way the comb runs at each place on the page.
-import math { pi }
+import math { tau }
 import vectors { vec2 }
 import ./geometry { Point, Vector }
 import ./obstacle { Obstacle }
@@ -31,7 +31,7 @@ fn Bank.new(obstacle: Obstacle, standoff: F64) -> Bank {
   })
 
   rim = F64(obstacle.rim) + standoff
-  Bank { size: rim + edges.sum(edge => edge.span.length()) / (2.0 * pi), edges, rim }
+  Bank { size: rim + edges.sum(edge => edge.span.length()) / tau, edges, rim }
 }
 
 // How much harder it is to flow in each direction, as a symmetric matrix.
@@ -84,6 +84,32 @@ fn Bank.add_drag(self, place: Vector, edit drag: Drag) {
   drag.add(blend, 2.0 * @size * @size / (nearest * (nearest + 2.0 * @size)) / total_weight)
 }
 
+// Places that are `offset` from the bank, about `interval` apart. Some are inside another part of
+// it.
+fn Bank.shore(self, offset: F64, interval: F64) -> List<Vector> {
+  reach = @rim + offset
+  var places = List<Vector>()
+  for edge in @edges {
+    aside = edge.span.normalize_or_zero().perpendicular() * reach
+    for way in fractions(edge.span.length() / interval) {
+      places.push(edge.start + edge.span * way + aside)
+      places.push(edge.start + edge.span * way - aside)
+    }
+
+    for way in fractions(tau * reach / interval) {
+      places.push(edge.start + vec2((tau * way).cos(), (tau * way).sin()) * reach)
+    }
+  }
+
+  places
+}
+
+// The middles of about `count` equal parts of the range from 0 to 1.
+fn fractions(count: F64) -> List<F64> {
+  parts = count.ceil().to_int() else panic("a design's lengths are finite")
+  List.filled_by(parts, i => (F64(i) + 0.5) / F64(parts))
+}
+
 pub type Field { drift: Vector, eddies: List<Eddy>, banks: List<Bank> }
 
 // The flow runs along a course that's `standoff` outside each obstacle.
@@ -97,4 +123,9 @@ pub fn Field.direction_at(self, place: Vector) -> Vector? {
   for eddy in @eddies { flow += eddy.flow_at(place) }
   for bank in @banks { bank.add_drag(place, edit drag) }
   drag.bend(flow).normalize()
+}
+
+// Places from which a line would run close along an obstacle, about `spacing` apart.
+pub fn Field.shores(self, spacing: F64) -> List<Vector> {
+  @banks.flat_map(bank => bank.shore(spacing / 16.0, spacing))
 }
