@@ -26,14 +26,14 @@ pub fn comb(design: Design) -> Sheet {
   for seed in design.field().shores(F64(design.spacing)).filter_map(Point.nearest) {
     invariant sheet.rules == design.rules()
 
-    comb.try_seed(edit sheet, seed)
+    comb.try_seed(edit sheet, seed, 0)
   }
 
   for seed in first_seeds(design) {
     invariant sheet.rules == design.rules()
 
     first_new = sheet.lines.size
-    comb.try_seed(edit sheet, seed)
+    comb.try_seed(edit sheet, seed, 0)
     comb.spread(edit sheet, first_new)
   }
 
@@ -69,7 +69,7 @@ fn Comb.spread(edit self, edit sheet: Sheet, first: Size) {
 
   var next = first
   while next < sheet.lines.size {
-    points = sheet.lines[next].points
+    Line { points, rank } = copy sheet.lines[next]
 
     // In order, each line would start level with the last, and so end level with it, as a crack.
     var order = List.filled_by(points.size - 1, i => i + 1)
@@ -77,9 +77,10 @@ fn Comb.spread(edit self, edit sheet: Sheet, first: Size) {
     for i in order {
       place = points[i].vector()
       heading = (place - points[i - 1].vector()).normalize_or_zero()
-      for side in [1.0, -1.0] {
-        seed = Point.nearest(place + heading.perpendicular() * (side * @seed_offset)) else continue
-        @try_seed(edit sheet, seed)
+      for side in [1, -1] {
+        seed =
+          Point.nearest(place + heading.perpendicular() * (F64(side) * @seed_offset)) else continue
+        @try_seed(edit sheet, seed, rank + side)
       }
     }
 
@@ -87,11 +88,11 @@ fn Comb.spread(edit self, edit sheet: Sheet, first: Size) {
   }
 }
 
-fn Comb.try_seed(edit self, edit sheet: Sheet, seed: Point) {
+fn Comb.try_seed(edit self, edit sheet: Sheet, seed: Point, rank: Int) {
   claim sheet.rules == (old sheet).rules
 
   if not sheet.has_room(seed, @seed_room) or not @rejects.is_clear(seed, @seed_room / 4) { return }
 
-  line = Line { points: @tracer.trace(sheet, seed) }
+  line = Line { points: @tracer.trace(sheet, seed), rank }
   if not sheet.add(line) { @rejects.add_all(line.points) }
 }

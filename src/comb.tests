@@ -19,6 +19,7 @@ test "a plain drift rules the page at the spacing" {
   lines = comb(plain).lines
   expect lines.map(line => Int(line.points[0].y)).sorted()
     == List.filled_by(15, i => 6000 + 2000 * i)
+  expect lines.all(line => line.points[0].y == middle.y + 2000 * line.rank)
   expect lines.all(line => path_length(line.points) > 49_000)
 }
 

@@ -15,7 +15,9 @@ pub data Rules {
   half_step: Length,  // A line's points are at most twice this far from one to the next.
 }
 
-pub data Line { points: List<Point> }
+// `rank` counts lines across the flow. It's one more or one less than that of the line that this
+// one started beside.
+pub data Line { points: List<Point>, rank: Int = 0 }
 
 // How far the points of separate lines must be from each other. It's a little over the gap, since
 // two lines can be closer between their points.

@@ -1,0 +1,65 @@
+// Decides which pen draws each line.
+import ./geometry { Length, Point, distance_squared }
+import ./sheet { Line }
+
+pub type Color = Text where is_color(it)
+
+pub fn is_color(text: Str) -> Bool {
+  digits = text.strip_prefix("#") else return false
+  digits.size is 3 | 6 and digits.bytes.all(digit => digit.to_digit(16) is not none)
+}
+
+// Pens take turns across the flow, and each draws a band of `band` neighbouring lines.
+pub data Pen { name: Text, color: Color, width: Length = 300, band: u16 = 1 }
+
+// Like dye in a stream, this gives its pen to every line that passes through a circle.
+pub data Dye { center: Point, radius: Length, pen: Size }
+
+pub data Palette { pens: List<Pen>, dyes: List<Dye> = [] }
+  where pens.any(pen => pen.band > 0) and dyes.all(dye => dye.pen < pens.size)
+
+pub fn Palette.plain() -> Palette { Palette { pens: [Pen { name: "black", color: "#000" }] } }
+
+fn Dye.stains(self, line: Line) -> Bool {
+  line.points.any(point => distance_squared(point, @center) <= @radius * @radius)
+}
+
+pub fn Palette.pen_for(self, line: Line) -> Size {
+  claim result < @pens.size
+
+  if @dyes.last_where(dye => dye.stains(line)) is some(dye) { return dye.pen }
+
+  var turn = line.rank.floor_mod(@pens.sum(pen => Int(pen.band)))
+  for index, pen in @pens {
+    if turn < pen.band { return index }
+    turn -= pen.band
+  }
+
+  panic("a turn is less than the sum of the bands")
+}
+
+// For each pen, the indexes of the lines that it draws.
+pub fn Palette.share_out(self, lines: [Line]) -> List<List<Size>> {
+  claim result.size == @pens.size
+  claim every pen in 0..@pens.size {
+    every line: Size {
+      result[pen].count_of(line)
+        == if line < lines.size and @pen_for(lines[line]) == pen { 1 } else { 0 }
+    }
+  }
+
+  var shares = List.filled(@pens.size, List<Size>())
+  for index, next in lines {
+    invariant shares.size == @pens.size
+    invariant every pen in 0..@pens.size {
+      every line: Size {
+        shares[pen].count_of(line)
+          == if line < index and @pen_for(lines[line]) == pen { 1 } else { 0 }
+      }
+    }
+
+    shares[@pen_for(next)].push(index)
+  }
+
+  shares
+}
