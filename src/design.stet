@@ -2,6 +2,7 @@
 import ./field { Eddy, Field }
 import ./geometry { Area, Length, Point, Vector }
 import ./obstacle { Obstacle }
+import ./palette { Palette }
 import ./sheet { PositiveLength, Rules }
 
 // Finer than any pen, and coarse enough that a step is many micrometres long.
@@ -20,6 +21,7 @@ pub data Design {
   drift: Vector,
   eddies: List<Eddy> = [],
   obstacles: List<Obstacle> = [],
+  palette: Palette = Palette.plain(),
 }
 
 pub fn Design.rules(self) -> Rules {

@@ -2,9 +2,9 @@
 import cli
 import io
 import system
-import ./comb
 import ./design { Design }
 import ./parser
+import ./plot { Plot }
 import ./svg
 
 // Fills a page with evenly spaced flow lines, and writes an SVG for a pen plotter.
@@ -34,17 +34,19 @@ fn run(options: Options) {
   design = read_design(options.design)
   refuse_to_overwrite_design(options)
 
-  sheet = comb.comb(design)
-  if sheet.lines.is_empty() {
+  plot = Plot(design)
+  if plot.sheet.lines.is_empty() {
     fail Failure.bad_design(
       "no line fits: the design needs a drift, a whirl or a source, and room for min-length"
     )
   }
 
-  document = svg.document(design, sheet.lines)
+  document = svg.document(design, plot)
   io.save_or_print(options.out?.path(), add => add(document)) catch e {
     fail Failure.write_failed("{e}")
   }
+
+  for layer in plot.layers { io.print_error(plot.summary(layer)) }
 }
 
 fn report_error(exit_code: u8, message: Str) -> u8 {

@@ -4,13 +4,15 @@ import server/scenarios { CommandResult, check_all_or_nothing, read_file, run_co
 const tiny_design = "page 4 5\nmargin 1\nspacing 4\nmin-length 1\ndrift 0\n"
 
 const tiny_svg = """
-  <svg xmlns="http://www.w3.org/2000/svg" width="4mm" height="5mm" viewBox="0 0 4 5">
-  <g fill="none" stroke="black" stroke-width="0.3" stroke-linecap="round" stroke-linejoin="round">
+  <svg xmlns="http://www.w3.org/2000/svg" xmlns:inkscape="http://www.inkscape.org/namespaces/inkscape" width="4mm" height="5mm" viewBox="0 0 4 5">
+  <g id="pen1" inkscape:groupmode="layer" inkscape:label="1 black" fill="none" stroke="#000" stroke-width="0.3" stroke-linecap="round" stroke-linejoin="round">
   <polyline points="1.044,2.5 1.522,2.5 2,2.5 2.478,2.5 2.956,2.5"/>
   </g>
   </svg>
 
   """
+
+const tiny_summary = "black: 1 line, 0.00 m drawn, 0.00 m of travel\n"
 
 fn with_tool(scene: fn()) {
   scenarios.run(main, autostart: false, files: [("tiny", tiny_design), ("old.svg", "old")], scene)
@@ -22,8 +24,8 @@ fn refusal(exit_code: u8, message: Str) -> CommandResult {
 
 test "a design comes from a file or a pipe, and its print goes to either" with scenarios {
   with_tool(() => {
-    expect run_command("tiny") == CommandResult { stdout: tiny_svg }
-    expect run_command("-o new.svg", input: tiny_design) == CommandResult {}
+    expect run_command("tiny") == CommandResult { stdout: tiny_svg, stderr: tiny_summary }
+    expect run_command("-o new.svg", input: tiny_design) == CommandResult { stderr: tiny_summary }
     expect read_file("new.svg") == tiny_svg
   })
 }

@@ -3,7 +3,7 @@
 import markup
 import ./design { Design }
 import ./geometry { Point }
-import ./sheet { Line }
+import ./plot { Layer, Plot }
 
 type Millimetres = Decimal(3)
 
@@ -16,15 +16,24 @@ fn polyline(points: [Point]) -> Html {
   "<polyline points=\"{pairs}\"/>\n"
 }
 
-pub fn document(design: Design, lines: [Line]) -> Text {
+// Plotter software knows a layer by Inkscape's attributes, and by the number that starts its label.
+fn layer_group(plot: Plot, layer: Layer, number: Int) -> Html {
+  label = markup.attribute_text("{number} {layer.pen.name}")  // It's only ever shown as text.
+  polylines = layer.strokes.map(stroke => polyline(plot.points_of(stroke)))
+  """
+    <g id="pen{number}" inkscape:groupmode="layer" inkscape:label="{label}" fill="none" stroke="{layer.pen.color}" stroke-width="{millimetres(layer.pen.width)}" stroke-linecap="round" stroke-linejoin="round">
+    {polylines}</g>
+
+    """
+}
+
+pub fn document(design: Design, plot: Plot) -> Text {
   width = millimetres(design.width)
   height = millimetres(design.height)
-  polylines = lines.map(line => polyline(line.points))
+  groups = List.filled_by(plot.layers.size, i => layer_group(plot, plot.layers[i], i + 1))
   svg: Html = """
-    <svg xmlns="http://www.w3.org/2000/svg" width="{width}mm" height="{height}mm" viewBox="0 0 {width} {height}">
-    <g fill="none" stroke="black" stroke-width="0.3" stroke-linecap="round" stroke-linejoin="round">
-    {polylines}</g>
-    </svg>
+    <svg xmlns="http://www.w3.org/2000/svg" xmlns:inkscape="http://www.inkscape.org/namespaces/inkscape" width="{width}mm" height="{height}mm" viewBox="0 0 {width} {height}">
+    {groups}</svg>
 
     """
   svg.xml()

@@ -1,0 +1,64 @@
+// A finished print: the accepted lines, and what each pen does with them.
+import ./comb { comb }
+import ./design { Design }
+import ./geometry { Point, path_length }
+import ./palette { Pen }
+import ./route { Stroke, times_drawn }
+import ./sheet { Sheet }
+
+pub data Layer { pen: Pen, strokes: List<Stroke> }
+
+// There's a layer for each pen, in the design's order, even if it has nothing to draw.
+pub data Plot { sheet: Sheet, layers: List<Layer> }
+
+pub fn Plot.new(design: Design) -> Plot {
+  claim result.sheet.rules == design.rules()
+  claim result.layers.size == design.palette.pens.size
+  claim every pen, layer in result.layers { layer.pen == design.palette.pens[pen] }
+
+  // Each line is drawn once in its own pen's layer, and never in another.
+  claim every index, line in result.sheet.lines {
+    every pen, layer in result.layers {
+      times_drawn(layer.strokes, index) == if pen == design.palette.pen_for(line) { 1 } else { 0 }
+    }
+  }
+
+  // Nothing else is drawn.
+  claim every layer in result.layers {
+    every index: Size {
+      index < result.sheet.lines.size or times_drawn(layer.strokes, index) == 0
+    }
+  }
+
+  sheet = comb(design)
+  shares = design.palette.share_out(sheet.lines)
+  var layers = List<Layer>()
+  for index, share in shares {
+    invariant layers.size == index
+    invariant every pen, layer in layers { layer.pen == design.palette.pens[pen] }
+    invariant every pen, layer in layers {
+      every line: Size {
+        times_drawn(layer.strokes, line) == shares[pen].count_of(line)
+      }
+    }
+
+    layers.push(Layer { pen: design.palette.pens[index], strokes: route.plan(sheet.lines, share) })
+  }
+
+  Plot { sheet, layers }
+}
+
+// A stroke's points, in the order that the pen visits them.
+pub fn Plot.points_of(self, stroke: Stroke) -> List<Point> {
+  points = @sheet.lines[stroke.line].points
+  if stroke.is_reversed { points.reversed() } else { copy points }
+}
+
+// What a pen has to do, as in "navy: 12 lines, 3.40 m drawn, 0.25 m of travel".
+pub fn Plot.summary(self, layer: Layer) -> Text {
+  drawn = layer.strokes.sum(stroke => path_length(@sheet.lines[stroke.line].points))
+  count = layer.strokes.size.with_noun("line", "lines")
+  "{layer.pen.name}: {count}, {metres(drawn)} drawn, {metres(route.travel(layer.strokes))} of travel"
+}
+
+fn metres(micrometres: Int) -> Text { "{(F64(micrometres) / 1e6).to_fixed(2)} m" }
