@@ -30,6 +30,19 @@ test "a design comes from a file or a pipe, and its print goes to either" with s
   })
 }
 
+test "a pen's name can't break the SVG, and an idle pen keeps its layer" with scenarios {
+  with_tool(() => {
+    result = run_command("", input: tiny_design + "pen <\"&> #f00 band 0\npen ink #00f width 0.5")
+    expect result.stdout.contains(
+      `inkscape:label="1 &lt;&quot;&amp;&gt;" fill="none" stroke="#f00"`
+    )
+    expect result.stdout.contains(
+      `inkscape:label="2 ink" fill="none" stroke="#00f" stroke-width="0.5"`
+    )
+    expect result.stdout.count("<polyline") == 1
+  })
+}
+
 test "a run that's refused says why, and changes no file" with scenarios {
   with_tool(() => {
     expect run_command("-o old.svg", input: "drift") == refusal(1, "line 1: the angle is missing")

@@ -9,8 +9,13 @@ pub fn is_color(text: Str) -> Bool {
   digits.size is 3 | 6 and digits.bytes.all(digit => digit.to_digit(16) is not none)
 }
 
+pub const default_pen_width = 300
+pub const max_band = 1_000_000  // That's more lines than fit across the largest page.
+
+pub type Band = Int where 0 <= it <= max_band
+
 // Pens take turns across the flow, and each draws a band of `band` neighbouring lines.
-pub data Pen { name: Text, color: Color, width: Length = 300, band: u16 = 1 }
+pub data Pen { name: Text, color: Color, width: Length = default_pen_width, band: Band = 1 }
 
 // Like dye in a stream, this gives its pen to every line that passes through a circle.
 pub data Dye { center: Point, radius: Length, pen: Size }

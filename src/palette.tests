@@ -1,4 +1,4 @@
-fn pen_with(band: u16) -> Pen { Pen { name: "ink", color: "#123456", band } }
+fn pen_with(band: Band) -> Pen { Pen { name: "ink", color: "#123456", band } }
 
 // Level lines at y = 0, 10, 20 and so on, whose ranks count up from `first_rank`.
 fn ruled_lines(count: Size, first_rank: Int) -> List<Line> {

@@ -4,6 +4,7 @@ import ./design { Design, Spacing, min_spacing }
 import ./field { Eddy }
 import ./geometry { Length, Point, Vector, max_length }
 import ./obstacle { Obstacle }
+import ./palette { Dye, Palette, Pen, default_pen_width, is_color, max_band }
 import ./sheet { PositiveLength }
 import ./statement { Mistake, Options, Statement }
 
@@ -25,6 +26,8 @@ table Keyword | word: Str    | is_single: Bool {
   bar         | "bar"        | false
   box         | "box"        | false
   polygon     | "polygon"    | false
+  pen         | "pen"        | false
+  dye         | "dye"        | false
 }
 
 // What's been read so far. The optional settings have defaults that depend on each other.
@@ -40,6 +43,8 @@ type Draft {
   drift: Vector = vec2(0.0, 0.0),
   eddies: List<Eddy> = [],
   obstacles: List<Obstacle> = [],
+  pens: List<Pen> = [],
+  dyes: List<Dye> = [],
 }
 
 pub fn parse(text: Str) -> Design {
@@ -83,6 +88,8 @@ fn Draft.read(edit self, edit statement: Statement) {
     :bar => @obstacles.push(read_rounded([statement.point(), statement.point()], edit statement))
     :box => @obstacles.push(read_box(edit statement))
     :polygon => @obstacles.push(read_polygon(edit statement))
+    :pen => @pens.push(read_pen(edit statement, @pens))
+    :dye => @dyes.push(read_dye(edit statement, @pens))
   }
 
   _ = statement.options([])
@@ -146,6 +153,43 @@ fn read_polygon(edit statement: Statement) -> Obstacle {
   Obstacle { corners, rim: read_rim(edit statement) }
 }
 
+fn read_pen(edit statement: Statement, earlier: [Pen]) -> Pen {
+  name = statement.value("the pen's name")
+  if earlier.any(pen => pen.name == name.text) { fail name.should_be("a new one") }
+  if name.text.char_list().any(char => char.is_unsafe_to_print()) {
+    fail name.should_be("printable")
+  }
+
+  color = statement.value("the color")
+  if not is_color(color.text) { fail color.should_be("like #1b3a5c") }
+
+  options = statement.options(["width", "band"])
+  Pen {
+    name: name.text,
+    color: color.text,
+    width: options.get("width")?.length(at_least: 1) else default_pen_width,
+    band: options.get("band")?.whole_number(at_most: max_band) else 1,
+  }
+}
+
+fn read_dye(edit statement: Statement, pens: [Pen]) -> Dye {
+  center = statement.point()
+  options = statement.options(["radius", "pen"])
+  name = options.required("pen")
+  pen = pens.find_where(pen => pen.name == name.text)
+    else fail name.should_be("one that's named above")
+  Dye { center, radius: options.required("radius").length(), pen }
+}
+
+fn Draft.palette(self) -> Palette {
+  if @pens.is_empty() { return Palette.plain() }
+  if @pens.all(pen => pen.band == 0) {
+    fail Mistake { message: "some pen needs a band of 1 or more" }
+  }
+
+  Palette { pens: @pens, dyes: @dyes }
+}
+
 fn Draft.finish(self) -> Design {
   spacing: Spacing = @spacing else (@gap.map(gap => min(2 * gap, max_length)) else 1400)
   gap = @gap else (spacing / 2)
@@ -168,5 +212,6 @@ fn Draft.finish(self) -> Design {
     drift: @drift,
     eddies: @eddies,
     obstacles: @obstacles,
+    palette: @palette(),
   }
 }

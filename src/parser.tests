@@ -47,6 +47,27 @@ test "every kind of line is read" {
   }
 }
 
+test "pens and dyes are read" {
+  expect parse(
+    "pen navy #123\npen rust #a0522d band 0 width 0.5\ndye 1 2 radius 3 pen rust"
+  ).palette
+    == Palette {
+      pens: [
+        Pen { name: "navy", color: "#123" },
+        Pen { name: "rust", color: "#a0522d", width: 500, band: 0 },
+      ],
+      dyes: [Dye { center: at(1, 2), radius: 3000, pen: 1 }],
+    }
+
+  expect mistake_in("pen a red") == "line 1: the color should be like #1b3a5c, but is 'red'"
+  expect mistake_in("pen a #000\npen a #111")
+    == "line 2: the pen's name should be a new one, but is 'a'"
+  expect mistake_in("pen a #000 band -1") == "line 1: band should be from 0 to 1000000, but is '-1'"
+  expect mistake_in("pen a #000 band 0") == "some pen needs a band of 1 or more"
+  expect mistake_in("dye 1 2 radius 3 pen a")
+    == "line 1: pen should be one that's named above, but is 'a'"
+}
+
 fn texture_of(text: Str) -> (Int, Int, Int) {
   design = parse(text)
   (design.spacing, design.gap, design.min_length)
@@ -82,6 +103,9 @@ table Word | text: Str {
   radius   | "radius"
   strength | "strength"
   rim      | "rim"
+  color    | "#000"
+  band     | "band"
+  pen      | "pen"
   accent   | "é"
 }
 

@@ -77,9 +77,9 @@ pub fn Value.number(self, low: F64, high: F64) -> F64 {
   number
 }
 
-pub fn Value.whole_number(self) -> Int {
+pub fn Value.whole_number(self, at_most: Int = Int.max_value()) -> Int {
   number = @text.to_int() else fail @should_be("a whole number")
-  if number < 0 { fail @should_be("0 or more") }
+  if not (0 <= number <= at_most) { fail @should_be("from 0 to {at_most}") }
   number
 }
 
