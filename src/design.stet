@@ -1,5 +1,6 @@
 // What the artist asked for.
-import ./field { Eddy, Field }
+import random
+import ./field { Eddy, Field, Grain, Wave }
 import ./geometry { Area, Length, Point, Vector }
 import ./obstacle { Obstacle }
 import ./palette { Palette }
@@ -17,8 +18,9 @@ pub data Design {
   spacing: Spacing,     // New lines start this far from their neighbours.
   gap: PositiveLength,  // They end before they get this close.
   min_length: Length,
-  seed: Int = 1,  // Another seed combs the same field a little differently.
+  seed: Int = 1,  // It chooses the grain's waves, and where lines start.
   drift: Vector,
+  grains: List<Grain> = [],
   eddies: List<Eddy> = [],
   obstacles: List<Obstacle> = [],
   palette: Palette = Palette.plain(),
@@ -45,8 +47,11 @@ pub fn Design.rules(self) -> Rules {
 }
 
 pub fn Design.field(self) -> Field {
+  var rng = random.stream(@seed, 1), waves = List<Wave>()
+  for grain in @grains { waves.append(grain.waves(edit rng)) }
+
   // The flow is steered clear of the room that the rules need, so that lines slide past an obstacle
   // instead of ending at it.
   rules = @rules()
-  Field(@drift, @eddies, @obstacles, F64(rules.halo() + rules.half_step))
+  Field(@drift, @eddies, @obstacles, F64(rules.halo() + rules.half_step), waves)
 }

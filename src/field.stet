@@ -1,5 +1,6 @@
 // Which way the comb runs at each place on the page.
 import math { tau }
+import random
 import vectors { vec2 }
 import ./geometry { Point, Vector }
 import ./obstacle { Obstacle }
@@ -18,6 +19,36 @@ fn Eddy.flow_at(self, place: Vector) -> Vector {
   fade = (2.0 / (1.0 + squared)).sqrt() / squared
   (offset.perpendicular() * @spin + offset * @outflow) * fade
 }
+
+// A waviness, like the wander of wood grain. Its longest waves are about `size` long.
+pub data Grain { size: PositiveLength, strength: F64 }
+
+// The flow of a wave runs along its crests, so waves never squeeze the flow as a sink does.
+pub data Wave { frequency: Vector, phase: F64, flow: Vector }
+
+const waves_per_grain = 9
+
+// The waves head in directions that are spread evenly, and each is shorter and weaker than the
+// last.
+pub fn Grain.waves(self, edit rng: random.Rng) -> List<Wave> {
+  golden_angle = 2.399963
+  first_angle = rng.float() * tau
+  var waves = List<Wave>()
+  for i in 0..waves_per_grain {
+    angle = first_angle + golden_angle * F64(i)
+    heading = vec2(angle.cos(), angle.sin())
+    scale = 0.87.powi(i)
+    waves.push(Wave {
+      frequency: heading * (tau / (F64(@size) * scale)),
+      phase: rng.float() * tau,
+      flow: heading.perpendicular() * (@strength * scale / 2.0),
+    })
+  }
+
+  waves
+}
+
+fn Wave.flow_at(self, place: Vector) -> Vector { @flow * (@frequency.dot(place) + @phase).sin() }
 
 data Edge { start: Vector, span: Vector }
 
@@ -110,17 +141,24 @@ fn fractions(count: F64) -> List<F64> {
   List.filled_by(parts, i => (F64(i) + 0.5) / F64(parts))
 }
 
-pub type Field { drift: Vector, eddies: List<Eddy>, banks: List<Bank> }
+pub type Field { drift: Vector, eddies: List<Eddy>, waves: List<Wave>, banks: List<Bank> }
 
 // The flow runs along a course that's `standoff` outside each obstacle.
-pub fn Field.new(drift: Vector, eddies: [Eddy], obstacles: [Obstacle], standoff: F64) -> Field {
-  Field { drift, eddies, banks: obstacles.map(obstacle => Bank(obstacle, standoff)) }
+pub fn Field.new(
+  drift: Vector,
+  eddies: [Eddy],
+  obstacles: [Obstacle],
+  standoff: F64,
+  waves: [Wave] = [],
+) -> Field {
+  Field { drift, eddies, waves, banks: obstacles.map(obstacle => Bank(obstacle, standoff)) }
 }
 
 // Returns a vector of length 1, or none where the flow is still.
 pub fn Field.direction_at(self, place: Vector) -> Vector? {
   var flow = @drift, drag = Drag {}
   for eddy in @eddies { flow += eddy.flow_at(place) }
+  for wave in @waves { flow += wave.flow_at(place) }
   for bank in @banks { bank.add_drag(place, edit drag) }
   drag.bend(flow).normalize()
 }

@@ -33,3 +33,12 @@ test "the flow slides along a polygon's edge" {
   field = Field(eastward, [], [Obstacle { corners }], 100.0)
   expect points_along(field, vec2(4000.0, 4142.0), vec2(1.0, 1.0))
 }
+
+test "a light grain makes the drift wander both ways, but never turns it back" (seed: u16) {
+  var rng = random.new(seed)
+  waves = Grain { size: 10_000, strength: 0.25 }.waves(edit rng)
+  field = Field(eastward, [], [], 0.0, waves)
+  headings = List.filled_by(200, i => field.direction_at(vec2(F64(i) * 700.0, 0.0)) else still)
+  expect headings.all(heading => heading.x > 0.5)
+  expect headings.any(heading => heading.y > 0.05) and headings.any(heading => heading.y < -0.05)
+}

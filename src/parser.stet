@@ -1,7 +1,7 @@
 // Reads a design file. README.md describes the format.
 import vectors { vec2 }
 import ./design { Design, Spacing, min_spacing }
-import ./field { Eddy }
+import ./field { Eddy, Grain }
 import ./geometry { Length, Point, Vector, max_length }
 import ./obstacle { Obstacle }
 import ./palette { Dye, Palette, Pen, default_pen_width, is_color, max_band }
@@ -19,6 +19,7 @@ table Keyword | word: Str    | is_single: Bool {
   min_length  | "min-length" | true
   seed        | "seed"       | true
   drift       | "drift"      | true
+  grain       | "grain"      | false
   whirl       | "whirl"      | false
   source      | "source"     | false
   sink        | "sink"       | false
@@ -41,6 +42,7 @@ type Draft {
   min_length: Length? = none,
   seed: Int = 1,
   drift: Vector = vec2(0.0, 0.0),
+  grains: List<Grain> = [],
   eddies: List<Eddy> = [],
   obstacles: List<Obstacle> = [],
   pens: List<Pen> = [],
@@ -81,6 +83,7 @@ fn Draft.read(edit self, edit statement: Statement) {
     :min_length => @min_length = statement.value("the length").length()
     :seed => @seed = statement.value("the seed").whole_number()
     :drift => @drift = read_drift(edit statement)
+    :grain => @grains.push(read_grain(edit statement))
     :whirl => @eddies.push(read_whirl(edit statement))
     :source => @eddies.push(read_source(edit statement, 1.0))
     :sink => @eddies.push(read_source(edit statement, -1.0))
@@ -95,13 +98,18 @@ fn Draft.read(edit self, edit statement: Statement) {
   _ = statement.options([])
 }
 
-fn strength(options: Options) -> F64 {
-  options.get("strength")?.number(-max_strength, max_strength) else 1.0
+fn strength(options: Options, unless_given: F64 = 1.0) -> F64 {
+  options.get("strength")?.number(-max_strength, max_strength) else unless_given
 }
 
 fn read_drift(edit statement: Statement) -> Vector {
   angle = statement.value("the angle").number(-360.0, 360.0).to_radians()
   vec2(angle.cos(), angle.sin()) * strength(statement.options(["strength"]))
+}
+
+fn read_grain(edit statement: Statement) -> Grain {
+  size = statement.value("the size").length(at_least: 1)
+  Grain { size, strength: strength(statement.options(["strength"]), unless_given: 0.25) }
 }
 
 fn read_whirl(edit statement: Statement) -> Eddy {
@@ -210,6 +218,7 @@ fn Draft.finish(self) -> Design {
     min_length: @min_length else min(4 * spacing, max_length),
     seed: @seed,
     drift: @drift,
+    grains: @grains,
     eddies: @eddies,
     obstacles: @obstacles,
     palette: @palette(),

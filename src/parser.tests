@@ -16,6 +16,7 @@ test "every kind of line is read" {
     min-length 0
     seed 7
     drift 0 strength 2
+    grain 50
     whirl 10 20 radius 30 strength -2 pull 0.25
     source 1 2 radius 3
     sink -1 -2 strength 4 radius 3
@@ -33,6 +34,7 @@ test "every kind of line is read" {
     min_length: 0,
     seed: 7,
     drift: vec2(2.0, 0.0),
+    grains: [Grain { size: 50_000, strength: 0.25 }],
     eddies: [
       Eddy { center: at(10, 20), radius: 30_000, spin: -2.0, outflow: -0.5 },
       Eddy { center: at(1, 2), radius: 3000, outflow: 1.0 },
