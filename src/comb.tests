@@ -73,3 +73,58 @@ test "lines run close along an obstacle" {
     else panic("on the page")
   expect sheet.lines.any(line => line.points.any(point => distance(point, shore) < 400))
 }
+
+// Places and sizes are in sixteenths of the page, so that shapes often touch or coincide.
+type Sixteenths = Int where 0 <= it <= 16
+type Strength = Int where -2 <= it <= 2
+type Spot = (Sixteenths, Sixteenths)
+type Shapes<T> = List<T> where it.size <= 3
+
+table Scale | sixteenth: Int {
+  finest    | 50
+  ordinary  | 2000
+  largest   | 625_000
+}
+
+test "any shapes at any scale give lines that keep their distance" (
+  scale: Scale,
+  gap: Sixteenths,
+  drift: Strength,
+  eddies: Shapes<(Spot, Sixteenths, Strength, Strength)>,
+  obstacles: Shapes<(Spot, Shapes<Spot>, Sixteenths)>,
+) {
+  unit = scale.sixteenth
+  design = Design {
+    width: 16 * unit,
+    height: 16 * unit,
+    margin: 0,
+    spacing: unit,
+    gap: max(gap * unit / 16, 25),
+    min_length: 0,
+    drift: vec2(F64(drift), 0.0),
+    eddies: eddies.map(((spot, radius, spin, outflow)) => Eddy {
+      center: point_at(spot, unit),
+      radius: max(radius * unit, 1),
+      spin: F64(spin),
+      outflow: F64(outflow),
+    }),
+    obstacles: obstacles.map(((first, others, rim)) => Obstacle {
+      corners: [point_at(first, unit)] + others.map(spot => point_at(spot, unit)),
+      rim: rim * unit / 4,
+    }),
+  }
+
+  lines = comb(design).lines
+  if drift != 0 and obstacles.is_empty() { expect lines.size >= 5 }
+
+  // The ends are where a line comes closest to crowding.
+  for i, line in lines {
+    for end in [line.points[0], line.points[line.points.size - 1]] {
+      for j, other in lines {
+        expect i == j or other.points.all(point => distance(point, end) >= design.gap)
+      }
+    }
+  }
+}
+
+fn point_at(spot: Spot, unit: Int) -> Point { Point { x: spot.0 * unit, y: spot.1 * unit } }
