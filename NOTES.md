@@ -13,3 +13,19 @@
 4. Every accepted line is drawn exactly once, in exactly one pen's layer.
 5. The pen stays on the page, inside the margin.
 6. The same design always gives the same print.
+
+## Other rules
+- Lengths are rounded to a thousandth of a millimetre as they're read. They go up to 10 m, which
+  keeps the geometry exact. The spacing is at least 0.05 mm, and the gap is from 0.025 mm up to the
+  spacing. A strength or a pull is from -1000 to 1000, and an angle from -360 to 360.
+- A gap that's very near the spacing widens the spacing by up to about 7%, or no line could start.
+- A line also ends before it crowds itself, or turns more tightly than a circle whose diameter is
+  the spacing. One that comes back to its start is closed into a ring.
+- Shapes may overlap, or lie off the page. A polygon that crosses itself is solid wherever its
+  outline goes around.
+- Where two dyes stain a line, the later one wins.
+- Layers are in the order of the design's pens, and are labelled as in "1 navy". A pen with nothing
+  to draw has an empty layer, so the numbers don't shift.
+- Each pen's travel is counted from the page's top left corner, and a line may be drawn from either end.
+- A design in which no line fits is a mistake, and writes nothing.
+- The output is never saved over the design that the command line names, and a save that fails leaves the old file whole.

@@ -8,6 +8,7 @@ pub data Obstacle { corners: Corners, rim: Length = 0 }
 // Each corner begins an edge, which ends at the next corner.
 pub fn Obstacle.edge_end(self, edge: Size) -> Point {
   require edge < @corners.size
+  claim result == @corners[(edge + 1) % @corners.size]
 
   @corners[if edge + 1 < @corners.size { edge + 1 } else { 0 }]
 }
