@@ -24,14 +24,10 @@ pub fn comb(design: Design) -> Sheet {
 
   // The lines along the obstacles go first, so that nothing is in their way and shapes are crisp.
   for seed in design.field().shores(F64(design.spacing)).filter_map(Point.nearest) {
-    invariant sheet.rules == design.rules()
-
     comb.try_seed(edit sheet, seed, 0)
   }
 
   for seed in first_seeds(design) {
-    invariant sheet.rules == design.rules()
-
     first_new = sheet.lines.size
     comb.try_seed(edit sheet, seed, 0)
     comb.spread(edit sheet, first_new)

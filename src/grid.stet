@@ -32,13 +32,7 @@ pub fn Grid.add(edit self, point: Point) {
 pub fn Grid.add_all(edit self, points: [Point]) {
   claim every other: Point { @has(other) == (points.has(other) or (old self).has(other)) }
 
-  for at, point in points {
-    invariant every other: Point {
-      @has(other) == (points[..at].has(other) or (old self).has(other))
-    }
-
-    @add(point)
-  }
+  for point in points { @add(point) }
 }
 
 // Whether no point is nearer than `radius` to `center`.

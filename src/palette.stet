@@ -54,17 +54,7 @@ pub fn Palette.share_out(self, lines: [Line]) -> List<List<Size>> {
   }
 
   var shares = List.filled(@pens.size, List<Size>())
-  for index, next in lines {
-    invariant shares.size == @pens.size
-    invariant every pen in 0..@pens.size {
-      every line: Size {
-        shares[pen].count_of(line)
-          == if line < index and @pen_for(lines[line]) == pen { 1 } else { 0 }
-      }
-    }
-
-    shares[@pen_for(next)].push(index)
-  }
+  for index, next in lines { shares[@pen_for(next)].push(index) }
 
   shares
 }

@@ -35,12 +35,6 @@ pub fn Plot.new(design: Design) -> Plot {
   var layers = List<Layer>()
   for index, share in shares {
     invariant layers.size == index
-    invariant every pen, layer in layers { layer.pen == design.palette.pens[pen] }
-    invariant every pen, layer in layers {
-      every line: Size {
-        times_drawn(layer.strokes, line) == shares[pen].count_of(line)
-      }
-    }
 
     layers.push(Layer { pen: design.palette.pens[index], strokes: route.plan(sheet.lines, share) })
   }

@@ -50,8 +50,6 @@ fn order_by_nearest(edit strokes: [Stroke]) {
   claim every line: Size { times_drawn(strokes, line) == times_drawn(old strokes, line) }
 
   for next in 0..strokes.size {
-    invariant every line: Size { times_drawn(strokes, line) == times_drawn(old strokes, line) }
-
     pen = pen_before(strokes, next)
     nearest = strokes[next..].find_min_by(stroke => {
       min(distance_squared(pen, stroke.start), distance_squared(pen, stroke.end))
@@ -71,15 +69,9 @@ fn untangle(edit strokes: [Stroke]) {
 
   var is_improving = true
   while is_improving {
-    invariant every line: Size { times_drawn(strokes, line) == times_drawn(old strokes, line) }
-
     is_improving = false
     for first in 0..strokes.size {
-      invariant every line: Size { times_drawn(strokes, line) == times_drawn(old strokes, line) }
-
       for last in first..min(first + max_run, strokes.size) {
-        invariant every line: Size { times_drawn(strokes, line) == times_drawn(old strokes, line) }
-
         if saving(strokes, first, last) > 0 {
           turn_around(edit strokes, first, last)
           is_improving = true
@@ -102,9 +94,5 @@ fn turn_around(edit strokes: [Stroke], first: Size, last: Size) {
   claim every line: Size { times_drawn(strokes, line) == times_drawn(old strokes, line) }
 
   strokes[first..last + 1].reverse()
-  for i in first..last + 1 {
-    invariant every line: Size { times_drawn(strokes, line) == times_drawn(old strokes, line) }
-
-    strokes[i] = strokes[i].turned()
-  }
+  for i in first..last + 1 { strokes[i] = strokes[i].turned() }
 }

@@ -54,7 +54,6 @@ pub proof fn step_keeps_away(
   // This is Stewart's theorem.
   prove scaled_distance_squared(spot_between(start, end, way), other)
     == way.whole * (rest * from_start + way.part * from_end) - way.part * rest * step
-  scaling_keeps_order(distance_squared(start, end), 4 * square(half_step), scale)
   blend_dips_little(
     way,
     from_start,
@@ -65,6 +64,8 @@ pub proof fn step_keeps_away(
   )
 }
 
+// The term that Stewart's theorem takes away is largest halfway along, where it's a quarter of
+// `step`.
 proof fn blend_dips_little(
   way: Fraction,
   first: Int,
@@ -79,9 +80,6 @@ proof fn blend_dips_little(
     >= limit * square(way.whole)
 
   spec rest = way.whole - way.part
-  scaling_keeps_order(limit + spare, first, way.whole * rest)
-  scaling_keeps_order(limit + spare, last, way.whole * way.part)
-  scaling_keeps_order(step, 4 * spare, way.part * rest)
   scaling_keeps_order(0, square(way.part - rest), spare)
 }
 
@@ -135,29 +133,23 @@ pub proof fn edge_keeps_away(
       == distance_squared(point, start) * whole
         - along * (2 * way.whole * way.part)
         + edge * square(way.part)
-    scaling_keeps_order(limit_squared, distance_squared(point, start), whole)
-    scaling_keeps_order(along, 0, 2 * way.whole * way.part)
     scaling_keeps_order(0, edge, square(way.part))
   } else if along >= edge {
     prove actual
       == distance_squared(point, end) * whole
         + (along - edge) * (2 * way.whole * rest)
         + edge * square(rest)
-    scaling_keeps_order(limit_squared, distance_squared(point, end), whole)
     scaling_keeps_order(0, along - edge, 2 * way.whole * rest)
     scaling_keeps_order(0, edge, square(rest))
   } else {
     spec across = square(cross(start, end, point))
-    prove actual * edge == across * whole + square(along * way.whole - edge * way.part)
     foot_is_nearest(actual, edge, across, whole, along * way.whole - edge * way.part, limit_squared)
   }
 }
 
+// By Pythagoras, no spot on an edge is nearer than the foot of the perpendicular.
 proof fn foot_is_nearest(actual: Int, edge: Int, across: Int, whole: Int, slide: Int, limit: Int) {
   require actual * edge == across * whole + square(slide)
   require edge > 0, whole >= 0, across >= limit * edge
   claim actual >= limit * whole
-
-  scaling_keeps_order(limit * edge, across, whole)
-  if actual < limit * whole { scaling_keeps_order(actual + 1, limit * whole, edge) }
 }
