@@ -1,5 +1,6 @@
 import vectors { vec2 }
 import ./palette { Palette }
+import ./prints { card, crossings, print_of }
 
 test "two pens share a ruled page, and each goes back and forth" {
   plot = Plot(Design {
@@ -22,4 +23,18 @@ test "two pens share a ruled page, and each goes back and forth" {
     "red: 3 lines, 3.00 m drawn, 0.09 m of travel",
     "blue: 2 lines, 2.00 m drawn, 0.07 m of travel",
   ]
+}
+
+// Shapes with a flat side to the left, and the x that's 10 mm in front of it.
+table FlatSide | shape: Str                    | front: Int {
+  box          | "box 70 44 140 104"           | 60
+  bar          | "bar 105 44 105 104 radius 5" | 90
+  triangle     | "polygon 70 44 140 74 70 104" | 60
+}
+
+test "the pens take turns in front of a flat side" {
+  flat = each(FlatSide.all)
+  lines = crossings(print_of("{card}drift 0\n{flat.shape}"), :upright(flat.front))
+  expect lines.size > 60
+  expect lines.chunks_by(line => line.pen).map(band => band.size).max() is some(1..=4)
 }
