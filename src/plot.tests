@@ -1,6 +1,6 @@
 import vectors { vec2 }
 import ./palette { Palette }
-import ./prints { card, crossings, print_of }
+import ./prints { Flow, Ruler, Shape, card, crossings, print_of, small_page, widest_band }
 
 test "two pens share a ruled page, and each goes back and forth" {
   plot = Plot(Design {
@@ -37,4 +37,30 @@ test "the pens take turns in front of a flat side" {
   lines = crossings(print_of("{card}drift 0\n{flat.shape}"), :upright(flat.front))
   expect lines.size > 60
   expect lines.chunks_by(line => line.pen).map(band => band.size).max() is some(1..=4)
+}
+
+type NarrowBand = Int where 1 <= it <= 4
+type Bands = List<NarrowBand> where 2 <= it.size <= 3
+
+fn expect_turns(design: Str, bands: [NarrowBand]) {
+  pens = List.filled_by(bands.size, pen => "pen p{pen} #000 band {bands[pen]}\n")
+  plot = print_of(small_page + design + pens.join(""))
+  for at in 20..=100 by 10 {
+    for ruler in [Ruler.upright(at), Ruler.level(at)] {
+      for pen, band in bands { expect widest_band(plot, ruler, pen) <= band + 2 }
+    }
+  }
+}
+
+test "around any shape, a band is at most two lines too wide" (
+  shape: Shape,
+  flow: Flow,
+  bands: Bands,
+) {
+  expect_turns(shape.line() + flow.line(), bands)
+}
+
+test "the pens take turns on lines that all start at an obstacle" {
+  shape = each("circle 60 60 radius 20", "box 35 45 85 75")
+  expect_turns("source 60 60 radius 20\n{shape}\n", [1, 1])
 }

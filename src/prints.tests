@@ -49,3 +49,70 @@ pub fn crossings(plot: Plot, ruler: Ruler) -> List<Crossing> {
 
   found.sorted_by(crossing => crossing.along)
 }
+
+// The most neighbouring lines on the ruler that share a pen. Lines that slant aren't counted, since
+// the ruler may meet them one after another and not side by side, and nor are those across a shape.
+pub fn widest_band(plot: Plot, ruler: Ruler, pen: Size) -> Int {
+  var widest = 0, width = 0, last = 0.0
+  for line in crossings(plot, ruler) {
+    if line.along - last > 3.5 { width = 0 }
+    width = if line.pen == pen and line.degrees.abs() < 30.0 { width + 1 } else { 0 }
+    widest = max(widest, width)
+    last = line.along
+  }
+
+  widest
+}
+
+// Designs to draw at random. A shape is in the middle of this page, and well inside its margin.
+pub const small_page = "page 120 120\nmargin 5\n"
+
+pub type Degrees = Int where 0 <= it < 360
+pub type Reach = Int where 1 <= it <= 25
+
+pub table Rim | millimetres: Int {
+  sharp       | 0
+  slight      | 1
+  thick       | 8
+}
+
+// A polygon's corners are on an ellipse, so it's convex.
+pub type Form = circle | box | bar(Degrees) | polygon(Degrees, Degrees, Degrees, FewDegrees)
+pub type FewDegrees = List<Degrees> where it.size <= 5
+pub data Shape { form: Form, wide: Reach, tall: Reach, rim: Rim, is_reversed: Bool }
+
+fn place_at(angle: Degrees, wide: Int, tall: Int) -> Text {
+  radians = F64(angle).to_radians()
+  x = 60.0 + F64(wide) * radians.cos()
+  y = 60.0 + F64(tall) * radians.sin()
+  "{x.to_fixed(3)} {y.to_fixed(3)}"
+}
+
+pub fn Shape.line(self) -> Text {
+  rim = @rim.millimetres
+  match @form {
+    :circle => "circle 60 60 radius {@wide}\n"
+    :box => "box {60 - @wide} {60 - @tall} {60 + @wide} {60 + @tall} rim {rim}\n"
+    :bar(angle) => {
+      ends = [angle, (angle + 180) % 360].map(end => place_at(end, @wide, @tall))
+      "bar {ends.join(" ")} radius {rim}\n"
+    }
+    :polygon(first, second, third, more) => {
+      var angles = (more + [first, second, third]).sorted()
+      if @is_reversed { angles.reverse() }
+      "polygon {angles.map(angle => place_at(angle, @wide, @tall)).join(" ")} rim {rim}\n"
+    }
+  }
+}
+
+// An eddy is outside the shape, in the given direction from it.
+pub type Flow = drift(Degrees) | whirl(Degrees) | source(Degrees) | sink(Degrees)
+
+pub fn Flow.line(self) -> Text {
+  match self {
+    :drift(angle) => "drift {angle}\n"
+    :whirl(angle) => "whirl {place_at(angle, 50, 50)} radius 20\n"
+    :source(angle) => "source {place_at(angle, 50, 50)} radius 20\n"
+    :sink(angle) => "sink {place_at(angle, 50, 50)} radius 20\n"
+  }
+}
