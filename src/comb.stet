@@ -6,6 +6,7 @@ import ./geometry { Point, path_length }
 import ./grid { Grid, Radius }
 import ./sheet { Line, Sheet }
 import ./tracer { Tracer }
+import ./turns
 
 type Comb {
   tracer: Tracer,
@@ -31,6 +32,14 @@ pub fn comb(design: Design) -> Sheet {
     first_new = sheet.lines.size
     comb.try_seed(edit sheet, seed, 0)
     comb.spread(edit sheet, first_new)
+  }
+
+  // The lines along the obstacles started beside no other, and the flow spreads widely where it
+  // parts, so there the ranks that lines started with don't make the pens take turns.
+  if not design.obstacles.is_empty() and design.palette.has_turns() {
+    for line, rank in turns.ranks(sheet.lines, design.palette, design.spacing) {
+      sheet.set_rank(line, rank)
+    }
   }
 
   sheet

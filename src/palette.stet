@@ -29,18 +29,32 @@ fn Dye.stains(self, line: Line) -> Bool {
   line.points.any(point => distance_squared(point, @center) <= @radius * @radius)
 }
 
+pub fn Palette.has_turns(self) -> Bool { @pens.count(pen => pen.band > 0) > 1 }
+
+// A pen's turn covers `band` ranks, from `first` on.
+pub data Turn { pen: Size, first: Int, band: Band }
+
+pub fn Palette.turn_at(self, rank: Int) -> Turn {
+  claim result.pen < @pens.size
+
+  var into = rank.floor_mod(@pens.sum(pen => Int(pen.band)))
+  for index, pen in @pens {
+    if into < pen.band {
+      return Turn { pen: index, first: rank - into, band: pen.band }
+    }
+
+    into -= pen.band
+  }
+
+  panic("a remainder is less than the sum of the bands")
+}
+
 pub fn Palette.pen_for(self, line: Line) -> Size {
   claim result < @pens.size
 
   if @dyes.last_where(dye => dye.stains(line)) is some(dye) { return dye.pen }
 
-  var turn = line.rank.floor_mod(@pens.sum(pen => Int(pen.band)))
-  for index, pen in @pens {
-    if turn < pen.band { return index }
-    turn -= pen.band
-  }
-
-  panic("a turn is less than the sum of the bands")
+  @turn_at(line.rank).pen
 }
 
 // For each pen, the indexes of the lines that it draws.

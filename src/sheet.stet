@@ -15,8 +15,7 @@ pub data Rules {
   half_step: Length,  // A line's points are at most twice this far from one to the next.
 }
 
-// `rank` counts lines across the flow. It's one more or one less than that of the line that this
-// one started beside.
+// `rank` counts lines across the flow. It's usually one more or one less than a neighbour's.
 pub data Line { points: List<Point>, rank: Int = 0 }
 
 // How far the points of separate lines must be from each other. It's a little over the gap, since
@@ -113,6 +112,13 @@ pub fn Sheet.add(edit self, line: Line) -> Bool {
   @ink.add_all(line.points)
   @lines.push(line)
   true
+}
+
+pub fn Sheet.set_rank(edit self, line: Size, rank: Int) {
+  require line < @lines.size
+  claim @rules == old @rules and @lines.size == old @lines.size
+
+  @lines[line].rank = rank
 }
 
 // A place where the pen touches the paper: some of the way to a line's point from the one before.

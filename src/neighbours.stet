@@ -1,0 +1,110 @@
+// Which lines lie side by side in a finished print, and where.
+import ./geometry { Point, Vector }
+import ./sheet { Line }
+
+// A place on a line. `beside` has the nearest station across the flow on each side, if there's one.
+// Side 1 is the one that `heading.perpendicular()` points to, and side 0 is the other.
+data Station { line: Size, place: Vector, heading: Vector, beside: [Size?; 2] = [none, none] }
+
+// A line's stations run from its own start to the next line's.
+pub type Neighbours { stations: List<Station>, starts: List<Size> }
+
+pub fn Neighbours.new(lines: [Line], spacing: Int) -> Neighbours {
+  var stations = List<Station>(), starts: List<Size> = [0]
+  for index, line in lines {
+    stations.append(stations_along(line.points, index, F64(spacing)))
+    starts.push(stations.size)
+  }
+
+  reach = 5 * spacing / 2  // Any wider space would have had a line started in it.
+  var cells = Map<(Int, Int), List<Size>>()
+  for index, station in stations {
+    cells.get_or_insert(cell_of(station.place, reach), []).push(index)
+  }
+
+  for index in 0..stations.size {
+    station = stations[index]
+    (column, row) = cell_of(station.place, reach)
+    var nearest = [F64(reach); 2], beside: [Size?; 2] = [none, none]
+    for x in column - 1..=column + 1 {
+      for y in row - 1..=row + 1 {
+        for other in (cells.get((x, y)) else continue) {
+          offset = stations[other].place - station.place
+          across = station.heading.cross(offset)
+          side = if across > 0.0 { 1 } else { 0 }
+
+          // Stations are up to a spacing apart, so a line that passes by has one this near to
+          // level.
+          is_level = station.heading.dot(offset).abs() < 0.6 * F64(spacing)
+          if is_level and across.abs() < nearest[side] and stations[other].line != station.line {
+            nearest[side] = across.abs()
+            beside[side] = other
+          }
+        }
+      }
+    }
+
+    stations[index].beside = beside
+  }
+
+  Neighbours { stations, starts }
+}
+
+fn cell_of(place: Vector, size: Int) -> (Int, Int) {
+  point = Point.nearest(place) else panic("a line is on the page")
+  (point.x / size, point.y / size)
+}
+
+// Stations at both ends of a line, and no more than `interval` apart.
+fn stations_along(points: [Point], line: Size, interval: F64) -> List<Station> {
+  var stations = List<Station>()
+  for i in 1..points.size {
+    start = points[i - 1].vector()
+    end = points[i].vector()
+    heading = (end - start).normalize_or_zero()
+    is_due = stations.last().map(last => (end - last.place).length() > interval) else true
+    if is_due { stations.push(Station { line, place: start, heading }) }
+    if i == points.size - 1 { stations.push(Station { line, place: end, heading }) }
+  }
+
+  stations
+}
+
+// Another line, and which side it's on, as 1 or -1.
+pub data Contact { line: Size, side: Int }
+
+// A line's neighbours. Each is listed once for every station at which it's the nearest.
+pub fn Neighbours.of(self, line: Size) -> List<Contact> {
+  var contacts = List<Contact>()
+  for station in @stations[@starts[line]..@starts[line + 1]] {
+    for side, beside in station.beside {
+      other = beside else continue
+      contacts.push(Contact { line: @stations[other].line, side: 2 * side - 1 })
+    }
+  }
+
+  contacts
+}
+
+// The most lines that lie side by side anywhere along `line`, counting it and those that are alike.
+// Lines can go right around a source, so no more than `limit` are counted on each side.
+pub fn Neighbours.widest_run(self, line: Size, limit: Int, is_alike: fn(Size) -> Bool) -> Int {
+  var widest = 1
+  for start in @starts[line]..@starts[line + 1] {
+    var width = 1
+    for first_side in 0..2 {
+      var at = start, side = first_side
+      for _ in 0..limit {
+        next = @stations[at].beside[side] else break
+        if not is_alike(@stations[next].line) { break }
+        if @stations[at].heading.dot(@stations[next].heading) < 0.0 { side = 1 - side }
+        at = next
+        width += 1
+      }
+    }
+
+    widest = max(widest, width)
+  }
+
+  widest
+}
