@@ -60,3 +60,25 @@ test "a run that's refused says why, and changes no file" with scenarios {
 test "whatever fails, the saved print is the old one or the new one" with scenarios {
   with_tool(() => check_all_or_nothing("tiny -o old.svg"))
 }
+
+test "a downward drift with no obstacle gives this exact print" with scenarios {
+  with_tool(() => {
+    result = run_command("", input: "page 5 4\nmargin 1\nspacing 4\nmin-length 1\ndrift 90\n")
+    expect result.exit_code == 0
+    expect result.stdout == """
+      <svg xmlns="http://www.w3.org/2000/svg" xmlns:inkscape="http://www.inkscape.org/namespaces/inkscape" width="5mm" height="4mm" viewBox="0 0 5 4">
+      <g id="pen1" inkscape:groupmode="layer" inkscape:label="1 black" fill="none" stroke="#000" stroke-width="0.3" stroke-linecap="round" stroke-linejoin="round">
+      <polyline points="2.5,1.044 2.5,1.522 2.5,2 2.5,2.478 2.5,2.956"/>
+      </g>
+      </svg>
+
+      """
+  })
+}
+
+test "no line fits on a page that a box covers" with scenarios {
+  with_tool(() => {
+    result = run_command("", input: "page 210 148\nmargin 10\ndrift 0\nbox 0 0 210 148\n")
+    expect result.exit_code == 1 and result.stdout == "" and result.stderr.contains("fits")
+  })
+}

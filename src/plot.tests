@@ -1,6 +1,9 @@
 import vectors { vec2 }
 import ./palette { Palette }
-import ./prints { Flow, Ruler, Shape, card, crossings, print_of, small_page, widest_band }
+import ./prints {
+  Flow, Ruler, Shape, card, crossings, has_ink_near, head_on_ends, print_of, small_page,
+  widest_band,
+}
 
 test "two pens share a ruled page, and each goes back and forth" {
   plot = Plot(Design {
@@ -63,4 +66,25 @@ test "around any shape, a band is at most two lines too wide" (
 test "the pens take turns on lines that all start at an obstacle" {
   shape = each("circle 60 60 radius 20", "box 35 45 85 75")
   expect_turns("source 60 60 radius 20\n{shape}\n", [1, 1])
+}
+
+test "the flow parts in front of a flat side" {
+  flat = each(FlatSide.all)
+  plot = print_of("{card}drift 0\n{flat.shape}")
+  expect head_on_ends(plot) <= 6
+
+  y = each(50.0, 60.0, 88.0, 98.0)
+  line = crossings(plot, :upright(flat.front)).min_by(line => (line.along - y).abs())
+    else panic("no line crosses")
+  if y < 74.0 { expect line.degrees <= -10.0 } else { expect line.degrees >= 10.0 }
+}
+
+test "a downward drift and a source go around a box too" {
+  flow = each("drift 90", "source 25 74 radius 30")
+  expect head_on_ends(print_of("page 210 148\nmargin 10\n{flow}\nbox 70 44 140 104")) <= 6
+}
+
+test "a cup that opens toward the flow is filled" {
+  plot = print_of("{card}drift 0\npolygon 70 44 140 44 140 104 70 104 70 94 125 94 125 54 70 54")
+  expect has_ink_near(plot, 85, 74) and has_ink_near(plot, 100, 64) and has_ink_near(plot, 100, 84)
 }

@@ -1,8 +1,10 @@
 // Helpers that measure a finished print, as someone would with a ruler.
 import vectors { vec2 }
-import ./geometry { Point, Vector }
+import ./geometry { Point, Vector, distance }
+import ./obstacle { Obstacle }
 import ./parser
 import ./plot { Plot }
+import ./sheet { Line }
 
 pub fn print_of(design: Str) -> Plot {
   Plot(parser.parse(design) catch e { panic("{e.message}") })
@@ -62,6 +64,41 @@ pub fn widest_band(plot: Plot, ruler: Ruler, pen: Size) -> Int {
   }
 
   widest
+}
+
+// The ends that are within 2 mm of an outline, and point within 45 degrees of straight at it.
+pub fn head_on_ends(plot: Plot) -> Int {
+  var count = 0
+  for Line { points, .. } in plot.sheet.lines {
+    last = points.size - 1
+    if points[0] == points[last] { continue }
+    for (end, before) in [(points[0], points[1]), (points[last], points[last - 1])] {
+      heading = (end.vector() - before.vector()).normalize_or_zero()
+      for obstacle in plot.sheet.rules.obstacles {
+        way = way_to_edges(end.vector(), obstacle)
+        is_near = way.length() - F64(obstacle.rim) <= 2000.0
+        if is_near and heading.dot(way.normalize_or_zero()) >= 0.707 { count += 1 }
+      }
+    }
+  }
+
+  count
+}
+
+fn way_to_edges(place: Vector, obstacle: Obstacle) -> Vector {
+  ways = List.filled_by(obstacle.corners.size, edge => {
+    start = obstacle.corners[edge].vector()
+    span = obstacle.edge_end(edge).vector() - start
+    start + span * (span.dot(place - start) / max(span.dot(span), 1.0)).clamp(0.0, 1.0) - place
+  })
+
+  ways.min_by(way => way.length()) else panic("an obstacle has a corner")
+}
+
+// Whether there's ink within 3 mm of a place, which is in millimetres.
+pub fn has_ink_near(plot: Plot, x: Int, y: Int) -> Bool {
+  place = Point { x: 1000 * x, y: 1000 * y }
+  plot.sheet.lines.any(line => line.points.any(point => distance(point, place) <= 3000))
 }
 
 // Designs to draw at random. A shape is in the middle of this page, and well inside its margin.
