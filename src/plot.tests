@@ -1,7 +1,7 @@
 import vectors { vec2 }
 import ./palette { Palette }
 import ./prints {
-  Flow, Ruler, Shape, card, crossings, has_ink_near, head_on_ends, print_of, small_page,
+  Flow, Rim, Ruler, Shape, card, crossings, has_ink_near, head_on_ends, print_of, small_page,
   widest_band,
 }
 
@@ -87,4 +87,38 @@ test "a downward drift and a source go around a box too" {
 test "a cup that opens toward the flow is filled" {
   plot = print_of("{card}drift 0\npolygon 70 44 140 44 140 104 70 104 70 94 125 94 125 54 70 54")
   expect has_ink_near(plot, 85, 74) and has_ink_near(plot, 100, 64) and has_ink_near(plot, 100, 84)
+}
+
+test "any flow goes around any convex shape" (shape: Shape, flow: Flow) {
+  expect head_on_ends(print_of(small_page + shape.line() + flow.line())) <= 6
+}
+
+test "a drift goes around a flat side that's square to it, whichever way it faces" {
+  angle = 15 * each(0..24)
+  bar = Shape {
+    form: :bar((angle + 90) % 360),
+    wide: 25,
+    tall: 25,
+    rim: each(Rim.all),
+    is_reversed: false,
+  }
+
+  expect head_on_ends(print_of("{small_page}{bar.line()}drift {angle}")) <= 6
+}
+
+test "the flow parts at each of two boxes that face each other" {
+  plot = print_of("{card}drift 0\nbox 50 44 90 104\nbox {each(102, 115)} 44 155 104")
+  expect head_on_ends(plot) <= 12
+}
+
+test "the paper is filled in a narrow notch, and between boxes that nearly touch" {
+  width = each(4, 6, 10)
+  right = 100 + width
+  shapes = each(
+    "box 60 44 100 104\nbox {right} 44 150 104",
+    "polygon 60 44 100 44 100 96 {right} 96 {right} 44 150 44 150 104 60 104",
+  )
+
+  plot = print_of("{card}drift {each(0, 30, 90)}\n{shapes}")
+  for y in 46..=92 by 2 { expect has_ink_near(plot, 100 + width / 2, y) }
 }
