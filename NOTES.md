@@ -1,18 +1,19 @@
 # Notes
 
 ## Open questions
-- Is the gap between the lines' centres, or between the edges of their ink? We measure between
-  centres, so a pen that's wider than the gap will touch its neighbour.
-- Should an obstacle's outline be drawn? We leave it as bare paper, since an outline would be a line
-  on the obstacle, and closer than the gap to the lines beside it.
+- Should the limit of six head-on ends scale with the spacing? It's measured within a fixed 2 mm, and
+  a finer print has more lines there, where the flow parts. We hold to it at ordinary spacings. At
+  0.3 mm, a few prints have up to nine.
 
 ## Rules that must always hold
-1. Two separate lines never come closer than the gap, anywhere along them, whatever their pens.
+1. Two separate lines never come closer than the gap, anywhere along them, whatever their pens. The
+   gap is measured between their centres.
 2. No line enters an obstacle.
 3. No line is shorter than the minimum length.
 4. Every accepted line is drawn exactly once, in exactly one pen's layer.
 5. The pen stays on the page, inside the margin.
 6. The same design always gives the same print.
+7. Lines part and go around an obstacle, whichever way it faces.
 
 ## Other rules
 - Lengths are rounded to a thousandth of a millimetre as they're read. They go up to 10 m, which
@@ -21,6 +22,13 @@
 - A gap that's very near the spacing widens the spacing by up to about 7%, or no line could start.
 - A line also ends before it crowds itself, or turns more tightly than a circle whose diameter is
   the spacing. One that comes back to its start is closed into a ring.
+- An obstacle's outline isn't drawn.
+- One box, bar or convex polygon that's well inside the margin, in a drift at any angle, has at most
+  six head-on line ends: those within 2 mm of it that point within 45 degrees of straight at it.
+- In a notch, or between shapes that touch or nearly touch, lines may end where they must, but the
+  paper is still filled. In a deep notch, the flow doubles back as a backwater.
+- A whirl that's inside a box, a bar or a polygon rings the whole shape, and a source there flows out
+  of all its sides. One that's in a notch slides along the walls, but isn't steered around obstacles.
 - Shapes may overlap, or lie off the page. A polygon that crosses itself is solid wherever its
   outline goes around.
 - With an obstacle on the page, a band that would get more than one line too wide is broken up by

@@ -38,7 +38,8 @@ brackets may be left out. A `#` begins a comment, if it starts the line or stand
 | `dye X Y radius R pen NAME` | Gives a pen that's named above to every line that passes through this circle | |
 
 A whirl or a source has its strength at its radius, so that's about where it gives way to a drift of
-the same strength.
+the same strength. The flow parts in front of an obstacle, runs along its sides and closes behind it.
+The pens take turns there too, though where lines start and end, a band may be a line or two wider.
 
 ## What's proved
 Every line is checked before it's accepted, and one that fails is left out. That check is proved to
@@ -52,6 +53,7 @@ It's also proved that **every accepted line is drawn exactly once, in exactly on
 however the strokes are reordered, and that the layers hold nothing else.
 
 ## What's only tested
-Reading the design, the shape of the flow, that the page is filled, which pen gets a line, that travel
-is short, that the same design gives the same print, and writing the SVG. test/audit.py measures the
-rules above again on the SVG files of the sample designs and 60 random ones.
+Reading the design, the shape of the flow and that it goes around obstacles, that the page is filled,
+which pen gets a line and how wide the bands are, that travel is short, that the same design gives the
+same print, and writing the SVG. test/audit.py measures the rules above again on the SVG files of the
+sample designs and 60 random ones.

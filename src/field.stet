@@ -2,8 +2,9 @@
 import math { tau }
 import random
 import vectors { vec2 }
-import ./geometry { Point, Vector }
+import ./geometry { Point, Vector, mirror }
 import ./obstacle { Obstacle }
+import ./outline { Outline }
 import ./sheet { PositiveLength }
 
 // A whirl, a source, or a mix of both. `spin` is how hard it turns the flow clockwise at its
@@ -50,21 +51,6 @@ pub fn Grain.waves(self, edit rng: random.Rng) -> List<Wave> {
 
 fn Wave.flow_at(self, place: Vector) -> Vector { @flow * (@frequency.dot(place) + @phase).sin() }
 
-data Edge { start: Vector, span: Vector }
-
-// An obstacle, as the flow feels it. `size` is the radius of a circle with as long an outline.
-data Bank { edges: List<Edge>, rim: F64, size: F64 }
-
-fn Bank.new(obstacle: Obstacle, standoff: F64) -> Bank {
-  edges = List.filled_by(obstacle.corners.size, edge => {
-    start = obstacle.corners[edge].vector()
-    Edge { start, span: obstacle.edge_end(edge).vector() - start }
-  })
-
-  rim = F64(obstacle.rim) + standoff
-  Bank { size: rim + edges.sum(edge => edge.span.length()) / tau, edges, rim }
-}
-
 // How much harder it is to flow in each direction, as a symmetric matrix.
 data Drag { xx: F64 = 0.0, xy: F64 = 0.0, yy: F64 = 0.0 }
 
@@ -87,44 +73,78 @@ fn Drag.bend(self, flow: Vector) -> Vector {
   vec2((1.0 + @yy) * flow.x - @xy * flow.y, (1.0 + @xx) * flow.y - @xy * flow.x)
 }
 
-// A bank resists flow toward or away from it, more and more as it gets nearer. Around a circle,
-// that gives exactly the paths of an ideal fluid. A polygon's edges are blended by how near they
-// are, so that the flow has no crease where one takes over from another.
-fn Bank.add_drag(self, place: Vector, edit drag: Drag) {
+// The size of the factor that `bend` leaves in its result.
+fn Drag.factor(self) -> F64 { ((1.0 + @xx) * (1.0 + @yy) - @xy * @xy).abs() }
+
+// Adds the drag that takes a flow f to a multiple of f - squeeze * mirror(f). Returns how many
+// times harder that makes it to flow toward the obstacle than past it. That's negative deep in a
+// notch, where the flow doubles back as a backwater.
+fn Drag.add_squeeze(edit self, squeeze: Vector) -> F64 {
+  amount = squeeze.length()
+  weight = 1.0 / (1.0 - amount)
+  @add(Drag { xx: amount + squeeze.x, xy: squeeze.y, yy: amount - squeeze.x }, weight)
+  (1.0 + amount) * weight
+}
+
+// A wall resists flow toward or away from it, more and more as it gets nearer. Around a circle,
+// that gives exactly the paths of an ideal fluid, but it doesn't part a flow at a flat side. Edges
+// are blended by how near they are, so there's no crease where one takes over from another.
+fn Drag.add_wall(edit self, outline: Outline, place: Vector) {
   var blend = Drag {}, total_weight = 0.0, nearest = F64.infinity()
-  for edge in @edges {
-    offset = place - edge.start
-    span_squared = edge.span.length_squared()
-    way = if span_squared > 0.0 {
-      (offset.dot(edge.span) / span_squared).clamp(0.0, 1.0)
-    } else {
-      0.0
-    }
+  for edge in outline.edges {
+    away = edge.offset_to(place)
 
-    away = offset - edge.span * way
-
-    // A step's trial places may be on or in the bank. They count as a micrometre outside it.
+    // A step's trial places may be on or in the wall. They count as a micrometre outside it.
     distance = max(away.length(), 1.0)
-    depth = max(distance - @rim, 1.0)
+    depth = max(distance - outline.rim, 1.0)
     weight = 1.0 / depth.powi(4)
     blend.add(Drag.along(away / distance), weight)
     total_weight += weight
     nearest = min(nearest, depth)
   }
 
-  drag.add(blend, 2.0 * @size * @size / (nearest * (nearest + 2.0 * @size)) / total_weight)
+  size = outline.size
+  @add(blend, 2.0 * size * size / (nearest * (nearest + 2.0 * size)) / total_weight)
 }
 
-// Places that are `offset` from the bank, about `interval` apart. Some are inside another part of
-// it.
-fn Bank.shore(self, offset: F64, interval: F64) -> List<Vector> {
-  reach = @rim + offset
+// An obstacle that isn't a circle. `eddy_shifts` has the outline's `shift` of each eddy's center.
+data Bank { outline: Outline, eddy_shifts: List<Vector> }
+
+fn Bank.new(take outline: Outline, eddies: [Eddy]) -> Bank {
+  eddy_shifts = eddies.map(eddy => {
+    center = eddy.center.vector()
+
+    // An eddy that's inside the obstacle acts from its middle, so a whirl there rings it.
+    if outline.covers(eddy.center) { return outline.middle - center }
+    outline.shift(center, outline.view_from(center))
+  })
+
+  Bank { outline, eddy_shifts }
+}
+
+// A bank has its full effect within four times its size, which takes in all of its outline. The
+// effect is slight by then, and fades to 0 at twice as far, so that distant banks cost no time.
+fn Bank.sway_at(self, place: Vector) -> F64 {
+  reach = 4.0 * @outline.size
+  distance_squared = (place - @outline.middle).length_squared()
+  if distance_squared <= reach * reach { return 1.0 }
+
+  way = max(2.0 - distance_squared.sqrt() / reach, 0.0)
+  way * way * (3.0 - 2.0 * way)
+}
+
+const no_turn = vec2(1.0, 0.0)
+
+// Places that are `offset` from the outline, about `interval` apart. Some are inside another part
+// of it.
+fn shore(outline: Outline, offset: F64, interval: F64) -> List<Vector> {
+  reach = outline.rim + offset
   var places = List<Vector>()
-  for edge in @edges {
-    aside = edge.span.normalize_or_zero().perpendicular() * reach
-    for way in fractions(edge.span.length() / interval) {
-      places.push(edge.start + edge.span * way + aside)
-      places.push(edge.start + edge.span * way - aside)
+  for edge in outline.edges {
+    aside = edge.heading.perpendicular() * reach
+    for way in fractions(edge.length / interval) {
+      places.push(edge.start + edge.heading * (edge.length * way) + aside)
+      places.push(edge.start + edge.heading * (edge.length * way) - aside)
     }
 
     for way in fractions(tau * reach / interval) {
@@ -141,7 +161,16 @@ fn fractions(count: F64) -> List<F64> {
   List.filled_by(parts, i => (F64(i) + 0.5) / F64(parts))
 }
 
-pub type Field { drift: Vector, eddies: List<Eddy>, waves: List<Wave>, banks: List<Bank> }
+pub type Field {
+  drift: Vector,
+  eddies: List<Eddy>,
+  // Eddies that are in a notch, where a bank's view would distort them beyond recognition.
+  // They only feel the drag of the walls.
+  sheltered_eddies: List<Eddy>,
+  waves: List<Wave>,
+  circles: List<Outline>,
+  banks: List<Bank>,
+}
 
 // The flow runs along a course that's `standoff` outside each obstacle.
 pub fn Field.new(
@@ -151,19 +180,96 @@ pub fn Field.new(
   standoff: F64,
   waves: [Wave] = [],
 ) -> Field {
-  Field { drift, eddies, waves, banks: obstacles.map(obstacle => Bank(obstacle, standoff)) }
+  outlines = obstacles.map(obstacle => Outline(obstacle, standoff))
+  others = outlines.filter(outline => not outline.is_circle())
+  var open_eddies = List<Eddy>(), sheltered_eddies = List<Eddy>()
+  for eddy in eddies {
+    is_sheltered = others.any(outline => outline.shelters(eddy.center))
+    if is_sheltered { sheltered_eddies.push(eddy) } else { open_eddies.push(eddy) }
+  }
+
+  Field {
+    drift,
+    banks: others.map(outline => Bank(outline, open_eddies)),
+    circles: outlines.filter(outline => outline.is_circle()),
+    eddies: open_eddies,
+    sheltered_eddies,
+    waves,
+  }
+}
+
+// Whether there's an obstacle that isn't a circle, which makes `direction_at` much slower.
+pub fn Field.has_banks(self) -> Bool { not @banks.is_empty() }
+
+// A bank's `shift` of a place, and its weight in the blend.
+data Shift { bank: Size, offset: Vector, weight: F64 }
+
+// What the obstacles do to the flow at one place. They turn it, and then they drag on it.
+//
+// The banks' turns are blended by how hard each drags, so on its own outline a bank has the only
+// say. Otherwise two that face each other would cancel out, and the flow would part at neither.
+data Steering { turn: Vector, drag: Drag, shifts: List<Shift>, total_weight: F64 }
+
+fn Field.steering_at(self, place: Vector) -> Steering {
+  var drag = Drag {}
+  for circle in @circles { drag.add_wall(circle, place) }
+
+  var turning = vec2(0.0, 0.0), sign = 1.0, shifts = List<Shift>(), total_weight = 1.0
+  for index, bank in @banks {
+    sway = bank.sway_at(place)
+    if sway == 0.0 { continue }
+
+    view = bank.outline.view_from(place)
+    resistance = drag.add_squeeze(view.squeeze * sway)
+    if resistance < 0.0 { sign = -sign }  // So is the factor that `bend` leaves.
+
+    weight = resistance.abs() * sway
+    turning += (view.turn - no_turn) * weight
+    total_weight += resistance.abs() - 1.0
+    if not @eddies.is_empty() {
+      shifts.push(Shift { bank: index, offset: bank.outline.shift(place, view), weight })
+    }
+  }
+
+  Steering { turn: (no_turn + turning / total_weight) * sign, drag, shifts, total_weight }
+}
+
+// An eddy's flow, as it would run if the banks were circles. If it weren't turned like this, a
+// whirl beside a bank would be a spiral, and a source's flow wouldn't close behind one.
+fn Field.eddy_flow_at(self, eddy: Size, place: Vector, steering: Steering) -> Vector {
+  flow = @eddies[eddy].flow_at(place)
+  if steering.shifts.is_empty() { return flow }
+
+  offset = place - @eddies[eddy].center.vector()
+  var shifted = offset * steering.total_weight
+  for shift in steering.shifts {
+    shifted += (shift.offset - @banks[shift.bank].eddy_shifts[eddy]) * shift.weight
+  }
+
+  flow.rotate(shifted.rotate(mirror(offset)).normalize_or_zero())
+}
+
+fn Field.sheltered_flow_at(self, place: Vector) -> Vector {
+  var flow = vec2(0.0, 0.0), drag = Drag {}
+  for eddy in @sheltered_eddies { flow += eddy.flow_at(place) }
+  for circle in @circles { drag.add_wall(circle, place) }
+  for bank in @banks { drag.add_wall(bank.outline, place) }
+  drag.bend(flow) / drag.factor()
 }
 
 // Returns a vector of length 1, or none where the flow is still.
 pub fn Field.direction_at(self, place: Vector) -> Vector? {
-  var flow = @drift, drag = Drag {}
-  for eddy in @eddies { flow += eddy.flow_at(place) }
+  steering = @steering_at(place)
+  var flow = @drift
+  for eddy in 0..@eddies.size { flow += @eddy_flow_at(eddy, place, steering) }
   for wave in @waves { flow += wave.flow_at(place) }
-  for bank in @banks { bank.add_drag(place, edit drag) }
-  drag.bend(flow).normalize()
+  flow = steering.drag.bend(flow.rotate(steering.turn))
+  if not @sheltered_eddies.is_empty() { flow += @sheltered_flow_at(place) * steering.drag.factor() }
+  flow.normalize()
 }
 
 // Places from which a line would run close along an obstacle, about `spacing` apart.
 pub fn Field.shores(self, spacing: F64) -> List<Vector> {
-  @banks.flat_map(bank => bank.shore(spacing / 16.0, spacing))
+  outlines = @circles + @banks.map(bank => bank.outline)
+  outlines.flat_map(outline => shore(outline, spacing / 16.0, spacing))
 }

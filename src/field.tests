@@ -42,3 +42,20 @@ test "a light grain makes the drift wander both ways, but never turns it back" (
   expect headings.all(heading => heading.x > 0.5)
   expect headings.any(heading => heading.y > 0.05) and headings.any(heading => heading.y < -0.05)
 }
+
+test "a source's flow closes behind a bar that's close in front of it" {
+  bar = Obstacle { corners: [Point { x: 0, y: -30_000 }, Point { x: 0, y: 30_000 }], rim: 2000 }
+  source = Eddy { center: Point { x: -15_000, y: 0 }, radius: 30_000, outflow: 1.0 }
+  field = Field(still, [source], [bar], 0.0)
+  y = each(-25_000.0, -5000.0, 5000.0, 25_000.0)
+  expect field.direction_at(vec2(-2500.0, y)) is some(front) and front.y * y > 0.0
+  expect field.direction_at(vec2(2500.0, y)) is some(behind) and behind.y * y < 0.0
+}
+
+test "a lone circle only drags on a whirl's flow, and doesn't turn it" {
+  whirl = Eddy { center: Point { x: -2000, y: -2000 }, radius: 1000, spin: 1.0 }
+  field = Field(still, [whirl], [Obstacle { corners: [origin], rim: 1000 }], 0.0)
+
+  // The whirl alone flows along (-1, 2) here. The circle scales x by 3/4, and y by 5/4.
+  expect points_along(field, vec2(2000.0, 0.0), vec2(-3.0, 10.0))
+}

@@ -14,6 +14,8 @@ pub type Vector = Vec2<F64>
 
 pub fn Point.vector(self) -> Vector { vec2(F64(@x), F64(@y)) }
 
+pub fn mirror(vector: Vector) -> Vector { vec2(vector.x, -vector.y) }
+
 // Returns none for a place that's too far away to be on any page.
 pub fn Point.nearest(place: Vector) -> Point? {
   x = try place.x.round().to_int(-max_length, max_length)

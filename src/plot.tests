@@ -122,3 +122,14 @@ test "the paper is filled in a narrow notch, and between boxes that nearly touch
   plot = print_of("{card}drift {each(0, 30, 90)}\n{shapes}")
   for y in 46..=92 by 2 { expect has_ink_near(plot, 100 + width / 2, y) }
 }
+
+test "a whirl keeps its rings beside a box, around it, and in a cup" {
+  design = each(
+    "whirl 40 55 radius 25\nbox 70 44 140 104",
+    "whirl 100 70 radius 25\nbox 70 54 150 94",
+    "whirl 100 74 radius 25\npolygon 70 44 140 44 140 104 70 104 70 94 125 94 125 54 70 54",
+  )
+
+  lines = print_of(card + design).sheet.lines
+  expect lines.count(line => line.points.first() == line.points.last()) >= 8
+}

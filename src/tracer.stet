@@ -40,8 +40,10 @@ fn Tracer.grow(self, sheet: Sheet, edit points: List<Point>, step: F64) {
   clearance = sheet.rules.clearance()
   var body = Grid(2 * clearance), place = points[points.size - 1].vector()
   body.add_all(points[..max(points.size - @neck, 0)])
+  var heading = @field.direction_at(place) else return
   loop {
-    place = @advance(place, step) else return
+    heading = @next_heading(place, heading, step) else return
+    place += heading * step
     point = Point.nearest(place) else return
     if not sheet.has_room(point, clearance) or not body.is_clear(point, clearance) { return }
     if points.size >= @neck { body.add(points[points.size - @neck]) }
@@ -49,15 +51,23 @@ fn Tracer.grow(self, sheet: Sheet, edit points: List<Point>, step: F64) {
   }
 }
 
-// Takes one Runge-Kutta step. Returns none where the flow is still or turns too sharply.
-fn Tracer.advance(self, place: Vector, step: F64) -> Vector? {
+// The direction of the step from `place`, after one that had `heading`. Returns none where the flow
+// is still or turns too sharply.
+fn Tracer.next_heading(self, place: Vector, heading: Vector, step: F64) -> Vector? {
+  // Banks make a direction slow to find, so with them, one from the middle of the step has to do.
+  if @field.has_banks() {
+    middle = try @field.direction_at(place + heading * (step / 2.0))
+    return if heading.dot(middle) < @min_turn_cosine { none } else { middle }
+  }
+
+  // This is a Runge-Kutta step.
   first = try @field.direction_at(place)
   second = try @field.direction_at(place + first * (step / 2.0))
   third = try @field.direction_at(place + second * (step / 2.0))
   last = try @field.direction_at(place + third * step)
   if min(first.dot(second), first.dot(last)) < @min_turn_cosine { return none }
 
-  place + (try (first + (second + third) * 2.0 + last).normalize()) * step
+  (first + (second + third) * 2.0 + last).normalize()
 }
 
 // If the line was about to meet its own start, returns it as a ring. Left open, a whirl's rings
@@ -69,9 +79,9 @@ fn Tracer.close_ring(self, points: [Point]) -> List<Point>? {
   if points.size <= 2 * @neck or (start - place).length() > F64(@neck) * @step { return none }
 
   var places = points.map(point => point.vector())
+  var heading = try @field.direction_at(place)
   for _ in 0..@neck {
-    next = try @advance(place, @step)
-    heading = (next - place) / @step
+    heading = try @next_heading(place, heading, @step)
     ahead = heading.dot(start - place)
     if ahead <= 0.0 { return none }
     if ahead <= @step {
@@ -87,8 +97,8 @@ fn Tracer.close_ring(self, points: [Point]) -> List<Point>? {
       return ring
     }
 
-    places.push(next)
-    place = next
+    place += heading * @step
+    places.push(place)
   }
 
   none
