@@ -49,8 +49,14 @@ fn expect_turns(design: Str, bands: [NarrowBand]) {
   pens = List.filled_by(bands.size, pen => "pen p{pen} #000 band {bands[pen]}\n")
   plot = print_of(small_page + design + pens.join(""))
   for at in 20..=100 by 10 {
-    for ruler in [Ruler.upright(at), Ruler.level(at)] {
-      for pen, band in bands { expect widest_band(plot, ruler, pen) <= band + 2 }
+    // One ruler can slip through the break where a line ends and another of its pen takes over.
+    for (one, other) in [
+      (Ruler.upright(at), Ruler.upright(at + 3)),
+      (Ruler.level(at), Ruler.level(at + 3)),
+    ] {
+      for pen, band in bands {
+        expect min(widest_band(plot, one, pen), widest_band(plot, other, pen)) <= band + 2
+      }
     }
   }
 }

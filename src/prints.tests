@@ -15,7 +15,7 @@ pub const card = "page 210 148\nmargin 10\npen a #000\npen b #c33\n"
 
 // `along` is how far along the ruler a line crosses it, in millimetres. `degrees` is how far from
 // square it is, and is positive if the line leans toward the ruler's far end.
-pub data Crossing { along: F64, degrees: F64, pen: Size }
+pub data Crossing { along: F64, degrees: F64, line: Size, pen: Size }
 
 // A ruler that lies down the page at some x, or across it at some y, in millimetres.
 pub type Ruler = upright(Int) | level(Int)
@@ -43,6 +43,7 @@ pub fn crossings(plot: Plot, ruler: Ruler) -> List<Crossing> {
         found.push(Crossing {
           along: start.y - slope * start.x,
           degrees: slope.atan().to_degrees(),
+          line: stroke.line,
           pen,
         })
       }
@@ -55,12 +56,13 @@ pub fn crossings(plot: Plot, ruler: Ruler) -> List<Crossing> {
 // The most neighbouring lines on the ruler that share a pen. Lines that slant aren't counted, since
 // the ruler may meet them one after another and not side by side, and nor are those across a shape.
 pub fn widest_band(plot: Plot, ruler: Ruler, pen: Size) -> Int {
-  var widest = 0, width = 0, last = 0.0
-  for line in crossings(plot, ruler) {
-    if line.along - last > 3.5 { width = 0 }
-    width = if line.pen == pen and line.degrees.abs() < 30.0 { width + 1 } else { 0 }
-    widest = max(widest, width)
-    last = line.along
+  var widest = 0, band = Set<Size>(), last = 0.0
+  for crossing in crossings(plot, ruler) {
+    is_in_band = crossing.pen == pen and crossing.degrees.abs() < 30.0
+    if not is_in_band or crossing.along - last > 3.5 { band = Set() }
+    if is_in_band { band.add(crossing.line) }  // A ring crosses twice, but is one line.
+    widest = max(widest, band.size)
+    last = crossing.along
   }
 
   widest
