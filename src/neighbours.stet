@@ -96,7 +96,7 @@ pub fn Neighbours.widest_run(self, line: Size, limit: Int, is_alike: fn(Size) ->
       var at = start, side = first_side
       for _ in 0..limit {
         next = @stations[at].beside[side] else break
-        if not is_alike(@stations[next].line) { break }
+        if @stations[next].line == line or not is_alike(@stations[next].line) { break }
         if @stations[at].heading.dot(@stations[next].heading) < 0.0 { side = 1 - side }
         at = next
         width += 1

@@ -139,3 +139,11 @@ test "a whirl keeps its rings beside a box, around it, and in a cup" {
   lines = print_of(card + design).sheet.lines
   expect lines.count(line => line.points.first() == line.points.last()) >= 8
 }
+
+test "a line that comes between two full bands doesn't leave one too wide" {
+  expect_turns("bar 74.918 61.986 45.082 58.014 radius 1\nsource 89.389 100.451 radius 20\n", [
+    2, 4,
+  ])
+  expect_turns("bar 55.842 39.459 64.158 80.541 radius 0\nsource 47.059 11.704 radius 20\n", [1, 1])
+  expect_turns("bar 56.645 71.607 63.355 48.393 radius 8\nsource 69.54 109.081 radius 20\n", [1, 1])
+}

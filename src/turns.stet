@@ -24,40 +24,54 @@ pub fn ranks(lines: [Line], palette: Palette, spacing: Int) -> List<Int> {
     is_reached[first] = true
     queue.push(first, is_earlier)
     while queue.pop(is_earlier) is some(line) {
-      rank = ranking.choose(line, palette)
-      ranking.lines[line] = Ranked { rank, pen: palette.turn_at(rank).pen }
+      ranking.lines[line] = ranking.best_near(line, ranking.count_on(line), palette).0
       for contact in ranking.neighbours.of(line) {
         if not replace(edit is_reached[contact.line], true) { queue.push(contact.line, is_earlier) }
       }
     }
   }
 
-  ranking.lines.map(line => line?.rank else panic("every line is reached"))
+  // A line that came between two full bands had to widen one. Another in that band can often move.
+  for line in reverse 0..lines.size {
+    (ranked, excess) = ranking.best_near(line, ranking.rank_of(line), palette)
+    if excess <= slack + 1 { ranking.lines[line] = ranked }
+  }
+
+  List.filled_by(lines.size, line => ranking.rank_of(line))
+}
+
+fn Ranking.rank_of(self, line: Size) -> Int {
+  @lines[line]?.rank else panic("every line is reached")
 }
 
 fn is_earlier(line: Size, other: Size) -> Bool { line < other }
 
-// Counts on from the neighbours. Where the flow spreads, that would widen a band without end, so
-// the line may go to the next pen or the previous one.
-fn Ranking.choose(self, line: Size, palette: Palette) -> Int {
+// The rank that follows from the line's neighbours, along most of its length.
+fn Ranking.count_on(self, line: Size) -> Int {
   var votes = Map<Int, Int>()
   for contact in @neighbours.of(line) {
     if @lines[contact.line] is some(other) { votes.increment(other.rank - contact.side) }
   }
 
-  counted = votes.entry_list().max_by(vote => vote.value)?.key else 0
-  turn = palette.turn_at(counted)
-  var best = counted, least = Int.max_value()
-  for rank in [counted, turn.first + turn.band, turn.first - 1] {
+  votes.entry_list().max_by(vote => vote.value)?.key else 0
+}
+
+// Returns a rank for the line, and its excess. Where the flow spreads, the rank that's wanted would
+// widen a band without end, so the line may go to the next pen or the previous one.
+fn Ranking.best_near(self, line: Size, wanted: Int, palette: Palette) -> (Ranked, Int) {
+  turn = palette.turn_at(wanted)
+  var best = wanted, least = Int.max_value()
+  for rank in [wanted, turn.first + turn.band, turn.first - 1] {
     excess = @excess(line, palette.turn_at(rank))
-    if excess <= slack { return rank }
     if excess < least {
       best = rank
       least = excess
     }
+
+    if excess <= slack { break }
   }
 
-  best
+  (Ranked { rank: best, pen: palette.turn_at(best).pen }, least)
 }
 
 // How many lines too wide the band would be at its widest, if the line were in this turn.
