@@ -32,8 +32,8 @@
 - Shapes may overlap, or lie off the page. A polygon that crosses itself is solid wherever its
   outline goes around.
 - With an obstacle on the page, a band that would get more than one line too wide is broken up by
-  the next pen or the previous one. Where that would widen their bands as much, it stays whole. With
-  no obstacle, bands widen as the flow spreads.
+  the next pen or the previous one, unless that would widen their bands as much. A band of over 30
+  lines is measured less closely. With no obstacle, bands widen as the flow spreads.
 - Where two dyes stain a line, the later one wins.
 - Layers are in the order of the design's pens, and are labelled as in "1 navy". A pen with nothing
   to draw has an empty layer, so the numbers don't shift.

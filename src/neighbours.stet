@@ -88,9 +88,11 @@ pub fn Neighbours.of(self, line: Size) -> List<Contact> {
 
 // The most lines that lie side by side anywhere along `line`, counting it and those that are alike.
 // Lines can go right around a source, so no more than `limit` are counted on each side.
-pub fn Neighbours.widest_run(self, line: Size, limit: Int, is_alike: fn(Size) -> Bool) -> Int {
+pub fn Neighbours.widest_run(self, line: Size, limit: Size, is_alike: fn(Size) -> Bool) -> Int {
+  // A run of many dozens of lines is slow to count, so it's counted at fewer places.
+  stride = 1 + limit / 64
   var widest = 1
-  for start in @starts[line]..@starts[line + 1] {
+  for start in @starts[line]..@starts[line + 1] by stride {
     var width = 1
     for first_side in 0..2 {
       var at = start, side = first_side
