@@ -34,15 +34,22 @@ pub fn comb(design: Design) -> Sheet {
     comb.spread(edit sheet, first_new)
   }
 
-  // The lines along the obstacles started beside no other, and the flow spreads widely where it
-  // parts, so there the ranks that lines started with don't make the pens take turns.
   if not design.obstacles.is_empty() and design.palette.has_turns() {
-    for line, rank in turns.ranks(sheet.lines, design.palette, design.spacing) {
-      sheet.set_rank(line, rank)
-    }
+    rank_again(edit sheet, design)
   }
 
   sheet
+}
+
+// The lines along the obstacles started beside no other, and the flow spreads widely where it
+// parts, so there the ranks that lines started with don't make the pens take turns.
+fn rank_again(edit sheet: Sheet, design: Design) {
+  claim sheet.rules == (old sheet).rules and sheet.lines.size == (old sheet).lines.size
+  claim every index, line in sheet.lines { line.points == (old sheet).lines[index].points }
+
+  for line, rank in turns.ranks(sheet.lines, design.palette, design.spacing) {
+    sheet.set_rank(line, rank)
+  }
 }
 
 fn Comb.new(design: Design, rules: sheet.Rules) -> Comb {

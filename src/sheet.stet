@@ -117,6 +117,10 @@ pub fn Sheet.add(edit self, line: Line) -> Bool {
 pub fn Sheet.set_rank(edit self, line: Size, rank: Int) {
   require line < @lines.size
   claim @rules == old @rules and @lines.size == old @lines.size
+  claim every index, after in @lines {
+    after.points == (old @lines)[index].points
+      and after.rank == if index == line { rank } else { (old @lines)[index].rank }
+  }
 
   @lines[line].rank = rank
 }
