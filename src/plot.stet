@@ -30,6 +30,11 @@ pub fn Plot.new(design: Design) -> Plot {
     }
   }
 
+  // A stroke goes from one end of its line to the other.
+  claim every layer in result.layers {
+    every stroke in layer.strokes { stroke.fits(result.sheet.lines) }
+  }
+
   sheet = comb(design)
   shares = design.palette.share_out(sheet.lines)
   var layers = List<Layer>()
@@ -44,6 +49,12 @@ pub fn Plot.new(design: Design) -> Plot {
 
 // A stroke's points, in the order that the pen visits them.
 pub fn Plot.points_of(self, stroke: Stroke) -> List<Point> {
+  require stroke.line < @sheet.lines.size
+  claim result.size == @sheet.lines[stroke.line].points.size
+  claim every i, point in @sheet.lines[stroke.line].points {
+    result[if stroke.is_reversed { result.size - 1 - i } else { i }] == point
+  }
+
   points = @sheet.lines[stroke.line].points
   if stroke.is_reversed { points.reversed() } else { copy points }
 }

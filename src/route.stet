@@ -25,9 +25,27 @@ pub spec fn times_drawn(strokes: [Stroke], line: Int) -> Int {
   strokes.count(stroke => stroke.line == line)
 }
 
+// Whether the stroke's ends, by which travel is counted, are those of its line.
+pub spec fn Stroke.fits(self, lines: [Line]) -> Bool {
+  if @line >= lines.size { return false }
+
+  points = lines[@line].points
+  if @is_reversed {
+    points.last() == @start and points.first() == @end
+  } else {
+    points.first() == @start and points.last() == @end
+  }
+}
+
+// Whether each stroke is one of `earlier`, drawn from either end.
+spec fn come_from(strokes: [Stroke], earlier: [Stroke]) -> Bool {
+  every stroke in strokes { earlier.has(stroke) or earlier.has(stroke.turned()) }
+}
+
 // `share` has the indexes of the lines to draw.
 pub fn plan(lines: [Line], share: [Size]) -> List<Stroke> {
   claim every line: Size { times_drawn(result, line) == share.count_of(line) }
+  claim every stroke in result { stroke.fits(lines) }
 
   var strokes = share.map(line => Stroke(lines, line))
   order_by_nearest(edit strokes)
@@ -48,6 +66,7 @@ fn pen_before(strokes: [Stroke], index: Size) -> Point {
 // Always goes on to the nearest end of a stroke that's still to be drawn.
 fn order_by_nearest(edit strokes: [Stroke]) {
   claim every line: Size { times_drawn(strokes, line) == times_drawn(old strokes, line) }
+  claim come_from(strokes, old strokes)
 
   for next in 0..strokes.size {
     pen = pen_before(strokes, next)
@@ -66,6 +85,7 @@ fn order_by_nearest(edit strokes: [Stroke]) {
 // saves at least a micrometre, so this ends.
 fn untangle(edit strokes: [Stroke]) {
   claim every line: Size { times_drawn(strokes, line) == times_drawn(old strokes, line) }
+  claim come_from(strokes, old strokes)
 
   var is_improving = true
   while is_improving {
@@ -92,6 +112,7 @@ fn saving(strokes: [Stroke], first: Size, last: Size) -> Int {
 
 fn turn_around(edit strokes: [Stroke], first: Size, last: Size) {
   claim every line: Size { times_drawn(strokes, line) == times_drawn(old strokes, line) }
+  claim come_from(strokes, old strokes)
 
   strokes[first..last + 1].reverse()
   for i in first..last + 1 { strokes[i] = strokes[i].turned() }
