@@ -17,6 +17,22 @@ Options is cli.Cli { design as "DESIGN", out as "-o --out FILE" }
 
 type Failure = bad_design(Text) | bad_input(Text) | write_failed(Text)
 
+// All that's saved is the drawing of the design that was read, and it's never blank.
+claim never uses io.save_or_print except [write]
+
+claim before write(_, document) {
+  last svg.drawing returned drawing and document == drawing.xml()
+}
+
+claim before svg.drawing(design, plot) {
+  last parser.parse returned parsed
+    and identical(design, parsed)
+    and last Plot.new(plotted) returned made
+    and identical(plotted, design)
+    and identical(plot, made)
+    and not plot.sheet.lines.is_empty()
+}
+
 fn read_design(file: cli.File?) -> Design {
   bytes = io.reader_or_stdin(file?.path()).read_all() catch e { fail Failure.bad_input("{e}") }
   text = bytes.utf8() else fail Failure.bad_design("the design isn't UTF-8 text")
@@ -30,7 +46,15 @@ fn refuse_to_overwrite_design(options: Options) {
   if is_same { fail Failure.bad_input("--out would overwrite the design") }
 }
 
+fn write(options: Options, document: Str) {
+  io.save_or_print(options.out?.path(), add => add(document)) catch e {
+    fail Failure.write_failed("{e}")
+  }
+}
+
 fn run(options: Options) {
+  claim if succeeds { write returned _ }
+
   design = read_design(options.design)
   refuse_to_overwrite_design(options)
 
@@ -41,11 +65,7 @@ fn run(options: Options) {
     )
   }
 
-  document = svg.document(design, plot)
-  io.save_or_print(options.out?.path(), add => add(document)) catch e {
-    fail Failure.write_failed("{e}")
-  }
-
+  write(options, svg.drawing(design, plot).xml())
   for layer in plot.layers { io.print_error(plot.summary(layer)) }
 }
 

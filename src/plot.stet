@@ -11,7 +11,8 @@ pub data Layer { pen: Pen, strokes: List<Stroke> }
 // There's a layer for each pen, in the design's order, even if it has nothing to draw.
 pub data Plot { sheet: Sheet, layers: List<Layer> }
 
-pub fn Plot.new(design: Design) -> Plot {
+// It can't read a clock or the system's random numbers, so a design always gives the same plot.
+pub fn Plot.new(design: Design) -> Plot uses nothing {
   claim result.sheet.rules == design.rules()
   claim result.layers.size == design.palette.pens.size
   claim every pen, layer in result.layers { layer.pen == design.palette.pens[pen] }

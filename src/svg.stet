@@ -1,42 +1,95 @@
 // Writes a print as SVG, in millimetres. It holds nothing but the lines, since a plotter would draw
-// a background or a frame too.
+// a background or a frame too. Each function claims to write just what svg_format describes.
 import markup
 import ./design { Design }
-import ./geometry { Point }
+import ./geometry { Coordinate, Point }
+import ./palette { Pen }
 import ./plot { Layer, Plot }
+import ./svg_format {
+  group_text, layer_text, layers_text, millimetres_text, page_text, pairs_text, polyline_text,
+}
 
-type Millimetres = Decimal(3)
+type Tenths = Decimal(1)
+type Hundredths = Decimal(2)
+type Thousandths = Decimal(3)
 
-fn millimetres(micrometres: Int) -> Text {
-  Millimetres.units(micrometres).text().without_trailing_zeros()
+fn millimetres(micrometres: Coordinate) -> Text {
+  claim result == millimetres_text(micrometres)
+
+  if micrometres % 1000 == 0 { return "{micrometres / 1000}" }
+  if micrometres % 100 == 0 { return Tenths.units(micrometres / 100).text() }
+  if micrometres % 10 == 0 { return Hundredths.units(micrometres / 10).text() }
+  Thousandths.units(micrometres).text()
 }
 
 fn polyline(points: [Point]) -> Html {
+  claim result.text() == polyline_text(points)
+
   pairs = points.map(point => "{millimetres(point.x)},{millimetres(point.y)}").join(" ")
+  prove pairs == pairs_text(points)
+  proof svg_format.pairs_need_no_escapes(points)
   "<polyline points=\"{pairs}\"/>\n"
 }
 
+fn joined(parts: [Html]) -> Html {
+  claim result.text() == parts.flat_map(part => part.text().bytes)
+
+  Html.join(parts)
+}
+
 // Plotter software knows a layer by Inkscape's attributes, and by the number that starts its label.
-fn layer_group(plot: Plot, layer: Layer, number: Int) -> Html {
-  label = markup.attribute_text("{number} {layer.pen.name}")  // It's only ever shown as text.
-  polylines = layer.strokes.map(stroke => polyline(plot.points_of(stroke)))
+fn group(pen: Pen, number: Int, content: Html) -> Html {
+  claim result.text() == group_text(pen, number, content.text())
+
+  name = "{number} {pen.name}"
+  prove name == signed_decimal(number) + " " + pen.name
+  label = markup.attribute_text(name)  // It's only ever shown as text.
+  width = millimetres(pen.width)
+  proof svg_format.length_needs_no_escapes(pen.width)
   """
-    <g id="pen{number}" inkscape:groupmode="layer" inkscape:label="{label}" fill="none" stroke="{layer.pen.color}" stroke-width="{millimetres(layer.pen.width)}" stroke-linecap="round" stroke-linejoin="round">
-    {polylines}</g>
+    <g id="pen{number}" inkscape:groupmode="layer" inkscape:label="{label}" fill="none" stroke="{pen.color}" stroke-width="{width}" stroke-linecap="round" stroke-linejoin="round">
+    {content}</g>
 
     """
 }
 
-pub fn document(design: Design, plot: Plot) -> Text {
+fn layer_group(plot: Plot, layer: Layer, number: Int) -> Html {
+  claim result.text() == layer_text(plot.sheet.lines, layer, number)
+
+  polylines = layer.strokes.map(stroke => polyline(plot.points_of(stroke)))
+  prove every i, stroke in layer.strokes {
+    polylines[i].text() == svg_format.stroke_text(plot.sheet.lines, stroke)
+  }
+
+  prove polylines.flat_map(polyline => polyline.text().bytes)
+    == layer.strokes.flat_map(stroke => svg_format.stroke_text(plot.sheet.lines, stroke))
+  group(layer.pen, number, joined(polylines))
+}
+
+fn page(design: Design, content: Html) -> Html {
+  claim result.text() == page_text(design.width, design.height, content.text())
+
   width = millimetres(design.width)
   height = millimetres(design.height)
-  groups = List.filled_by(plot.layers.size, i => layer_group(plot, plot.layers[i], i + 1))
-  svg: Html = """
+  proof svg_format.length_needs_no_escapes(design.width)
+  proof svg_format.length_needs_no_escapes(design.height)
+  """
     <svg xmlns="http://www.w3.org/2000/svg" xmlns:inkscape="http://www.inkscape.org/namespaces/inkscape" width="{width}mm" height="{height}mm" viewBox="0 0 {width} {height}">
-    {groups}</svg>
+    {content}</svg>
 
     """
-  svg.xml()
+}
+
+pub fn drawing(design: Design, plot: Plot) -> Html {
+  claim result.text() == page_text(design.width, design.height, layers_text(plot))
+
+  groups = List.filled_by(plot.layers.size, i => layer_group(plot, plot.layers[i], i + 1))
+  prove every i, group in groups {
+    group.text() == layer_text(plot.sheet.lines, plot.layers[i], i + 1)
+  }
+
+  prove groups.flat_map(group => group.text().bytes) == layers_text(plot)
+  page(design, joined(groups))
 }
 
 expect [0, 5, 1500, 100_000].map(millimetres) == ["0", "0.005", "1.5", "100"]
