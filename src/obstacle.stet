@@ -1,6 +1,8 @@
 // Solid shapes. Each is a polygon with a rim around it, so a circle has one corner, a bar with
 // round ends has two, and a box has four and no rim.
 import ./geometry { Length, Point, cross, is_clear_of_edge }
+import ./spots { Spot, spot_at }
+import ./sweep { hits_eye, quarter_turns, sight, sweep_along }
 
 pub type Corners = List<Point> where it.size > 0
 pub data Obstacle { corners: Corners, rim: Length = 0 }
@@ -27,14 +29,65 @@ pub fn Obstacle.is_clear_of(self, point: Point, limit_squared: Int) -> Bool {
   @winding_number(point) == 0
 }
 
+// Whether `point` is less than a micrometre from an edge.
+pub spec fn Obstacle.is_on_outline(self, point: Point) -> Bool {
+  any edge in 0..@corners.size {
+    not is_clear_of_edge(point, @corners[edge], @edge_end(edge), 1)
+  }
+}
+
 // How many times the edges go around `point`. Where a polygon overlaps itself, it's still solid.
 pub fn Obstacle.winding_number(self, point: Point) -> Int {
+  claim if not @is_on_outline(point) { 4 * result == quarter_turns(@corners, spot_at(point)) }
+
+  spec eye = spot_at(point)
   var turns = 0
   for edge, start in @corners {
+    invariant if not @is_on_outline(point) {
+      sweep_along(@corners, edge, eye)
+        == 4 * turns
+          + sight(eye, @corners[if edge < @corners.size { edge } else { 0 }]).quadrant()
+          - sight(eye, @corners[0]).quadrant()
+    }
+
     end = @edge_end(edge)
+    prove cross(start, end, point) == sight(eye, start).cross(sight(eye, end))
+    prove if not @is_on_outline(point) {
+      sweep.sweep(sight(eye, start), sight(eye, end))
+        == 4 * sweep.crossing(sight(eye, start), sight(eye, end))
+          + sight(eye, end).quadrant()
+          - sight(eye, start).quadrant()
+    } by {
+      edge_misses_eye(point, start, end)
+      sweep.crossings_count_turns(sight(eye, start), sight(eye, end))
+    }
+
     if start.y <= point.y < end.y and cross(start, end, point) > 0 { turns += 1 }
     if end.y <= point.y < start.y and cross(start, end, point) < 0 { turns -= 1 }
   }
 
   turns
+}
+
+proof fn edge_misses_eye(point: Point, start: Point, end: Point) {
+  require is_clear_of_edge(point, start, end, 1)
+  claim not hits_eye(sight(spot_at(point), start), sight(spot_at(point), end))
+
+  if start.y <= point.y < end.y {
+    spots.edge_keeps_away(
+      point,
+      start,
+      end,
+      spots.Fraction { part: point.y - start.y, whole: end.y - start.y },
+      1,
+    )
+  } else if end.y <= point.y < start.y {
+    spots.edge_keeps_away(
+      point,
+      start,
+      end,
+      spots.Fraction { part: start.y - point.y, whole: start.y - end.y },
+      1,
+    )
+  }
 }
