@@ -2,8 +2,10 @@
 // through `add`, so the claims on Sheet hold for every print.
 import ./geometry { Area, Length, Point, distance_squared, path_length, square }
 import ./grid { Grid, Radius }
+import ./moves
 import ./obstacle { Obstacle }
-import ./spots { Fraction, are_apart, spot_between }
+import ./spots { Fraction, are_apart, spot_at, spot_between }
+import ./sweep { quarter_turns }
 
 pub type PositiveLength = Int where 1 <= it <= geometry.max_length
 
@@ -159,8 +161,7 @@ pub proof fn separate_lines_keep_the_gap(sheet: Sheet, one: Ink, other: Ink) {
   )
 }
 
-// No ink comes within half the gap of an obstacle's outline, so a line that has a point outside an
-// obstacle is outside it all along.
+// No ink comes within half the gap of an obstacle's rim.
 pub proof fn lines_keep_off_obstacles(
   sheet: Sheet,
   ink: Ink,
@@ -192,6 +193,73 @@ pub proof fn lines_keep_off_obstacles(
     limit,
     half_step,
   )
+}
+
+// Nor does an obstacle's outline go around any ink.
+pub proof fn no_ink_is_inside_an_obstacle(sheet: Sheet, ink: Ink, obstacle: Obstacle) {
+  require sheet.has_ink(ink), sheet.rules.obstacles.has(obstacle)
+  claim quarter_turns(obstacle.corners, sheet.spot_of(ink)) == 0
+
+  spec points = sheet.lines[ink.line].points
+  allowed_point_is_outside(sheet.rules, obstacle, points[ink.point - 1])
+  allowed_point_is_outside(sheet.rules, obstacle, points[ink.point])
+  moves.step_stays_outside(
+    obstacle.corners,
+    points[ink.point - 1],
+    points[ink.point],
+    ink.way,
+    sheet.rules.half_step,
+  )
+}
+
+proof fn allowed_point_is_outside(rules: Rules, obstacle: Obstacle, point: Point) {
+  require rules.allow_point(point), rules.obstacles.has(obstacle)
+  claim moves.is_far_from_outline(point, obstacle.corners, rules.half_step)
+  claim quarter_turns(obstacle.corners, spot_at(point)) == 0
+
+  spec limit = square(obstacle.rim + rules.halo()) + square(rules.half_step)
+  prove limit >= square(rules.half_step) + 1
+  prove obstacle.is_clear_of(point, limit)
+  prove every edge in 0..obstacle.corners.size {
+    geometry.is_clear_of_edge(point, obstacle.corners[edge], obstacle.edge_end(edge), 1)
+  }
+
+  prove every edge in 0..obstacle.corners.size {
+    moves.is_far_from_edge(
+      point,
+      obstacle.corners[edge],
+      sweep.next_corner(obstacle.corners, edge),
+      rules.half_step,
+    )
+  } by {
+    moves.clear_is_far(
+      point,
+      obstacle.corners[edge],
+      obstacle.edge_end(edge),
+      limit,
+      rules.half_step,
+    )
+  }
+}
+
+// The same in plain terms, for the commonest shape.
+pub proof fn no_ink_is_inside_a_box(
+  sheet: Sheet,
+  ink: Ink,
+  box: Obstacle,
+  first: Point,
+  opposite: Point,
+) {
+  require sheet.has_ink(ink), sheet.rules.obstacles.has(box)
+  require box.corners
+    == [first, Point { ..first, x: opposite.x }, opposite, Point { ..opposite, x: first.x }]
+
+  spec spot = sheet.spot_of(ink)
+  claim not (min(first.x, opposite.x) * spot.scale < spot.x < max(first.x, opposite.x) * spot.scale
+    and min(first.y, opposite.y) * spot.scale < spot.y < max(first.y, opposite.y) * spot.scale)
+
+  no_ink_is_inside_an_obstacle(sheet, ink, box)
+  sweep.a_box_goes_around_its_inside(first, opposite, spot)
 }
 
 pub proof fn lines_are_long_enough_and_inside_the_margin(sheet: Sheet, line: Line) {
