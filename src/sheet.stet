@@ -267,3 +267,11 @@ pub proof fn lines_are_long_enough_and_inside_the_margin(sheet: Sheet, line: Lin
   claim path_length(line.points) >= sheet.rules.min_length
   claim every point in line.points { sheet.rules.area.has(point) }
 }
+
+pub proof fn all_ink_is_inside_the_margin(sheet: Sheet, ink: Ink) {
+  require sheet.has_ink(ink)
+  spec spot = sheet.spot_of(ink)
+  spec area = sheet.rules.area
+  claim area.top_left.x * spot.scale <= spot.x <= area.bottom_right.x * spot.scale
+  claim area.top_left.y * spot.scale <= spot.y <= area.bottom_right.y * spot.scale
+}
