@@ -1,6 +1,7 @@
 // Decides which pen draws each line.
-import ./geometry { Length, Point, distance_squared }
+import ./geometry { Length, Point, is_clear_of_edge, square }
 import ./sheet { Line }
+import ./spots { comes_within }
 
 pub type Color = Text where is_color(it)
 
@@ -25,8 +26,29 @@ pub data Palette { pens: List<Pen>, dyes: List<Dye> = [] }
 
 pub fn Palette.plain() -> Palette { Palette { pens: [Pen { name: "black", color: "#000" }] } }
 
+// Whether any of the line's ink is in the circle or on its edge.
+spec fn Dye.touches(self, line: Line) -> Bool {
+  any i in 1..line.points.size {
+    comes_within(@center, line.points[i - 1], line.points[i], square(@radius) + 1)
+  }
+}
+
 fn Dye.stains(self, line: Line) -> Bool {
-  line.points.any(point => distance_squared(point, @center) <= @radius * @radius)
+  claim result == @touches(line)
+
+  limit_squared = @radius * @radius + 1
+  for i in 1..line.points.size {
+    invariant every j in 1..i {
+      not comes_within(@center, line.points[j - 1], line.points[j], limit_squared)
+    }
+
+    proof spots.edge_test_is_exact(@center, line.points[i - 1], line.points[i], limit_squared)
+    if not is_clear_of_edge(@center, line.points[i - 1], line.points[i], limit_squared) {
+      return true
+    }
+  }
+
+  false
 }
 
 pub fn Palette.has_turns(self) -> Bool { @pens.count(pen => pen.band > 0) > 1 }

@@ -27,3 +27,12 @@ test "a dye takes the lines that pass through it, and a later one covers it" {
 
   expect palette.share_out(ruled_lines(6, 0)) == [[0, 5], [1, 2], [3, 4]]
 }
+
+test "a dye takes a line that passes through it between two points" {
+  palette = Palette {
+    pens: [pen_with(1), pen_with(0)],
+    dyes: [Dye { center: Point { x: 5, y: 12 }, radius: 2, pen: 1 }],
+  }
+
+  expect palette.share_out(ruled_lines(3, 0)) == [[0, 2], [1]]
+}

@@ -270,6 +270,7 @@ pub proof fn lines_are_long_enough_and_inside_the_margin(sheet: Sheet, line: Lin
 
 pub proof fn all_ink_is_inside_the_margin(sheet: Sheet, ink: Ink) {
   require sheet.has_ink(ink)
+
   spec spot = sheet.spot_of(ink)
   spec area = sheet.rules.area
   claim area.top_left.x * spot.scale <= spot.x <= area.bottom_right.x * spot.scale

@@ -153,3 +153,58 @@ proof fn foot_is_nearest(actual: Int, edge: Int, across: Int, whole: Int, slide:
   require edge > 0, whole >= 0, across >= limit * edge
   claim actual >= limit * whole
 }
+
+// Whether some of an edge is nearer to `point` than the root of `limit_squared`.
+pub spec fn comes_within(point: Point, start: Point, end: Point, limit_squared: Int) -> Bool {
+  any way: Fraction {
+    way.is_proper() and not are_apart(spot_at(point), spot_between(start, end, way), limit_squared)
+  }
+}
+
+// `is_clear_of_edge` doesn't refuse more than it has to, either.
+pub proof fn edge_test_is_exact(point: Point, start: Point, end: Point, limit_squared: Int) {
+  claim is_clear_of_edge(point, start, end, limit_squared)
+    == not comes_within(point, start, end, limit_squared)
+
+  if is_clear_of_edge(point, start, end, limit_squared) {
+    prove every way: Fraction {
+      if way.is_proper() {
+        are_apart(spot_at(point), spot_between(start, end, way), limit_squared)
+      }
+    } by {
+      edge_keeps_away(point, start, end, way, limit_squared)
+    }
+  } else if distance_squared(point, start) < limit_squared {
+    is_near_at(point, start, end, Fraction { part: 0, whole: 1 }, limit_squared)
+  } else if distance_squared(point, end) < limit_squared {
+    is_near_at(point, start, end, Fraction { part: 1, whole: 1 }, limit_squared)
+  } else {
+    spec foot = Fraction { part: dot(start, end, point), whole: distance_squared(start, end) }
+    distance_by_pythagoras(point, start, end, foot)
+    foot_is_near(
+      scaled_distance_squared(spot_at(point), spot_between(start, end, foot)),
+      foot.whole,
+      square(cross(start, end, point)),
+      limit_squared,
+    )
+    is_near_at(point, start, end, foot, limit_squared)
+  }
+}
+
+proof fn is_near_at(point: Point, start: Point, end: Point, way: Fraction, limit_squared: Int) {
+  require way.is_proper(),
+    not are_apart(spot_at(point), spot_between(start, end, way), limit_squared)
+  claim comes_within(point, start, end, limit_squared)
+}
+
+proof fn distance_by_pythagoras(point: Point, start: Point, end: Point, way: Fraction) {
+  spec edge = distance_squared(start, end)
+  claim scaled_distance_squared(spot_at(point), spot_between(start, end, way)) * edge
+    == square(cross(start, end, point)) * square(way.whole)
+      + square(dot(start, end, point) * way.whole - edge * way.part)
+}
+
+proof fn foot_is_near(actual: Int, edge: Int, across: Int, limit: Int) {
+  require actual * edge == across * square(edge), edge > 0, across < limit * edge
+  claim actual < limit * square(edge)
+}
