@@ -56,8 +56,25 @@ pub fn Palette.has_turns(self) -> Bool { @pens.count(pen => pen.band > 0) > 1 }
 // A pen's turn covers `band` ranks, from `first` on.
 pub data Turn { pen: Size, first: Int, band: Band }
 
+// How many lines are drawn in a round by the pens that come before this one.
+spec fn Palette.lines_before(self, pen: Int) -> Int {
+  require 0 <= pen <= @pens.size
+
+  @pens[..pen].sum(earlier => Int(earlier.band))
+}
+
+// Rank 0 starts a round, in which each pen has its band, in the design's order.
+spec fn Palette.is_turn_of(self, pen: Int, rank: Int) -> Bool {
+  round = @lines_before(@pens.size)
+  0 <= pen < @pens.size
+    and round > 0
+    and @lines_before(pen) <= rank.floor_mod(round) < @lines_before(pen) + @pens[pen].band
+}
+
 pub fn Palette.turn_at(self, rank: Int) -> Turn {
-  claim result.pen < @pens.size
+  claim result.pen < @pens.size and @is_turn_of(result.pen, rank)
+  claim result.band == @pens[result.pen].band and result.first <= rank < result.first + result.band
+  claim rank - result.first == rank.floor_mod(@lines_before(@pens.size)) - @lines_before(result.pen)
 
   var into = rank.floor_mod(@pens.sum(pen => Int(pen.band)))
   for index, pen in @pens {
@@ -73,6 +90,20 @@ pub fn Palette.turn_at(self, rank: Int) -> Turn {
 
 pub fn Palette.pen_for(self, line: Line) -> Size {
   claim result < @pens.size
+
+  // The last dye that touches a line decides, and if there's none, its rank does.
+  claim every i, dye in @dyes {
+    if dye.touches(line) and every j in i + 1..@dyes.size { not @dyes[j].touches(line) } {
+      result == dye.pen
+    }
+  }
+
+  claim if every dye in @dyes { not dye.touches(line) } { @is_turn_of(result, line.rank) }
+
+  // A pen that's only for dyes draws nothing else.
+  claim if @pens[result].band == 0 {
+    any dye in @dyes { dye.pen == result and dye.touches(line) }
+  }
 
   if @dyes.last_where(dye => dye.stains(line)) is some(dye) { return dye.pen }
 
