@@ -1,7 +1,8 @@
 import vectors { vec2 }
+import ./curves { self_crowding }
 import ./palette { Palette }
 import ./prints {
-  Flow, Rim, Ruler, Shape, card, crossings, has_ink_near, head_on_ends, print_of, small_page,
+  Flow, Pool, Rim, Ruler, Shape, card, crossings, has_ink_near, head_on_ends, print_of, small_page,
   widest_band,
 }
 
@@ -146,4 +147,27 @@ test "a line that comes between two full bands doesn't leave one too wide" {
   ])
   expect_turns("bar 55.842 39.459 64.158 80.541 radius 0\nsource 47.059 11.704 radius 20\n", [1, 1])
   expect_turns("bar 56.645 71.607 63.355 48.393 radius 8\nsource 69.54 109.081 radius 20\n", [1, 1])
+}
+
+fn expect_no_line_crowds_itself(design: Str) {
+  sheet = print_of(design).sheet
+  expect sheet.lines.filter_map(line => self_crowding(line.points, sheet.rules.gap)) == []
+}
+
+test "no line crowds itself between two whirls" (pool: Pool) {
+  expect_no_line_crowds_itself(pool.design())
+}
+
+test "a line isn't closed into a ring whose waist would be narrower than the gap" {
+  expect_no_line_crowds_itself("""
+    page 70 50
+    margin 1
+    spacing 3
+    gap 3
+    seed 643
+    min-length 0
+    whirl 24.2 26.5 radius 7
+    whirl 45.8 25 radius 8
+    box 30 3 40 12
+    """)
 }

@@ -155,3 +155,36 @@ pub fn Flow.line(self) -> Text {
     :sink(angle) => "sink {place_at(angle, 50, 50)} radius 20\n"
   }
 }
+
+pub table Pull | amount: F64 {
+  ringed       | 0.0
+  slight       | 0.01
+  outward      | -0.04
+  spiral       | 0.1
+}
+
+pub type Quarters = Int where 1 <= it <= 4
+pub type Millimetres = Int where 1 <= it <= 3
+pub data Whirl { offset: Reach, radius: Reach, pull: Pull }
+
+// A small page with a whirl on each side, for lines that come back past themselves: spirals, and
+// rings with a waist.
+pub data Pool {
+  spacing: Millimetres,
+  gap: Quarters,  // Of the spacing.
+  left: Whirl,
+  right: Whirl,
+  has_grain: Bool,
+  has_box: Bool,
+  seed: u8,
+}
+
+pub fn Pool.design(self) -> Text {
+  var design = "page 70 50\nmargin 1\nmin-length 0\nseed {@seed}\n"
+  design.add("spacing {@spacing}\ngap {F64(@spacing * @gap) / 4.0}\n")
+  design.add("whirl {35 - @left.offset} 26 radius {@left.radius} pull {@left.pull.amount}\n")
+  design.add("whirl {35 + @right.offset} 25 radius {@right.radius} pull {@right.pull.amount}\n")
+  if @has_grain { design.add("grain 12 strength 0.2\n") }
+  if @has_box { design.add("box 30 3 40 12\n") }
+  design
+}

@@ -1,7 +1,7 @@
 // Follows the field from a seed, both ways, until the line would crowd, kink or run out of page.
 import ./field { Field }
 import ./geometry { Point, Vector, distance_squared }
-import ./grid { Grid }
+import ./grid { Grid, Radius }
 import ./sheet { Sheet }
 
 pub type Tracer {
@@ -27,7 +27,11 @@ pub fn Tracer.new(take field: Field, rules: sheet.Rules, spacing: Int) -> Tracer
 pub fn Tracer.trace(self, sheet: Sheet, seed: Point) -> List<Point> {
   var points: List<Point> = [seed]
   @grow(sheet, edit points, @step)
-  if @close_ring(points) is some(ring) and sheet.would_accept(ring) { return ring }
+  if @close_ring(points) is some(ring)
+      and sheet.would_accept(ring)
+      and not @is_pinched(ring, sheet.rules.clearance()) {
+    return ring
+  }
 
   points.reverse()
   @grow(sheet, edit points, -@step)
@@ -102,4 +106,22 @@ fn Tracer.close_ring(self, points: [Point]) -> List<Point>? {
   }
 
   none
+}
+
+// Whether closing a ring has brought two parts of it too close. It moves every point a little, and
+// adds some that weren't traced.
+fn Tracer.is_pinched(self, ring: [Point], clearance: Radius) -> Bool {
+  count = ring.size - 1
+  var body = Grid(2 * clearance)
+  for i in @neck + 1..count {
+    if i > 2 * @neck { body.add(ring[i - @neck - 1]) }
+    if not body.is_clear(ring[i], clearance) { return true }
+
+    // The first points aren't in the body, since the last ones are beside them on the ring.
+    for first in max(i + @neck + 1 - count, 0)..min(@neck, i - @neck) {
+      if distance_squared(ring[first], ring[i]) < clearance * clearance { return true }
+    }
+  }
+
+  false
 }

@@ -1,0 +1,39 @@
+// Helpers that measure the shape of one line, in floats and by trying every pair of its points.
+import ./geometry { Point, Vector }
+
+fn is_ring(points: [Point]) -> Bool { points.first() == points.last() }
+
+// A place where a line is nearer than the gap to a later part of itself. Parts that are within two
+// gaps and three steps along the line don't count, whichever way round a ring that is.
+pub fn self_crowding(points: [Point], gap: Int) -> Point? {
+  places = points.map(point => point.vector())
+  var along: List<F64> = [0.0], step = 0.0
+  for i in 1..places.size {
+    length = (places[i] - places[i - 1]).length()
+    along.push(along[i - 1] + length)
+    step = max(step, length)
+  }
+
+  neck = 2.0 * F64(gap) + 3.0 * step
+  reach = (F64(gap) + step).ceil().to_int() else panic("a step is finite")
+  for i, point in points {
+    for j in 1..points.size {
+      if (points[j].x - point.x).abs() > reach { continue }
+
+      direct = max(along[j - 1] - along[i], along[i] - along[j])
+      around = along[along.size - 1] - direct - (along[j] - along[j - 1])
+      between = if is_ring(points) { min(direct, around) } else { direct }
+      if between > neck and distance_to_step(places[i], places[j - 1], places[j]) < F64(gap) {
+        return point
+      }
+    }
+  }
+
+  none
+}
+
+fn distance_to_step(place: Vector, start: Vector, end: Vector) -> F64 {
+  span = end - start
+  way = (span.dot(place - start) / max(span.dot(span), 1.0)).clamp(0.0, 1.0)
+  (start + span * way - place).length()
+}
