@@ -37,3 +37,24 @@ fn distance_to_step(place: Vector, start: Vector, end: Vector) -> F64 {
   way = (span.dot(place - start) / max(span.dot(span), 1.0)).clamp(0.0, 1.0)
   (start + span * way - place).length()
 }
+
+// A point where a line turns more tightly than a circle whose diameter is the spacing.
+pub fn tight_turn(points: [Point], spacing: Int) -> Point? {
+  var path = copy points
+  if is_ring(points) {
+    // The step that closes a ring may be too short to have a direction, so it's joined to the last.
+    _ = path.remove(path.size - 2)
+    path.push(points[1])
+  }
+
+  for i in 2..path.size {
+    before = path[i - 1].vector() - path[i - 2].vector()
+    after = path[i].vector() - path[i - 1].vector()
+    turn = before.cross(after).atan2(before.dot(after)).abs()
+    on_circle = [before, after].sum(step => min(step.length() / F64(spacing), 1.0).asin())
+    rounding = 6.0 / min(before.length(), after.length())  // Points are whole micrometres.
+    if turn > on_circle + rounding { return path[i - 1] }
+  }
+
+  none
+}

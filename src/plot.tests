@@ -1,5 +1,5 @@
 import vectors { vec2 }
-import ./curves { self_crowding }
+import ./curves { self_crowding, tight_turn }
 import ./palette { Palette }
 import ./prints {
   Flow, Pool, Rim, Ruler, Shape, card, crossings, has_ink_near, head_on_ends, print_of, small_page,
@@ -170,4 +170,37 @@ test "a line isn't closed into a ring whose waist would be narrower than the gap
     whirl 45.8 25 radius 8
     box 30 3 40 12
     """)
+}
+
+fn expect_no_tight_turn(design: Str, spacing: Int) {
+  expect print_of(design).sheet.lines.filter_map(line => tight_turn(line.points, spacing)) == []
+}
+
+test "no line turns too tightly between two whirls" (pool: Pool) {
+  expect_no_tight_turn(pool.design(), 1000 * pool.spacing)
+}
+
+test "no line turns too tightly around any shape" (shape: Shape, flow: Flow) {
+  expect_no_tight_turn("{small_page}spacing 3\nmin-length 0\n{shape.line()}{flow.line()}", 3000)
+}
+
+test "a line has no kink where it was started" {
+  shapes = "box 49 48 71 72 rim 8\nwhirl 109.992 59.127 radius 20"
+  expect_no_tight_turn("{small_page}spacing 3\nmin-length 0\n{shapes}", 3000)
+}
+
+test "a line isn't closed into a ring that would turn too tightly" {
+  expect_no_tight_turn(
+    """
+      page 70 50
+      margin 1
+      spacing 2
+      gap 1.6
+      seed 243
+      whirl 28.3 23.7 radius 4
+      whirl 41.7 25 radius 4 pull 0.01
+      grain 12 strength 0.2
+      """,
+    2000,
+  )
 }

@@ -4,9 +4,13 @@ import ./geometry { Point, Vector, distance_squared }
 import ./grid { Grid, Radius }
 import ./sheet { Sheet }
 
+// How far a step's end may be put to one side by rounding to micrometres.
+const rounding_slip = 3.0
+
 pub type Tracer {
   field: Field,
   step: F64,
+  tightest_radius: F64,
   min_turn_cosine: F64,
   neck: Size,  // How many points behind its tip a line starts to keep clear of itself.
 }
@@ -18,6 +22,7 @@ pub fn Tracer.new(take field: Field, rules: sheet.Rules, spacing: Int) -> Tracer
   Tracer {
     field,
     step: F64(step),
+    tightest_radius,
     min_turn_cosine: (F64(step) / tightest_radius).cos(),
     neck: 2 * rules.clearance() / step + 1,
   }
@@ -29,7 +34,8 @@ pub fn Tracer.trace(self, sheet: Sheet, seed: Point) -> List<Point> {
   @grow(sheet, edit points, @step)
   if @close_ring(points) is some(ring)
       and sheet.would_accept(ring)
-      and not @is_pinched(ring, sheet.rules.clearance()) {
+      and not @is_pinched(ring, sheet.rules.clearance())
+      and not @is_kinked(ring) {
     return ring
   }
 
@@ -45,8 +51,17 @@ fn Tracer.grow(self, sheet: Sheet, edit points: List<Point>, step: F64) {
   var body = Grid(2 * clearance), place = points[points.size - 1].vector()
   body.add_all(points[..max(points.size - @neck, 0)])
   var heading = @field.direction_at(place) else return
+
+  // The turn at the seed is measured from the first step of the line's other half.
+  var last_heading = match points {
+    [.., before, _] => ((place - before.vector()) / step).normalize_or_zero()
+    else => heading
+  }
+
   loop {
     heading = @next_heading(place, heading, step) else return
+    if last_heading.dot(heading) < @min_turn_cosine { return }
+    last_heading = heading
     place += heading * step
     point = Point.nearest(place) else return
     if not sheet.has_room(point, clearance) or not body.is_clear(point, clearance) { return }
@@ -56,13 +71,10 @@ fn Tracer.grow(self, sheet: Sheet, edit points: List<Point>, step: F64) {
 }
 
 // The direction of the step from `place`, after one that had `heading`. Returns none where the flow
-// is still or turns too sharply.
+// is still, or is seen to turn too sharply within the step.
 fn Tracer.next_heading(self, place: Vector, heading: Vector, step: F64) -> Vector? {
   // Banks make a direction slow to find, so with them, one from the middle of the step has to do.
-  if @field.has_banks() {
-    middle = try @field.direction_at(place + heading * (step / 2.0))
-    return if heading.dot(middle) < @min_turn_cosine { none } else { middle }
-  }
+  if @field.has_banks() { return @field.direction_at(place + heading * (step / 2.0)) }
 
   // This is a Runge-Kutta step.
   first = try @field.direction_at(place)
@@ -121,6 +133,21 @@ fn Tracer.is_pinched(self, ring: [Point], clearance: Radius) -> Bool {
     for first in max(i + @neck + 1 - count, 0)..min(@neck, i - @neck) {
       if distance_squared(ring[first], ring[i]) < clearance * clearance { return true }
     }
+  }
+
+  false
+}
+
+// Whether closing a ring has made it turn too tightly, by shrinking it or where its ends meet.
+fn Tracer.is_kinked(self, ring: [Point]) -> Bool {
+  // The closing step may be too short to have a direction, so its start is skipped.
+  corners = ring[..ring.size - 2]
+  for i, corner in corners {
+    before = corner.vector() - corners[(i + corners.size - 1) % corners.size].vector()
+    after = corners[(i + 1) % corners.size].vector() - corner.vector()
+    turn = before.cross(after).atan2(before.dot(after)).abs()
+    arc = (before.length() + after.length()) / 2.0
+    if turn > arc / @tightest_radius + rounding_slip / @step { return true }
   }
 
   false
