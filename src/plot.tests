@@ -2,8 +2,8 @@ import vectors { vec2 }
 import ./curves { self_crowding, tight_turn }
 import ./palette { Palette }
 import ./prints {
-  Flow, Pool, Rim, Ruler, Shape, card, crossings, has_ink_near, head_on_ends, print_of, small_page,
-  widest_band,
+  Crossing, Degrees, Flow, Pool, Rim, Ruler, Shape, card, crossings, has_ink_near, head_on_ends,
+  print_of, small_page, widest_band,
 }
 
 test "two pens share a ruled page, and each goes back and forth" {
@@ -46,9 +46,13 @@ test "the pens take turns in front of a flat side" {
 type NarrowBand = Int where 1 <= it <= 4
 type Bands = List<NarrowBand> where 2 <= it.size <= 3
 
-fn expect_turns(design: Str, bands: [NarrowBand]) {
+fn print_with(design: Str, bands: [Int]) -> Plot {
   pens = List.filled_by(bands.size, pen => "pen p{pen} #000 band {bands[pen]}\n")
-  plot = print_of(small_page + design + pens.join(""))
+  print_of(small_page + design + pens.join(""))
+}
+
+fn expect_turns(design: Str, bands: [Int]) {
+  plot = print_with(design, bands)
   for at in 20..=100 by 10 {
     // One ruler can slip through the break where a line ends and another of its pen takes over.
     for (one, other) in [
@@ -67,7 +71,82 @@ test "around any shape, a band is at most two lines too wide" (
   flow: Flow,
   bands: Bands,
 ) {
-  expect_turns(shape.line() + flow.line(), bands)
+  expect_turns(shape.line() + flow.line(), bands.map(band => Int(band)))
+}
+
+type WideBand = Int where 5 <= it <= 30
+
+test "around any shape, a wide band is at most two lines too wide" (
+  shape: Shape,
+  flow: Flow,
+  wide: WideBand,
+  other: AnyBand,
+) {
+  expect_turns(shape.line() + flow.line(), [wide, other])
+}
+
+type AnyBand = Int where 1 <= it <= 40
+type MoreBands = List<Band> where it.size <= 2
+type Band = Int where 0 <= it <= 8
+
+// Three pens or more, so that there's an order to get wrong. Some may only be for dyes.
+data Pens { first: NarrowBand, second: AnyBand, third: NarrowBand, more: MoreBands }
+
+fn Pens.bands(self) -> List<Int> {
+  [Int(@first), @second, @third] + @more.map(band => Int(band))
+}
+
+// Expects every band that the crossings pass through to have its exact width, in the pens' order.
+fn expect_exact_turns(lines: [Crossing], bands: [Int]) {
+  round = List.filled_by(bands.size, pen => List.filled(bands[pen], pen)).flat_map(band => band)
+  windows = List.filled_by(
+    round.size,
+    start => List.filled_by(lines.size, i => round[(start + i) % round.size]),
+  )
+  pens = lines.map(line => Int(line.pen))
+  expect lines.size >= 15 and windows.has(pens)
+}
+
+// The lines of a drift that cross the middle of the page, from the flow's left to its right.
+fn across_drift(plot: Plot, angle: Degrees) -> List<Crossing> {
+  match angle {
+    45..=134 => crossings(plot, :level(60)).reversed()
+    135..=224 => crossings(plot, :upright(60)).reversed()
+    225..=314 => crossings(plot, :level(60))
+    else => crossings(plot, :upright(60))
+  }
+}
+
+test "an even drift has exact bands in order, with or without an obstacle in the corner" (
+  angle: Degrees,
+  pens: Pens,
+) {
+  obstacle = each("", "circle 3 3 radius 1\n", "box 2 2 4 4\n")
+  plot = print_with("drift {angle}\n{obstacle}", pens.bands())
+  expect_exact_turns(across_drift(plot, angle), pens.bands())
+}
+
+test "a drift has exact bands in order on each side of a small shape" (
+  shape: Shape,
+  angle: Degrees,
+  pens: Pens,
+) {
+  small = Shape {
+    ..shape,
+    wide: shape.wide.ceil_div(5),
+    tall: shape.tall.ceil_div(5),
+    rim: :slight,
+  }
+
+  lines = across_drift(print_with("drift {angle}\n{small.line()}", pens.bands()), angle)
+  expect_exact_turns(lines.filter(line => line.along < 44.0), pens.bands())
+  expect_exact_turns(lines.filter(line => line.along > 76.0), pens.bands())
+}
+
+test "the rings around an obstacle have exact bands in order" (pens: Pens) {
+  shape = each("circle 60 60 radius 10", "box 50 50 70 70 rim 1")
+  plot = print_with("whirl 60 60 radius 20\n{shape}\n", pens.bands())
+  expect_exact_turns(crossings(plot, :upright(60)).filter(line => line.along < 50.0), pens.bands())
 }
 
 test "the pens take turns on lines that all start at an obstacle" {
