@@ -9,11 +9,15 @@ import os
 import random
 import subprocess
 import xml.etree.ElementTree as xml
-from collections import defaultdict
+from collections import defaultdict, namedtuple
 from decimal import Decimal
 from pathlib import Path
 
 SVG = "{http://www.w3.org/2000/svg}"
+INKSCAPE = "{http://www.inkscape.org/namespaces/inkscape}"
+
+Design = namedtuple("Design", "width height margin spacing gap min_length obstacles pens dyes")
+Pen = namedtuple("Pen", "name color band")
 
 
 def micrometres(text):
@@ -24,24 +28,36 @@ def comb(design):
     """Returns the print's layers. Each is a list of lines, and a line is a list of points."""
     run = subprocess.run([os.environ["PROGRAM"]], input=design, capture_output=True, text=True)
     assert run.returncode == 0, run.stderr
+    groups = xml.fromstring(run.stdout).findall(SVG + "g")
+    labels = [(group.get(INKSCAPE + "label"), group.get("stroke")) for group in groups]
+    assert labels == [(f"{i + 1} {pen.name}", pen.color) for i, pen in enumerate(read_design(design).pens)]
     return [
-        [[tuple(map(micrometres, pair.split(","))) for pair in line.get("points").split()] for line in layer]
-        for layer in xml.fromstring(run.stdout).findall(SVG + "g")
+        [tuple(tuple(map(micrometres, pair.split(","))) for pair in line.get("points").split()) for line in group]
+        for group in groups
     ]
+
+
+def pen_of_each_line(layers):
+    """Lines are keyed so that it doesn't matter which end they're drawn from."""
+    return {min(line, line[::-1]): pen for pen, layer in enumerate(layers) for line in layer}
+
+
+def without(design, *keywords):
+    return "".join(row + "\n" for row in design.splitlines() if row.partition(" ")[0] not in keywords)
 
 
 def side(a, b, point):
     return (b[0] - a[0]) * (point[1] - a[1]) - (b[1] - a[1]) * (point[0] - a[0])
 
 
-def is_near_segment(point, a, b, limit):
+def is_near_segment(point, a, b, limit_squared):
     x, y, dx, dy = point[0] - a[0], point[1] - a[1], b[0] - a[0], b[1] - a[1]
     along, length = x * dx + y * dy, dx * dx + dy * dy
     if along <= 0:
-        return x * x + y * y < limit * limit
+        return x * x + y * y < limit_squared
     if along >= length:
-        return (x - dx) ** 2 + (y - dy) ** 2 < limit * limit
-    return side(a, b, point) ** 2 < limit * limit * length
+        return (x - dx) ** 2 + (y - dy) ** 2 < limit_squared
+    return side(a, b, point) ** 2 < limit_squared * length
 
 
 def are_near(a, b, c, d, limit):
@@ -50,7 +66,7 @@ def are_near(a, b, c, d, limit):
             return False
     if side(a, b, c) * side(a, b, d) < 0 and side(c, d, a) * side(c, d, b) < 0:
         return True
-    return any(is_near_segment(*three, limit) for three in [(a, c, d), (b, c, d), (c, a, b), (d, a, b)])
+    return any(is_near_segment(*three, limit * limit) for three in [(a, c, d), (b, c, d), (c, a, b), (d, a, b)])
 
 
 def edges_of(corners):
@@ -66,11 +82,13 @@ def is_inside(point, corners):
 
 
 def read_design(design):
-    """Returns the settings that the rules mention, and each obstacle's corners and rim."""
-    settings, obstacles = {"page": [297_000, 210_000], "margin": [15_000]}, []
+    """Returns what the rules mention, with the defaults that README.md gives."""
+    settings, obstacles, pens, dyes = {}, [], [], []
     for keyword, *words in (line.split() for line in design.splitlines() if line.strip()):
-        if keyword in ("page", "margin", "gap", "min-length"):
+        if keyword == "page":
             settings[keyword] = [micrometres(word) for word in words]
+        elif keyword in ("margin", "spacing", "gap", "min-length"):
+            settings[keyword] = micrometres(words[0])
         elif keyword in ("circle", "bar", "box", "polygon"):
             rim = 0
             if words[-2] in ("radius", "rim"):
@@ -80,7 +98,24 @@ def read_design(design):
                 (left, top), (right, bottom) = corners
                 corners = [(left, top), (right, top), (right, bottom), (left, bottom)]
             obstacles.append((corners, rim))
-    return settings, obstacles
+        elif keyword == "pen":
+            options = dict(zip(words[2::2], words[3::2]))
+            pens.append(Pen(words[0], words[1], int(options.get("band", 1))))
+        elif keyword == "dye":
+            x, y, _, radius, _, name = words
+            dyes.append(((micrometres(x), micrometres(y)), micrometres(radius), [pen.name for pen in pens].index(name)))
+
+    spacing = settings.get("spacing", 2 * settings.get("gap", 700))
+    return Design(
+        *settings.get("page", [297_000, 210_000]),
+        settings.get("margin", 15_000),
+        spacing,
+        settings.get("gap", spacing // 2),
+        settings.get("min-length", 4 * spacing),
+        obstacles,
+        pens or [Pen("black", "#000", 1)],
+        dyes,
+    )
 
 
 def check_gap(lines, gap):
@@ -96,28 +131,58 @@ def check_gap(lines, gap):
             cells[column, row].append((a, b))
 
 
-def audit(design):
-    settings, obstacles = read_design(design)
-    (width, height), [margin] = settings["page"], settings["margin"]
-    layers = comb(design)
-    lines = [line for layer in layers for line in layer]
+def check_line(line, design):
+    steps = list(zip(line, line[1:]))
+    assert sum(math.dist(a, b) for a, b in steps) >= design.min_length, "a fragment"
+    margin = design.margin
+    assert all(margin <= x <= design.width - margin and margin <= y <= design.height - margin for x, y in line)
+    for corners, rim in design.obstacles:
+        assert not is_inside(line[0], corners), f"inside an obstacle at {line[0]}"
+        reach = rim + math.ceil(design.gap / 2)
+        for c, d in edges_of(corners):
+            assert not any(are_near(a, b, c, d, reach) for a, b in steps), "within half a gap of an obstacle"
 
-    check_gap(lines, settings["gap"][0])
-    for line in lines:
-        steps = list(zip(line, line[1:]))
-        assert sum(math.dist(a, b) for a, b in steps) >= settings["min-length"][0], "a fragment"
-        assert all(margin <= x <= width - margin and margin <= y <= height - margin for x, y in line)
-        for corners, rim in obstacles:
-            assert not is_inside(line[0], corners), f"inside an obstacle at {line[0]}"
-            for c, d in edges_of(corners):
-                assert not any(are_near(a, b, c, d, rim + 1) for a, b in steps), "enters an obstacle"
 
+def passes_through(line, center, radius):
+    # The circle's edge counts, to the nearest square micrometre.
+    return any(is_near_segment(center, a, b, radius * radius + 1) for a, b in zip(line, line[1:]))
+
+
+def check_pens(layers, text, design):
     # However the pens share them out, the lines are those of the same design with one pen.
-    rows = design.splitlines()
-    assert len(layers) == max(1, sum(row.startswith("pen ") for row in rows))
-    [plain] = comb("\n".join(row for row in rows if not row.startswith(("pen ", "dye "))))
+    [plain] = comb(without(text, "pen", "dye"))
+    lines = [line for layer in layers for line in layer]
     assert sorted(min(line, line[::-1]) for line in lines) == sorted(min(line, line[::-1]) for line in plain)
+
+    undyed = pen_of_each_line(comb(without(text, "dye")) if design.dyes else layers)
+    assert all(design.pens[pen].band > 0 for pen in undyed.values()), "a pen for dyes takes a turn"
+    for line, pen in pen_of_each_line(layers).items():
+        stains = [pen for center, radius, pen in design.dyes if passes_through(line, center, radius)]
+        assert pen == (stains[-1] if stains else undyed[line]), f"the wrong pen has the line at {line[0]}"
+
+
+def audit(text):
+    design, layers = read_design(text), comb(text)
+    lines = [line for layer in layers for line in layer]
+    check_gap(lines, design.gap)
+    for line in lines:
+        check_line(line, design)
+    check_pens(layers, text, design)
     return layers
+
+
+def audit_turns(rng):
+    """Rules a page with a drift. An obstacle that's far off the page mustn't upset the turns."""
+    angle, bands = rng.randrange(360), [rng.randint(low, 6) for low in (1, 0, 1, 1)]
+    rows = [f"page 70 50\nmargin 2\ndrift {angle}", rng.choice(["", "circle -900 0 radius 1", "box 900 0 901 1"])]
+    text = "\n".join(rows + [f"pen p{pen} #00{pen} band {band}" for pen, band in enumerate(bands)])
+    print(text, end="\n\n")
+
+    sine, cosine = math.sin(math.radians(angle)), math.cos(math.radians(angle))
+    across = sorted((y * cosine - x * sine, pen) for ((x, y), *_), pen in pen_of_each_line(audit(text)).items())
+    drawn = "".join(str(pen) for _, pen in across)
+    one_round = "".join(str(pen) * band for pen, band in enumerate(bands))
+    assert len(drawn) > 30 and drawn in one_round * len(drawn), f"the pens go {drawn}"
 
 
 def random_design(rng):
@@ -148,6 +213,17 @@ def random_design(rng):
     return "\n".join(rows + rng.sample(extras, rng.randint(1, 7)))
 
 
+def varied(text, rng):
+    """Leaves some settings to their defaults, and adds a pen with dyes that are finer than a step."""
+    text = without(text, *rng.sample(["spacing", "gap", "min-length"], rng.randint(1, 3)))
+    if read_design(text).spacing < 800:  # A tiny gap's default spacing is slow to audit.
+        text = without(text, "gap")
+    text += f"pen c #00f band {rng.randint(0, 3)}\n"
+    for _ in range(12):
+        text += f"dye {rng.randint(5, 65)} {rng.randint(5, 45)} radius {rng.choice([0.2, 2])} pen {rng.choice('abc')}\n"
+    return text
+
+
 def travel(layer):
     return sum(math.dist(line[-1], after[0]) for line, after in zip(layer, layer[1:]))
 
@@ -165,6 +241,14 @@ def main():
         design = random_design(rng)
         print(design, end="\n\n")
         audit(design)
+
+    for _ in range(30):
+        design = varied(random_design(rng), rng)
+        print(design)
+        audit(design)
+
+    for _ in range(15):
+        audit_turns(rng)
 
 
 if __name__ == "__main__":
