@@ -1,10 +1,13 @@
 import vectors { vec2 }
 import ./curves { self_crowding, tight_turn }
+import ./geometry { distance }
 import ./palette { Palette }
+import ./parser
 import ./prints {
-  Crossing, Degrees, Flow, Pool, Rim, Ruler, Shape, card, crossings, has_ink_near, head_on_ends,
-  print_of, small_page, widest_band,
+  Crossing, Degrees, Flow, Pool, Rim, Ruler, Shape, Whirl, bare_places, card, crossings,
+  has_ink_near, head_on_ends, print_of, small_page, widest_band,
 }
+import ./tracer { Tracer }
 
 test "two pens share a ruled page, and each goes back and forth" {
   plot = Plot(Design {
@@ -282,4 +285,51 @@ test "a line isn't closed into a ring that would turn too tightly" {
       """,
     2000,
   )
+}
+
+test "the page is filled around any shape, in any flow" (shape: Shape, flow: Flow) {
+  design = small_page + shape.line() + flow.line()
+  expect bare_places(print_of(design + "min-length 0"), 2100) == []
+
+  // Lines from the margin to an eddy that's close to it are too short to keep.
+  eddies = parser.parse(design).eddies
+  expect bare_places(print_of(design), 3000)
+    .all(place => eddies.any(eddy => distance(eddy.center, place) < 7000))
+}
+
+test "a sink near the margin only leaves bare paper because its lines there are too short" {
+  design = "{small_page}bar 64.973 62.613 55.027 57.387 radius 0\nsink 109.24 68.682 radius 20\n"
+  expect bare_places(print_of(design), 3000) == [Point { x: 113_000, y: 69_000 }]
+  expect bare_places(print_of(design + "min-length 4"), 3000) == []
+}
+
+test "the page is filled between two whirls" (pool: Pool) { expect_filled_unless_choppy(pool) }
+
+// With no minimum length, paper is only bare around a place where the flow turns too tightly for a
+// single step, since no line is tried again close to one that failed.
+fn expect_filled_unless_choppy(pool: Pool) {
+  design = parser.parse(pool.design())
+  plot = Plot(design)
+  tracer = Tracer(design.field(), plot.sheet.rules, design.spacing)
+  offsets = List.filled_by(25, i => (i - 12) * design.spacing / 16)
+  unexplained = bare_places(plot, design.spacing * 3 / 2).filter(place => {
+    seeds = offsets.flat_map(x => offsets.map(y => Point { x: place.x + x, y: place.y + y }))
+    not seeds.any(
+      seed => plot.sheet.has_room(seed, design.spacing) and tracer.trace(plot.sheet, seed).size == 1
+    )
+  })
+
+  expect unexplained == []
+}
+
+test "a bare place in choppy grain is beside one where no line could start" {
+  expect_filled_unless_choppy(Pool {
+    spacing: 3,
+    gap: 3,
+    left: Whirl { offset: 5, radius: 5, pull: :outward },
+    right: Whirl { offset: 5, radius: 3, pull: :spiral },
+    has_grain: true,
+    has_box: false,
+    seed: 0,
+  })
 }

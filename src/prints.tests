@@ -1,6 +1,7 @@
 // Helpers that measure a finished print, as someone would with a ruler.
 import vectors { vec2 }
 import ./geometry { Point, Vector, distance }
+import ./grid { Radius }
 import ./obstacle { Obstacle }
 import ./parser
 import ./plot { Plot }
@@ -187,4 +188,18 @@ pub fn Pool.design(self) -> Text {
   if @has_grain { design.add("grain 12 strength 0.2\n") }
   if @has_box { design.add("box 30 3 40 12\n") }
   design
+}
+
+// The places where a line could go, but there's no ink within `reach` micrometres. They're looked
+// for every millimetre, leaving out a border of 2 mm inside the margin.
+pub fn bare_places(plot: Plot, reach: Radius) -> List<Point> {
+  area = plot.sheet.rules.area
+  var places = List<Point>()
+  for x in area.top_left.x + 2000..=area.bottom_right.x - 2000 by 1000 {
+    for y in area.top_left.y + 2000..=area.bottom_right.y - 2000 by 1000 {
+      if plot.sheet.has_room(Point { x, y }, reach) { places.push(Point { x, y }) }
+    }
+  }
+
+  places
 }

@@ -91,6 +91,11 @@ pub fn Sheet.new(take rules: Rules) -> Sheet {
 
 // Whether a new line may have this point, and it's at least `room` from the accepted lines' points.
 pub fn Sheet.has_room(self, point: Point, room: Radius) -> Bool {
+  claim result
+    == (@rules.allow_point(point) and every line in @lines {
+      every other in line.points { distance_squared(point, other) >= square(room) }
+    })
+
   @ink.is_clear(point, room) and @rules.allow_point(point)
 }
 

@@ -143,6 +143,50 @@ def check_line(line, design):
             assert not any(are_near(a, b, c, d, reach) for a, b in steps), "within half a gap of an obstacle"
 
 
+def ink_finder(lines, reach):
+    """Returns a function that says whether a place is within reach of any of the lines' points."""
+    cells = defaultdict(list)
+    for line in lines:
+        for x, y in line:
+            cells[x // reach, y // reach].append((x, y))
+
+    def has_ink_near(place):
+        column, row = place[0] // reach, place[1] // reach
+        around = ((column + i, row + j) for i in (0, -1, 1) for j in (0, -1, 1))
+        return any(math.dist(place, point) <= reach for cell in around for point in cells.get(cell, ()))
+
+    return has_ink_near
+
+
+def is_open(place, design):
+    """Whether a place is at least a spacing from every obstacle."""
+    return not any(
+        is_inside(place, corners)
+        or any(is_near_segment(place, a, b, (rim + design.spacing) ** 2) for a, b in edges_of(corners))
+        for corners, rim in design.obstacles
+    )
+
+
+def check_filled(lines, text, design):
+    """A place may only be bare because the lines through it would be too short."""
+    spacing, reach = design.spacing, design.spacing * 3 // 2
+    [every_length] = comb(without(text, "pen", "dye", "min-length") + "min-length 0")
+    has_ink_near = ink_finder(every_length, reach)
+    edge = design.margin + spacing
+    for x in range(edge, design.width - edge, spacing * 2 // 3):
+        for y in range(edge, design.height - edge, spacing * 2 // 3):
+            assert has_ink_near((x, y)) or not is_open((x, y), design), f"bare at {x, y}, with no minimum length"
+
+    # Those lines show how the flow runs, so none should have a long stretch on the real print's bare paper.
+    # Lines only start at places that are a spacing apart, so a very choppy flow can still hide one.
+    has_ink_near = ink_finder(lines, reach)
+    for line in every_length:
+        stretch = 0
+        for a, b in zip(line, line[1:]):
+            stretch = 0 if has_ink_near(a) or has_ink_near(b) else stretch + math.dist(a, b)
+            assert stretch <= design.min_length + spacing, f"a line would fit at {a}"
+
+
 def passes_through(line, center, radius):
     # The circle's edge counts, to the nearest square micrometre.
     return any(is_near_segment(center, a, b, radius * radius + 1) for a, b in zip(line, line[1:]))
@@ -167,6 +211,7 @@ def audit(text):
     check_gap(lines, design.gap)
     for line in lines:
         check_line(line, design)
+    check_filled(lines, text, design)
     check_pens(layers, text, design)
     return layers
 
