@@ -11,6 +11,7 @@ import subprocess
 import xml.etree.ElementTree as xml
 from collections import defaultdict, namedtuple
 from decimal import Decimal
+from itertools import accumulate
 from pathlib import Path
 
 SVG = "{http://www.w3.org/2000/svg}"
@@ -131,6 +132,23 @@ def check_gap(lines, gap):
             cells[column, row].append((a, b))
 
 
+def check_self_crowding(line, gap):
+    """Parts of a line are near each other anyway if they're within two gaps and three steps along it."""
+    lengths = [math.dist(a, b) for a, b in zip(line, line[1:])]
+    along = [0, *accumulate(lengths)]
+    neck, size = 2 * gap + 3 * max(lengths), gap + 2 * math.ceil(max(lengths))
+    cells = defaultdict(list)
+    for later, (a, b) in enumerate(zip(line, line[1:])):
+        column, row = a[0] // size, a[1] // size
+        for cell in ((column + i, row + j) for i in (-1, 0, 1) for j in (-1, 0, 1)):
+            for earlier in cells.get(cell, ()):
+                between = along[later] - along[earlier + 1]
+                if line[0] == line[-1]:
+                    between = min(between, along[-1] - along[later + 1] + along[earlier])
+                assert between <= neck or not are_near(a, b, *line[earlier : earlier + 2], gap), f"crowds itself at {a}"
+        cells[column, row].append(later)
+
+
 def check_line(line, design):
     steps = list(zip(line, line[1:]))
     assert sum(math.dist(a, b) for a, b in steps) >= design.min_length, "a fragment"
@@ -211,6 +229,7 @@ def audit(text):
     check_gap(lines, design.gap)
     for line in lines:
         check_line(line, design)
+        check_self_crowding(line, design.gap)
     check_filled(lines, text, design)
     check_pens(layers, text, design)
     return layers
