@@ -2,7 +2,7 @@
 // Jobard and Lefer's, from "Creating Evenly-Spaced Streamlines of Arbitrary Density".
 import random
 import ./design { Design }
-import ./geometry { Point, path_length }
+import ./geometry { Point, distance_squared, path_length, square }
 import ./grid { Grid, Radius }
 import ./sheet { Line, Sheet }
 import ./tracer { Tracer }
@@ -28,11 +28,7 @@ pub fn comb(design: Design) -> Sheet {
     comb.try_seed(edit sheet, seed, 0)
   }
 
-  for seed in first_seeds(design) {
-    first_new = sheet.lines.size
-    comb.try_seed(edit sheet, seed, 0)
-    comb.spread(edit sheet, first_new)
-  }
+  comb.fill(edit sheet, first_seeds(design))
 
   if not design.obstacles.is_empty() and design.palette.has_turns() {
     rank_again(edit sheet, design)
@@ -75,9 +71,44 @@ fn first_seeds(design: Design) -> List<Point> {
   seeds
 }
 
+// Whether a place needs no further line: there's no room at it, or one was tried there and refused.
+spec fn Comb.is_done_at(self, sheet: Sheet, place: Point) -> Bool {
+  not sheet.rules.allow_point(place)
+    or (any line in sheet.lines {
+      any point in line.points { distance_squared(place, point) < square(@seed_room) }
+    })
+    or (any point: Point {
+      @rejects.has(point) and distance_squared(place, point) < square(@seed_room / 4)
+    })
+}
+
+// Whether this state has only added lines and rejects to an earlier one.
+spec fn Comb.follows(self, sheet: Sheet, before: Comb, earlier: Sheet) -> Bool {
+  @seed_room == before.seed_room
+    and sheet.rules == earlier.rules
+    and earlier.lines.is_prefix_of(sheet.lines)
+    and every point: Point {
+      if before.rejects.has(point) { @rejects.has(point) }
+    }
+}
+
+// Starts a line at each seed that has room for one, and spreads from there.
+fn Comb.fill(edit self, edit sheet: Sheet, seeds: [Point]) {
+  claim sheet.rules == (old sheet).rules
+  claim every seed in seeds { @is_done_at(sheet, seed) }
+
+  for done, seed in seeds {
+    invariant every earlier in seeds[..done] { @is_done_at(sheet, earlier) }
+
+    first_new = sheet.lines.size
+    @try_seed(edit sheet, seed, 0)
+    @spread(edit sheet, first_new)
+  }
+}
+
 // Starts lines on both sides of each line from `first` on, including those that it adds.
 fn Comb.spread(edit self, edit sheet: Sheet, first: Size) {
-  claim sheet.rules == (old sheet).rules
+  claim @follows(sheet, old self, old sheet)
 
   var next = first
   while next < sheet.lines.size {
@@ -101,7 +132,15 @@ fn Comb.spread(edit self, edit sheet: Sheet, first: Size) {
 }
 
 fn Comb.try_seed(edit self, edit sheet: Sheet, seed: Point, rank: Int) {
-  claim sheet.rules == (old sheet).rules
+  claim @follows(sheet, old self, old sheet)
+  claim @is_done_at(sheet, seed)
+
+  // A line is only refused for breaking a rule.
+  spec traced = (old self).tracer.trace(old sheet, seed)
+  claim if not (old self).is_done_at(old sheet, seed) and (old sheet).would_accept(traced) {
+    sheet.lines.size == (old sheet).lines.size + 1
+      and sheet.lines[sheet.lines.size - 1].points == traced
+  }
 
   if not sheet.has_room(seed, @seed_room) or not @rejects.is_clear(seed, @seed_room / 4) { return }
 

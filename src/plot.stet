@@ -13,6 +13,7 @@ pub data Plot { sheet: Sheet, layers: List<Layer> }
 
 // It can't read a clock or the system's random numbers, so a design always gives the same plot.
 pub fn Plot.new(design: Design) -> Plot uses nothing {
+  claim identical(result.sheet, comb(design))
   claim result.sheet.rules == design.rules()
   claim result.layers.size == design.palette.pens.size
   claim every pen, layer in result.layers { layer.pen == design.palette.pens[pen] }

@@ -30,6 +30,8 @@ pub fn Tracer.new(take field: Field, rules: sheet.Rules, spacing: Int) -> Tracer
 
 // Returns the line's points in the order of the flow. A ring ends with its first point.
 pub fn Tracer.trace(self, sheet: Sheet, seed: Point) -> List<Point> {
+  claim result.has(seed)
+
   var points: List<Point> = [seed]
   @grow(sheet, edit points, @step)
   if @close_ring(points) is some(ring)
@@ -47,6 +49,8 @@ pub fn Tracer.trace(self, sheet: Sheet, seed: Point) -> List<Point> {
 
 // Adds to the end of the line for as long as there's room. A negative step goes against the flow.
 fn Tracer.grow(self, sheet: Sheet, edit points: List<Point>, step: F64) {
+  claim (old points).is_prefix_of(points)
+
   clearance = sheet.rules.clearance()
   var body = Grid(2 * clearance), place = points[points.size - 1].vector()
   body.add_all(points[..max(points.size - @neck, 0)])
@@ -90,6 +94,8 @@ fn Tracer.next_heading(self, place: Vector, heading: Vector, step: F64) -> Vecto
 // would all break at the same angle, which shows as a crack. The flow seldom comes back to the very
 // same place, so the miss is shared out along the line.
 fn Tracer.close_ring(self, points: [Point]) -> List<Point>? {
+  claim if result is some(ring) { ring.last() == points.first() }
+
   start = points[0].vector()
   var place = points[points.size - 1].vector()
   if points.size <= 2 * @neck or (start - place).length() > F64(@neck) * @step { return none }
