@@ -8,7 +8,7 @@
 ## Rules that must always hold
 1. Two separate lines never come closer than the gap, anywhere along them, whatever their pens. The
    gap is measured between their centres.
-2. No line enters an obstacle.
+2. No line enters an obstacle, or comes within half the gap of it.
 3. No line is shorter than the minimum length.
 4. Every accepted line is drawn exactly once, in exactly one pen's layer.
 5. The pen stays on the page, inside the margin.
@@ -21,7 +21,10 @@
   spacing. A strength or a pull is from -1000 to 1000, and an angle from -360 to 360.
 - A gap that's very near the spacing widens the spacing by up to about 7%, or no line could start.
 - A line also ends before it crowds itself, or turns more tightly than a circle whose diameter is
-  the spacing. One that comes back to its start is closed into a ring.
+  the spacing. One that comes back to its start is closed into a ring, unless the ring would break
+  a rule. The step that closes it may be very short, and isn't held to the limit on turns.
+- Paper stays bare where lines would be too short or turn too tightly, as in a fine, strong grain.
+  There a line that would fit can be missed, since none is tried close to one that failed.
 - An obstacle's outline isn't drawn.
 - One box, bar or convex polygon that's well inside the margin, in a drift at any angle, has at most
   six head-on line ends: those within 2 mm of it that point within 45 degrees of straight at it.
@@ -34,7 +37,7 @@
 - With an obstacle on the page, a band that would get more than one line too wide is broken up by
   the next pen or the previous one, unless that would widen their bands as much. A band of over 30
   lines is measured less closely. With no obstacle, bands widen as the flow spreads.
-- Where two dyes stain a line, the later one wins.
+- A dye stains a line if any of its ink is in the circle or on its edge. Of two, the later one wins.
 - Layers are in the order of the design's pens, and are labelled as in "1 navy". A pen with nothing
   to draw has an empty layer, so the numbers don't shift.
 - Each pen's travel is counted from the page's top left corner, and a line may be drawn from either end.

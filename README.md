@@ -42,18 +42,42 @@ the same strength. The flow parts in front of an obstacle, runs along its sides 
 The pens take turns there too, though where lines start and end, a band may be a line or two wider.
 
 ## What's proved
-Every line is checked before it's accepted, and one that fails is left out. That check is proved to
-guarantee these, for the exact coordinates that are handed to the SVG writer:
-- **Separate lines never come closer than the gap,** at their points or anywhere between them.
-- **No line comes within half the gap of an obstacle's outline,** and so none crosses it. The test of
-  whether a line is wholly inside a box or a polygon is always made, but that it's right is only tested.
-- **No line is shorter than the minimum length,** and all its points are inside the margin.
+Every line is checked as it's accepted, and one that fails is left out. That check is proved to
+guarantee these, for all the ink: at a line's points, and anywhere between them.
+- **Separate lines never come closer than the gap.**
+- **No line enters an obstacle, or comes within half the gap of it.** A place is inside if the
+  outline goes around it, which for a box is proved to mean between its sides.
+- **No line is shorter than the minimum length, or leaves the margin.**
 
-It's also proved that **every accepted line is drawn exactly once, in exactly one pen's layer,**
-however the strokes are reordered, and that the layers hold nothing else.
+These are proved of what happens to the lines afterward:
+- **Every accepted line is drawn exactly once, in exactly one pen's layer,** however the strokes are
+  reordered, and the layers hold nothing else. Sharing the lines out again around an obstacle moves
+  no point.
+- **A line gets the pen of the last dye that it passes through.** Any other line gets the pen whose
+  turn it is, by the line's number across the flow, and never a pen with `band 0`. Giving the lines
+  those numbers is only tested.
+- **The SVG has each stroke's line, point for point,** from one end or the other, in exact
+  millimetres, and nothing else to draw. src/svg_format.stet says what it holds, byte for byte. The
+  command only saves the drawing of the design that it read, and never a blank one. The proof stops
+  short of the last two steps: replacing characters that XML forbids, and writing the bytes out.
+
+Of filling the page, just this is proved: a line is tried at each starting place that has room,
+unless one failed close by, and it's kept if it meets the rules above. That those places cover the
+page, and that lines run as far as they can, is only tested.
+
+The proofs start from the design as it was read, and don't rule out a run that crashes or never ends.
+The compiler checks that making a print can't read the clock or anything else outside the design.
 
 ## What's only tested
-Reading the design, the shape of the flow and that it goes around obstacles, that the page is filled,
-which pen gets a line and how wide the bands are, that travel is short, that the same design gives the
-same print, and writing the SVG. test/audit.py measures the rules above again on the SVG files of the
-sample designs and 60 random ones.
+- Reading the design, and its defaults.
+- The shape of the flow, and that it goes around obstacles.
+- That a line doesn't crowd itself or turn too tightly.
+- That the page is filled, apart from where lines would be too short or turn too tightly.
+- That bands have their exact width and order where the flow is even, and that around an obstacle,
+  bands of up to 40 lines are at most two too wide.
+- That travel is short, that a second run gives the same bytes, and that a failed save leaves the old
+  file whole.
+
+test/audit.py shares no code with the program. It measures the gap, the obstacles, the lengths, the
+margin, self-crowding, the filling and the dyes again, on the SVG files of the sample designs and 105
+random ones. On 15 of those, which are plain drifts, it checks every line's turn too.
