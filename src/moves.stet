@@ -2,10 +2,7 @@
 // line's points also holds of the ink between them. None of this is built into the program.
 import ./geometry { Point, distance_squared, square }
 import ./spots { Fraction, Spot, are_apart, spot_at, spot_between }
-import ./sweep {
-  Sight, crossing, crossings_count_turns, hits_eye, next_corner, quarter_turns, sight, sweep,
-  sweep_along,
-}
+import ./sweep { Sight, hits_eye, next_corner, quarter_turns, sight, sweep, sweep_along }
 
 // The same sight, once the eye has moved by x and y.
 spec fn moved(way: Sight, x: Int, y: Int) -> Sight { Sight { x: way.x - x, y: way.y - y } }
@@ -56,18 +53,10 @@ proof fn level_move(start: Sight, end: Sight, reach_squared: Int, x: Int, y: Int
   spec at = moved(start, 0, y).cross(moved(end, 0, y))
   prove moved(start, x, y).cross(moved(end, x, y)) == at - x * rise
   if (start.y > y) != (end.y > y) {
-    prove square(at) + square(y * rise) > reach_squared * square(rise) by { cases rise > 0 }
+    prove square(at) + square(y * rise) > reach_squared * square(rise)
     scaling_keeps_order(square(x) + square(y), reach_squared, square(rise))
     stays_on_its_side(at, rise, x)
   }
-
-  crossings_count_turns(moved(start, x, y), moved(end, x, y))
-  crossings_count_turns(moved(start, 0, y), moved(end, 0, y))
-}
-
-proof fn flipping_reverses_sweep(start: Sight, end: Sight) {
-  require not hits_eye(flipped(start), flipped(end))
-  claim sweep(flipped(start), flipped(end)) == -sweep(start, end)
 }
 
 // How far the sight of a corner turns as the eye moves by y and then by x.
@@ -86,22 +75,14 @@ proof fn any_move(start: Sight, end: Sight, reach_squared: Int, x: Int, y: Int) 
     == sweep(start, end) + swing(end, x, y) - swing(start, x, y)
 
   level_move(start, end, reach_squared, x, y)
-  spec way = way_to_level(flipped(start), flipped(end), 0)
-  prove if way.is_proper() { is_beyond(start, end, way, reach_squared) }
   level_move(flipped(start), flipped(end), reach_squared, y, 0)
-  flipping_reverses_sweep(start, end)
-  flipping_reverses_sweep(moved(start, 0, y), moved(end, 0, y))
 }
 
 proof fn scaling_keeps_sweep(start: Sight, end: Sight, factor: Int) {
   require factor > 0
   claim sweep(scaled(start, factor), scaled(end, factor)) == sweep(start, end)
 
-  prove scaled(start, factor).quadrant() == start.quadrant()
   prove scaled(end, factor).quadrant() == end.quadrant()
-  prove scaled(start, factor).cross(scaled(end, factor)) == start.cross(end) * square(factor)
-
-  scaling_keeps_order(0, start.cross(end), square(factor))
 }
 
 // Whether all of an edge is more than `reach` from `point`.
@@ -123,7 +104,6 @@ pub proof fn clear_is_far(point: Point, start: Point, end: Point, limit_squared:
     }
   } by {
     spots.edge_keeps_away(point, start, end, way, limit_squared)
-    scaling_keeps_order(square(reach) + 1, limit_squared, square(way.whole))
   }
 }
 
@@ -144,13 +124,6 @@ spec fn swing_of(corner: Point, from: Point, to: Spot) -> Int {
 proof fn scaling_keeps_beyond(start: Sight, end: Sight, way: Fraction, reach: Int, factor: Int) {
   require factor > 0, is_beyond(start, end, way, square(reach))
   claim is_beyond(scaled(start, factor), scaled(end, factor), way, square(reach * factor))
-
-  spec rest = way.whole - way.part
-  scaling_keeps_order(
-    square(reach) * square(way.whole),
-    square(start.x * rest + end.x * way.part) + square(start.y * rest + end.y * way.part),
-    square(factor),
-  )
 }
 
 proof fn apart_is_beyond(point: Point, start: Point, end: Point, way: Fraction, reach: Int) {
@@ -181,7 +154,6 @@ proof fn edge_sweep_after_move(start: Point, end: Point, from: Point, to: Spot, 
 
   any_move(scaled(first, to.scale), scaled(last, to.scale), square(reach * to.scale), x, y)
   scaling_keeps_sweep(first, last, to.scale)
-  prove sight(to, start) == moved(scaled(first, to.scale), x, y)
   prove sight(to, end) == moved(scaled(last, to.scale), x, y)
 }
 

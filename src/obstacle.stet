@@ -59,6 +59,8 @@ pub fn Obstacle.winding_number(self, point: Point) -> Int {
           - sight(eye, start).quadrant()
     } by {
       edge_misses_eye(point, start, end)
+
+      // This is why counting crossings counts turns.
       sweep.crossings_count_turns(sight(eye, start), sight(eye, end))
     }
 

@@ -38,10 +38,6 @@ fn Dye.stains(self, line: Line) -> Bool {
 
   limit_squared = @radius * @radius + 1
   for i in 1..line.points.size {
-    invariant every j in 1..i {
-      not comes_within(@center, line.points[j - 1], line.points[j], limit_squared)
-    }
-
     proof spots.edge_test_is_exact(@center, line.points[i - 1], line.points[i], limit_squared)
     if not is_clear_of_edge(@center, line.points[i - 1], line.points[i], limit_squared) {
       return true

@@ -26,7 +26,6 @@ fn polyline(points: [Point]) -> Html {
   claim result.text() == polyline_text(points)
 
   pairs = points.map(point => "{millimetres(point.x)},{millimetres(point.y)}").join(" ")
-  prove pairs == pairs_text(points)
   proof svg_format.pairs_need_no_escapes(points)
   "<polyline points=\"{pairs}\"/>\n"
 }
@@ -45,7 +44,6 @@ fn group(pen: Pen, number: Int, content: Html) -> Html {
   prove name == signed_decimal(number) + " " + pen.name
   label = markup.attribute_text(name)  // It's only ever shown as text.
   width = millimetres(pen.width)
-  proof svg_format.length_needs_no_escapes(pen.width)
   """
     <g id="pen{number}" inkscape:groupmode="layer" inkscape:label="{label}" fill="none" stroke="{pen.color}" stroke-width="{width}" stroke-linecap="round" stroke-linejoin="round">
     {content}</g>
@@ -57,9 +55,6 @@ fn layer_group(plot: Plot, layer: Layer, number: Int) -> Html {
   claim result.text() == layer_text(plot.sheet.lines, layer, number)
 
   polylines = layer.strokes.map(stroke => polyline(plot.points_of(stroke)))
-  prove every i, stroke in layer.strokes {
-    polylines[i].text() == svg_format.stroke_text(plot.sheet.lines, stroke)
-  }
 
   prove polylines.flat_map(polyline => polyline.text().bytes)
     == layer.strokes.flat_map(stroke => svg_format.stroke_text(plot.sheet.lines, stroke))
@@ -84,9 +79,6 @@ pub fn drawing(design: Design, plot: Plot) -> Html {
   claim result.text() == page_text(design.width, design.height, layers_text(plot))
 
   groups = List.filled_by(plot.layers.size, i => layer_group(plot, plot.layers[i], i + 1))
-  prove every i, group in groups {
-    group.text() == layer_text(plot.sheet.lines, plot.layers[i], i + 1)
-  }
 
   prove groups.flat_map(group => group.text().bytes) == layers_text(plot)
   page(design, joined(groups))

@@ -72,13 +72,6 @@ spec fn is_numeric(text: [u8]) -> Bool {
 pub proof fn length_needs_no_escapes(micrometres: Int) {
   claim is_numeric(millimetres_text(micrometres))
   claim millimetres_text(micrometres).html_escaped() == millimetres_text(micrometres)
-
-  html_kept_on([], millimetres_text(micrometres))
-}
-
-proof fn join_is_numeric(parts: [[u8]]) {
-  require every part in parts { is_numeric(part) }
-  claim is_numeric(parts.join(" "))
 }
 
 pub proof fn pairs_need_no_escapes(points: [Point]) {
@@ -86,11 +79,5 @@ pub proof fn pairs_need_no_escapes(points: [Point]) {
 
   prove every point in points {
     is_numeric(millimetres_text(point.x) + "," + millimetres_text(point.y))
-  } by {
-    length_needs_no_escapes(point.x)
-    length_needs_no_escapes(point.y)
   }
-
-  join_is_numeric(points.map(point => millimetres_text(point.x) + "," + millimetres_text(point.y)))
-  html_kept_on([], pairs_text(points))
 }
