@@ -57,6 +57,14 @@ test "a run that's refused says why, and changes no file" with scenarios {
   })
 }
 
+test "a design that's read from standard input isn't saved over" with scenarios {
+  with_tool(() => {
+    result = run_command("-o tiny", input: tiny_design)
+    expect read_file("tiny") == tiny_design
+    expect result == refusal(2, "--out would overwrite the design")
+  })
+}
+
 test "whatever fails, the saved print is the old one or the new one" with scenarios {
   with_tool(() => check_all_or_nothing("tiny -o old.svg"))
 }
