@@ -33,9 +33,25 @@ expect_text err 'line 1: radius is missing'
 expect_exit 2 "$PROGRAM" missing
 expect_text err 'no such file or folder'
 
+# However the design comes in, and whatever the output calls its file, it's never lost.
+cp design original
 ln -s design link
-expect_exit 2 "$PROGRAM" design -o link
-expect_text design 'whirl'
+ln design twin
+ln -s . here
+for reader in '"$PROGRAM" design' '"$PROGRAM" link' '"$PROGRAM" twin' '"$PROGRAM" < design' \
+  '"$PROGRAM" <> design' '"$PROGRAM" /dev/stdin < design' 'cat design | "$PROGRAM"' \
+  'cat design | "$PROGRAM" /dev/stdin'; do
+  for output in design ./design '"$PWD/design"' here/design link twin '/dev/stdout >> design'; do
+    expect_exit 2 sh -c "$reader -o $output"
+    cmp original design
+    cmp original twin
+  done
+
+  # Any other file is still replaced, even one of the same size.
+  tr a-z A-Z < design > other
+  expect_exit 0 sh -c "$reader -o other"
+  cmp saved.svg other
+done
 
 expect_exit 0 "$PROGRAM" --help
 expect_text out usage
