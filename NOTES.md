@@ -42,4 +42,5 @@
   to draw has an empty layer, so the numbers don't shift.
 - Each pen's travel is counted from the page's top left corner, and a line may be drawn from either end.
 - A design in which no line fits is a mistake, and writes nothing.
-- The output is never saved over the design that the command line names, and a save that fails leaves the old file whole.
+- `--out` never saves over a file that holds the design, even if the design came through a pipe, or
+  the file is only a copy. A save that fails leaves the old file whole.

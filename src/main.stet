@@ -33,17 +33,28 @@ claim before svg.drawing(design, plot) {
     and not plot.sheet.lines.is_empty()
 }
 
-fn read_design(file: cli.File?) -> Design {
-  bytes = io.reader_or_stdin(file?.path()).read_all() catch e { fail Failure.bad_input("{e}") }
-  text = bytes.utf8() else fail Failure.bad_design("the design isn't UTF-8 text")
+fn read_source(file: cli.File?) -> List<u8> {
+  io.reader_or_stdin(file?.path()).read_all() catch e { fail Failure.bad_input("{e}") }
+}
+
+fn parse_design(source: [u8]) -> Design {
+  text = source.utf8() else fail Failure.bad_design("the design isn't UTF-8 text")
   parser.parse(text) catch mistake { fail Failure.bad_design(mistake.message) }
 }
 
-fn refuse_to_overwrite_design(options: Options) {
-  design = options.design else return
+// Only a plain file is read, since reading a pipe or a terminal would wait.
+fn is_file_of(path: Path, contents: [u8]) -> Bool {
+  stat = io.stat(path) else return false
+  stat.kind == :file and stat.size == contents.size and io.read(path) == contents
+}
+
+// A design that came through a pipe has no name, so its file is known by what it holds.
+fn refuse_to_overwrite_design(options: Options, source: [u8]) {
   out = options.out else return
-  is_same = io.is_same_file(design.path(), out.path()) catch e { fail Failure.write_failed("{e}") }
-  if is_same { fail Failure.bad_input("--out would overwrite the design") }
+  if source.is_empty() { return }
+
+  is_design = is_file_of(out.path(), source) catch e { fail Failure.write_failed("{e}") }
+  if is_design { fail Failure.bad_input("--out would overwrite the design") }
 }
 
 fn write(options: Options, document: Str) {
@@ -55,8 +66,9 @@ fn write(options: Options, document: Str) {
 fn run(options: Options) {
   claim if succeeds { write returned _ }
 
-  design = read_design(options.design)
-  refuse_to_overwrite_design(options)
+  source = read_source(options.design)
+  design = parse_design(source)
+  refuse_to_overwrite_design(options, source)
 
   plot = Plot(design)
   if plot.sheet.lines.is_empty() {

@@ -65,6 +65,13 @@ test "a design that's read from standard input isn't saved over" with scenarios 
   })
 }
 
+test "an empty file isn't taken for the design" with scenarios {
+  with_tool(() => {
+    scenarios.write_file("new.svg", "")
+    expect run_command("-o new.svg", input: "").stderr.contains("no line fits")
+  })
+}
+
 test "whatever fails, the saved print is the old one or the new one" with scenarios {
   with_tool(() => check_all_or_nothing("tiny -o old.svg"))
 }
