@@ -36,3 +36,15 @@ test "every line is drawn once from end to end, with no more travel than by near
   order_by_nearest(edit by_nearest)
   expect travel(strokes) <= travel(by_nearest)
 }
+
+test "a poster's worth of short lines is ordered without a long wait" {
+  lines = List.filled_by(250_000, i => {
+    x = 2000 * (i % 600)
+    y = 2000 * (i / 600)
+    line_between(x, y, x + 1000, y)
+  })
+
+  var strokes = List.filled_by(lines.size, line => Stroke(lines, line))
+  order_by_nearest(edit strokes)
+  expect travel(strokes) < 2000 * lines.size
+}
