@@ -8,7 +8,7 @@ pub type Grid { cell_size: Radius, cells: Map<(Int, Int), List<Point>> }
     every point in points { cell_of(point, @cell_size) == cell }
   }
 
-fn cell_of(point: Point, cell_size: Radius) -> (Int, Int) {
+pub fn cell_of(point: Point, cell_size: Radius) -> (Int, Int) {
   (point.x.floor_div(cell_size), point.y.floor_div(cell_size))
 }
 

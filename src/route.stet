@@ -1,5 +1,6 @@
 // Orders one pen's lines, and chooses which end each starts from, to shorten the travel with the
 // pen lifted. The pen sets out from the page's top left corner.
+import ./ends { Ends }
 import ./geometry { Point, distance, distance_squared }
 import ./sheet { Line }
 
@@ -20,6 +21,8 @@ fn Stroke.new(lines: [Line], line: Size) -> Stroke {
 fn Stroke.turned(self) -> Stroke {
   Stroke { line: @line, is_reversed: not @is_reversed, start: @end, end: @start }
 }
+
+fn Stroke.ends(self) -> [Point; 2] { [@start, @end] }
 
 pub spec fn times_drawn(strokes: [Stroke], line: Int) -> Int {
   strokes.count(stroke => stroke.line == line)
@@ -63,18 +66,33 @@ fn pen_before(strokes: [Stroke], index: Size) -> Point {
   if index == 0 { home } else { strokes[index - 1].end }
 }
 
+// The cells are sized so that there are about as many as there are strokes.
+fn ends_of(strokes: [Stroke]) -> Ends {
+  points = strokes.flat_map(stroke => stroke.ends())
+  extent = points.map(point => max(point.x.abs(), point.y.abs())).max() else 0
+  var ends = Ends(extent / (strokes.size.isqrt() + 1) + 1)
+  for index, stroke in strokes { ends.add(index, stroke.ends()) }
+  ends
+}
+
 // Always goes on to the nearest end of a stroke that's still to be drawn.
 fn order_by_nearest(edit strokes: [Stroke]) {
   claim every line: Size { times_drawn(strokes, line) == times_drawn(old strokes, line) }
   claim come_from(strokes, old strokes)
 
+  var ends = ends_of(strokes)
   for next in 0..strokes.size {
     pen = pen_before(strokes, next)
-    nearest = strokes[next..].find_min_by(stroke => {
-      min(distance_squared(pen, stroke.start), distance_squared(pen, stroke.end))
-    }) else panic("a stroke is left")
+    nearest = ends.nearest(pen) else panic("a stroke is left")
 
-    strokes.swap(next, next + nearest)
+    // Strokes are filed by where they are in the list, so the one that makes way is filed again.
+    ends.remove(nearest, strokes[nearest].ends())
+    if nearest != next {
+      ends.remove(next, strokes[next].ends())
+      ends.add(nearest, strokes[next].ends())
+    }
+
+    strokes.swap(next, nearest)
     if distance_squared(pen, strokes[next].end) < distance_squared(pen, strokes[next].start) {
       strokes[next] = strokes[next].turned()
     }

@@ -1,3 +1,5 @@
+import random
+
 fn line_between(x1: Int, y1: Int, x2: Int, y2: Int) -> Line {
   Line { points: [Point { x: x1, y: y1 }, Point { x: x2, y: y2 }] }
 }
@@ -47,4 +49,44 @@ test "a poster's worth of short lines is ordered without a long wait" {
   var strokes = List.filled_by(lines.size, line => Stroke(lines, line))
   order_by_nearest(edit strokes)
   expect travel(strokes) < 2000 * lines.size
+}
+
+// Looks at every stroke that's left, each time. Of several as near, it takes the first.
+fn slow_order_by_nearest(take strokes: List<Stroke>) -> List<Stroke> {
+  var pen = home
+  for next in 0..strokes.size {
+    ways = strokes[next..].flat_map(stroke => [stroke, stroke.turned()])
+    best = ways.find_min_by(way => distance_squared(pen, way.start)) else panic("a stroke is left")
+    strokes[next + best / 2] = strokes[next]
+    strokes[next] = ways[best]
+    pen = ways[best].end
+  }
+
+  strokes
+}
+
+// Few places, so that there are rings, shared ends and ties.
+type Place = Int where -2 <= it <= 9
+
+test "the pen always goes on to the nearest end, at any scale" (
+  ends: List<(Place, Place, Place, Place)>,
+) {
+  unit = each(1, 7, 1_000_000)
+  lines = ends.map(((x1, y1, x2, y2)) => line_between(x1 * unit, y1 * unit, x2 * unit, y2 * unit))
+  var strokes = List.filled_by(lines.size, line => Stroke(lines, line))
+  expected = slow_order_by_nearest(strokes)
+  order_by_nearest(edit strokes)
+  expect strokes == expected
+}
+
+test "the pen goes on to the nearest end among hundreds" (seed: u16) {
+  var rng = random.new(seed), lines = List<Line>()
+  for _ in 0..300 {
+    lines.push(line_between(rng.below(200), rng.below(90), rng.below(200), rng.below(90)))
+  }
+
+  var strokes = List.filled_by(lines.size, line => Stroke(lines, line))
+  expected = slow_order_by_nearest(strokes)
+  order_by_nearest(edit strokes)
+  expect strokes == expected
 }
