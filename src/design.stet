@@ -28,6 +28,9 @@ pub data Design {
 
 pub fn Design.rules(self) -> Rules {
   claim result.gap == @gap and result.min_length == @min_length and result.obstacles == @obstacles
+
+  // Rules ask for spare room by the step, so a long one would refuse lines that fit.
+  claim 1 <= result.half_step <= @spacing / 8
   claim every point: Point {
     result.area.has(point)
       == (@margin <= point.x <= @width - @margin and @margin <= point.y <= @height - @margin)

@@ -17,9 +17,19 @@ Options is cli.Cli { design as "DESIGN", out as "-o --out FILE" }
 
 type Failure = bad_design(Text) | bad_input(Text) | write_failed(Text)
 
-// All that's saved is the drawing of the design that was read, and it's never blank.
+// Only `write` changes a file.
 claim never uses io.save_or_print except [write]
+claim never uses files except [files.read, write]
 
+// Nothing is saved until the output is known not to hold that design.
+claim before write(options, _) {
+  last parse_design(source) returned _
+    and last refuse_to_overwrite_design(checked, compared) returned _
+    and identical(checked, options)
+    and compared == source
+}
+
+// All that's saved is the drawing of the design that was read, and it's never blank.
 claim before write(_, document) {
   last svg.drawing returned drawing and document == drawing.xml()
 }
@@ -65,6 +75,7 @@ fn write(options: Options, document: Str) {
 
 fn run(options: Options) {
   claim if succeeds { write returned _ }
+  claim never uses Stdout except [write]
 
   source = read_source(options.design)
   design = parse_design(source)

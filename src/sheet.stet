@@ -23,7 +23,7 @@ pub data Line { points: List<Point>, rank: Int = 0 }
 // How far the points of separate lines must be from each other. It's a little over the gap, since
 // two lines can be closer between their points.
 pub fn Rules.clearance(self) -> Radius {
-  claim square(result) >= square(@gap) + 2 * square(@half_step)
+  claim square(result - 1) <= square(@gap) + 2 * square(@half_step) <= square(result)
 
   (@gap * @gap + 2 * @half_step * @half_step).isqrt() + 1
 }
