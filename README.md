@@ -40,10 +40,13 @@ brackets may be left out. A `#` begins a comment, if it starts the line or stand
 A whirl or a source has its strength at its radius, so that's about where it gives way to a drift of
 the same strength. The flow parts in front of an obstacle, runs along its sides and closes behind it.
 The pens take turns there too, though where lines start and end, a band may be a line or two wider.
+On a page with no obstacle, bands widen with the flow, and may be several times their number of lines.
 
 ## What's proved
 Every line is checked as it's accepted, and one that fails is left out. That check is proved to
-guarantee these, for all the ink: at a line's points, and anywhere between them.
+guarantee these, at a line's points and anywhere between them. They're about the path of the pen's
+centre. Its width isn't counted, so a pen that's wider than the gap can touch another line or an
+obstacle, and any pen can ink half its width into the margin.
 - **Separate lines never come closer than the gap.**
 - **No line enters an obstacle, or comes within half the gap of it.** A place is inside if the
   outline goes around it, which for a box is proved to mean between its sides.
@@ -53,17 +56,17 @@ These are proved of what happens to the lines afterward:
 - **Every accepted line is drawn exactly once, in exactly one pen's layer,** however the strokes are
   reordered, and the layers hold nothing else. Sharing the lines out again around an obstacle moves
   no point.
-- **A line gets the pen of the last dye that it passes through.** Any other line gets the pen whose
-  turn it is, by the line's number across the flow, and never a pen with `band 0`. Giving the lines
-  those numbers is only tested.
+- **A line that passes through a dye gets its pen,** and of several dyes, the last in the design wins.
+  Any other line gets the pen whose turn it is, by the line's number across the flow, and never a pen
+  with `band 0`. Giving the lines those numbers is only tested.
 - **The SVG has each stroke's line, point for point,** from one end or the other, in exact
   millimetres, and nothing else to draw. src/svg_format.stet says what it holds, byte for byte. The
   command only saves the drawing of the design that it read, and never a blank one. The proof stops
   short of the last two steps: replacing characters that XML forbids, and writing the bytes out.
 
-Of filling the page, just this is proved: a line is tried at each starting place that has room,
-unless one failed close by, and it's kept if it meets the rules above. That those places cover the
-page, and that lines run as far as they can, is only tested.
+That the page is filled isn't proved. What is proved is that a line, once traced, is kept if it meets
+the rules above with a little room to spare, and its steps are short enough. Where lines start, and
+how far they run, is only tested.
 
 The proofs start from the design as it was read, and don't rule out a run that crashes or never ends.
 The compiler checks that making a print can't read the clock or anything else outside the design.
@@ -75,8 +78,10 @@ The compiler checks that making a print can't read the clock or anything else ou
 - That the page is filled, apart from where lines would be too short or turn too tightly.
 - That bands have their exact width and order where the flow is even, and that around an obstacle,
   bands of up to 40 lines are at most two too wide.
-- That travel is short, that a second run gives the same bytes, and that a failed save leaves the old
-  file whole.
+- That travel is short, and that a second run gives the same bytes.
+- That the design's own file is recognized and never saved over, and that a failed save leaves the
+  old file whole.
+- That time grows in step with the size of the print. slow/growth.py checks it, and is run by hand.
 
 test/audit.py shares no code with the program. It measures the gap, the obstacles, the lengths, the
 margin, self-crowding, the filling and the dyes again, on the SVG files of the sample designs and 105
