@@ -2,8 +2,22 @@
 
 ## Open questions
 - Should the limit of six head-on ends scale with the spacing? It's measured within a fixed 2 mm, and
-  a finer print has more lines there, where the flow parts. We hold to it at ordinary spacings. At
-  0.3 mm, a few prints have up to nine.
+  a finer print has more lines there, which end as the flow squeezes past a sharp tip. We hold to it
+  at spacings of 0.7 mm and up. A bar of radius 0 can have 9 at 0.5 mm, and 14 at 0.3 mm.
+- Should bands keep their width on a page with no obstacle too? There a band of 4 can be 21 lines
+  wide, beside a source. Any obstacle, even one off the page, keeps it to about 6. We leave it,
+  since prints with no obstacle were to stay as they are.
+- Should a pen that's wider than the gap be refused, or get a warning? Its ink can touch other lines
+  and enter an obstacle. We accept it without a word.
+- Should a source in a notch only flow out of the notch's mouth? It also seems to well up behind the
+  walls, and about seven lines can end head-on at a box nearby. We leave it.
+- Should a source that's off centre inside a circle flow out all around, as it does from a box? It
+  flows out of the nearest side. We leave it, since a lone circle was to keep its flow.
+- Should more time be spent on filling choppy grain? With `drift 0` and `grain 5 strength 2`, a
+  search of every bare place adds about 12% more lines. In smooth flows it adds up to 2%.
+- Should a huge print be refused? Nothing limits it, so a slip such as `spacing 0.05` for 0.5 takes
+  minutes and over 4 GB on A4, and could use up the memory on a poster.
+- Should `--out` refuse a file that holds another design? It replaces it, as it does any other file.
 
 ## Rules that must always hold
 1. Two separate lines never come closer than the gap, anywhere along them, whatever their pens. The
@@ -22,7 +36,7 @@
 - A gap that's very near the spacing widens the spacing by up to about 7%, or no line could start.
 - A line also ends before it crowds itself, or turns more tightly than a circle whose diameter is
   the spacing. One that comes back to its start is closed into a ring, unless the ring would break
-  a rule. The step that closes it may be very short, and isn't held to the limit on turns.
+  a rule. The step that closes it may be only micrometres long, and isn't held to the limit on turns.
 - Paper stays bare where lines would be too short or turn too tightly, as in a fine, strong grain.
   There a line that would fit can be missed, since none is tried close to one that failed.
 - An obstacle's outline isn't drawn.
@@ -37,7 +51,7 @@
 - With an obstacle on the page, a band that would get more than one line too wide is broken up by
   the next pen or the previous one, unless that would widen their bands as much. A band of over 30
   lines is measured less closely. With no obstacle, bands widen as the flow spreads.
-- A dye stains a line if any of its ink is in the circle or on its edge. Of two, the later one wins.
+- A dye stains a line if any of its path is in the circle or on its edge.
 - Layers are in the order of the design's pens, and are labelled as in "1 navy". A pen with nothing
   to draw has an empty layer, so the numbers don't shift.
 - Each pen's travel is counted from the page's top left corner, and a line may be drawn from either end.
