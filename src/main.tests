@@ -22,6 +22,10 @@ fn refusal(exit_code: u8, message: Str) -> CommandResult {
   CommandResult { exit_code, stderr: "comb: {message}\n" }
 }
 
+fn not_an_svg(name: Str) -> CommandResult {
+  refusal(2, "\"{name}\" isn't an SVG, so --out won't replace it")
+}
+
 test "a design comes from a file or a pipe, and its print goes to either" with scenarios {
   with_tool(() => {
     expect run_command("tiny") == CommandResult { stdout: tiny_svg, stderr: tiny_summary }
@@ -62,6 +66,26 @@ test "a design that's read from standard input isn't saved over" with scenarios 
     result = run_command("-o tiny", input: tiny_design)
     expect read_file("tiny") == tiny_design
     expect result == refusal(2, "--out would overwrite the design")
+  })
+}
+
+test "a design that's changed on its way through a pipe isn't saved over" with scenarios {
+  with_tool(() => {
+    design = "page 5 4\nmargin 1\nspacing 4\nmin-length 1\ndrift 90\n"
+    scenarios.write_file("d.comb", design)
+    result = run_command("-o d.comb", input: design.replace("drift 90", "drift 0"))
+    expect read_file("d.comb") == design
+    expect result == not_an_svg("d.comb")
+  })
+}
+
+test "one design's print isn't saved over another design" with scenarios {
+  with_tool(() => {
+    other = "# <b>another design</b>\ndrift 10\n"
+    scenarios.write_file("b.comb", other)
+    result = run_command("tiny -o b.comb")
+    expect read_file("b.comb") == other
+    expect result == not_an_svg("b.comb")
   })
 }
 
