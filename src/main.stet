@@ -29,6 +29,21 @@ claim before write(options, _) {
     and compared == source
 }
 
+// Whether the path was last seen to lead to no plain file, an empty one, or one that begins with <.
+spec fn was_seen_replaceable(path: Path) -> Bool {
+  last io.stat(seen) returned found and seen == path and match found {
+    none => true
+    some(stat) => stat.kind != :file or stat.size == 0 or every contents: List<u8> {
+      if io.holds(path.display(), contents) { contents.first() == '<' }
+    }
+  }
+}
+
+// Tracing can take minutes, so the look that counts is one that `write` takes itself.
+claim before io.save_or_print(out, _) inside write {
+  if out is some(path) { was_seen_replaceable(path) }
+}
+
 // All that's saved is the drawing of the design that was read, and it's never blank.
 claim before write(_, document) {
   last svg.drawing returned drawing and document == drawing.xml()

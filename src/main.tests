@@ -89,6 +89,34 @@ test "one design's print isn't saved over another design" with scenarios {
   })
 }
 
+// Ways that a file may begin. Most are ways that a design can.
+table Opening | text: Str {
+  nothing     | ""
+  tag         | "<"
+  svg         | "<svg/>"
+  space       | " "
+  blank_line  | "\n"
+  order_mark  | "\u{feff}"
+  comment     | "# "
+  design      | "drift 0\n"
+}
+
+test "a file is only replaced if it's empty or begins as an SVG does" (
+  openings: List<Opening>,
+  rest: List<u8>,
+) with scenarios {
+  with_tool(() => {
+    contents = concat([openings.map(opening => opening.text).join(""), rest])
+    scenarios.write_file("out", contents)
+    result = run_command(each("tiny -o out", "-o out"), input: tiny_design)
+    if contents.is_empty() or contents.starts_with("<") {
+      expect result == CommandResult { stderr: tiny_summary } and read_file("out") == tiny_svg
+    } else {
+      expect result == not_an_svg("out") and scenarios.read_file_bytes("out") == contents
+    }
+  })
+}
+
 test "an empty file isn't taken for the design" with scenarios {
   with_tool(() => {
     scenarios.write_file("new.svg", "")

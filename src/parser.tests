@@ -115,3 +115,9 @@ test "no jumble of words makes the parser panic" (lines: List<(Keyword, List<Wor
   texts = lines.map(((keyword, words)) => "{keyword.word} {words.map(word => word.text).join(" ")}")
   _ = mistake_in(texts.join("\n"))
 }
+
+// Saving a print relies on this to tell a design from an SVG.
+test "no design begins with <" (middle: Text, keyword: Keyword) {
+  expect mistake_in("<" + each("", " ", "#", " # ", keyword.word, middle) + "\ndrift 0")
+    .starts_with("line 1: the first word should be one of ")
+}
