@@ -17,7 +17,6 @@
   search of every bare place adds about 12% more lines. In smooth flows it adds up to 2%.
 - Should a huge print be refused? Nothing limits it, so a slip such as `spacing 0.05` for 0.5 takes
   minutes and over 4 GB on A4, and could use up the memory on a poster.
-- Should `--out` refuse a file that holds another design? It replaces it, as it does any other file.
 
 ## Rules that must always hold
 1. Two separate lines never come closer than the gap, anywhere along them, whatever their pens. The
@@ -28,6 +27,7 @@
 5. The pen stays on the page, inside the margin.
 6. The same design always gives the same print.
 7. Lines part and go around an obstacle, whichever way it faces.
+8. Saving a print never destroys a design, whichever one it is and however it was read.
 
 ## Other rules
 - Lengths are rounded to a thousandth of a millimetre as they're read. They go up to 10 m, which
@@ -56,5 +56,8 @@
   to draw has an empty layer, so the numbers don't shift.
 - Each pen's travel is counted from the page's top left corner, and a line may be drawn from either end.
 - A design in which no line fits is a mistake, and writes nothing.
-- `--out` never saves over a file that holds the design, even if the design came through a pipe, or
-  the file is only a copy. A save that fails leaves the old file whole.
+- `--out` looks at its file before tracing, and again just before saving. It takes no lock, so a
+  design that's put there while the SVG is being written out would still be replaced.
+- Only tracing shows that no line fits, so a file that isn't an SVG is reported before that mistake.
+- `--out` refuses a file that it may not read, with 2, unless it's empty. A save that fails leaves
+  the old file whole.

@@ -13,6 +13,11 @@ design, 2 for a wrong option or a file that it can't read, and 3 if it can't sav
 under a second, and a busy A0 poster about ten. Half the spacing takes four times the time, memory
 and disk.
 
+`--out` replaces an existing plain file only if it's empty or its first byte is `<`, as an SVG's is.
+Otherwise the command exits with 2 before any line is traced, and leaves the file untouched, so a
+print isn't saved over a design. A link is judged by what it leads to, and devices and pipes are
+simply written to. A mistake in the design is reported first.
+
 ## A design
 A design is a text file with one thing on each line, and [designs/](designs) has three to start from.
 Lengths are in millimetres, and places are measured from the page's top left corner. Options in
@@ -63,6 +68,8 @@ These are proved of what happens to the lines afterward:
   millimetres, and nothing else to draw. src/svg_format.stet says what it holds, byte for byte. The
   command only saves the drawing of the design that it read, and never a blank one. The proof stops
   short of the last two steps: replacing characters that XML forbids, and writing the bytes out.
+- **A print is only saved over a plain file that was just seen to be empty or to begin with `<`.**
+  That no design begins so is only tested.
 
 That the page is filled isn't proved. What is proved is that a line, once traced, is kept if it meets
 the rules above with a little room to spare, and its steps are short enough. Where lines start, and
@@ -79,8 +86,7 @@ The compiler checks that making a print can't read the clock or anything else ou
 - That bands have their exact width and order where the flow is even, and that around an obstacle,
   bands of up to 40 lines are at most two too wide.
 - That travel is short, and that a second run gives the same bytes.
-- That the design's own file is recognized and never saved over, and that a failed save leaves the
-  old file whole.
+- That an SVG is replaced, that links are followed, and that a failed save leaves the old file whole.
 - That time grows in step with the size of the print. slow/growth.py checks it, and is run by hand.
 
 test/audit.py shares no code with the program. It measures the gap, the obstacles, the lengths, the

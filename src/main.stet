@@ -21,14 +21,6 @@ type Failure = bad_design(Text) | bad_input(Text) | write_failed(Text)
 claim never uses io.save_or_print except [write]
 claim never uses files except [files.read, write]
 
-// Nothing is saved until the output is known not to hold that design.
-claim before write(options, _) {
-  last parse_design(source) returned _
-    and last refuse_to_overwrite_design(checked, compared) returned _
-    and identical(checked, options)
-    and compared == source
-}
-
 // Whether the path was last seen to lead to no plain file, an empty one, or one that begins with <.
 spec fn was_seen_replaceable(path: Path) -> Bool {
   last io.stat(seen) returned found and seen == path and match found {
@@ -43,6 +35,10 @@ spec fn was_seen_replaceable(path: Path) -> Bool {
 claim before io.save_or_print(out, _) inside write {
   if out is some(path) { was_seen_replaceable(path) }
 }
+
+// No line is traced until the design has been read, and then the output has been looked at.
+claim before refuse_unless_replaceable(_) { parse_design returned _ }
+claim before Plot.new(_) { refuse_unless_replaceable returned _ }
 
 // All that's saved is the drawing of the design that was read, and it's never blank.
 claim before write(_, document) {
@@ -67,22 +63,22 @@ fn parse_design(source: [u8]) -> Design {
   parser.parse(text) catch mistake { fail Failure.bad_design(mistake.message) }
 }
 
-// Only a plain file is read, since reading a pipe or a terminal would wait.
-fn is_file_of(path: Path, contents: [u8]) -> Bool {
-  stat = io.stat(path) else return false
-  stat.kind == :file and stat.size == contents.size and io.read(path) == contents
-}
+// An SVG begins with <, and no design does. Only a plain file is read, since reading a pipe or a
+// terminal would wait.
+fn refuse_unless_replaceable(out: cli.File?) {
+  path = out?.path() else return
+  found = io.stat(path) catch e { fail Failure.write_failed("{e}") }
+  stat = found else return
+  if stat.kind != :file or stat.size == 0 { return }
 
-// A design that came through a pipe has no name, so its file is known by what it holds.
-fn refuse_to_overwrite_design(options: Options, source: [u8]) {
-  out = options.out else return
-  if source.is_empty() { return }
-
-  is_design = is_file_of(out.path(), source) catch e { fail Failure.write_failed("{e}") }
-  if is_design { fail Failure.bad_input("--out would overwrite the design") }
+  start = io.open(path).read_exact(0, 1) catch e { fail Failure.bad_input("{e}") }
+  if start != "<".bytes {
+    fail Failure.bad_input("\"{path.display()}\" isn't an SVG, so --out won't replace it")
+  }
 }
 
 fn write(options: Options, document: Str) {
+  refuse_unless_replaceable(options.out)
   io.save_or_print(options.out?.path(), add => add(document)) catch e {
     fail Failure.write_failed("{e}")
   }
@@ -92,9 +88,8 @@ fn run(options: Options) {
   claim if succeeds { write returned _ }
   claim never uses Stdout except [write]
 
-  source = read_source(options.design)
-  design = parse_design(source)
-  refuse_to_overwrite_design(options, source)
+  design = parse_design(read_source(options.design))
+  refuse_unless_replaceable(options.out)
 
   plot = Plot(design)
   if plot.sheet.lines.is_empty() {

@@ -1,4 +1,5 @@
 // These tests run the real main on a simulated machine.
+import sim
 import server/scenarios { CommandResult, check_all_or_nothing, read_file, run_command }
 
 const tiny_design = "page 4 5\nmargin 1\nspacing 4\nmin-length 1\ndrift 0\n"
@@ -15,7 +16,12 @@ const tiny_svg = """
 const tiny_summary = "black: 1 line, 0.00 m drawn, 0.00 m of travel\n"
 
 fn with_tool(scene: fn()) {
-  scenarios.run(main, autostart: false, files: [("tiny", tiny_design), ("old.svg", "old")], scene)
+  scenarios.run(
+    main,
+    autostart: false,
+    files: [("tiny", tiny_design), ("old.svg", "<old/>")],
+    scene,
+  )
 }
 
 fn refusal(exit_code: u8, message: Str) -> CommandResult {
@@ -55,9 +61,9 @@ test "a run that's refused says why, and changes no file" with scenarios {
       "no line fits: the design needs a drift, a whirl or a source, and room for min-length",
     )
     expect run_command("lost -o old.svg") == refusal(2, "\"lost\": no such file or folder")
-    expect run_command("tiny -o ./tiny") == refusal(2, "--out would overwrite the design")
+    expect run_command("tiny -o ./tiny") == not_an_svg("./tiny")
     expect run_command("tiny -o lost/new.svg").exit_code == 3
-    expect read_file("old.svg") == "old" and read_file("tiny") == tiny_design
+    expect read_file("old.svg") == "<old/>" and read_file("tiny") == tiny_design
   })
 }
 
@@ -65,7 +71,7 @@ test "a design that's read from standard input isn't saved over" with scenarios 
   with_tool(() => {
     result = run_command("-o tiny", input: tiny_design)
     expect read_file("tiny") == tiny_design
-    expect result == refusal(2, "--out would overwrite the design")
+    expect result == not_an_svg("tiny")
   })
 }
 
@@ -114,6 +120,29 @@ test "a file is only replaced if it's empty or begins as an SVG does" (
     } else {
       expect result == not_an_svg("out") and scenarios.read_file_bytes("out") == contents
     }
+  })
+}
+
+test "a mistake in the design is reported first, and then a file that isn't an SVG" with scenarios {
+  with_tool(() => {
+    expect run_command("-o tiny", input: "drift") == refusal(1, "line 1: the angle is missing")
+
+    // Only tracing would show that no line fits.
+    expect run_command("-o tiny", input: "page 40 40") == not_an_svg("tiny")
+  })
+}
+
+test "a design that's saved while the lines are traced isn't saved over" with scenarios {
+  with_tool(() => {
+    // The first file operation is the look that's taken before tracing.
+    (result, _) = sim.pause_at_file_operation(
+      2,
+      1m,
+      () => run_command("-o new", input: tiny_design),
+      _ => scenarios.write_file("new", "drift 10"),
+    )
+
+    expect result == not_an_svg("new") and read_file("new") == "drift 10"
   })
 }
 

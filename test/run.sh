@@ -40,18 +40,38 @@ ln design twin
 ln -s . here
 for reader in '"$PROGRAM" design' '"$PROGRAM" link' '"$PROGRAM" twin' '"$PROGRAM" < design' \
   '"$PROGRAM" <> design' '"$PROGRAM" /dev/stdin < design' 'cat design | "$PROGRAM"' \
-  'cat design | "$PROGRAM" /dev/stdin'; do
+  'cat design | "$PROGRAM" /dev/stdin' 'sed s/10/10.0/ design | "$PROGRAM"' \
+  '"$PROGRAM" original'; do
   for output in design ./design '"$PWD/design"' here/design link twin '/dev/stdout >> design'; do
     expect_exit 2 sh -c "$reader -o $output"
+    expect_text err "isn't an SVG"
     cmp original design
     cmp original twin
   done
 
-  # Any other file is still replaced, even one of the same size.
-  tr a-z A-Z < design > other
+  # An SVG is still replaced, even one of the same size.
+  sed '1s/^./</' design > other
   expect_exit 0 sh -c "$reader -o other"
   cmp saved.svg other
 done
+
+# A link to an SVG or to an empty file is followed.
+ln -s other shortcut
+for contents in '<svg/>' ''; do
+  printf %s "$contents" > other
+  expect_exit 0 "$PROGRAM" design -o shortcut
+  test -L shortcut
+  cmp saved.svg other
+done
+
+# Devices and pipes are written without being read.
+expect_exit 0 "$PROGRAM" design -o /dev/null
+"$PROGRAM" design -o /dev/stdout 2> err | cmp saved.svg -
+mkfifo pipe
+timeout 60 cat pipe > piped &
+expect_exit 0 "$PROGRAM" design -o pipe
+wait
+cmp saved.svg piped
 
 expect_exit 0 "$PROGRAM" --help
 expect_text out usage
