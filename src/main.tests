@@ -178,3 +178,17 @@ test "no line fits on a page that a box covers" with scenarios {
     expect result.exit_code == 1 and result.stdout == "" and result.stderr.contains("fits")
   })
 }
+
+// A box covers these pages, so nothing is traced on them even if they're accepted.
+test "a print is too large once its area is over 5,000,000 squares of the spacing" with scenarios {
+  with_tool(() => {
+    at_limit =
+      run_command("", input: "page 520 120\nmargin 10\nspacing 0.1\ndrift 0\nbox 0 0 520 120\n")
+    expect at_limit.exit_code == 1 and at_limit.stdout == "" and at_limit.stderr.contains("fits")
+
+    over = "page 520.001 120\nmargin 10\ngap 0.05\ndrift 0\nbox 0 0 521 120\n"
+    expect run_command(each("", "-o old.svg", "-o tiny"), input: over)
+      == refusal(1, "the print is too large for its spacing: use a wider spacing or a smaller page")
+    expect read_file("old.svg") == "<old/>"
+  })
+}
