@@ -26,6 +26,11 @@ pub data Design {
   palette: Palette = Palette.plain(),
 }
 
+// Time and memory grow with how many squares of the spacing would cover the area inside the margin.
+pub spec fn Design.is_within_size_limit(self) -> Bool {
+  (@width - 2 * @margin) * (@height - 2 * @margin) <= 5_000_000 * @spacing * @spacing
+}
+
 pub fn Design.rules(self) -> Rules {
   claim result.gap == @gap and result.min_length == @min_length and result.obstacles == @obstacles
 

@@ -40,6 +40,9 @@ claim before io.save_or_print(out, _) inside write {
 claim before refuse_unless_replaceable(_) { parse_design returned _ }
 claim before Plot.new(_) { refuse_unless_replaceable returned _ }
 
+// No print that's too large is ever begun.
+claim before Plot.new(design) { design.is_within_size_limit() }
+
 // All that's saved is the drawing of the design that was read, and it's never blank.
 claim before write(_, document) {
   last svg.drawing returned drawing and document == drawing.xml()

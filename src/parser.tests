@@ -121,3 +121,39 @@ test "no design begins with <" (middle: Text, keyword: Keyword) {
   expect mistake_in("<" + each("", " ", "#", " # ", keyword.word, middle) + "\ndrift 0")
     .starts_with("line 1: the first word should be one of ")
 }
+
+const too_large = "the print is too large for its spacing: use a wider spacing or a smaller page"
+
+// These are in micrometres.
+type HalfSpacing = Int where 25 <= it <= 800
+type Margin = Int where 0 <= it <= 500_000
+
+fn millimetres(micrometres: Int) -> Text { (F64(micrometres) / 1000.0).to_fixed(3) }
+
+test "a page may be 5,000,000 squares of its spacing, and not a micrometre more" (
+  half: HalfSpacing,
+  margin: Margin,
+) {
+  spacing = 2 * half
+  texture = each(
+    "spacing {millimetres(spacing)}",
+    "gap {millimetres(half)}",
+    "spacing {millimetres(spacing)}\ngap {millimetres(spacing)}",
+    "spacing {millimetres(spacing)}\ngap 0.025",
+  )
+
+  (columns, rows) = each((5000, 1000), (2000, 2500))
+  (wider, taller) = each((0, 0), (1, 0), (0, 1))
+  width = millimetres(columns * spacing + 2 * margin + wider)
+  height = millimetres(rows * spacing + 2 * margin + taller)
+  expect mistake_in("page {width} {height}\nmargin {millimetres(margin)}\n{texture}")
+    == if wider + taller == 0 { "none" } else { too_large }
+}
+
+test "the size limit at the ends of the ranges, and with the defaults" {
+  expect mistake_in("spacing 0.05") == too_large
+  expect mistake_in("page 10000 10000") == too_large
+  expect mistake_in("page 10000 10000\nmargin 0\nspacing 0.05") == too_large
+  expect mistake_in("page 10000 10000\nmargin 0\nspacing 10000") == "none"
+  expect mistake_in("page 1189 841\nmargin 0\nspacing 0.5") == "none"
+}
