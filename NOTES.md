@@ -15,8 +15,6 @@
   flows out of the nearest side. We leave it, since a lone circle was to keep its flow.
 - Should more time be spent on filling choppy grain? With `drift 0` and `grain 5 strength 2`, a
   search of every bare place adds about 12% more lines. In smooth flows it adds up to 2%.
-- Should a huge print be refused? Nothing limits it, so a slip such as `spacing 0.05` for 0.5 takes
-  minutes and over 4 GB on A4, and could use up the memory on a poster.
 
 ## Rules that must always hold
 1. Two separate lines never come closer than the gap, anywhere along them, whatever their pens. The

@@ -11,7 +11,9 @@ a layer for each pen, whose strokes are ordered to keep the pen's travel short.
 It prints each pen's lines, ink and travel on standard error. It exits with 1 for a mistake in the
 design, 2 for a wrong option or a file that it can't read, and 3 if it can't save. An A4 print takes
 under a second, and a busy A0 poster about ten. Half the spacing takes four times the time, memory
-and disk.
+and disk. So it's a mistake if the area inside the margin is more than 5,000,000 times the square of
+the spacing, whatever the obstacles cover. A0 at 0.5 mm is within that. A print at the limit takes
+about 1.6 GB, and from half a minute to a few minutes.
 
 `--out` replaces an existing plain file only if it's empty or its first byte is `<`, as an SVG's is.
 Otherwise the command exits with 2 before any line is traced, and leaves the file untouched, so a
@@ -70,6 +72,8 @@ These are proved of what happens to the lines afterward:
   short of the last two steps: replacing characters that XML forbids, and writing the bytes out.
 - **A print is only saved over a plain file that was just seen to be empty or to begin with `<`.**
   That no design begins so is only tested.
+- **No line is traced for a print that's over the size limit.** That one within it is accepted is
+  only tested.
 
 That the page is filled isn't proved. What is proved is that a line, once traced, is kept if it meets
 the rules above with a little room to spare, and its steps are short enough. Where lines start, and

@@ -9,6 +9,7 @@ import ./sheet { PositiveLength }
 import ./statement { Mistake, Options, Statement }
 
 const max_strength = 1000.0
+const max_squares = 5_000_000  // Of the spacing, inside the margin.
 
 // `is_single` says that a design may only have one such line.
 table Keyword | word: Str    | is_single: Bool {
@@ -207,6 +208,13 @@ fn Draft.finish(self) -> Design {
 
   if 2 * @margin >= min(@width, @height) {
     fail Mistake { message: "the margin covers the whole page" }
+  }
+
+  area = (@width - 2 * @margin) * (@height - 2 * @margin)
+  if area > i128(spacing) * spacing * max_squares {
+    fail Mistake {
+      message: "the print is too large for its spacing: use a wider spacing or a smaller page",
+    }
   }
 
   Design {

@@ -79,7 +79,7 @@ test "the spacing, the gap and the minimum length default to suit each other" {
   expect texture_of("") == (1400, 700, 5600)
   expect texture_of("gap 1") == (2000, 1000, 8000)
   expect texture_of("\u{feff}spacing 3\r\n") == (3000, 1500, 12_000)
-  expect texture_of("gap 0.025") == (50, 25, 200)
+  expect texture_of("page 100 100\ngap 0.025") == (50, 25, 200)
   expect texture_of("gap 10000") == (max_length, max_length, max_length)
 }
 
