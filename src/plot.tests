@@ -46,6 +46,16 @@ test "the pens take turns in front of a flat side" {
   expect lines.chunks_by(line => line.pen).map(band => band.size).max() is some(1..=4)
 }
 
+test "beside a source, with no obstacle, a band of 4 is at most 6 lines wide" {
+  plot = print_of(
+    "page 210 148\nmargin 10\nsource 105 74 radius 30\npen a #000 band 4\npen b #c33 band 4\n"
+  )
+
+  bands = crossings(plot, :upright(120)).chunks_by(line => line.pen).map(band => band.size)
+  expect bands.sum() == 53
+  expect bands.max() is some(4..=6)
+}
+
 type NarrowBand = Int where 1 <= it <= 4
 type Bands = List<NarrowBand> where 2 <= it.size <= 3
 
