@@ -4,7 +4,7 @@ import ./geometry { distance }
 import ./palette { Palette }
 import ./parser
 import ./prints {
-  Crossing, Degrees, Flow, Pool, Rim, Ruler, Shape, Whirl, bare_places, card, crossings,
+  Crossing, Degrees, Flow, Pool, Reach, Rim, Ruler, Shape, Whirl, bare_places, card, crossings,
   has_ink_near, head_on_ends, print_of, small_page, widest_band,
 }
 import ./tracer { Tracer }
@@ -98,6 +98,28 @@ test "around any shape, a wide band is at most two lines too wide" (
   expect_turns(shape.line() + flow.line(), [wide, other])
 }
 
+// An eddy anywhere on the page, alone or in a drift.
+type Place = Int where 10 <= it <= 110
+type EddyKind = source | sink | whirl
+data Eddy { kind: EddyKind, x: Place, y: Place, radius: Reach, drift: Degrees? }
+
+fn Eddy.lines(self) -> Text {
+  drift = @drift.map(angle => "drift {angle}\n") else ""
+  "{@kind.name} {@x} {@y} radius {@radius}\n{drift}"
+}
+
+test "with no obstacle, a band is at most two lines too wide" (eddy: Eddy, bands: Bands) {
+  expect_turns(eddy.lines(), bands.map(band => Int(band)))
+}
+
+test "with no obstacle, a wide band is at most two lines too wide" (
+  eddy: Eddy,
+  wide: WideBand,
+  other: AnyBand,
+) {
+  expect_turns(eddy.lines(), [wide, other])
+}
+
 type AnyBand = Int where 1 <= it <= 40
 type MoreBands = List<Band> where it.size <= 2
 type Band = Int where 0 <= it <= 8
@@ -160,6 +182,25 @@ test "the rings around an obstacle have exact bands in order" (pens: Pens) {
   shape = each("circle 60 60 radius 10", "box 50 50 70 70 rim 1")
   plot = print_with("whirl 60 60 radius 20\n{shape}\n", pens.bands())
   expect_exact_turns(crossings(plot, :upright(60)).filter(line => line.along < 50.0), pens.bands())
+}
+
+fn expect_exact_rings(x: Int, y: Int, is_clockwise: Bool, bands: [Int]) {
+  plot = print_with("whirl {x} {y} radius 20 strength {if is_clockwise { 1 } else { -1 }}\n", bands)
+
+  // These are the ones that flow to the right.
+  lines = crossings(plot, :upright(x)).filter(line => (line.along < F64(y)) == is_clockwise)
+  expect_exact_turns(lines, bands)
+}
+
+type MiddlePlace = Int where 30 <= it <= 90
+
+test "the rings of a lone whirl have exact bands in order, right to its eye" (
+  x: MiddlePlace,
+  y: MiddlePlace,
+  is_clockwise: Bool,
+  pens: Pens,
+) {
+  expect_exact_rings(x, y, is_clockwise, pens.bands())
 }
 
 test "the pens take turns on lines that all start at an obstacle" {
