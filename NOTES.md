@@ -4,9 +4,6 @@
 - Should the limit of six head-on ends scale with the spacing? It's measured within a fixed 2 mm, and
   a finer print has more lines there, which end as the flow squeezes past a sharp tip. We hold to it
   at spacings of 0.7 mm and up. A bar of radius 0 can have 9 at 0.5 mm, and 14 at 0.3 mm.
-- Should bands keep their width on a page with no obstacle too? There a band of 4 can be 21 lines
-  wide, beside a source. Any obstacle, even one off the page, keeps it to about 6. We leave it,
-  since prints with no obstacle were to stay as they are.
 - Should a pen that's wider than the gap be refused, or get a warning? Its ink can touch other lines
   and enter an obstacle. We accept it without a word.
 - Should a source in a notch only flow out of the notch's mouth? It also seems to well up behind the
@@ -46,9 +43,11 @@
   of all its sides. One that's in a notch slides along the walls, but isn't steered around obstacles.
 - Shapes may overlap, or lie off the page. A polygon that crosses itself is solid wherever its
   outline goes around.
-- With an obstacle on the page, a band that would get more than one line too wide is broken up by
-  the next pen or the previous one, unless that would widen their bands as much. A band of over 30
-  lines is measured less closely. With no obstacle, bands widen as the flow spreads.
+- With or without an obstacle, a band that would get more than one line too wide is broken up by the
+  next pen or the previous one, unless that would widen their bands as much. A band of over 30 lines
+  is measured less closely.
+- Even in a plain drift, a dash that's under two spacings long and touches the margin may be out of
+  turn. The default minimum length drops those.
 - A dye stains a line if any of its path is in the circle or on its edge.
 - Layers are in the order of the design's pens, and are labelled as in "1 navy". A pen with nothing
   to draw has an empty layer, so the numbers don't shift.

@@ -46,8 +46,8 @@ brackets may be left out. A `#` begins a comment, if it starts the line or stand
 
 A whirl or a source has its strength at its radius, so that's about where it gives way to a drift of
 the same strength. The flow parts in front of an obstacle, runs along its sides and closes behind it.
-The pens take turns there too, though where lines start and end, a band may be a line or two wider.
-On a page with no obstacle, bands widen with the flow, and may be several times their number of lines.
+Bands keep their width with or without an obstacle. They're exact where the flow is even, but where
+lines start and end, a band may be a line or two wider.
 
 ## What's proved
 Every line is checked as it's accepted, and one that fails is left out. That check is proved to
@@ -87,7 +87,7 @@ The compiler checks that making a print can't read the clock or anything else ou
 - The shape of the flow, and that it goes around obstacles.
 - That a line doesn't crowd itself or turn too tightly.
 - That the page is filled, apart from where lines would be too short or turn too tightly.
-- That bands have their exact width and order where the flow is even, and that around an obstacle,
+- That bands have their exact width and order where the flow is even, and that elsewhere,
   bands of up to 40 lines are at most two too wide.
 - That travel is short, and that a second run gives the same bytes.
 - That an SVG is replaced, that links are followed, and that a failed save leaves the old file whole.

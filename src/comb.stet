@@ -30,15 +30,13 @@ pub fn comb(design: Design) -> Sheet {
 
   comb.fill(edit sheet, first_seeds(design))
 
-  if not design.obstacles.is_empty() and design.palette.has_turns() {
-    rank_again(edit sheet, design)
-  }
+  if design.palette.has_turns() { rank_again(edit sheet, design) }
 
   sheet
 }
 
-// The lines along the obstacles started beside no other, and the flow spreads widely where it
-// parts, so there the ranks that lines started with don't make the pens take turns.
+// Some lines started beside no other, and others where the flow spreads, so the ranks that lines
+// started with don't make the pens take turns.
 fn rank_again(edit sheet: Sheet, design: Design) {
   claim sheet.rules == (old sheet).rules and sheet.lines.size == (old sheet).lines.size
   claim every index, line in sheet.lines { line.points == (old sheet).lines[index].points }

@@ -146,6 +146,21 @@ test "a design that's saved while the lines are traced isn't saved over" with sc
   })
 }
 
+test "a print replaces an SVG that begins with an XML declaration" with scenarios {
+  with_tool(() => {
+    design =
+      "page 210 148\nmargin 10\nsource 105 74 radius 30\npen a #000 band 4\npen b #c33 band 4\n"
+    scenarios.write_file("design.comb", design)
+    scenarios.write_file(
+      "print.svg",
+      "<?xml version=\"1.0\"?>\n<svg xmlns=\"http://www.w3.org/2000/svg\"/>\n",
+    )
+    result = run_command("design.comb -o print.svg")
+    expect result.exit_code == 0 and result.stdout == ""
+    expect read_file("print.svg") == run_command("design.comb").stdout
+  })
+}
+
 test "an empty file isn't taken for the design" with scenarios {
   with_tool(() => {
     scenarios.write_file("new.svg", "")

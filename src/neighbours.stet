@@ -36,9 +36,13 @@ pub fn Neighbours.new(lines: [Line], spacing: Int) -> Neighbours {
           // Stations are up to a spacing apart, so a line that passes by has one this near to
           // level.
           is_level = station.heading.dot(offset).abs() < 0.6 * F64(spacing)
-          if is_level and across.abs() < nearest[side] and stations[other].line != station.line {
+
+          // Where a line comes back the other way, as a small ring does, it hides what's beyond.
+          is_own = stations[other].line == station.line
+          if is_own and station.heading.dot(stations[other].heading) >= 0.0 { continue }
+          if is_level and across.abs() < nearest[side] {
             nearest[side] = across.abs()
-            beside[side] = other
+            beside[side] = if is_own { none } else { other }
           }
         }
       }

@@ -203,6 +203,10 @@ test "the rings of a lone whirl have exact bands in order, right to its eye" (
   expect_exact_rings(x, y, is_clockwise, pens.bands())
 }
 
+test "a whirl's smallest ring isn't ranked by what lies beyond its far side" {
+  expect_exact_rings(34, 37, false, [3, 1, 2])
+}
+
 test "the pens take turns on lines that all start at an obstacle" {
   shape = each("circle 60 60 radius 20", "box 35 45 85 75")
   expect_turns("source 60 60 radius 20\n{shape}\n", [1, 1])
