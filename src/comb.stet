@@ -25,19 +25,18 @@ pub fn comb(design: Design) -> Sheet {
 
   // The lines along the obstacles go first, so that nothing is in their way and shapes are crisp.
   for seed in design.field().shores(F64(design.spacing)).filter_map(Point.nearest) {
-    comb.try_seed(edit sheet, seed, 0)
+    comb.try_seed(edit sheet, seed)
   }
 
   comb.fill(edit sheet, first_seeds(design))
 
-  if design.palette.has_turns() { rank_again(edit sheet, design) }
+  if design.palette.has_turns() { rank_lines(edit sheet, design) }
 
   sheet
 }
 
-// Some lines started beside no other, and others where the flow spreads, so the ranks that lines
-// started with don't make the pens take turns.
-fn rank_again(edit sheet: Sheet, design: Design) {
+// Only a finished print shows how many lines lie side by side where the flow spreads.
+fn rank_lines(edit sheet: Sheet, design: Design) {
   claim sheet.rules == (old sheet).rules and sheet.lines.size == (old sheet).lines.size
   claim every index, line in sheet.lines { line.points == (old sheet).lines[index].points }
 
@@ -99,7 +98,7 @@ fn Comb.fill(edit self, edit sheet: Sheet, seeds: [Point]) {
     invariant every earlier in seeds[..done] { @is_done_at(sheet, earlier) }
 
     first_new = sheet.lines.size
-    @try_seed(edit sheet, seed, 0)
+    @try_seed(edit sheet, seed)
     @spread(edit sheet, first_new)
   }
 }
@@ -110,7 +109,7 @@ fn Comb.spread(edit self, edit sheet: Sheet, first: Size) {
 
   var next = first
   while next < sheet.lines.size {
-    Line { points, rank } = copy sheet.lines[next]
+    points = copy sheet.lines[next].points
 
     // In order, each line would start level with the last, and so end level with it, as a crack.
     var order = List.filled_by(points.size - 1, i => i + 1)
@@ -118,10 +117,9 @@ fn Comb.spread(edit self, edit sheet: Sheet, first: Size) {
     for i in order {
       place = points[i].vector()
       heading = (place - points[i - 1].vector()).normalize_or_zero()
-      for side in [1, -1] {
-        seed =
-          Point.nearest(place + heading.perpendicular() * (F64(side) * @seed_offset)) else continue
-        @try_seed(edit sheet, seed, rank + side)
+      for side in [1.0, -1.0] {
+        seed = Point.nearest(place + heading.perpendicular() * (side * @seed_offset)) else continue
+        @try_seed(edit sheet, seed)
       }
     }
 
@@ -129,7 +127,7 @@ fn Comb.spread(edit self, edit sheet: Sheet, first: Size) {
   }
 }
 
-fn Comb.try_seed(edit self, edit sheet: Sheet, seed: Point, rank: Int) {
+fn Comb.try_seed(edit self, edit sheet: Sheet, seed: Point) {
   claim @follows(sheet, old self, old sheet)
   claim @is_done_at(sheet, seed)
 
@@ -142,6 +140,6 @@ fn Comb.try_seed(edit self, edit sheet: Sheet, seed: Point, rank: Int) {
 
   if not sheet.has_room(seed, @seed_room) or not @rejects.is_clear(seed, @seed_room / 4) { return }
 
-  line = Line { points: @tracer.trace(sheet, seed), rank }
+  line = Line { points: @tracer.trace(sheet, seed) }
   if not sheet.add(line) { @rejects.add_all(line.points) }
 }

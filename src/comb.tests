@@ -2,6 +2,7 @@ import vectors { vec2 }
 import ./field { Eddy }
 import ./geometry { distance }
 import ./obstacle { Obstacle }
+import ./palette { Palette, Pen }
 
 const plain = Design {
   width: 60_000,
@@ -16,7 +17,8 @@ const plain = Design {
 const middle = Point { x: 30_000, y: 20_000 }
 
 test "a plain drift rules the page at the spacing" {
-  lines = comb(plain).lines
+  pens = [Pen { name: "red", color: "#f00" }, Pen { name: "blue", color: "#00f" }]
+  lines = comb(Design { ..plain, palette: Palette { pens } }).lines
   expect lines.map(line => Int(line.points[0].y)).sorted()
     == List.filled_by(15, i => 6000 + 2000 * i)
   expect lines.all(line => line.points[0].y == middle.y + 2000 * line.rank)
