@@ -13,6 +13,17 @@ const tiny_svg = """
 
   """
 
+const upright_design = "page 5 4\nmargin 1\nspacing 4\nmin-length 1\ndrift 90\n"
+
+const upright_svg = """
+  <svg xmlns="http://www.w3.org/2000/svg" xmlns:inkscape="http://www.inkscape.org/namespaces/inkscape" width="5mm" height="4mm" viewBox="0 0 5 4">
+  <g id="pen1" inkscape:groupmode="layer" inkscape:label="1 black" fill="none" stroke="#000" stroke-width="0.3" stroke-linecap="round" stroke-linejoin="round">
+  <polyline points="2.5,1.044 2.5,1.522 2.5,2 2.5,2.478 2.5,2.956"/>
+  </g>
+  </svg>
+
+  """
+
 const tiny_summary = "black: 1 line, 0.00 m drawn, 0.00 m of travel\n"
 
 fn with_tool(scene: fn()) {
@@ -77,10 +88,9 @@ test "a design that's read from standard input isn't saved over" with scenarios 
 
 test "a design that's changed on its way through a pipe isn't saved over" with scenarios {
   with_tool(() => {
-    design = "page 5 4\nmargin 1\nspacing 4\nmin-length 1\ndrift 90\n"
-    scenarios.write_file("d.comb", design)
-    result = run_command("-o d.comb", input: design.replace("drift 90", "drift 0"))
-    expect read_file("d.comb") == design
+    scenarios.write_file("d.comb", upright_design)
+    result = run_command("-o d.comb", input: upright_design.replace("drift 90", "drift 0"))
+    expect read_file("d.comb") == upright_design
     expect result == not_an_svg("d.comb")
   })
 }
@@ -174,16 +184,9 @@ test "whatever fails, the saved print is the old one or the new one" with scenar
 
 test "a downward drift with no obstacle gives this exact print" with scenarios {
   with_tool(() => {
-    result = run_command("", input: "page 5 4\nmargin 1\nspacing 4\nmin-length 1\ndrift 90\n")
+    result = run_command("", input: upright_design)
     expect result.exit_code == 0
-    expect result.stdout == """
-      <svg xmlns="http://www.w3.org/2000/svg" xmlns:inkscape="http://www.inkscape.org/namespaces/inkscape" width="5mm" height="4mm" viewBox="0 0 5 4">
-      <g id="pen1" inkscape:groupmode="layer" inkscape:label="1 black" fill="none" stroke="#000" stroke-width="0.3" stroke-linecap="round" stroke-linejoin="round">
-      <polyline points="2.5,1.044 2.5,1.522 2.5,2 2.5,2.478 2.5,2.956"/>
-      </g>
-      </svg>
-
-      """
+    expect result.stdout == upright_svg
   })
 }
 
@@ -205,5 +208,19 @@ test "a print is too large once its area is over 5,000,000 squares of the spacin
     expect run_command(each("", "-o old.svg", "-o tiny"), input: over)
       == refusal(1, "the print is too large for its spacing: use a wider spacing or a smaller page")
     expect read_file("old.svg") == "<old/>"
+  })
+}
+
+fn warning_for(pen: Str) -> Text {
+  "comb: warning: pen {pen} is wider than the gap, so its ink may touch other lines and obstacles\n"
+}
+
+test "a pen that's wider than the gap gets a warning, and still draws" with scenarios {
+  with_tool(() => {
+    expect run_command("", input: upright_design + "pen black #000 width 2.001\n")
+      == CommandResult {
+        stdout: upright_svg.replace(`stroke-width="0.3"`, `stroke-width="2.001"`),
+        stderr: tiny_summary + warning_for("black"),
+      }
   })
 }
