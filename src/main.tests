@@ -224,3 +224,52 @@ test "a pen that's wider than the gap gets a warning, and still draws" with scen
       }
   })
 }
+
+// How a pen's width compares with a gap of 1 mm.
+table Nib | width: Str | is_too_wide: Bool {
+  fine    | "0.3"      | false
+  as_gap  | "1"        | false
+  over    | "1.001"    | true
+  broad   | "30"       | true
+}
+
+type Band = Int where 0 <= it <= 3
+data TrialPen { nib: Nib, band: Band, has_dye: Bool }
+type TrialPens = List<TrialPen> where 1 <= it.size <= 5
+
+test "just the wide pens that draw get warnings, in order, after the summaries" (pens: TrialPens)
+    with scenarios {
+  // It has five lines, so a pen may not get a turn, or may lose its lines to a dye.
+  var design = "page 12 12\nmargin 1\nspacing 2\ngap 1\ndrift 0\npen first #000\n"
+  for i, pen in pens {
+    design.add("pen p{i} #000 width {pen.nib.width} band {pen.band}\n")
+    if pen.has_dye { design.add("dye 6 {2 + 2 * i} radius 0.5 pen p{i}\n") }
+  }
+
+  with_tool(() => {
+    result = run_command("", input: design)
+    layers = result.stdout.split_text("<g ")[2..]
+    var warnings = ""
+    for i, pen in pens {
+      if pen.nib.is_too_wide and layers[i].contains("<polyline") {
+        warnings.add(warning_for("p{i}"))
+      }
+    }
+
+    expect result.exit_code == 0 and result.stderr.ends_with(" of travel\n" + warnings)
+    expect result.stderr.count("\n") == 1 + pens.size + warnings.count("\n")
+  })
+}
+
+test "the default pen gets a warning too, unless the run fails" with scenarios {
+  with_tool(() => {
+    expect run_command("", input: tiny_design + "gap 0.3").stderr == tiny_summary
+
+    design = tiny_design + "gap 0.299"
+    expect run_command("-o new.svg", input: design)
+      == CommandResult { stderr: tiny_summary + warning_for("black") }
+    expect run_command("-o tiny", input: design) == not_an_svg("tiny")
+    unsaved = run_command("-o lost/new.svg", input: design)
+    expect unsaved.exit_code == 3 and not unsaved.stderr.contains("warning")
+  })
+}
