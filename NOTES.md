@@ -4,8 +4,6 @@
 - Should the limit of six head-on ends scale with the spacing? It's measured within a fixed 2 mm, and
   a finer print has more lines there, which end as the flow squeezes past a sharp tip. We hold to it
   at spacings of 0.7 mm and up. A bar of radius 0 can have 9 at 0.5 mm, and 14 at 0.3 mm.
-- Should a pen that's wider than the gap be refused, or get a warning? Its ink can touch other lines
-  and enter an obstacle. We accept it without a word.
 - Should a source in a notch only flow out of the notch's mouth? It also seems to well up behind the
   walls, and about seven lines can end head-on at a box nearby. We leave it.
 - Should a source that's off centre inside a circle flow out all around, as it does from a box? It

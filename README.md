@@ -8,12 +8,15 @@ a layer for each pen, whose strokes are ordered to keep the pen's travel short.
     out/comb designs/plank.comb -o plank.svg
     printf 'drift 10\nwhirl 100 100 radius 40\ncircle 200 110 radius 25\n' | out/comb > quick.svg
 
-It prints each pen's lines, ink and travel on standard error. It exits with 1 for a mistake in the
-design, 2 for a wrong option or a file that it can't read, and 3 if it can't save. An A4 print takes
-under a second, and a busy A0 poster about ten. Half the spacing takes four times the time, memory
-and disk. So it's a mistake if the area inside the margin is more than 5,000,000 times the square of
-the spacing, whatever the obstacles cover. A0 at 0.5 mm is within that. A print at the limit takes
-about 1.6 GB, and from half a minute to a few minutes.
+It prints each pen's lines, ink and travel on standard error. After those comes a warning for each
+pen that draws and is wider than the gap, since its ink may touch other lines and obstacles. It exits
+with 1 for a mistake in the design, 2 for a wrong option or a file that it can't read, and 3 if it
+can't save.
+
+An A4 print takes under a second, and a busy A0 poster about ten. Half the spacing takes four times
+the time, memory and disk. So it's a mistake if the area inside the margin is more than 5,000,000
+times the square of the spacing, whatever the obstacles cover. A0 at 0.5 mm is within that. A print
+at the limit takes about 1.6 GB, and from half a minute to a few minutes.
 
 `--out` replaces an existing plain file only if it's empty or its first byte is `<`, as an SVG's is.
 Otherwise the command exits with 2 before any line is traced, and leaves the file untouched, so a
@@ -89,6 +92,7 @@ The compiler checks that making a print can't read the clock or anything else ou
 - That the page is filled, apart from where lines would be too short or turn too tightly.
 - That bands have their exact width and order where the flow is even, and that elsewhere,
   bands of up to 40 lines are at most two too wide.
+- Which pens get a warning.
 - That travel is short, and that a second run gives the same bytes.
 - That an SVG is replaced, that links are followed, and that a failed save leaves the old file whole.
 - That time grows in step with the size of the print. slow/growth.py checks it, and is run by hand.

@@ -103,6 +103,7 @@ fn run(options: Options) {
 
   write(options, svg.drawing(design, plot).xml())
   for layer in plot.layers { io.print_error(plot.summary(layer)) }
+  for warning in plot.warnings() { io.print_error("comb: warning: {warning}") }
 }
 
 fn report_error(exit_code: u8, message: Str) -> u8 {

@@ -68,4 +68,13 @@ pub fn Plot.summary(self, layer: Layer) -> Text {
   "{layer.pen.name}: {count}, {metres(drawn)} drawn, {metres(route.travel(layer.strokes))} of travel"
 }
 
+// The rules are about a pen's centre, and only leave room for one that's as wide as the gap.
+pub fn Plot.warnings(self) -> List<Text> {
+  @layers
+    .filter(layer => layer.pen.width > @sheet.rules.gap and not layer.strokes.is_empty())
+    .map(
+      layer => "pen {layer.pen.name} is wider than the gap, so its ink may touch other lines and obstacles"
+    )
+}
+
 fn metres(micrometres: Int) -> Text { "{(F64(micrometres) / 1e6).to_fixed(2)} m" }
