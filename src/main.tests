@@ -273,3 +273,11 @@ test "the default pen gets a warning too, unless the run fails" with scenarios {
     expect unsaved.exit_code == 3 and not unsaved.stderr.contains("warning")
   })
 }
+
+test "a lone carriage return ends a comment" with scenarios {
+  with_tool(() => {
+    design = "# an old file\rpage 5 4\r\nmargin 1 # all round\rspacing 4\nmin-length 1\rdrift 90\r"
+    expect run_command("", input: design)
+      == CommandResult { stdout: upright_svg, stderr: tiny_summary }
+  })
+}

@@ -157,3 +157,8 @@ test "the size limit at the ends of the ranges, and with the defaults" {
   expect mistake_in("page 10000 10000\nmargin 0\nspacing 10000") == "none"
   expect mistake_in("page 1189 841\nmargin 0\nspacing 0.5") == "none"
 }
+
+test "a comment that a lone carriage return ends doesn't swallow a shape" {
+  expect parse("# note\rcircle 30 20 radius 5").obstacles
+    == [Obstacle { corners: [at(30, 20)], rim: 5000 }]
+}
