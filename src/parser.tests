@@ -162,3 +162,27 @@ test "a comment that a lone carriage return ends doesn't swallow a shape" {
   expect parse("# note\rcircle 30 20 radius 5").obstacles
     == [Obstacle { corners: [at(30, 20)], rim: 5000 }]
 }
+
+table Ending | text: Str {
+  lf         | "\n"
+  crlf       | "\r\n"
+  cr         | "\r"
+}
+
+table Row   | text: Str                      | has_shape: Bool {
+  blank     | " "                            | false
+  comment   | "# note"                       | false
+  shape     | "circle 30 20 radius 5"        | true
+  commented | "circle 30 20 radius 5 # note" | true
+}
+
+test "however its lines end, each is read and is counted once" (rows: List<(Row, Ending)>) {
+  text = rows.map(((row, ending)) => "{row.text}{ending.text}").join("")
+  expect parse(text).obstacles.size == rows.count(((row, _)) => row.has_shape)
+  expect mistake_in(text + "drift") == "line {rows.size + 1}: the angle is missing"
+}
+
+test "empty lines are counted, and only CR and then LF count as one" {
+  expect mistake_in(each("\r\r", "\n\r", "\r\r\n", "\r\n\r", "\r\n\n", "\r\n\r\n") + "drift")
+    == "line 3: the angle is missing"
+}
