@@ -26,7 +26,8 @@ simply written to. A mistake in the design is reported first.
 ## A design
 A design is a text file with one thing on each line, and [designs/](designs) has three to start from.
 Lengths are in millimetres, and places are measured from the page's top left corner. Options in
-brackets may be left out. A `#` begins a comment, if it starts the line or stands alone.
+brackets may be left out. A `#` begins a comment, if it starts the line or stands alone. A
+line ends with LF, CRLF or a lone CR.
 
 | Line | What it does | Default |
 |-|-|-|

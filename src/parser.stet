@@ -51,8 +51,10 @@ type Draft {
 }
 
 pub fn parse(text: Str) -> Design {
+  // `lines` doesn't know that a lone CR ends a line too.
+  with_line_feeds = text.replace("\r\n", "\n").replace("\r", "\n")
   var draft = Draft {}
-  for index, line in text.trim_prefix("\u{feff}").lines() {
+  for index, line in with_line_feeds.trim_prefix("\u{feff}").lines() {
     var statement = Statement(line)
     if statement.is_finished() { continue }
     draft.read(edit statement) catch mistake {
