@@ -1,15 +1,7 @@
 # Notes
 
 ## Open questions
-- Should the limit of six head-on ends scale with the spacing? It's measured within a fixed 2 mm, and
-  a finer print has more lines there, which end as the flow squeezes past a sharp tip. We hold to it
-  at spacings of 0.7 mm and up. A bar of radius 0 can have 9 at 0.5 mm, and 14 at 0.3 mm.
-- Should a source in a notch only flow out of the notch's mouth? It also seems to well up behind the
-  walls, and about seven lines can end head-on at a box nearby. We leave it.
-- Should a source that's off centre inside a circle flow out all around, as it does from a box? It
-  flows out of the nearest side. We leave it, since a lone circle was to keep its flow.
-- Should more time be spent on filling choppy grain? With `drift 0` and `grain 5 strength 2`, a
-  search of every bare place adds about 12% more lines. In smooth flows it adds up to 2%.
+None.
 
 ## Rules that must always hold
 1. Two separate lines never come closer than the gap, anywhere along them, whatever their pens. The
@@ -31,14 +23,18 @@
   the spacing. One that comes back to its start is closed into a ring, unless the ring would break
   a rule. The step that closes it may be only micrometres long, and isn't held to the limit on turns.
 - Paper stays bare where lines would be too short or turn too tightly, as in a fine, strong grain.
-  There a line that would fit can be missed, since none is tried close to one that failed.
+  There a line that would fit can be missed, since none is tried close to one that failed. With
+  `drift 0` and `grain 5 strength 2`, about 12% more lines would fit, and in smooth flows up to 2%.
 - An obstacle's outline isn't drawn.
 - One box, bar or convex polygon that's well inside the margin, in a drift at any angle, has at most
   six head-on line ends: those within 2 mm of it that point within 45 degrees of straight at it.
+  That's at spacings of 0.7 mm and up. A bar of radius 0 can have 9 at 0.5 mm, and 14 at 0.3 mm.
 - In a notch, or between shapes that touch or nearly touch, lines may end where they must, but the
   paper is still filled. In a deep notch, the flow doubles back as a backwater.
 - A whirl that's inside a box, a bar or a polygon rings the whole shape, and a source there flows out
   of all its sides. One that's in a notch slides along the walls, but isn't steered around obstacles.
+- A source in a notch also seems to well up behind its walls, and about seven lines can end head-on
+  at a box nearby. One that's off centre inside a circle flows out of the nearest side.
 - Shapes may overlap, or lie off the page. A polygon that crosses itself is solid wherever its
   outline goes around.
 - With or without an obstacle, a band that would get more than one line too wide is broken up by the

@@ -51,7 +51,8 @@ line ends with LF, CRLF or a lone CR.
 A whirl or a source has its strength at its radius, so that's about where it gives way to a drift of
 the same strength. The flow parts in front of an obstacle, runs along its sides and closes behind it.
 Bands keep their width with or without an obstacle. They're exact where the flow is even, but where
-lines start and end, a band may be a line or two wider.
+lines start and end, a band may be a line or two wider. Where shapes overlap and the gap is near the
+spacing, it may be three lines too wide.
 
 ## What's proved
 Every line is checked as it's accepted, and one that fails is left out. That check is proved to
@@ -65,8 +66,7 @@ obstacle, and any pen can ink half its width into the margin.
 
 These are proved of what happens to the lines afterward:
 - **Every accepted line is drawn exactly once, in exactly one pen's layer,** however the strokes are
-  reordered, and the layers hold nothing else. Sharing the lines out again around an obstacle moves
-  no point.
+  reordered, and the layers hold nothing else. Sharing the lines out among the pens moves no point.
 - **A line that passes through a dye gets its pen,** and of several dyes, the last in the design wins.
   Any other line gets the pen whose turn it is, by the line's number across the flow, and never a pen
   with `band 0`. Giving the lines those numbers is only tested.
@@ -91,8 +91,8 @@ The compiler checks that making a print can't read the clock or anything else ou
 - The shape of the flow, and that it goes around obstacles.
 - That a line doesn't crowd itself or turn too tightly.
 - That the page is filled, apart from where lines would be too short or turn too tightly.
-- That bands have their exact width and order where the flow is even, and that elsewhere,
-  bands of up to 40 lines are at most two too wide.
+- That bands have their exact width and order where the flow is even, and that around one shape or
+  one eddy, bands of up to 40 lines are at most two too wide.
 - Which pens get a warning.
 - That travel is short, and that a second run gives the same bytes.
 - That an SVG is replaced, that links are followed, and that a failed save leaves the old file whole.
