@@ -21,13 +21,13 @@ at the limit takes about 1.6 GB, and from half a minute to a few minutes.
 `--out` replaces an existing plain file only if it's empty or its first byte is `<`, as an SVG's is.
 Otherwise the command exits with 2 before any line is traced, and leaves the file untouched, so a
 print isn't saved over a design. A link is judged by what it leads to, and devices and pipes are
-simply written to. A mistake in the design is reported first.
+simply written to. A mistake that reading the design finds is reported first.
 
 ## A design
 A design is a text file with one thing on each line, and [designs/](designs) has three to start from.
 Lengths are in millimetres, and places are measured from the page's top left corner. Options in
-brackets may be left out. A `#` begins a comment, if it starts the line or stands alone. A
-line ends with LF, CRLF or a lone CR.
+brackets may be left out. A `#` begins a comment, if it starts the line or stands alone.
+A line ends with LF, CRLF or a lone CR.
 
 | Line | What it does | Default |
 |-|-|-|
