@@ -13,6 +13,11 @@ None.
 6. The same design always gives the same print.
 7. Lines part and go around an obstacle, whichever way it faces.
 8. Saving a print never destroys a design, whichever one it is and however it was read.
+9. No line crosses a seam. Each lies wholly in one part, at least half the gap from that part's
+   edge, and a bare ground gets none. Rules 1 to 7 hold across the whole print, whatever its parts.
+10. An inlay that gives a spacing keeps its own lines at least half of that apart.
+11. A design with no `inlay` or `ground` line gives the SVG that it gave before there were inlays,
+    byte for byte.
 
 ## Other rules
 - Lengths are rounded to a thousandth of a millimetre as they're read. They go up to 10 m, which
@@ -25,7 +30,14 @@ None.
 - Paper stays bare where lines would be too short or turn too tightly, as in a fine, strong grain.
   There a line that would fit can be missed, since none is tried close to one that failed. With
   `drift 0` and `grain 5 strength 2`, about 12% more lines would fit, and in smooth flows up to 2%.
-- An obstacle's outline isn't drawn.
+- Neither an obstacle's outline nor an inlay's is drawn.
+- In an inlay, the spacing that these rules speak of is the inlay's own.
+- An inlay's `drift` takes the design's strength as it's written, above or below the inlay. So a
+  negative one runs the other way, and with `strength 0` the inlay has no drift either.
+- The size limit counts every spacing, even a hidden inlay's, or the design's when the ground is bare.
+- Some pen needs a band of 1 or more, even if the ground is bare and every inlay has its own pen.
+- An inlay with no width, such as a bar of radius 0, gets no line, but still cuts a seam.
+- An inlay in which nothing flows gets the same warning as one that's too small.
 - One box, bar or convex polygon that's well inside the margin, in a drift at any angle, has at most
   six head-on line ends: those within 2 mm of it that point within 45 degrees of straight at it.
   That's at spacings of 0.7 mm and up. A bar of radius 0 can have 9 at 0.5 mm, and 14 at 0.3 mm.
