@@ -1,7 +1,7 @@
-// Fills the page, by starting each new line beside one that's already accepted. The method is
-// Jobard and Lefer's, from "Creating Evenly-Spaced Streamlines of Arbitrary Density".
+// Fills one part of the page, by starting each new line beside one that's already accepted. The
+// method is Jobard and Lefer's, from "Creating Evenly-Spaced Streamlines of Arbitrary Density".
 import random
-import ./design { Design }
+import ./design { Design, Spacing, ground }
 import ./geometry { Point, distance_squared, path_length, square }
 import ./grid { Grid, Radius }
 import ./sheet { Line, Sheet }
@@ -17,18 +17,18 @@ type Comb {
   rng: random.Rng,
 }
 
-pub fn comb(design: Design) -> Sheet {
-  claim result.rules == design.rules()
+pub fn comb(design: Design, part: Size = ground) -> Sheet {
+  claim result.rules == design.rules(part)
 
-  var sheet = Sheet(design.rules())
-  var comb = Comb(design, sheet.rules)
+  var sheet = Sheet(design.rules(part))
+  var comb = Comb(design, part, sheet.rules)
 
   // The lines along the obstacles go first, so that nothing is in their way and shapes are crisp.
-  for seed in design.field().shores(F64(design.spacing)).filter_map(Point.nearest) {
+  for seed in design.field(part).shores(F64(design.spacing)).filter_map(Point.nearest) {
     comb.try_seed(edit sheet, seed)
   }
 
-  comb.fill(edit sheet, first_seeds(design))
+  comb.fill(edit sheet, first_seeds(sheet.rules, design.spacing))
 
   if design.palette.has_turns() { rank_lines(edit sheet, design) }
 
@@ -45,10 +45,10 @@ fn rank_lines(edit sheet: Sheet, design: Design) {
   }
 }
 
-fn Comb.new(design: Design, rules: sheet.Rules) -> Comb {
+fn Comb.new(design: Design, part: Size, rules: sheet.Rules) -> Comb {
   seed_offset = max(Int(design.spacing), rules.clearance() * 21 / 20)
   Comb {
-    tracer: Tracer(design.field(), rules, design.spacing),
+    tracer: Tracer(design.field(part), rules, design.spacing),
     seed_offset: F64(seed_offset),
     seed_room: seed_offset * 97 / 100,
     rejects: Grid(design.spacing),
@@ -56,11 +56,12 @@ fn Comb.new(design: Design, rules: sheet.Rules) -> Comb {
   }
 }
 
-// The middle of the page, and then a lattice, for the places that spreading can't reach.
-fn first_seeds(design: Design) -> List<Point> {
-  var seeds: List<Point> = [Point { x: design.width / 2, y: design.height / 2 }]
-  for y in Int(design.margin)..=design.height - design.margin by design.spacing {
-    for x in Int(design.margin)..=design.width - design.margin by design.spacing {
+// The middle of the part, and then a lattice, for the places that spreading can't reach.
+fn first_seeds(rules: sheet.Rules, spacing: Spacing) -> List<Point> {
+  bounds = rules.bounds()
+  var seeds: List<Point> = [bounds.middle()]
+  for y in Int(bounds.top_left.y)..=bounds.bottom_right.y by spacing {
+    for x in Int(bounds.top_left.x)..=bounds.bottom_right.x by spacing {
       seeds.push(Point { x, y })
     }
   }

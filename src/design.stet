@@ -4,12 +4,19 @@ import ./field { Eddy, Field, Grain, Wave }
 import ./geometry { Area, Length, Point, Vector }
 import ./obstacle { Obstacle }
 import ./palette { Palette }
+import ./region { Region }
 import ./sheet { PositiveLength, Rules }
 
 // Finer than any pen, and coarse enough that a step is many micrometres long.
 pub const min_spacing = 50
 
 pub type Spacing = Int where min_spacing <= it <= geometry.max_length
+
+// A shape that's filled with its own lines.
+pub data Inlay { shape: Obstacle }
+
+// A print's parts are numbered. The ground comes first, and then each inlay in the design's order.
+pub const ground = 0
 
 pub data Design {
   width: PositiveLength,
@@ -23,15 +30,25 @@ pub data Design {
   grains: List<Grain> = [],
   eddies: List<Eddy> = [],
   obstacles: List<Obstacle> = [],
+  inlays: List<Inlay> = [],
+  is_ground_bare: Bool = false,
   palette: Palette = Palette.plain(),
 }
+
+// The parts from this one on are drawn.
+pub fn Design.first_part(self) -> Size {
+  if @is_ground_bare { ground + 1 } else { ground }
+}
+
+pub fn Design.inlay(self, part: Size) -> read Inlay? { @inlays.get(part - 1) }
 
 // Time and memory grow with how many squares of the spacing would cover the area inside the margin.
 pub spec fn Design.is_within_size_limit(self) -> Bool {
   (@width - 2 * @margin) * (@height - 2 * @margin) <= 5_000_000 * @spacing * @spacing
 }
 
-pub fn Design.rules(self) -> Rules {
+pub fn Design.rules(self, part: Size) -> Rules {
+  require part <= @inlays.size
   claim result.gap == @gap and result.min_length == @min_length and result.obstacles == @obstacles
 
   // Rules ask for spare room by the step, so a long one would refuse lines that fit.
@@ -47,6 +64,10 @@ pub fn Design.rules(self) -> Rules {
       bottom_right: Point { x: @width - @margin, y: @height - @margin },
     },
     obstacles: @obstacles,
+    region: Region {
+      inlay: @inlay(part)?.shape,
+      overlays: @inlays[part..].map(later => later.shape),
+    },
     gap: @gap,
     min_length: @min_length,
     // Steps of half a millimetre look smooth. Very fine or coarse prints scale them to suit.
@@ -54,12 +75,12 @@ pub fn Design.rules(self) -> Rules {
   }
 }
 
-pub fn Design.field(self) -> Field {
+pub fn Design.field(self, part: Size) -> Field {
   var rng = random.stream(@seed, 1), waves = List<Wave>()
   for grain in @grains { waves.append(grain.waves(edit rng)) }
 
   // The flow is steered clear of the room that the rules need, so that lines slide past an obstacle
   // instead of ending at it.
-  rules = @rules()
+  rules = @rules(part)
   Field(@drift, @eddies, @obstacles, F64(rules.halo() + rules.half_step), waves)
 }

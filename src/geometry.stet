@@ -30,6 +30,10 @@ pub fn Area.has(self, point: Point) -> Bool {
   @top_left.x <= point.x <= @bottom_right.x and @top_left.y <= point.y <= @bottom_right.y
 }
 
+pub fn Area.middle(self) -> Point {
+  Point { x: (@top_left.x + @bottom_right.x) / 2, y: (@top_left.y + @bottom_right.y) / 2 }
+}
+
 pub fn distance_squared(a: Point, b: Point) -> Int {
   claim result == square(a.x - b.x) + square(a.y - b.y)
 

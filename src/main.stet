@@ -54,7 +54,7 @@ claim before svg.drawing(design, plot) {
     and last Plot.new(plotted) returned made
     and identical(plotted, design)
     and identical(plot, made)
-    and not plot.sheet.lines.is_empty()
+    and not plot.print.lines.is_empty()
 }
 
 fn read_source(file: cli.File?) -> List<u8> {
@@ -95,7 +95,7 @@ fn run(options: Options) {
   refuse_unless_replaceable(options.out)
 
   plot = Plot(design)
-  if plot.sheet.lines.is_empty() {
+  if plot.print.lines.is_empty() {
     fail Failure.bad_design(
       "no line fits: the design needs a drift, a whirl or a source, and room for min-length"
     )

@@ -1,6 +1,6 @@
 // Solid shapes. Each is a polygon with a rim around it, so a circle has one corner, a bar with
 // round ends has two, and a box has four and no rim.
-import ./geometry { Length, Point, cross, is_clear_of_edge }
+import ./geometry { Area, Length, Point, cross, is_clear_of_edge }
 import ./spots { Spot, spot_at }
 import ./sweep { hits_eye, quarter_turns, sight, sweep_along }
 
@@ -13,6 +13,23 @@ pub fn Obstacle.edge_end(self, edge: Size) -> Point {
   claim result == @corners[(edge + 1) % @corners.size]
 
   @corners[if edge + 1 < @corners.size { edge + 1 } else { 0 }]
+}
+
+// As much of `area` as is in the shape's bounding box. If none is, its corners are the wrong way
+// round.
+pub fn Obstacle.bounds_in(self, area: Area) -> Area {
+  xs = @corners.map(corner => corner.x).sorted()
+  ys = @corners.map(corner => corner.y).sorted()
+  Area {
+    top_left: Point {
+      x: max(xs[0] - @rim, area.top_left.x),
+      y: max(ys[0] - @rim, area.top_left.y),
+    },
+    bottom_right: Point {
+      x: min(xs[xs.size - 1] + @rim, area.bottom_right.x),
+      y: min(ys[ys.size - 1] + @rim, area.bottom_right.y),
+    },
+  }
 }
 
 // Whether `point` is outside the polygon, and at least the root of `limit_squared` from its edges.

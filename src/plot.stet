@@ -1,25 +1,24 @@
 // A finished print: the accepted lines, and what each pen does with them.
-import ./comb { comb }
 import ./design { Design }
 import ./geometry { Point, path_length }
 import ./palette { Pen }
+import ./print { Print }
 import ./route { Stroke, times_drawn }
-import ./sheet { Sheet }
 
 pub data Layer { pen: Pen, strokes: List<Stroke> }
 
 // There's a layer for each pen, in the design's order, even if it has nothing to draw.
-pub data Plot { sheet: Sheet, layers: List<Layer> }
+pub data Plot { print: Print, layers: List<Layer> }
 
 // It can't read a clock or the system's random numbers, so a design always gives the same plot.
 pub fn Plot.new(design: Design) -> Plot uses nothing {
-  claim identical(result.sheet, comb(design))
-  claim result.sheet.rules == design.rules()
+  claim identical(result.print, Print(design))
+  claim identical(result.print.design, design)
   claim result.layers.size == design.palette.pens.size
   claim every pen, layer in result.layers { layer.pen == design.palette.pens[pen] }
 
   // Each line is drawn once in its own pen's layer, and never in another.
-  claim every index, line in result.sheet.lines {
+  claim every index, line in result.print.lines {
     every pen, layer in result.layers {
       times_drawn(layer.strokes, index) == if pen == design.palette.pen_for(line) { 1 } else { 0 }
     }
@@ -28,42 +27,42 @@ pub fn Plot.new(design: Design) -> Plot uses nothing {
   // Nothing else is drawn.
   claim every layer in result.layers {
     every index: Size {
-      index < result.sheet.lines.size or times_drawn(layer.strokes, index) == 0
+      index < result.print.lines.size or times_drawn(layer.strokes, index) == 0
     }
   }
 
   // A stroke goes from one end of its line to the other.
   claim every layer in result.layers {
-    every stroke in layer.strokes { stroke.fits(result.sheet.lines) }
+    every stroke in layer.strokes { stroke.fits(result.print.lines) }
   }
 
-  sheet = comb(design)
-  shares = design.palette.share_out(sheet.lines)
+  print = Print(design)
+  shares = design.palette.share_out(print.lines)
   var layers = List<Layer>()
   for index, share in shares {
     invariant layers.size == index
 
-    layers.push(Layer { pen: design.palette.pens[index], strokes: route.plan(sheet.lines, share) })
+    layers.push(Layer { pen: design.palette.pens[index], strokes: route.plan(print.lines, share) })
   }
 
-  Plot { sheet, layers }
+  Plot { print, layers }
 }
 
 // A stroke's points, in the order that the pen visits them.
 pub fn Plot.points_of(self, stroke: Stroke) -> List<Point> {
-  require stroke.line < @sheet.lines.size
-  claim result.size == @sheet.lines[stroke.line].points.size
-  claim every i, point in @sheet.lines[stroke.line].points {
+  require stroke.line < @print.lines.size
+  claim result.size == @print.lines[stroke.line].points.size
+  claim every i, point in @print.lines[stroke.line].points {
     result[if stroke.is_reversed { result.size - 1 - i } else { i }] == point
   }
 
-  points = @sheet.lines[stroke.line].points
+  points = @print.lines[stroke.line].points
   if stroke.is_reversed { points.reversed() } else { copy points }
 }
 
 // What a pen has to do, as in "navy: 12 lines, 3.40 m drawn, 0.25 m of travel".
 pub fn Plot.summary(self, layer: Layer) -> Text {
-  drawn = layer.strokes.sum(stroke => path_length(@sheet.lines[stroke.line].points))
+  drawn = layer.strokes.sum(stroke => path_length(@print.lines[stroke.line].points))
   count = layer.strokes.size.with_noun("line", "lines")
   "{layer.pen.name}: {count}, {metres(drawn)} drawn, {metres(route.travel(layer.strokes))} of travel"
 }
@@ -71,7 +70,7 @@ pub fn Plot.summary(self, layer: Layer) -> Text {
 // The rules are about a pen's centre, and only leave room for one that's as wide as the gap.
 pub fn Plot.warnings(self) -> List<Text> {
   @layers
-    .filter(layer => layer.pen.width > @sheet.rules.gap and not layer.strokes.is_empty())
+    .filter(layer => layer.pen.width > @print.design.gap and not layer.strokes.is_empty())
     .map(
       layer => "pen {layer.pen.name} is wider than the gap, so its ink may touch other lines and obstacles"
     )

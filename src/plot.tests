@@ -1,11 +1,12 @@
 import vectors { vec2 }
 import ./curves { self_crowding, tight_turn }
+import ./design { ground }
 import ./geometry { distance }
 import ./palette { Palette }
 import ./parser
 import ./prints {
   Crossing, Degrees, Flow, Pool, Reach, Rim, Ruler, Shape, Whirl, bare_places, card, crossings,
-  has_ink_near, head_on_ends, print_of, small_page, widest_band,
+  has_ink_near, head_on_ends, print_of, sheet_of, small_page, widest_band,
 }
 import ./tracer { Tracer }
 
@@ -274,7 +275,7 @@ test "a whirl keeps its rings beside a box, around it, and in a cup" {
     "whirl 100 74 radius 25\npolygon 70 44 140 44 140 104 70 104 70 94 125 94 125 54 70 54",
   )
 
-  lines = print_of(card + design).sheet.lines
+  lines = print_of(card + design).print.lines
   expect lines.count(line => line.points.first() == line.points.last()) >= 8
 }
 
@@ -287,8 +288,8 @@ test "a line that comes between two full bands doesn't leave one too wide" {
 }
 
 fn expect_no_line_crowds_itself(design: Str) {
-  sheet = print_of(design).sheet
-  expect sheet.lines.filter_map(line => self_crowding(line.points, sheet.rules.gap)) == []
+  print = print_of(design).print
+  expect print.lines.filter_map(line => self_crowding(line.points, print.design.gap)) == []
 }
 
 test "no line crowds itself between two whirls" (pool: Pool) {
@@ -310,7 +311,7 @@ test "a line isn't closed into a ring whose waist would be narrower than the gap
 }
 
 fn expect_no_tight_turn(design: Str, spacing: Int) {
-  expect print_of(design).sheet.lines.filter_map(line => tight_turn(line.points, spacing)) == []
+  expect print_of(design).print.lines.filter_map(line => tight_turn(line.points, spacing)) == []
 }
 
 test "no line turns too tightly between two whirls" (pool: Pool) {
@@ -365,12 +366,13 @@ test "the page is filled between two whirls" (pool: Pool) { expect_filled_unless
 fn expect_filled_unless_choppy(pool: Pool) {
   design = parser.parse(pool.design())
   plot = Plot(design)
-  tracer = Tracer(design.field(), plot.sheet.rules, design.spacing)
+  sheet = sheet_of(plot, ground)
+  tracer = Tracer(design.field(ground), sheet.rules, design.spacing)
   offsets = List.filled_by(25, i => (i - 12) * design.spacing / 16)
   unexplained = bare_places(plot, design.spacing * 3 / 2).filter(place => {
     seeds = offsets.flat_map(x => offsets.map(y => Point { x: place.x + x, y: place.y + y }))
     not seeds.any(
-      seed => plot.sheet.has_room(seed, design.spacing) and tracer.trace(plot.sheet, seed).size == 1
+      seed => sheet.has_room(seed, design.spacing) and tracer.trace(sheet, seed).size == 1
     )
   })
 

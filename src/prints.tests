@@ -1,11 +1,12 @@
 // Helpers that measure a finished print, as someone would with a ruler.
 import vectors { vec2 }
+import ./design { ground }
 import ./geometry { Point, Vector, distance }
 import ./grid { Radius }
 import ./obstacle { Obstacle }
 import ./parser
 import ./plot { Plot }
-import ./sheet { Line }
+import ./sheet { Line, Sheet }
 
 pub fn print_of(design: Str) -> Plot {
   Plot(parser.parse(design) catch e { panic("{e.message}") })
@@ -34,7 +35,7 @@ pub fn crossings(plot: Plot, ruler: Ruler) -> List<Crossing> {
   var found = List<Crossing>()
   for pen, layer in plot.layers {
     for stroke in layer.strokes {
-      points = plot.sheet.lines[stroke.line].points
+      points = plot.print.lines[stroke.line].points
       for i in 1..points.size {
         start = ruler.measure(points[i - 1])
         end = ruler.measure(points[i])
@@ -72,12 +73,12 @@ pub fn widest_band(plot: Plot, ruler: Ruler, pen: Size) -> Int {
 // The ends that are within 2 mm of an outline, and point within 45 degrees of straight at it.
 pub fn head_on_ends(plot: Plot) -> Int {
   var count = 0
-  for Line { points, .. } in plot.sheet.lines {
+  for Line { points, .. } in plot.print.lines {
     last = points.size - 1
     if points[0] == points[last] { continue }
     for (end, before) in [(points[0], points[1]), (points[last], points[last - 1])] {
       heading = (end.vector() - before.vector()).normalize_or_zero()
-      for obstacle in plot.sheet.rules.obstacles {
+      for obstacle in plot.print.design.obstacles {
         way = way_to_edges(end.vector(), obstacle)
         is_near = way.length() - F64(obstacle.rim) <= 2000.0
         if is_near and heading.dot(way.normalize_or_zero()) >= 0.707 { count += 1 }
@@ -101,7 +102,7 @@ fn way_to_edges(place: Vector, obstacle: Obstacle) -> Vector {
 // Whether there's ink within 3 mm of a place, which is in millimetres.
 pub fn has_ink_near(plot: Plot, x: Int, y: Int) -> Bool {
   place = Point { x: 1000 * x, y: 1000 * y }
-  plot.sheet.lines.any(line => line.points.any(point => distance(point, place) <= 3000))
+  plot.print.lines.any(line => line.points.any(point => distance(point, place) <= 3000))
 }
 
 // Designs to draw at random. A shape is in the middle of this page, and well inside its margin.
@@ -190,14 +191,25 @@ pub fn Pool.design(self) -> Text {
   design
 }
 
+// One part's lines, back on a sheet that has its rules.
+pub fn sheet_of(plot: Plot, part: Size) -> Sheet {
+  var sheet = Sheet(plot.print.design.rules(part))
+  for line in plot.print.lines {
+    if line.part == part { expect sheet.add(line) }
+  }
+
+  sheet
+}
+
 // The places where a line could go, but there's no ink within `reach` micrometres. They're looked
 // for every millimetre, leaving out a border of 2 mm inside the margin.
-pub fn bare_places(plot: Plot, reach: Radius) -> List<Point> {
-  area = plot.sheet.rules.area
+pub fn bare_places(plot: Plot, reach: Radius, part: Size = ground) -> List<Point> {
+  sheet = sheet_of(plot, part)
+  area = sheet.rules.area
   var places = List<Point>()
   for x in area.top_left.x + 2000..=area.bottom_right.x - 2000 by 1000 {
     for y in area.top_left.y + 2000..=area.bottom_right.y - 2000 by 1000 {
-      if plot.sheet.has_room(Point { x, y }, reach) { places.push(Point { x, y }) }
+      if sheet.has_room(Point { x, y }, reach) { places.push(Point { x, y }) }
     }
   }
 

@@ -6,6 +6,8 @@ import ./obstacle { Obstacle }
 // What the shape `inlay` covers, or for the ground the whole page, less what the `overlays` cover.
 pub data Region { inlay: Obstacle? = none, overlays: List<Obstacle> = [] }
 
+pub fn Region.is_whole_page(self) -> Bool { @inlay is none and @overlays.is_empty() }
+
 // Whether the region has all the paper within `reach` of `point`.
 pub fn Region.surrounds(self, point: Point, reach: Radius) -> Bool {
   if @inlay is some(shape) and not covers_disc(shape, point, reach) { return false }

@@ -1,9 +1,10 @@
-// The lines that have been accepted. However a line was traced, it can only get onto the sheet
-// through `add`, so the claims on Sheet hold for every print.
+// The lines that have been accepted in one part of a print. However a line was traced, it can only
+// get onto the sheet through `add`, so the claims on Sheet hold for every part.
 import ./geometry { Area, Length, Point, distance_squared, path_length, square }
 import ./grid { Grid, Radius }
 import ./moves
 import ./obstacle { Obstacle }
+import ./region { Region }
 import ./spots { Fraction, are_apart, spot_at, spot_between }
 import ./sweep { quarter_turns }
 
@@ -12,13 +13,20 @@ pub type PositiveLength = Int where 1 <= it <= geometry.max_length
 pub data Rules {
   area: Area,
   obstacles: List<Obstacle>,
+  region: Region = Region {},
   gap: PositiveLength,
   min_length: Length,
   half_step: Length,  // A line's points are at most twice this far from one to the next.
 }
 
 // `rank` counts lines across the flow. It's usually one more or one less than a neighbour's.
-pub data Line { points: List<Point>, rank: Int = 0 }
+// `part` is given to a line when it joins the print.
+pub data Line { points: List<Point>, rank: Int = 0, part: Size = 0 }
+
+// A rectangle that holds all of the part that's inside the margin.
+pub fn Rules.bounds(self) -> Area {
+  @region.inlay.map(shape => shape.bounds_in(@area)) else @area
+}
 
 // How far the points of separate lines must be from each other. It's a little over the gap, since
 // two lines can be closer between their points.
@@ -31,9 +39,21 @@ pub fn Rules.clearance(self) -> Radius {
 // Lines stay half the gap from an obstacle, so a pen as wide as the gap still leaves it clean.
 pub fn Rules.halo(self) -> Length { @gap.ceil_div(2) }
 
+// How far a line's points must be from the edge of their part. It's a little over half the gap,
+// since a line can be closer between its points.
+pub fn Rules.seam_room(self) -> Radius {
+  claim square(result - 1) <= square(@halo()) + square(@half_step) <= square(result)
+
+  (@halo() * @halo() + @half_step * @half_step).isqrt() + 1
+}
+
+pub fn Rules.is_clear_of_seams(self, point: Point) -> Bool {
+  @region.is_whole_page() or @region.surrounds(point, @seam_room())
+}
+
 // Whether a line may have this point, leaving other lines aside.
 pub fn Rules.allow_point(self, point: Point) -> Bool {
-  @area.has(point) and @obstacles.all(obstacle => {
+  @area.has(point) and @is_clear_of_seams(point) and @obstacles.all(obstacle => {
     reach = obstacle.rim + @halo()
     obstacle.is_clear_of(point, reach * reach + @half_step * @half_step)
   })
@@ -131,6 +151,8 @@ pub fn Sheet.set_rank(edit self, line: Size, rank: Int) {
 
   @lines[line].rank = rank
 }
+
+pub fn Sheet.into_lines(take self) -> List<Line> { @lines }
 
 // A place where the pen touches the paper: some of the way to a line's point from the one before.
 pub spec data Ink { line: Int, point: Int, way: Fraction }

@@ -47,7 +47,7 @@ pub spec fn layer_text(lines: [Line], layer: Layer, number: Int) -> [u8] {
 
 // Layers are numbered from 1.
 pub spec fn layers_text(plot: Plot) -> [u8] {
-  range_list(0, plot.layers.size).flat_map(i => layer_text(plot.sheet.lines, plot.layers[i], i + 1))
+  range_list(0, plot.layers.size).flat_map(i => layer_text(plot.print.lines, plot.layers[i], i + 1))
 }
 
 // The view box is the size of the page, so a unit is a millimetre.
