@@ -1,12 +1,12 @@
 // Reads a design file. README.md describes the format.
 import vectors { vec2 }
-import ./design { Design, Spacing, min_spacing }
+import ./design { Design, Inlay, Spacing, min_spacing }
 import ./field { Eddy, Grain }
 import ./geometry { Length, Point, Vector, max_length }
 import ./obstacle { Obstacle }
 import ./palette { Dye, Palette, Pen, default_pen_width, is_color, max_band }
 import ./sheet { PositiveLength }
-import ./statement { Mistake, Options, Statement }
+import ./statement { Mistake, Options, Statement, Value }
 
 const max_strength = 1000.0
 const max_squares = 5_000_000  // Of the spacing, inside the margin.
@@ -30,6 +30,8 @@ table Keyword | word: Str    | is_single: Bool {
   polygon     | "polygon"    | false
   pen         | "pen"        | false
   dye         | "dye"        | false
+  inlay       | "inlay"      | false
+  ground      | "ground"     | true
 }
 
 // What's been read so far. The optional settings have defaults that depend on each other.
@@ -46,6 +48,8 @@ type Draft {
   grains: List<Grain> = [],
   eddies: List<Eddy> = [],
   obstacles: List<Obstacle> = [],
+  inlays: List<Inlay> = [],
+  is_ground_bare: Bool = false,
   pens: List<Pen> = [],
   dyes: List<Dye> = [],
 }
@@ -90,12 +94,15 @@ fn Draft.read(edit self, edit statement: Statement) {
     :whirl => @eddies.push(read_whirl(edit statement))
     :source => @eddies.push(read_source(edit statement, 1.0))
     :sink => @eddies.push(read_source(edit statement, -1.0))
-    :circle => @obstacles.push(read_rounded([statement.point()], edit statement))
-    :bar => @obstacles.push(read_rounded([statement.point(), statement.point()], edit statement))
-    :box => @obstacles.push(read_box(edit statement))
-    :polygon => @obstacles.push(read_polygon(edit statement))
+    :circle | :bar | :box | :polygon => @obstacles.push(read_shape(word, edit statement, []).0)
     :pen => @pens.push(read_pen(edit statement, @pens))
     :dye => @dyes.push(read_dye(edit statement, @pens))
+    :inlay => @inlays.push(read_inlay(edit statement))
+    :ground => {
+      finish = statement.value("the ground")
+      if finish.text != "bare" { fail finish.should_be("bare") }
+      @is_ground_bare = true
+    }
   }
 
   _ = statement.options([])
@@ -138,30 +145,45 @@ fn read_source(edit statement: Statement, sign: F64) -> Eddy {
   }
 }
 
-fn read_rounded(corners: [Point], edit statement: Statement) -> Obstacle {
-  Obstacle { corners, rim: statement.options(["radius"]).required("radius").length() }
+// Reads the rest of the line, which may have the options in `others` as well as the shape's own.
+fn read_shape(kind: Value, edit statement: Statement, others: [Str]) -> (Obstacle, Options) {
+  corners: List<Point> = match kind.text {
+    "circle" => [statement.point()]
+    "bar" => [statement.point(), statement.point()]
+    "box" => read_box(edit statement)
+    "polygon" => read_polygon(edit statement)
+    else => fail kind.should_be("circle, bar, box or polygon")
+  }
+
+  is_rounded = kind.text is "circle" | "bar"
+  options = statement.options([if is_rounded { "radius" } else { "rim" }] + others)
+  rim = if is_rounded {
+    options.required("radius").length()
+  } else {
+    options.get("rim")?.length() else 0
+  }
+
+  (Obstacle { corners, rim }, options)
 }
 
-fn read_rim(edit statement: Statement) -> Length {
-  statement.options(["rim"]).get("rim")?.length() else 0
-}
-
-fn read_box(edit statement: Statement) -> Obstacle {
+fn read_box(edit statement: Statement) -> List<Point> {
   first = statement.point()
   opposite = statement.point()
-  Obstacle {
-    corners: [first, Point { ..first, x: opposite.x }, opposite, Point { ..opposite, x: first.x }],
-    rim: read_rim(edit statement),
-  }
+  [first, Point { ..first, x: opposite.x }, opposite, Point { ..opposite, x: first.x }]
 }
 
-fn read_polygon(edit statement: Statement) -> Obstacle {
+fn read_polygon(edit statement: Statement) -> List<Point> {
   corners = statement.points()
   if corners.size < 3 {
     fail Mistake { message: "a polygon needs at least three corners" }
   }
 
-  Obstacle { corners, rim: read_rim(edit statement) }
+  corners
+}
+
+fn read_inlay(edit statement: Statement) -> Inlay {
+  (shape, _) = read_shape(statement.value("the shape"), edit statement, [])
+  Inlay { shape }
 }
 
 fn read_pen(edit statement: Statement, earlier: [Pen]) -> Pen {
@@ -231,6 +253,8 @@ fn Draft.finish(self) -> Design {
     grains: @grains,
     eddies: @eddies,
     obstacles: @obstacles,
+    inlays: @inlays,
+    is_ground_bare: @is_ground_bare,
     palette: @palette(),
   }
 }

@@ -70,6 +70,29 @@ test "pens and dyes are read" {
     == "line 1: pen should be one that's named above, but is 'a'"
 }
 
+test "an inlay's shape is written as an obstacle is" {
+  shape =
+    each("circle 5 6 radius 7", "bar 1 2 3 4 radius 1", "box 1 2 3 4", "polygon 0 0 9 0 0 9 rim 2")
+  design = parse("inlay {shape}")
+  expect design.inlays.map(inlay => inlay.shape) == parse(shape).obstacles
+  expect design.obstacles.is_empty()
+}
+
+test "a mistake in an inlay's shape is reported" {
+  expect mistake_in("inlay") == "line 1: the shape is missing"
+  expect mistake_in("inlay whirl 1 2 radius 3")
+    == "line 1: the shape should be circle, bar, box or polygon, but is 'whirl'"
+  expect mistake_in("inlay circle 1 2") == "line 1: radius is missing"
+  expect mistake_in("inlay polygon 0 0 1 1") == "line 1: a polygon needs at least three corners"
+}
+
+test "the ground can only be made bare, and only once" {
+  expect parse("ground bare").is_ground_bare and not parse("").is_ground_bare
+  expect mistake_in("ground") == "line 1: the ground is missing"
+  expect mistake_in("ground red") == "line 1: the ground should be bare, but is 'red'"
+  expect mistake_in("ground bare\nground bare") == "line 2: ground is given twice"
+}
+
 fn texture_of(text: Str) -> (Int, Int, Int) {
   design = parse(text)
   (design.spacing, design.gap, design.min_length)
@@ -109,6 +132,9 @@ table Word | text: Str {
   band     | "band"
   pen      | "pen"
   accent   | "é"
+  circle   | "circle"
+  polygon  | "polygon"
+  bare     | "bare"
 }
 
 test "no jumble of words makes the parser panic" (lines: List<(Keyword, List<Word>)>) {

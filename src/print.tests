@@ -2,6 +2,7 @@ import vectors { vec2 }
 import ./design { Inlay }
 import ./geometry { Point, distance }
 import ./obstacle { Obstacle }
+import ./prints { bare_places, print_of }
 
 const middle = Point { x: 30_000, y: 20_000 }
 
@@ -32,4 +33,19 @@ test "lines run straight up to an inlay's edge, and stop on both sides of it" {
 test "a bare ground gets no line, and leaves the inlay's as they were" {
   expect Print(Design { ..with_disc, is_ground_bare: true }).lines
     == Print(with_disc).lines.filter(line => line.part == 1)
+}
+
+test "a round print is a disc of lines" {
+  plot = print_of("""
+    page 150 150
+    margin 10
+    ground bare
+    drift 0
+    grain 80 strength 0.15
+    whirl 65 70 radius 15
+    inlay circle 75 75 radius 60
+    """)
+  center = Point { x: 75_000, y: 75_000 }
+  expect plot.print.lines.all(line => line.points.all(point => distance(point, center) < 59_650))
+  expect bare_places(plot, 2100, part: 1) == []
 }
