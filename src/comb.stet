@@ -4,6 +4,7 @@ import random
 import ./design { Design, Spacing, ground }
 import ./geometry { Point, distance_squared, path_length, square }
 import ./grid { Grid, Radius }
+import ./palette { Palette }
 import ./sheet { Line, Sheet }
 import ./tracer { Tracer }
 import ./turns
@@ -22,36 +23,36 @@ pub fn comb(design: Design, part: Size = ground) -> Sheet {
 
   var sheet = Sheet(design.rules(part))
   var comb = Comb(design, part, sheet.rules)
+  spacing = design.spacing_of(part)
 
   // The lines along the obstacles go first, so that nothing is in their way and shapes are crisp.
-  for seed in design.field(part).shores(F64(design.spacing)).filter_map(Point.nearest) {
+  for seed in design.field(part).shores(F64(spacing)).filter_map(Point.nearest) {
     comb.try_seed(edit sheet, seed)
   }
 
-  comb.fill(edit sheet, first_seeds(sheet.rules, design.spacing))
+  comb.fill(edit sheet, first_seeds(sheet.rules, spacing))
 
-  if design.palette.has_turns() { rank_lines(edit sheet, design) }
+  if design.palette.has_turns() { rank_lines(edit sheet, design.palette, spacing) }
 
   sheet
 }
 
 // Only a finished print shows how many lines lie side by side where the flow spreads.
-fn rank_lines(edit sheet: Sheet, design: Design) {
+fn rank_lines(edit sheet: Sheet, palette: Palette, spacing: Spacing) {
   claim sheet.rules == (old sheet).rules and sheet.lines.size == (old sheet).lines.size
   claim every index, line in sheet.lines { line.points == (old sheet).lines[index].points }
 
-  for line, rank in turns.ranks(sheet.lines, design.palette, design.spacing) {
-    sheet.set_rank(line, rank)
-  }
+  for line, rank in turns.ranks(sheet.lines, palette, spacing) { sheet.set_rank(line, rank) }
 }
 
 fn Comb.new(design: Design, part: Size, rules: sheet.Rules) -> Comb {
-  seed_offset = max(Int(design.spacing), rules.clearance() * 21 / 20)
+  spacing = design.spacing_of(part)
+  seed_offset = max(Int(spacing), rules.clearance() * 21 / 20)
   Comb {
-    tracer: Tracer(design.field(part), rules, design.spacing),
+    tracer: Tracer(design.field(part), rules, spacing),
     seed_offset: F64(seed_offset),
     seed_room: seed_offset * 97 / 100,
-    rejects: Grid(design.spacing),
+    rejects: Grid(spacing),
     rng: random.new(design.seed),
   }
 }

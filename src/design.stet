@@ -12,8 +12,12 @@ pub const min_spacing = 50
 
 pub type Spacing = Int where min_spacing <= it <= geometry.max_length
 
-// A shape that's filled with its own lines.
-pub data Inlay { shape: Obstacle }
+// A shape that's filled with its own lines. What it doesn't give is the design's.
+pub data Inlay {
+  shape: Obstacle,
+  line_number: Int,  // Where it is in the design's file.
+  spacing: Spacing? = none,
+}
 
 // A print's parts are numbered. The ground comes first, and then each inlay in the design's order.
 pub const ground = 0
@@ -42,9 +46,14 @@ pub fn Design.first_part(self) -> Size {
 
 pub fn Design.inlay(self, part: Size) -> read Inlay? { @inlays.get(part - 1) }
 
+pub fn Design.spacing_of(self, part: Size) -> Spacing { @inlay(part)?.spacing else @spacing }
+
 // Time and memory grow with how many squares of the spacing would cover the area inside the margin.
 pub spec fn Design.is_within_size_limit(self) -> Bool {
-  (@width - 2 * @margin) * (@height - 2 * @margin) <= 5_000_000 * @spacing * @spacing
+  area = (@width - 2 * @margin) * (@height - 2 * @margin)
+  area <= 5_000_000 * @spacing * @spacing and every inlay in @inlays {
+    if inlay.spacing is some(spacing) { area <= 5_000_000 * spacing * spacing }
+  }
 }
 
 pub fn Design.rules(self, part: Size) -> Rules {
@@ -52,12 +61,13 @@ pub fn Design.rules(self, part: Size) -> Rules {
   claim result.gap == @gap and result.min_length == @min_length and result.obstacles == @obstacles
 
   // Rules ask for spare room by the step, so a long one would refuse lines that fit.
-  claim 1 <= result.half_step <= @spacing / 8
+  claim 1 <= result.half_step <= @spacing_of(part) / 8
   claim every point: Point {
     result.area.has(point)
       == (@margin <= point.x <= @width - @margin and @margin <= point.y <= @height - @margin)
   }
 
+  spacing = @spacing_of(part)
   Rules {
     area: Area {
       top_left: Point { x: @margin, y: @margin },
@@ -69,9 +79,10 @@ pub fn Design.rules(self, part: Size) -> Rules {
       overlays: @inlays[part..].map(later => later.shape),
     },
     gap: @gap,
+    own_gap: @inlay(part)?.spacing?.ceil_div(2) else 0,
     min_length: @min_length,
     // Steps of half a millimetre look smooth. Very fine or coarse prints scale them to suit.
-    half_step: 250.clamp(@spacing / 32, @spacing / 8),
+    half_step: 250.clamp(spacing / 32, spacing / 8),
   }
 }
 

@@ -61,15 +61,17 @@ pub fn parse(text: Str) -> Design {
   for index, line in with_line_feeds.trim_prefix("\u{feff}").lines() {
     var statement = Statement(line)
     if statement.is_finished() { continue }
-    draft.read(edit statement) catch mistake {
-      fail Mistake { message: "line {index + 1}: {mistake.message}" }
-    }
+    draft.read(edit statement, index + 1) catch mistake { fail on_line(index + 1, mistake.message) }
   }
 
   draft.finish()
 }
 
-fn Draft.read(edit self, edit statement: Statement) {
+fn on_line(line_number: Int, message: Str) -> Mistake {
+  Mistake { message: "line {line_number}: {message}" }
+}
+
+fn Draft.read(edit self, edit statement: Statement, line_number: Int) {
   word = statement.value("the first word")
   keyword = Keyword.all.first_where(keyword => keyword.word == word.text)
     else fail word.should_be("one of {Keyword.all.map(keyword => keyword.word).join(", ")}")
@@ -97,7 +99,7 @@ fn Draft.read(edit self, edit statement: Statement) {
     :circle | :bar | :box | :polygon => @obstacles.push(read_shape(word, edit statement, []).0)
     :pen => @pens.push(read_pen(edit statement, @pens))
     :dye => @dyes.push(read_dye(edit statement, @pens))
-    :inlay => @inlays.push(read_inlay(edit statement))
+    :inlay => @inlays.push(read_inlay(edit statement, line_number))
     :ground => {
       finish = statement.value("the ground")
       if finish.text != "bare" { fail finish.should_be("bare") }
@@ -181,9 +183,9 @@ fn read_polygon(edit statement: Statement) -> List<Point> {
   corners
 }
 
-fn read_inlay(edit statement: Statement) -> Inlay {
-  (shape, _) = read_shape(statement.value("the shape"), edit statement, [])
-  Inlay { shape }
+fn read_inlay(edit statement: Statement, line_number: Int) -> Inlay {
+  (shape, options) = read_shape(statement.value("the shape"), edit statement, ["spacing"])
+  Inlay { shape, line_number, spacing: options.get("spacing")?.length(at_least: min_spacing) }
 }
 
 fn read_pen(edit statement: Statement, earlier: [Pen]) -> Pen {
@@ -230,12 +232,22 @@ fn Draft.finish(self) -> Design {
     fail Mistake { message: "the gap can't be more than the spacing" }
   }
 
+  var finest = spacing
+  for inlay in @inlays {
+    own = inlay.spacing else continue
+    if own < gap {
+      fail on_line(inlay.line_number, "the inlay's spacing is less than the gap")
+    }
+
+    finest = min(finest, own)
+  }
+
   if 2 * @margin >= min(@width, @height) {
     fail Mistake { message: "the margin covers the whole page" }
   }
 
   area = (@width - 2 * @margin) * (@height - 2 * @margin)
-  if area > i128(spacing) * spacing * max_squares {
+  if area > i128(finest) * finest * max_squares {
     fail Mistake {
       message: "the print is too large for its spacing: use a wider spacing or a smaller page",
     }

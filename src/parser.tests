@@ -212,3 +212,25 @@ test "empty lines are counted, and only CR and then LF count as one" {
   expect mistake_in(each("\r\r", "\n\r", "\r\r\n", "\r\n\r", "\r\n\n", "\r\n\r\n") + "drift")
     == "line 3: the angle is missing"
 }
+
+test "an inlay's spacing has the design's limits, and is at least the gap, wherever that's set" {
+  expect parse("inlay circle 1 2 spacing 0.7 radius 3").inlays[0].spacing == 700
+  expect mistake_in("inlay box 1 2 3 4 spacing 0.049")
+    == "line 1: spacing should be from 0.05 to 10000, but is '0.049'"
+
+  expect mistake_in(
+    "drift 0\ninlay circle 100 100 radius 30 spacing 0.799\n{each("spacing 1.6", "gap 0.8")}\n"
+  ) == "line 2: the inlay's spacing is less than the gap"
+}
+
+test "an inlay's spacing changes none of the design's defaults" {
+  expect texture_of("inlay box 1 2 3 4 spacing {each(1, 9)}") == (1400, 700, 5600)
+}
+
+test "the size limit takes the finest spacing over the whole page" {
+  inlay = "margin 10\nspacing 2\ngap 0.05\ndrift 0\ninlay circle 60 60 radius 5 spacing 0.1\n"
+  others = each("", "inlay box 0 0 600 200 spacing 3")
+  expect mistake_in("page 520 120\n{inlay}{others}") == "none"
+  expect mistake_in("page 520.001 120\n{inlay}{others}") == too_large
+  expect mistake_in("spacing 0.05\nground bare\ninlay box 1 2 3 4 spacing 2") == too_large
+}

@@ -2,7 +2,7 @@ import vectors { vec2 }
 import ./design { Inlay }
 import ./geometry { Point, distance }
 import ./obstacle { Obstacle }
-import ./prints { bare_places, print_of }
+import ./prints { bare_places, crossings, print_of }
 
 const middle = Point { x: 30_000, y: 20_000 }
 
@@ -14,7 +14,7 @@ const with_disc = Design {
   gap: 1000,
   min_length: 0,
   drift: vec2(1.0, 0.0),
-  inlays: [Inlay { shape: Obstacle { corners: [middle], rim: 10_000 } }],
+  inlays: [Inlay { shape: Obstacle { corners: [middle], rim: 10_000 }, line_number: 1 }],
 }
 
 test "lines run straight up to an inlay's edge, and stop on both sides of it" {
@@ -48,4 +48,32 @@ test "a round print is a disc of lines" {
   center = Point { x: 75_000, y: 75_000 }
   expect plot.print.lines.all(line => line.points.all(point => distance(point, center) < 59_650))
   expect bare_places(plot, 2100, part: 1) == []
+}
+
+test "each part is ruled at its own spacing" {
+  spacing = each(1, 5)
+  plot = print_of("page 90 60\nspacing 2\ngap 0.5\ndrift 0\ninlay box 45 0 90 60 spacing {spacing}")
+  for (x, expected) in [(30, 2), (60, spacing)] {
+    lines = crossings(plot, :upright(x))
+    expect lines.size >= 30 / expected
+    for i in 1..lines.size { expect lines[i].along - lines[i - 1].along == F64(expected) }
+  }
+}
+
+// The least distance between the points of two lines, on a page where the flow gathers.
+fn closest_approach(inlay: Str) -> Int {
+  lines = print_of("page 60 60\nspacing 3\ngap 0.3\nsink 30 30 radius 9\n{inlay}").print.lines
+  var least = Int.max_value()
+  for i, line in lines {
+    for point in lines[..i].flat_map(earlier => copy earlier.points) {
+      for other in line.points { least = min(least, distance(point, other)) }
+    }
+  }
+
+  least
+}
+
+test "only an inlay that gives a spacing keeps its lines half of that apart" {
+  expect closest_approach("inlay box 0 0 60 60 spacing 3") >= 1500
+  expect 300 <= closest_approach("inlay box 0 0 60 60") < 1000
 }

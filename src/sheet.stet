@@ -15,6 +15,7 @@ pub data Rules {
   obstacles: List<Obstacle>,
   region: Region = Region {},
   gap: PositiveLength,
+  own_gap: Length = 0,  // The part's own lines keep this far apart too, so that it doesn't streak.
   min_length: Length,
   half_step: Length,  // A line's points are at most twice this far from one to the next.
 }
@@ -28,12 +29,14 @@ pub fn Rules.bounds(self) -> Area {
   @region.inlay.map(shape => shape.bounds_in(@area)) else @area
 }
 
+pub fn Rules.line_gap(self) -> PositiveLength { max(@gap, @own_gap) }
+
 // How far the points of separate lines must be from each other. It's a little over the gap, since
 // two lines can be closer between their points.
 pub fn Rules.clearance(self) -> Radius {
-  claim square(result - 1) <= square(@gap) + 2 * square(@half_step) <= square(result)
+  claim square(result - 1) <= square(@line_gap()) + 2 * square(@half_step) <= square(result)
 
-  (@gap * @gap + 2 * @half_step * @half_step).isqrt() + 1
+  (@line_gap() * @line_gap() + 2 * @half_step * @half_step).isqrt() + 1
 }
 
 // Lines stay half the gap from an obstacle, so a pen as wide as the gap still leaves it clean.
@@ -105,7 +108,7 @@ pub type Sheet { pub readonly rules: Rules, pub readonly lines: List<Line>, ink:
 pub fn Sheet.new(take rules: Rules) -> Sheet {
   claim result.lines.is_empty() and result.rules == old rules
 
-  ink = Grid(3 * Int(rules.gap) + 4 * rules.half_step)
+  ink = Grid(3 * Int(rules.line_gap()) + 4 * rules.half_step)
   Sheet { rules, lines: [], ink }
 }
 
