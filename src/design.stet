@@ -17,6 +17,7 @@ pub data Inlay {
   shape: Obstacle,
   line_number: Int,  // Where it is in the design's file.
   spacing: Spacing? = none,
+  drift: Vector? = none,
 }
 
 // A print's parts are numbered. The ground comes first, and then each inlay in the design's order.
@@ -93,5 +94,6 @@ pub fn Design.field(self, part: Size) -> Field {
   // The flow is steered clear of the room that the rules need, so that lines slide past an obstacle
   // instead of ending at it.
   rules = @rules(part)
-  Field(@drift, @eddies, @obstacles, F64(rules.halo() + rules.half_step), waves)
+  drift = @inlay(part)?.drift else @drift
+  Field(drift, @eddies, @obstacles, F64(rules.halo() + rules.half_step), waves)
 }

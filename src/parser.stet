@@ -44,7 +44,8 @@ type Draft {
   gap: PositiveLength? = none,
   min_length: Length? = none,
   seed: Int = 1,
-  drift: Vector = vec2(0.0, 0.0),
+  heading: Vector = vec2(0.0, 0.0),  // Of the drift.
+  drift_strength: F64 = 1.0,
   grains: List<Grain> = [],
   eddies: List<Eddy> = [],
   obstacles: List<Obstacle> = [],
@@ -91,7 +92,10 @@ fn Draft.read(edit self, edit statement: Statement, line_number: Int) {
     :gap => @gap = statement.value("the gap").length(at_least: min_spacing / 2)
     :min_length => @min_length = statement.value("the length").length()
     :seed => @seed = statement.value("the seed").whole_number()
-    :drift => @drift = read_drift(edit statement)
+    :drift => {
+      @heading = heading(statement.value("the angle"))
+      @drift_strength = strength(statement.options(["strength"]))
+    }
     :grain => @grains.push(read_grain(edit statement))
     :whirl => @eddies.push(read_whirl(edit statement))
     :source => @eddies.push(read_source(edit statement, 1.0))
@@ -114,9 +118,9 @@ fn strength(options: Options, unless_given: F64 = 1.0) -> F64 {
   options.get("strength")?.number(-max_strength, max_strength) else unless_given
 }
 
-fn read_drift(edit statement: Statement) -> Vector {
-  angle = statement.value("the angle").number(-360.0, 360.0).to_radians()
-  vec2(angle.cos(), angle.sin()) * strength(statement.options(["strength"]))
+fn heading(degrees: Value) -> Vector {
+  angle = degrees.number(-360.0, 360.0).to_radians()
+  vec2(angle.cos(), angle.sin())
 }
 
 fn read_grain(edit statement: Statement) -> Grain {
@@ -183,9 +187,15 @@ fn read_polygon(edit statement: Statement) -> List<Point> {
   corners
 }
 
+// Its drift has a strength of 1, until the design's is known.
 fn read_inlay(edit statement: Statement, line_number: Int) -> Inlay {
-  (shape, options) = read_shape(statement.value("the shape"), edit statement, ["spacing"])
-  Inlay { shape, line_number, spacing: options.get("spacing")?.length(at_least: min_spacing) }
+  (shape, options) = read_shape(statement.value("the shape"), edit statement, ["spacing", "drift"])
+  Inlay {
+    shape,
+    line_number,
+    spacing: options.get("spacing")?.length(at_least: min_spacing),
+    drift: options.get("drift").map(heading),
+  }
 }
 
 fn read_pen(edit statement: Statement, earlier: [Pen]) -> Pen {
@@ -261,11 +271,14 @@ fn Draft.finish(self) -> Design {
     gap,
     min_length: @min_length else min(4 * spacing, max_length),
     seed: @seed,
-    drift: @drift,
+    drift: @heading * @drift_strength,
     grains: @grains,
     eddies: @eddies,
     obstacles: @obstacles,
-    inlays: @inlays,
+    inlays: @inlays.map(inlay => Inlay {
+      ..inlay,
+      drift: inlay.drift.map(drift => drift * @drift_strength),
+    }),
     is_ground_bare: @is_ground_bare,
     palette: @palette(),
   }

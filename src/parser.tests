@@ -234,3 +234,14 @@ test "the size limit takes the finest spacing over the whole page" {
   expect mistake_in("page 520.001 120\n{inlay}{others}") == too_large
   expect mistake_in("spacing 0.05\nground bare\ninlay box 1 2 3 4 spacing 2") == too_large
 }
+
+test "an inlay's drift has the strength of the design's, or else 1" {
+  inlay = "inlay box 1 2 3 4 drift 0\n"
+  expect parse(inlay).inlays[0].drift == vec2(1.0, 0.0)
+  expect parse("drift 90 strength 3\n{inlay}").inlays[0].drift == vec2(3.0, 0.0)
+  expect parse("{inlay}drift 90 strength -2").inlays[0].drift == vec2(-2.0, 0.0)
+  expect parse("{inlay}drift 90 strength 0").inlays[0].drift == vec2(0.0, 0.0)
+  expect parse("drift 90\ninlay box 1 2 3 4").inlays[0].drift is none
+  expect mistake_in("inlay box 1 2 3 4 drift 361")
+    == "line 1: drift should be from -360 to 360, but is '361'"
+}

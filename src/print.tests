@@ -1,8 +1,8 @@
 import vectors { vec2 }
 import ./design { Inlay }
-import ./geometry { Point, distance }
+import ./geometry { Area, Point, distance }
 import ./obstacle { Obstacle }
-import ./prints { bare_places, crossings, print_of }
+import ./prints { bare_places, crossings, head_on_ends, print_of }
 
 const middle = Point { x: 30_000, y: 20_000 }
 
@@ -76,4 +76,34 @@ fn closest_approach(inlay: Str) -> Int {
 test "only an inlay that gives a spacing keeps its lines half of that apart" {
   expect closest_approach("inlay box 0 0 60 60 spacing 3") >= 1500
   expect 300 <= closest_approach("inlay box 0 0 60 60") < 1000
+}
+
+test "an inlay's own drift goes around an obstacle" {
+  plot = print_of("""
+    page 210 148
+    margin 10
+    bar 90 74 120 74 radius 5
+    ground bare
+    inlay box 50 24 160 124 rim 5 spacing 3 drift 90
+    """)
+  inside = Area {
+    top_left: Point { x: 45_350, y: 19_350 },
+    bottom_right: Point { x: 164_650, y: 128_650 },
+  }
+
+  expect plot.print.lines.all(line => line.points.all(point => inside.has(point)))
+  expect bare_places(plot, 4500, part: 1) == [] and head_on_ends(plot) <= 6
+
+  // The lines part above the bar, and crowd past its ends.
+  above = crossings(plot, :level(62))
+  expect above.filter(line => 85.0 < line.along < 100.0).all(line => line.degrees < -10.0)
+  expect above.filter(line => 110.0 < line.along < 125.0).all(line => line.degrees > 10.0)
+  beside = crossings(plot, :level(74))
+  for i in 1..beside.size { expect beside[i].along - beside[i - 1].along >= 1.5 }
+}
+
+test "a whirl and the grain act in an inlay as they do on a whole page" {
+  design = "page 80 80\ngrain 40\nwhirl 30 30 radius 10\n"
+  expect print_of("{design}drift 0 strength 2\ninlay box 0 0 80 80 drift 70").print.lines[0].points
+    == print_of("{design}drift 70 strength 2").print.lines[0].points
 }
