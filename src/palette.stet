@@ -21,8 +21,13 @@ pub data Pen { name: Text, color: Color, width: Length = default_pen_width, band
 // Like dye in a stream, this gives its pen to every line that passes through a circle.
 pub data Dye { center: Point, radius: Length, pen: Size }
 
-pub data Palette { pens: List<Pen>, dyes: List<Dye> = [] }
-  where pens.any(pen => pen.band > 0) and dyes.all(dye => dye.pen < pens.size)
+// An inlay's own pen, which draws all the lines of that part.
+pub data Fill { part: Size, pen: Size }
+
+pub data Palette { pens: List<Pen>, dyes: List<Dye> = [], fills: List<Fill> = [] }
+  where pens.any(pen => pen.band > 0)
+    and dyes.all(dye => dye.pen < pens.size)
+    and fills.all(fill => fill.pen < pens.size)
 
 pub fn Palette.plain() -> Palette { Palette { pens: [Pen { name: "black", color: "#000" }] } }
 
@@ -87,21 +92,30 @@ pub fn Palette.turn_at(self, rank: Int) -> Turn {
 pub fn Palette.pen_for(self, line: Line) -> Size {
   claim result < @pens.size
 
-  // The last dye that touches a line decides, and if there's none, its rank does.
+  // The last dye that touches a line decides, and if there's none, its inlay's pen or else its
+  // rank.
   claim every i, dye in @dyes {
     if dye.touches(line) and every j in i + 1..@dyes.size { not @dyes[j].touches(line) } {
       result == dye.pen
     }
   }
 
-  claim if every dye in @dyes { not dye.touches(line) } { @is_turn_of(result, line.rank) }
+  claim if every dye in @dyes { not dye.touches(line) } {
+    if any fill in @fills { fill.part == line.part } {
+      @fills.has(Fill { part: line.part, pen: result })
+    } else {
+      @is_turn_of(result, line.rank)
+    }
+  }
 
-  // A pen that's only for dyes draws nothing else.
+  // A pen that takes no turn only draws its own dyes and inlays.
   claim if @pens[result].band == 0 {
-    any dye in @dyes { dye.pen == result and dye.touches(line) }
+    @fills.has(Fill { part: line.part, pen: result })
+      or any dye in @dyes { dye.pen == result and dye.touches(line) }
   }
 
   if @dyes.last_where(dye => dye.stains(line)) is some(dye) { return dye.pen }
+  if @fills.first_where(fill => fill.part == line.part) is some(fill) { return fill.pen }
 
   @turn_at(line.rank).pen
 }

@@ -1,10 +1,10 @@
 // Reads a design file. README.md describes the format.
 import vectors { vec2 }
-import ./design { Design, Inlay, Spacing, min_spacing }
+import ./design { Design, Inlay, Spacing, ground, min_spacing }
 import ./field { Eddy, Grain }
 import ./geometry { Length, Point, Vector, max_length }
 import ./obstacle { Obstacle }
-import ./palette { Dye, Palette, Pen, default_pen_width, is_color, max_band }
+import ./palette { Dye, Fill, Palette, Pen, default_pen_width, is_color, max_band }
 import ./sheet { PositiveLength }
 import ./statement { Mistake, Options, Statement, Value }
 
@@ -53,6 +53,7 @@ type Draft {
   is_ground_bare: Bool = false,
   pens: List<Pen> = [],
   dyes: List<Dye> = [],
+  fills: List<Fill> = [],
 }
 
 pub fn parse(text: Str) -> Design {
@@ -103,7 +104,7 @@ fn Draft.read(edit self, edit statement: Statement, line_number: Int) {
     :circle | :bar | :box | :polygon => @obstacles.push(read_shape(word, edit statement, []).0)
     :pen => @pens.push(read_pen(edit statement, @pens))
     :dye => @dyes.push(read_dye(edit statement, @pens))
-    :inlay => @inlays.push(read_inlay(edit statement, line_number))
+    :inlay => @read_inlay(edit statement, line_number)
     :ground => {
       finish = statement.value("the ground")
       if finish.text != "bare" { fail finish.should_be("bare") }
@@ -188,13 +189,18 @@ fn read_polygon(edit statement: Statement) -> List<Point> {
 }
 
 // Its drift has a strength of 1, until the design's is known.
-fn read_inlay(edit statement: Statement, line_number: Int) -> Inlay {
-  (shape, options) = read_shape(statement.value("the shape"), edit statement, ["spacing", "drift"])
-  Inlay {
+fn Draft.read_inlay(edit self, edit statement: Statement, line_number: Int) {
+  (shape, options) =
+    read_shape(statement.value("the shape"), edit statement, ["spacing", "drift", "pen"])
+  @inlays.push(Inlay {
     shape,
     line_number,
     spacing: options.get("spacing")?.length(at_least: min_spacing),
     drift: options.get("drift").map(heading),
+  })
+
+  if options.get("pen") is some(name) {
+    @fills.push(Fill { part: ground + @inlays.size, pen: find_pen(name, @pens) })
   }
 }
 
@@ -220,10 +226,12 @@ fn read_pen(edit statement: Statement, earlier: [Pen]) -> Pen {
 fn read_dye(edit statement: Statement, pens: [Pen]) -> Dye {
   center = statement.point()
   options = statement.options(["radius", "pen"])
-  name = options.required("pen")
-  pen = pens.find_where(pen => pen.name == name.text)
-    else fail name.should_be("one that's named above")
+  pen = find_pen(options.required("pen"), pens)
   Dye { center, radius: options.required("radius").length(), pen }
+}
+
+fn find_pen(name: Value, pens: [Pen]) -> Size {
+  pens.find_where(pen => pen.name == name.text) else fail name.should_be("one that's named above")
 }
 
 fn Draft.palette(self) -> Palette {
@@ -232,7 +240,7 @@ fn Draft.palette(self) -> Palette {
     fail Mistake { message: "some pen needs a band of 1 or more" }
   }
 
-  Palette { pens: @pens, dyes: @dyes }
+  Palette { pens: @pens, dyes: @dyes, fills: @fills }
 }
 
 fn Draft.finish(self) -> Design {

@@ -245,3 +245,13 @@ test "an inlay's drift has the strength of the design's, or else 1" {
   expect mistake_in("inlay box 1 2 3 4 drift 361")
     == "line 1: drift should be from -360 to 360, but is '361'"
 }
+
+test "an inlay's pen is one that's named above" {
+  pens = "pen a #000\npen b #f00 band 0\n"
+  expect parse("{pens}inlay box 1 2 3 4\ninlay polygon 0 0 9 0 0 9 pen b rim 1").palette.fills
+    == [Fill { part: 2, pen: 1 }]
+  expect mistake_in("inlay box 1 2 3 4 pen a\n{pens}")
+    == "line 1: pen should be one that's named above, but is 'a'"
+  expect mistake_in("inlay box 1 2 3 4 strength 2")
+    == "line 1: expected rim or spacing or drift or pen, but found 'strength'"
+}

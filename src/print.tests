@@ -2,6 +2,7 @@ import vectors { vec2 }
 import ./design { Inlay }
 import ./geometry { Area, Point, distance }
 import ./obstacle { Obstacle }
+import ./plot { Plot }
 import ./prints { bare_places, crossings, head_on_ends, print_of }
 
 const middle = Point { x: 30_000, y: 20_000 }
@@ -106,4 +107,71 @@ test "a whirl and the grain act in an inlay as they do on a whole page" {
   design = "page 80 80\ngrain 40\nwhirl 30 30 radius 10\n"
   expect print_of("{design}drift 0 strength 2\ninlay box 0 0 80 80 drift 70").print.lines[0].points
     == print_of("{design}drift 70 strength 2").print.lines[0].points
+}
+
+fn lines_of(plot: Plot, pen: Size) -> List<List<Point>> {
+  plot.layers[pen].strokes.map(stroke => plot.points_of(stroke))
+}
+
+fn is_level(line: [Point]) -> Bool { line.all(point => point.y == line[0].y) }
+fn is_upright(line: [Point]) -> Bool { line.all(point => point.x == line[0].x) }
+
+test "an inlay has its own pen, drift and spacing" {
+  plot = print_of("""
+    page 210 148
+    margin 10
+    drift 0
+    pen oak #c08a45
+    pen ebony #221a14 band 0
+    inlay box 70 44 140 104 pen ebony drift 90 spacing 1
+    """)
+  box = Area {
+    top_left: Point { x: 70_000, y: 44_000 },
+    bottom_right: Point { x: 140_000, y: 104_000 },
+  }
+
+  (oak, ebony) = (lines_of(plot, 0), lines_of(plot, 1))
+  expect ebony.all(line => is_upright(line) and line.all(point => box.has(point)))
+  expect ebony.map(line => Int(line[0].x)).sorted() == List.filled_by(69, i => 71_000 + 1000 * i)
+  expect oak.size > 91 and oak.all(line => is_level(line) and not line.any(point => box.has(point)))
+}
+
+test "a later inlay covers an earlier one, and a dye wins over an inlay's pen" {
+  plot = print_of("""
+    page 210 148
+    margin 10
+    drift 0
+    pen grey #999
+    pen blue #17324d band 0
+    pen red #c33 band 0
+    pen gold #d3a968 band 0
+    dye 90 74 radius 5 pen gold
+    inlay circle 85 74 radius 40 pen blue
+    inlay circle 130 74 drift 90 radius 40 pen red
+    """)
+  (first, second, dye) = (
+    Point { x: 85_000, y: 74_000 },
+    Point { x: 130_000, y: 74_000 },
+    Point { x: 90_000, y: 74_000 },
+  )
+  for pen in 0..4 {
+    expect lines_of(plot, pen).size > 5
+    for line in lines_of(plot, pen) {
+      part_pen = if distance(line[0], second) < 40_000 {
+        2
+      } else if distance(line[0], first) < 40_000 {
+        1
+      } else {
+        0
+      }
+
+      expect pen == if line.any(point => distance(point, dye) <= 5000) { 3 } else { part_pen }
+      expect if part_pen == 2 { is_upright(line) } else { is_level(line) }
+
+      // No line stops at the outline that's hidden.
+      if part_pen == 2 {
+        expect [line[0], line[line.size - 1]].all(end => 39_000 < distance(end, second) < 39_650)
+      }
+    }
+  }
 }
