@@ -292,3 +292,35 @@ test "no line fits on a bare ground, if no inlay gets one" with scenarios {
       )
   })
 }
+
+fn warning_for_inlay(line_number: Int) -> Text {
+  "comb: warning: no line fits in the inlay on line {line_number}\n"
+}
+
+test "an inlay that's hidden gets a warning" with scenarios {
+  with_tool(() => {
+    design = "page 210 148\nmargin 10\ndrift 0\ninlay polygon 100 70 110 70 105 80\ninlay bar 80 74 130 74 radius 20 spacing 0.7\n"
+    result = run_command("-o print.svg", input: design)
+    expect result.exit_code == 0 and result.stdout == ""
+    expect result.stderr.ends_with(" of travel\n" + warning_for_inlay(4))
+  })
+}
+
+test "each inlay with no line gets a warning, in order, after the pens' warnings" with scenarios {
+  with_tool(() => {
+    result = run_command("", input: """
+      page 70 70
+      drift 0
+      inlay circle 20 20 radius 2  # Too small.
+
+      inlay box 30 30 50 50
+      inlay box 0 0 14 70  # In the margin.
+      inlay circle -900 0 radius 5
+      pen wide #000 width 1
+      """)
+    expect result.exit_code == 0
+    expect result.stderr.ends_with(
+      " of travel\n" + warning_for("wide") + [3, 6, 7].map(warning_for_inlay).join("")
+    )
+  })
+}

@@ -67,8 +67,13 @@ pub fn Plot.summary(self, layer: Layer) -> Text {
   "{layer.pen.name}: {count}, {metres(drawn)} drawn, {metres(route.travel(layer.strokes))} of travel"
 }
 
-// The rules are about a pen's centre, and only leave room for one that's as wide as the gap.
 pub fn Plot.warnings(self) -> List<Text> {
+  @pen_warnings()
+    + @print.empty_inlays().map(inlay => "no line fits in the inlay on line {inlay.line_number}")
+}
+
+// The rules are about a pen's centre, and only leave room for one that's as wide as the gap.
+fn Plot.pen_warnings(self) -> List<Text> {
   @layers
     .filter(layer => layer.pen.width > @print.design.gap and not layer.strokes.is_empty())
     .map(

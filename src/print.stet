@@ -1,6 +1,6 @@
 // All the lines of a print. Each part of it is combed on a sheet of its own, by its own rules.
 import ./comb { comb }
-import ./design { Design }
+import ./design { Design, Inlay }
 import ./sheet { Line }
 
 pub type Print { pub readonly design: Design, pub readonly lines: List<Line> }
@@ -12,4 +12,15 @@ pub fn Print.new(design: Design) -> Print {
   }
 
   Print { design, lines }
+}
+
+// The inlays that got no line, in the design's order.
+pub fn Print.empty_inlays(self) -> List<Inlay> {
+  drawn = Set.of(@lines.map(line => line.part))
+  var empty = List<Inlay>()
+  for index, inlay in @design.inlays {
+    if not drawn.has(index + 1) { empty.push(inlay) }
+  }
+
+  empty
 }
