@@ -2,8 +2,10 @@
 // method is Jobard and Lefer's, from "Creating Evenly-Spaced Streamlines of Arbitrary Density".
 import random
 import ./design { Design, Spacing, ground }
+import ./field { shore }
 import ./geometry { Point, distance_squared, path_length, square }
 import ./grid { Grid, Radius }
+import ./outline { Outline }
 import ./palette { Palette }
 import ./sheet { Line, Sheet }
 import ./tracer { Tracer }
@@ -31,6 +33,7 @@ pub fn comb(design: Design, part: Size = ground) -> Sheet {
   }
 
   comb.fill(edit sheet, first_seeds(sheet.rules, spacing))
+  comb.fill(edit sheet, seam_seeds(sheet.rules, spacing))
 
   if design.palette.has_turns() { rank_lines(edit sheet, design.palette, spacing) }
 
@@ -68,6 +71,21 @@ fn first_seeds(rules: sheet.Rules, spacing: Spacing) -> List<Point> {
   }
 
   seeds
+}
+
+// Places just clear of the part's seams, since the lattice can miss a strip that's narrower than
+// the spacing.
+fn seam_seeds(rules: sheet.Rules, spacing: Spacing) -> List<Point> {
+  (offset, interval) = (F64(rules.seam_room()) * 17.0 / 16.0, F64(spacing))
+  var places =
+    rules.region.inlay.map(shape => shore(Outline(shape, 0.0), -offset, interval)) else []
+  bounds = rules.bounds()
+  for shape in rules.region.overlays {
+    if shape.bounds_in(bounds).is_empty() { continue }
+    places.append(shore(Outline(shape, 0.0), offset, interval))
+  }
+
+  places.filter_map(Point.nearest)
 }
 
 // Whether a place needs no further line: there's no room at it, or one was tried there and refused.

@@ -135,10 +135,10 @@ fn Bank.sway_at(self, place: Vector) -> F64 {
 
 const no_turn = vec2(1.0, 0.0)
 
-// Places that are `offset` from the outline, about `interval` apart. Some are inside another part
-// of it.
-fn shore(outline: Outline, offset: F64, interval: F64) -> List<Vector> {
-  reach = outline.rim + offset
+// Places that are `offset` outside the outline, or inside if that's negative, about `interval`
+// apart. Some are on the wrong side, or nearer to another part of it.
+pub fn shore(outline: Outline, offset: F64, interval: F64) -> List<Vector> {
+  reach = (outline.rim + offset).abs()
   var places = List<Vector>()
   for edge in outline.edges {
     aside = edge.heading.perpendicular() * reach

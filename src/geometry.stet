@@ -30,6 +30,8 @@ pub fn Area.has(self, point: Point) -> Bool {
   @top_left.x <= point.x <= @bottom_right.x and @top_left.y <= point.y <= @bottom_right.y
 }
 
+pub fn Area.is_empty(self) -> Bool { not @has(@top_left) }
+
 pub fn Area.middle(self) -> Point {
   Point { x: (@top_left.x + @bottom_right.x) / 2, y: (@top_left.y + @bottom_right.y) / 2 }
 }

@@ -15,8 +15,7 @@ pub fn Obstacle.edge_end(self, edge: Size) -> Point {
   @corners[if edge + 1 < @corners.size { edge + 1 } else { 0 }]
 }
 
-// As much of `area` as is in the shape's bounding box. If none is, its corners are the wrong way
-// round.
+// As much of `area` as is in the shape's bounding box.
 pub fn Obstacle.bounds_in(self, area: Area) -> Area {
   xs = @corners.map(corner => corner.x).sorted()
   ys = @corners.map(corner => corner.y).sorted()

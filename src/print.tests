@@ -175,3 +175,18 @@ test "a later inlay covers an earlier one, and a dye wins over an inlay's pen" {
     }
   }
 }
+
+type Tenths = Int where 0 <= it < 40
+
+// The lattice of seeds is 4 mm apart, and each strip only has 0.3 mm in which a line may run.
+test "a part that's much narrower than its spacing still gets its line" (shift: Tenths) {
+  top = 30.0 + F64(shift) / 10.0
+  (inlays, part) = each(
+    ("inlay box 0 0 90 {top}\ninlay box 0 {top + 1.2} 90 90", 0),
+    ("inlay box 0 {top} 90 90\ninlay box 0 {top + 1.2} 90 90", 1),
+    ("inlay polygon 0 {top} 90 {top} 90 90 89 {top + 1.2} 0 {top + 1.2}", 1),
+  )
+
+  lines = print_of("page 90 90\nspacing 4\ngap 0.7\ndrift 0\n{inlays}").print.lines
+  expect lines.count(line => line.part == part) == 1
+}
