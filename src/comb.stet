@@ -45,7 +45,8 @@ fn rank_lines(edit sheet: Sheet, palette: Palette, spacing: Spacing) {
   claim sheet.rules == (old sheet).rules and sheet.lines.size == (old sheet).lines.size
   claim every index, line in sheet.lines { line.points == (old sheet).lines[index].points }
 
-  for line, rank in turns.ranks(sheet.lines, palette, spacing) { sheet.set_rank(line, rank) }
+  ranks = turns.ranks(sheet.lines, palette, spacing, point => sheet.rules.is_clear_of_seams(point))
+  for line, rank in ranks { sheet.set_rank(line, rank) }
 }
 
 fn Comb.new(design: Design, part: Size, rules: sheet.Rules) -> Comb {

@@ -9,7 +9,9 @@ data Station { line: Size, place: Vector, heading: Vector, beside: [Size?; 2] = 
 // A line's stations run from its own start to the next line's.
 pub type Neighbours { stations: List<Station>, starts: List<Size> }
 
-pub fn Neighbours.new(lines: [Line], spacing: Int) -> Neighbours {
+// `is_open` is false on and beyond a seam. A line may be missing there, so those on each side of it
+// aren't neighbours.
+pub fn Neighbours.new(lines: [Line], spacing: Int, is_open: fn(Point) -> Bool) -> Neighbours {
   var stations = List<Station>(), starts: List<Size> = [0]
   for index, line in lines {
     stations.append(stations_along(line.points, index, F64(spacing)))
@@ -48,14 +50,21 @@ pub fn Neighbours.new(lines: [Line], spacing: Int) -> Neighbours {
       }
     }
 
+    for side in 0..2 {
+      other = stations[beside[side] else continue]
+      if not is_open(point_at((station.place + other.place) / 2.0)) { beside[side] = none }
+    }
+
     stations[index].beside = beside
   }
 
   Neighbours { stations, starts }
 }
 
+fn point_at(place: Vector) -> Point { Point.nearest(place) else panic("a line is on the page") }
+
 fn cell_of(place: Vector, size: Int) -> (Int, Int) {
-  point = Point.nearest(place) else panic("a line is on the page")
+  point = point_at(place)
   (point.x / size, point.y / size)
 }
 

@@ -1,4 +1,5 @@
 // Ranks the lines of a finished print by how they lie, so that the pens take turns across them.
+import ./geometry { Point }
 import ./neighbours { Neighbours }
 import ./palette { Palette }
 import ./sheet { Line }
@@ -12,9 +13,14 @@ type Ranking { neighbours: Neighbours, lines: List<Ranked?> }
 
 // Each line is ranked after a neighbour, where it has one. The earliest go first, since they're the
 // longest and set the pattern.
-pub fn ranks(lines: [Line], palette: Palette, spacing: Int) -> List<Int> {
+pub fn ranks(
+  lines: [Line],
+  palette: Palette,
+  spacing: Int,
+  is_open: fn(Point) -> Bool,
+) -> List<Int> {
   var ranking = Ranking {
-    neighbours: Neighbours(lines, spacing),
+    neighbours: Neighbours(lines, spacing, is_open),
     lines: List.filled(lines.size, none),
   }
 
