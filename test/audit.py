@@ -7,6 +7,7 @@ random ones, and measures in whole micrometres, with no tolerance.
 import math
 import os
 import random
+import re
 import subprocess
 import xml.etree.ElementTree as xml
 from collections import defaultdict, namedtuple
@@ -17,7 +18,8 @@ from pathlib import Path
 SVG = "{http://www.w3.org/2000/svg}"
 INKSCAPE = "{http://www.inkscape.org/namespaces/inkscape}"
 
-Design = namedtuple("Design", "width height margin spacing gap min_length obstacles pens dyes")
+Design = namedtuple("Design", "width height margin spacing gap min_length obstacles pens dyes parts is_bare")
+Part = namedtuple("Part", "shape spacing gap pen")  # The ground is the first, and has no shape.
 Pen = namedtuple("Pen", "name color band")
 
 
@@ -44,6 +46,8 @@ def pen_of_each_line(layers):
 
 
 def without(design, *keywords):
+    if "pen" in keywords:
+        design = re.sub(r" pen \S+", "", design)
     return "".join(row + "\n" for row in design.splitlines() if row.partition(" ")[0] not in keywords)
 
 
@@ -82,23 +86,29 @@ def is_inside(point, corners):
     return abs(sum(turns)) > math.pi
 
 
+def read_shape(kind, words):
+    """Returns the shape's corners and rim, and the line's options."""
+    count = next((i for i, word in enumerate(words) if word.isalpha()), len(words))
+    options = dict(zip(words[count::2], words[count + 1 :: 2]))
+    corners = list(zip(map(micrometres, words[:count:2]), map(micrometres, words[1:count:2])))
+    if kind == "box":
+        (left, top), (right, bottom) = corners
+        corners = [(left, top), (right, top), (right, bottom), (left, bottom)]
+    return (corners, micrometres(options.get("radius", options.get("rim", 0)))), options
+
+
 def read_design(design):
     """Returns what the rules mention, with the defaults that README.md gives."""
-    settings, obstacles, pens, dyes = {}, [], [], []
+    settings, obstacles, pens, dyes, inlays = {}, [], [], [], []
     for keyword, *words in (line.split() for line in design.splitlines() if line.strip()):
         if keyword == "page":
             settings[keyword] = [micrometres(word) for word in words]
         elif keyword in ("margin", "spacing", "gap", "min-length"):
             settings[keyword] = micrometres(words[0])
         elif keyword in ("circle", "bar", "box", "polygon"):
-            rim = 0
-            if words[-2] in ("radius", "rim"):
-                words, rim = words[:-2], micrometres(words[-1])
-            corners = list(zip(map(micrometres, words[::2]), map(micrometres, words[1::2])))
-            if keyword == "box":
-                (left, top), (right, bottom) = corners
-                corners = [(left, top), (right, top), (right, bottom), (left, bottom)]
-            obstacles.append((corners, rim))
+            obstacles.append(read_shape(keyword, words)[0])
+        elif keyword == "inlay":
+            inlays.append(read_shape(words[0], words[1:]))
         elif keyword == "pen":
             options = dict(zip(words[2::2], words[3::2]))
             pens.append(Pen(words[0], words[1], int(options.get("band", 1))))
@@ -107,15 +117,24 @@ def read_design(design):
             dyes.append(((micrometres(x), micrometres(y)), micrometres(radius), [pen.name for pen in pens].index(name)))
 
     spacing = settings.get("spacing", 2 * settings.get("gap", 700))
+    gap = settings.get("gap", spacing // 2)
+    parts = [Part(None, spacing, gap, None)]
+    for shape, options in inlays:
+        own = micrometres(options.get("spacing", 0))
+        pen = [pen.name for pen in pens].index(options["pen"]) if "pen" in options else None
+        parts.append(Part(shape, own or spacing, max(gap, math.ceil(own / 2)), pen))
+
     return Design(
         *settings.get("page", [297_000, 210_000]),
         settings.get("margin", 15_000),
         spacing,
-        settings.get("gap", spacing // 2),
+        gap,
         settings.get("min-length", 4 * spacing),
         obstacles,
         pens or [Pen("black", "#000", 1)],
         dyes,
+        parts,
+        "ground bare" in design,
     )
 
 
@@ -149,16 +168,47 @@ def check_self_crowding(line, gap):
         cells[column, row].append(later)
 
 
-def check_line(line, design):
+def depth_in(shape, place):
+    """How far inside a shape a place is, or if it's negative, outside. Where rims meet, it may be further in."""
+    corners, rim = shape
+    nearest = math.inf
+    for a, b in edges_of(corners):
+        x, y, dx, dy = place[0] - a[0], place[1] - a[1], b[0] - a[0], b[1] - a[1]
+        way = min(max((x * dx + y * dy) / (dx * dx + dy * dy or 1), 0), 1)
+        nearest = min(nearest, math.hypot(x - way * dx, y - way * dy))
+    return rim + nearest if is_inside(place, corners) else rim - nearest
+
+
+def part_at(place, design):
+    return max([0] + [i for i, part in enumerate(design.parts) if i > 0 and depth_in(part.shape, place) >= 0])
+
+
+def around(place, radius):
+    return [(place[0] + radius * math.cos(i * math.tau / 60), place[1] + radius * math.sin(i * math.tau / 60)) for i in range(60)]
+
+
+def shapes_to_avoid(part, design):
+    return design.obstacles + [later.shape for later in design.parts[part + 1 :]]
+
+
+def check_inside(line, shape, gap):
+    for place in [*line, *(((a[0] + b[0]) / 2, (a[1] + b[1]) / 2) for a, b in zip(line, line[1:]))]:
+        if depth_in(shape, place) < gap / 2:
+            assert all(depth_in(shape, near) >= 0 for near in around(place, gap / 2)), f"on a seam at {place}"
+
+
+def check_line(line, part, design):
     steps = list(zip(line, line[1:]))
     assert sum(math.dist(a, b) for a, b in steps) >= design.min_length, "a fragment"
     margin = design.margin
     assert all(margin <= x <= design.width - margin and margin <= y <= design.height - margin for x, y in line)
-    for corners, rim in design.obstacles:
+    if part > 0:
+        check_inside(line, design.parts[part].shape, design.gap)
+    for corners, rim in shapes_to_avoid(part, design):
         assert not is_inside(line[0], corners), f"inside an obstacle at {line[0]}"
         reach = rim + math.ceil(design.gap / 2)
         for c, d in edges_of(corners):
-            assert not any(are_near(a, b, c, d, reach) for a, b in steps), "within half a gap of an obstacle"
+            assert not any(are_near(a, b, c, d, reach) for a, b in steps), "within half a gap of an obstacle or a seam"
 
 
 def ink_finder(lines, reach):
@@ -176,24 +226,27 @@ def ink_finder(lines, reach):
     return has_ink_near
 
 
-def is_open(place, design):
-    """Whether a place is at least a spacing from every obstacle."""
+def is_open(place, part, design):
+    """Whether a place is in the part, and at least its spacing from every obstacle and seam."""
+    shape, spacing, _, _ = design.parts[part]
+    if shape and depth_in(shape, place) < spacing:
+        return False
     return not any(
         is_inside(place, corners)
-        or any(is_near_segment(place, a, b, (rim + design.spacing) ** 2) for a, b in edges_of(corners))
-        for corners, rim in design.obstacles
+        or any(is_near_segment(place, a, b, (rim + spacing) ** 2) for a, b in edges_of(corners))
+        for corners, rim in shapes_to_avoid(part, design)
     )
 
 
-def check_filled(lines, text, design):
+def check_filled(lines, every_length, part, design):
     """A place may only be bare because the lines through it would be too short."""
-    spacing, reach = design.spacing, design.spacing * 3 // 2
-    [every_length] = comb(without(text, "pen", "dye", "min-length") + "min-length 0")
+    spacing = design.parts[part].spacing
+    reach = spacing * 3 // 2
     has_ink_near = ink_finder(every_length, reach)
     edge = design.margin + spacing
     for x in range(edge, design.width - edge, spacing * 2 // 3):
         for y in range(edge, design.height - edge, spacing * 2 // 3):
-            assert has_ink_near((x, y)) or not is_open((x, y), design), f"bare at {x, y}, with no minimum length"
+            assert has_ink_near((x, y)) or not is_open((x, y), part, design), f"bare at {x, y}, with no minimum length"
 
     # Those lines show how the flow runs, so none should have a long stretch on the real print's bare paper.
     # Lines only start at places that are a spacing apart, so a very choppy flow can still hide one.
@@ -217,20 +270,34 @@ def check_pens(layers, text, design):
     assert sorted(min(line, line[::-1]) for line in lines) == sorted(min(line, line[::-1]) for line in plain)
 
     undyed = pen_of_each_line(comb(without(text, "dye")) if design.dyes else layers)
-    assert all(design.pens[pen].band > 0 for pen in undyed.values()), "a pen for dyes takes a turn"
+    for line, pen in undyed.items():
+        own = design.parts[part_at(line[0], design)].pen
+        assert design.pens[pen].band > 0 if own is None else pen == own, f"the wrong pen has the part at {line[0]}"
     for line, pen in pen_of_each_line(layers).items():
         stains = [pen for center, radius, pen in design.dyes if passes_through(line, center, radius)]
         assert pen == (stains[-1] if stains else undyed[line]), f"the wrong pen has the line at {line[0]}"
+
+
+def lines_in(part, lines, design):
+    return [line for line in lines if part_at(line[0], design) == part]
 
 
 def audit(text):
     design, layers = read_design(text), comb(text)
     lines = [line for layer in layers for line in layer]
     check_gap(lines, design.gap)
-    for line in lines:
-        check_line(line, design)
-        check_self_crowding(line, design.gap)
-    check_filled(lines, text, design)
+    [every_length] = comb(without(text, "pen", "dye", "min-length") + "min-length 0")
+    for part, (_, _, gap, _) in enumerate(design.parts):
+        own = lines_in(part, lines, design)
+        if part == 0 and design.is_bare:
+            assert not own, "a line on a bare ground"
+            continue
+        if own and gap > design.gap:
+            check_gap(own, gap)
+        for line in own:
+            check_line(line, part, design)
+            check_self_crowding(line, gap)
+        check_filled(own, lines_in(part, every_length, design), part, design)
     check_pens(layers, text, design)
     return layers
 
