@@ -36,6 +36,8 @@ None.
   negative one runs the other way, and with `strength 0` the inlay has no drift either.
 - The size limit counts every spacing, even a hidden inlay's, or the design's when the ground is bare.
 - Some pen needs a band of 1 or more, even if the ground is bare and every inlay has its own pen.
+- Where an inlay's rim fills a notch, there's no seam. One may still show where the rims only just
+  meet, by less than about a fortieth of the seam's width, or along a slit in a polygon with no rim.
 - An inlay with no width, such as a bar of radius 0, gets no line, but still cuts a seam.
 - An inlay in which nothing flows gets the same warning as one that's too small.
 - One box, bar or convex polygon that's well inside the margin, in a drift at any angle, has at most
@@ -54,6 +56,8 @@ None.
   is measured less closely.
 - Even in a plain drift, a dash that's under two spacings long and touches the margin may be out of
   turn. The default minimum length drops those.
+- Where an inlay that's thinner than the spacing cuts a row, and what's left on one side is too short
+  to keep, a line beside it may be out of turn.
 - A dye stains a line if any of its path is in the circle or on its edge.
 - Layers are in the order of the design's pens, and are labelled as in "1 navy". A pen with nothing
   to draw has an empty layer, so the numbers don't shift.

@@ -45,7 +45,12 @@ fn rank_lines(edit sheet: Sheet, palette: Palette, spacing: Spacing) {
   claim sheet.rules == (old sheet).rules and sheet.lines.size == (old sheet).lines.size
   claim every index, line in sheet.lines { line.points == (old sheet).lines[index].points }
 
-  ranks = turns.ranks(sheet.lines, palette, spacing, point => sheet.rules.is_clear_of_seams(point))
+  ranks = turns.ranks(
+    sheet.lines,
+    palette,
+    spacing,
+    (start, end) => sheet.rules.has_seam_between(start, end),
+  )
   for line, rank in ranks { sheet.set_rank(line, rank) }
 }
 

@@ -9,9 +9,12 @@ data Station { line: Size, place: Vector, heading: Vector, beside: [Size?; 2] = 
 // A line's stations run from its own start to the next line's.
 pub type Neighbours { stations: List<Station>, starts: List<Size> }
 
-// `is_open` is false on and beyond a seam. A line may be missing there, so those on each side of it
-// aren't neighbours.
-pub fn Neighbours.new(lines: [Line], spacing: Int, is_open: fn(Point) -> Bool) -> Neighbours {
+// Lines aren't neighbours across a seam, which may hide one that would lie between them.
+pub fn Neighbours.new(
+  lines: [Line],
+  spacing: Int,
+  has_seam_between: fn(Point, Point) -> Bool,
+) -> Neighbours {
   var stations = List<Station>(), starts: List<Size> = [0]
   for index, line in lines {
     stations.append(stations_along(line.points, index, F64(spacing)))
@@ -52,7 +55,7 @@ pub fn Neighbours.new(lines: [Line], spacing: Int, is_open: fn(Point) -> Bool) -
 
     for side in 0..2 {
       other = stations[beside[side] else continue]
-      if not is_open(point_at((station.place + other.place) / 2.0)) { beside[side] = none }
+      if has_seam_between(point_at(station.place), point_at(other.place)) { beside[side] = none }
     }
 
     stations[index].beside = beside

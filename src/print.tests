@@ -222,3 +222,11 @@ test "a row that a thin inlay hides most of still has its turn" {
     2000,
   )
 }
+
+test "a hairline that slants across the ground doesn't put a line out of turn" {
+  pens = "pen a #000\npen b #f00\npen c #00f\n"
+  inlays = "inlay polygon 19.104 13.556 34.688 -1.844 43.607 39.151 rim 0.1\ninlay bar 74.241 -1.026 24.268 34.211 radius 0"
+  lines = crossings(print_of("page 70 50\nmargin 2\ndrift 0\n{pens}{inlays}"), :upright(32))
+    .filter(line => line.along > 30.0)
+  for i in 1..lines.size { expect lines[i].pen == (lines[i - 1].pen + 1) % 3 }
+}

@@ -1,6 +1,6 @@
 // The lines that have been accepted in one part of a print. However a line was traced, it can only
 // get onto the sheet through `add`, so the claims on Sheet hold for every part.
-import ./geometry { Area, Length, Point, distance_squared, path_length, square }
+import ./geometry { Area, Length, Point, distance, distance_squared, path_length, square }
 import ./grid { Grid, Radius }
 import ./moves
 import ./obstacle { Obstacle }
@@ -52,6 +52,24 @@ pub fn Rules.seam_room(self) -> Radius {
 
 pub fn Rules.is_clear_of_seams(self, point: Point) -> Bool {
   @region.is_whole_page() or @region.surrounds(point, @seam_room())
+}
+
+// Whether the way between two of the part's points passes over its edge, or very near it.
+pub fn Rules.has_seam_between(self, start: Point, end: Point) -> Bool {
+  if @region.is_whole_page() { return false }
+
+  room = @seam_room()
+  steps = distance(start, end) / room + 1
+  for i in 1..steps {
+    place = Point {
+      x: start.x + (end.x - start.x) * i / steps,
+      y: start.y + (end.y - start.y) * i / steps,
+    }
+
+    if not @region.surrounds(place, room) { return true }
+  }
+
+  false
 }
 
 // Whether a line may have this point, leaving other lines aside.

@@ -17,10 +17,10 @@ pub fn ranks(
   lines: [Line],
   palette: Palette,
   spacing: Int,
-  is_open: fn(Point) -> Bool,
+  has_seam_between: fn(Point, Point) -> Bool,
 ) -> List<Int> {
   var ranking = Ranking {
-    neighbours: Neighbours(lines, spacing, is_open),
+    neighbours: Neighbours(lines, spacing, has_seam_between),
     lines: List.filled(lines.size, none),
   }
 
