@@ -37,7 +37,7 @@ None.
 - The size limit counts every spacing, even a hidden inlay's, or the design's when the ground is bare.
 - Some pen needs a band of 1 or more, even if the ground is bare and every inlay has its own pen.
 - Where an inlay's rim fills a notch, there's no seam. One may still show where the rims only just
-  meet, by less than about a fortieth of the seam's width, or along a slit in a polygon with no rim.
+  meet, by a hundredth of a millimetre or so, or along a slit in a polygon with no rim.
 - An inlay with no width, such as a bar of radius 0, gets no line, but still cuts a seam.
 - An inlay in which nothing flows gets the same warning as one that's too small.
 - One box, bar or convex polygon that's well inside the margin, in a drift at any angle, has at most

@@ -1,11 +1,13 @@
 // What the artist asked for.
 import random
+import ./cover { covers }
 import ./field { Eddy, Field, Grain, Wave }
 import ./geometry { Area, Length, Point, Vector }
 import ./obstacle { Obstacle }
 import ./palette { Palette }
 import ./region { Region }
 import ./sheet { PositiveLength, Rules }
+import ./spots { Spot }
 
 // Finer than any pen, and coarse enough that a step is many micrometres long.
 pub const min_spacing = 50
@@ -47,6 +49,13 @@ pub fn Design.first_part(self) -> Size {
 
 pub fn Design.inlay(self, part: Size) -> read Inlay? { @inlays.get(part - 1) }
 
+// Each place belongs to the last inlay that covers it, or else to the ground.
+pub spec fn Design.is_in_part(self, spot: Spot, part: Int) -> Bool {
+  0 <= part <= @inlays.size
+    and (part == ground or covers(@inlays[part - 1].shape, spot))
+    and every later in part..@inlays.size { not covers(@inlays[later].shape, spot) }
+}
+
 pub fn Design.spacing_of(self, part: Size) -> Spacing { @inlay(part)?.spacing else @spacing }
 
 // Time and memory grow with how many squares of the spacing would cover the area inside the margin.
@@ -60,6 +69,8 @@ pub spec fn Design.is_within_size_limit(self) -> Bool {
 pub fn Design.rules(self, part: Size) -> Rules {
   require part <= @inlays.size
   claim result.gap == @gap and result.min_length == @min_length and result.obstacles == @obstacles
+
+  claim every spot: Spot { result.region.has(spot) == @is_in_part(spot, part) }
 
   // Rules ask for spare room by the step, so a long one would refuse lines that fit.
   claim 1 <= result.half_step <= @spacing_of(part) / 8

@@ -107,7 +107,7 @@ pub proof fn clear_is_far(point: Point, start: Point, end: Point, limit_squared:
   }
 }
 
-spec fn is_within(spot: Spot, point: Point, reach: Int) -> Bool {
+pub spec fn is_within(spot: Spot, point: Point, reach: Int) -> Bool {
   spot.scale > 0
     and square(spot.x - point.x * spot.scale) + square(spot.y - point.y * spot.scale)
       <= square(reach * spot.scale)
@@ -164,7 +164,7 @@ pub spec fn is_far_from_outline(point: Point, corners: [Point], reach: Int) -> B
 }
 
 // Each corner ends one edge and starts the next, so its swings cancel.
-proof fn swings_cancel(corners: [Point], edges: Int, from: Point, to: Spot, reach: Int) {
+pub proof fn swings_cancel(corners: [Point], edges: Int, from: Point, to: Spot, reach: Int) {
   require 1 <= edges <= corners.size
   require is_far_from_outline(from, corners, reach), is_within(to, from, reach)
   claim sweep_along(corners, edges, to)

@@ -244,6 +244,8 @@ fn Draft.palette(self) -> Palette {
 }
 
 fn Draft.finish(self) -> Design {
+  claim if succeeds { result.is_within_size_limit() }
+
   spacing: Spacing = @spacing else (@gap.map(gap => min(2 * gap, max_length)) else 1400)
   gap = @gap else (spacing / 2)
   if gap > spacing {
@@ -251,7 +253,10 @@ fn Draft.finish(self) -> Design {
   }
 
   var finest = spacing
-  for inlay in @inlays {
+  for done, inlay in @inlays {
+    invariant finest <= spacing
+      and every earlier in @inlays[..done] { finest <= (earlier.spacing else spacing) }
+
     own = inlay.spacing else continue
     if own < gap {
       fail on_line(inlay.line_number, "the inlay's spacing is less than the gap")

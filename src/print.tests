@@ -1,7 +1,5 @@
 import vectors { vec2 }
-import ./design { Inlay }
-import ./geometry { Area, Point, distance }
-import ./obstacle { Obstacle }
+import ./geometry { Area, distance }
 import ./plot { Plot }
 import ./prints { bare_places, crossings, head_on_ends, print_of }
 
@@ -109,7 +107,7 @@ test "a whirl and the grain act in an inlay as they do on a whole page" {
     == print_of("{design}drift 70 strength 2").print.lines[0].points
 }
 
-fn lines_of(plot: Plot, pen: Size) -> List<List<Point>> {
+fn drawn_by(plot: Plot, pen: Size) -> List<List<Point>> {
   plot.layers[pen].strokes.map(stroke => plot.points_of(stroke))
 }
 
@@ -130,7 +128,7 @@ test "an inlay has its own pen, drift and spacing" {
     bottom_right: Point { x: 140_000, y: 104_000 },
   }
 
-  (oak, ebony) = (lines_of(plot, 0), lines_of(plot, 1))
+  (oak, ebony) = (drawn_by(plot, 0), drawn_by(plot, 1))
   expect ebony.all(line => is_upright(line) and line.all(point => box.has(point)))
   expect ebony.map(line => Int(line[0].x)).sorted() == List.filled_by(69, i => 71_000 + 1000 * i)
   expect oak.size > 91 and oak.all(line => is_level(line) and not line.any(point => box.has(point)))
@@ -155,8 +153,8 @@ test "a later inlay covers an earlier one, and a dye wins over an inlay's pen" {
     Point { x: 90_000, y: 74_000 },
   )
   for pen in 0..4 {
-    expect lines_of(plot, pen).size > 5
-    for line in lines_of(plot, pen) {
+    expect drawn_by(plot, pen).size > 5
+    for line in drawn_by(plot, pen) {
       part_pen = if distance(line[0], second) < 40_000 {
         2
       } else if distance(line[0], first) < 40_000 {

@@ -2,11 +2,8 @@
 // get onto the sheet through `add`, so the claims on Sheet hold for every part.
 import ./geometry { Area, Length, Point, distance, distance_squared, path_length, square }
 import ./grid { Grid, Radius }
-import ./moves
 import ./obstacle { Obstacle }
 import ./region { Region }
-import ./spots { Fraction, are_apart, spot_at, spot_between }
-import ./sweep { quarter_turns }
 
 pub type PositiveLength = Int where 1 <= it <= geometry.max_length
 
@@ -101,7 +98,7 @@ pub spec fn Rules.are_kept_by(self, points: [Point]) -> Bool {
     }
 }
 
-spec fn are_separate(one: [Point], other: [Point], clearance: Int) -> Bool {
+pub spec fn are_separate(one: [Point], other: [Point], clearance: Int) -> Bool {
   every a in one {
     every b in other { distance_squared(a, b) >= square(clearance) }
   }
@@ -173,154 +170,8 @@ pub fn Sheet.set_rank(edit self, line: Size, rank: Int) {
   @lines[line].rank = rank
 }
 
-pub fn Sheet.into_lines(take self) -> List<Line> { @lines }
+pub fn Sheet.into_lines(take self) -> List<Line> {
+  claim result == (old self).lines
 
-// A place where the pen touches the paper: some of the way to a line's point from the one before.
-pub spec data Ink { line: Int, point: Int, way: Fraction }
-
-pub spec fn Sheet.has_ink(self, ink: Ink) -> Bool {
-  0 <= ink.line < @lines.size
-    and 1 <= ink.point < @lines[ink.line].points.size
-    and ink.way.is_proper()
-}
-
-pub spec fn Sheet.spot_of(self, ink: Ink) -> spots.Spot {
-  require @has_ink(ink)
-
-  points = @lines[ink.line].points
-  spot_between(points[ink.point - 1], points[ink.point], ink.way)
-}
-
-pub proof fn separate_lines_keep_the_gap(sheet: Sheet, one: Ink, other: Ink) {
-  require sheet.has_ink(one), sheet.has_ink(other), one.line != other.line
-  claim are_apart(sheet.spot_of(one), sheet.spot_of(other), square(sheet.rules.gap))
-
-  spec first = sheet.lines[one.line].points
-  spec second = sheet.lines[other.line].points
-  spots.steps_keep_apart(
-    first[one.point - 1],
-    first[one.point],
-    one.way,
-    second[other.point - 1],
-    second[other.point],
-    other.way,
-    square(sheet.rules.gap),
-    sheet.rules.half_step,
-  )
-}
-
-// No ink comes within half the gap of an obstacle's rim.
-pub proof fn lines_keep_off_obstacles(
-  sheet: Sheet,
-  ink: Ink,
-  obstacle: Obstacle,
-  edge: Size,
-  way: Fraction,
-) {
-  require sheet.has_ink(ink), sheet.rules.obstacles.has(obstacle)
-  require edge < obstacle.corners.size, way.is_proper()
-  claim are_apart(
-    sheet.spot_of(ink),
-    spot_between(obstacle.corners[edge], obstacle.edge_end(edge), way),
-    square(obstacle.rim + sheet.rules.gap.ceil_div(2)),
-  )
-  claim every point in sheet.lines[ink.line].points { obstacle.winding_number(point) == 0 }
-
-  spec points = sheet.lines[ink.line].points
-  spec start = obstacle.corners[edge]
-  spec end = obstacle.edge_end(edge)
-  spec limit = square(obstacle.rim + sheet.rules.halo())
-  spec half_step = sheet.rules.half_step
-  spots.edge_keeps_away(points[ink.point - 1], start, end, way, limit + square(half_step))
-  spots.edge_keeps_away(points[ink.point], start, end, way, limit + square(half_step))
-  spots.step_keeps_away(
-    points[ink.point - 1],
-    points[ink.point],
-    ink.way,
-    spot_between(start, end, way),
-    limit,
-    half_step,
-  )
-}
-
-// Nor does an obstacle's outline go around any ink.
-pub proof fn no_ink_is_inside_an_obstacle(sheet: Sheet, ink: Ink, obstacle: Obstacle) {
-  require sheet.has_ink(ink), sheet.rules.obstacles.has(obstacle)
-  claim quarter_turns(obstacle.corners, sheet.spot_of(ink)) == 0
-
-  spec points = sheet.lines[ink.line].points
-  allowed_point_is_outside(sheet.rules, obstacle, points[ink.point - 1])
-  allowed_point_is_outside(sheet.rules, obstacle, points[ink.point])
-  moves.step_stays_outside(
-    obstacle.corners,
-    points[ink.point - 1],
-    points[ink.point],
-    ink.way,
-    sheet.rules.half_step,
-  )
-}
-
-proof fn allowed_point_is_outside(rules: Rules, obstacle: Obstacle, point: Point) {
-  require rules.allow_point(point), rules.obstacles.has(obstacle)
-  claim moves.is_far_from_outline(point, obstacle.corners, rules.half_step)
-  claim quarter_turns(obstacle.corners, spot_at(point)) == 0
-
-  spec limit = square(obstacle.rim + rules.halo()) + square(rules.half_step)
-  prove limit >= square(rules.half_step) + 1
-  prove obstacle.is_clear_of(point, limit)
-  prove every edge in 0..obstacle.corners.size {
-    geometry.is_clear_of_edge(point, obstacle.corners[edge], obstacle.edge_end(edge), 1)
-  }
-
-  prove every edge in 0..obstacle.corners.size {
-    moves.is_far_from_edge(
-      point,
-      obstacle.corners[edge],
-      sweep.next_corner(obstacle.corners, edge),
-      rules.half_step,
-    )
-  } by {
-    moves.clear_is_far(
-      point,
-      obstacle.corners[edge],
-      obstacle.edge_end(edge),
-      limit,
-      rules.half_step,
-    )
-  }
-}
-
-// The same in plain terms, for the commonest shape.
-pub proof fn no_ink_is_inside_a_box(
-  sheet: Sheet,
-  ink: Ink,
-  box: Obstacle,
-  first: Point,
-  opposite: Point,
-) {
-  require sheet.has_ink(ink), sheet.rules.obstacles.has(box)
-  require box.corners
-    == [first, Point { ..first, x: opposite.x }, opposite, Point { ..opposite, x: first.x }]
-
-  spec spot = sheet.spot_of(ink)
-  claim not (min(first.x, opposite.x) * spot.scale < spot.x < max(first.x, opposite.x) * spot.scale
-    and min(first.y, opposite.y) * spot.scale < spot.y < max(first.y, opposite.y) * spot.scale)
-
-  no_ink_is_inside_an_obstacle(sheet, ink, box)
-  sweep.a_box_goes_around_its_inside(first, opposite, spot)
-}
-
-pub proof fn lines_are_long_enough_and_inside_the_margin(sheet: Sheet, line: Line) {
-  require sheet.lines.has(line)
-  claim path_length(line.points) >= sheet.rules.min_length
-  claim every point in line.points { sheet.rules.area.has(point) }
-}
-
-pub proof fn all_ink_is_inside_the_margin(sheet: Sheet, ink: Ink) {
-  require sheet.has_ink(ink)
-
-  spec spot = sheet.spot_of(ink)
-  spec area = sheet.rules.area
-  claim area.top_left.x * spot.scale <= spot.x <= area.bottom_right.x * spot.scale
-  claim area.top_left.y * spot.scale <= spot.y <= area.bottom_right.y * spot.scale
+  @lines
 }

@@ -26,8 +26,31 @@ pub spec fn are_apart(a: Spot, b: Spot, limit_squared: Int) -> Bool {
   scaled_distance_squared(a, b) >= limit_squared * square(a.scale * b.scale)
 }
 
-spec fn scaled_distance_squared(a: Spot, b: Spot) -> Int {
+pub spec fn scaled_distance_squared(a: Spot, b: Spot) -> Int {
   square(a.x * b.scale - b.x * a.scale) + square(a.y * b.scale - b.y * a.scale)
+}
+
+pub spec fn halfway(a: Spot, b: Spot) -> Spot {
+  Spot {
+    x: a.x * b.scale + b.x * a.scale,
+    y: a.y * b.scale + b.y * a.scale,
+    scale: 2 * a.scale * b.scale,
+  }
+}
+
+pub proof fn halfway_is_near(a: Spot, b: Spot, limit: Int, half: Int) {
+  require a.scale > 0, b.scale > 0, 0 <= limit <= 2 * half, not are_apart(a, b, square(limit))
+  claim halfway(a, b).scale > 0
+  claim not are_apart(a, halfway(a, b), square(half))
+  claim not are_apart(b, halfway(a, b), square(half))
+
+  spec whole = scaled_distance_squared(a, b)
+  spec bound = 4 * square(half) * square(a.scale * b.scale)
+  scaling_keeps_order(square(limit), 4 * square(half), square(a.scale * b.scale))
+  prove scaled_distance_squared(a, halfway(a, b)) == whole * square(a.scale)
+  prove scaled_distance_squared(b, halfway(a, b)) == whole * square(b.scale)
+  prove whole * square(a.scale) < bound * square(a.scale)
+  prove whole * square(b.scale) < bound * square(b.scale)
 }
 
 // A step keeps its distance from a spot if both its ends have half the step to spare, in the sense
