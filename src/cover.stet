@@ -46,7 +46,6 @@ proof fn lengths_add(x: Int, y: Int, first: Int, u: Int, v: Int, second: Int) {
   prove square(dot) + square(x * v - y * u) == (square(x) + square(y)) * (square(u) + square(v))
   scaling_keeps_order(square(x) + square(y), square(first), square(u) + square(v))
   scaling_keeps_order(square(u) + square(v), square(second), square(first))
-  prove square(dot) <= square(first * second)
   squares_keep_order(dot, first * second)
 }
 
@@ -165,7 +164,6 @@ proof fn near_edge_covers_disc(
     if is_within(spot, center, radius) { covers(shape, spot) }
   } by {
     reaches_add(spot, spot_at(center), on_edge, radius, shape.rim - radius)
-    prove rim_covers(shape, edge, way, spot)
   }
 }
 

@@ -37,18 +37,6 @@ pub fn Print.new(design: Design) -> Print {
       design.first_part() <= line.part < part and design.rules(line.part).are_kept_by(line.points)
     }
 
-    invariant every i in 0..lines.size {
-      every j in 0..i {
-        if lines[i].part == lines[j].part {
-          are_separate(lines[i].points, lines[j].points, design.rules(lines[i].part).clearance())
-        }
-      }
-    }
-
-    invariant every done in design.first_part()..part {
-      lines.filter(line => line.part == done) == lines_of(design, done)
-    }
-
     lines.append(lines_of(design, part))
   }
 
@@ -132,8 +120,6 @@ pub proof fn lines_keep_off_seams(print: Print, ink: Ink, spot: Spot) {
 proof fn allowed_point_is_in_region(rules: Rules, point: Point, outside: Spot) {
   require rules.allow_point(point), outside.scale > 0, not rules.region.has(outside)
   claim are_apart(spot_at(point), outside, square(rules.halo()) + square(rules.half_step))
-
-  prove not moves.is_within(outside, point, rules.seam_room())
 
   scaling_keeps_order(
     square(rules.halo()) + square(rules.half_step),

@@ -147,16 +147,6 @@ fn Tile.quarters(self) -> [Tile; 4]? {
     Tile { middle: Point { x: left, y: bottom }, half },
     Tile { middle: Point { x: right, y: bottom }, half },
   ]
-  prove every spot: Spot {
-    if @has(spot) {
-      quarters[0].has(spot)
-        or quarters[1].has(spot)
-        or quarters[2].has(spot)
-        or quarters[3].has(spot)
-    }
-  } by {
-    scaling_keeps_order(@half, 2 * half, spot.scale)
-  }
 
   quarters
 }
@@ -175,8 +165,6 @@ proof fn tile_is_in_disc(tile: Tile, radius: Int, spot: Spot) {
 
   squares_keep_order(spot.x - tile.middle.x * spot.scale, tile.half * spot.scale)
   squares_keep_order(spot.y - tile.middle.y * spot.scale, tile.half * spot.scale)
-
-  scaling_keeps_order(2 * square(tile.half), square(radius), square(spot.scale))
 }
 
 proof fn far_tile_misses_disc(
