@@ -21,6 +21,7 @@ KINDS = {
     "lines that are dropped": "source 300 400 radius 100\nsink 900 400 radius 100\nmin-length 800",
     "wide bands": "source 200 200 radius 99\nbox 500 300 700 500\npen a #000 band 200\npen b #f00",
     "dyes": "drift 0\npen a #000\npen b #f00 band 0\n" + "dye 600 420 radius 5 pen b\n" * 20,
+    "inlays": "drift 0\npen a #000\npen b #f00\ninlay circle 500 420 radius 300 drift 70\ninlay box 600 200 900 600 rim 0.1",
 }
 
 
