@@ -39,7 +39,8 @@ None.
 - Where an inlay's rim fills a notch, there's no seam. One may still show where the rims only just
   meet, by a hundredth of a millimetre or so, or along a slit in a polygon with no rim.
 - An inlay with no width, such as a bar of radius 0, gets no line, but still cuts a seam.
-- An inlay in which nothing flows gets the same warning as one that's too small.
+- An inlay in which nothing flows gets the same warning as one that's too small. One may be too small
+  for its own spacing, if it's under about half of that long, since steps grow with the spacing.
 - One box, bar or convex polygon that's well inside the margin, in a drift at any angle, has at most
   six head-on line ends: those within 2 mm of it that point within 45 degrees of straight at it.
   That's at spacings of 0.7 mm and up. A bar of radius 0 can have 9 at 0.5 mm, and 14 at 0.3 mm.

@@ -2,21 +2,23 @@
 
 Makes pen-plotter prints that look like combed hair or wood grain. You place whirls, sources, a drift
 and obstacles on a page. `comb` fills the page with evenly spaced flow lines, and writes an SVG with
-a layer for each pen, whose strokes are ordered to keep the pen's travel short.
+a layer for each pen, whose strokes are ordered to keep the pen's travel short. Inlays are shapes
+that are filled with their own lines, for round prints, silhouettes or a dark moon in a pale sky.
 
     stet release -o out/comb
     out/comb designs/plank.comb -o plank.svg
     printf 'drift 10\nwhirl 100 100 radius 40\ncircle 200 110 radius 25\n' | out/comb > quick.svg
 
 It prints each pen's lines, ink and travel on standard error. After those comes a warning for each
-pen that draws and is wider than the gap, since its ink may touch other lines and obstacles. It exits
-with 1 for a mistake in the design, 2 for a wrong option or a file that it can't read, and 3 if it
-can't save.
+pen that draws and is wider than the gap, since its ink may touch other lines and obstacles, and then
+one for each inlay that gets no line. It exits with 1 for a mistake in the design, 2 for a wrong
+option or a file that it can't read, and 3 if it can't save.
 
 An A4 print takes under a second, and a busy A0 poster about ten. Half the spacing takes four times
 the time, memory and disk. So it's a mistake if the area inside the margin is more than 5,000,000
-times the square of the spacing, whatever the obstacles cover. A0 at 0.5 mm is within that. A print
-at the limit takes about 1.6 GB, and from half a minute to a few minutes.
+times the square of the design's finest spacing, whatever the obstacles and inlays cover. A0 at
+0.5 mm is within that. A print at the limit takes about 1.6 GB, and from half a minute to a few
+minutes. Thousands of inlays, or of corners in one, make an A4 print take about ten seconds.
 
 `--out` replaces an existing plain file only if it's empty or its first byte is `<`, as an SVG's is.
 Otherwise the command exits with 2 before any line is traced, and leaves the file untouched, so a
@@ -24,9 +26,10 @@ print isn't saved over a design. A link is judged by what it leads to, and devic
 simply written to. A mistake that reading the design finds is reported first.
 
 ## A design
-A design is a text file with one thing on each line, and [designs/](designs) has three to start from.
+A design is a text file with one thing on each line, and [designs/](designs) has four to start from.
 Lengths are in millimetres, and places are measured from the page's top left corner. Options in
-brackets may be left out. A `#` begins a comment, if it starts the line or stands alone.
+brackets may be left out, and options come in any order.
+A `#` begins a comment, if it starts the line or stands alone.
 A line ends with LF, CRLF or a lone CR.
 
 | Line | What it does | Default |
@@ -45,8 +48,10 @@ A line ends with LF, CRLF or a lone CR.
 | `bar X Y X Y radius R` | An obstacle with round ends | |
 | `box X Y X Y [rim R]` | An obstacle, by opposite corners. A rim grows it and rounds its corners | rim 0 |
 | `polygon X Y X Y X Y … [rim R]` | An obstacle of any outline | rim 0 |
-| `pen NAME #COLOR [width W] [band N]` | Pens take turns across the flow, for N lines each. A pen with `band 0` only draws dyes | one black pen; width 0.3, band 1 |
+| `pen NAME #COLOR [width W] [band N]` | Pens take turns across the flow, for N lines each. A pen with `band 0` only draws dyes and inlays | one black pen; width 0.3, band 1 |
 | `dye X Y radius R pen NAME` | Gives a pen that's named above to every line that passes through this circle | |
+| `inlay SHAPE [spacing S] [drift DEGREES] [pen NAME]` | Fills a `circle`, `bar`, `box` or `polygon` with its own lines. The shape is written as an obstacle is | the design's spacing, drift and pens |
+| `ground bare` | Leaves the paper outside the inlays undrawn | |
 
 A whirl or a source has its strength at its radius, so that's about where it gives way to a drift of
 the same strength. The flow parts in front of an obstacle, runs along its sides and closes behind it.
@@ -54,12 +59,31 @@ Bands keep their width with or without an obstacle. They're exact where the flow
 lines start and end, a band may be a line or two wider. Where shapes overlap and the gap is near the
 spacing, it may be three lines too wide.
 
+### Inlays
+    inlay circle 105 105 radius 88 spacing 2.4
+    inlay box 20 20 90 60 rim 5 drift 90 pen night
+
+Each place belongs to the last inlay that covers it, or else to the ground. Each of those parts is
+filled as a page is, and obstacles and the margin stay bare in all of them. Lines don't swerve for an
+inlay. They stop at least half the gap short of its edge, on both sides, which leaves a seam. An
+outline that's hidden under a later inlay leaves none, but a polygon that crosses itself may show one
+along every side.
+- `spacing` can't be less than the design's gap, so set a small `gap` for a dark inlay. The gap and
+  the minimum length are the design's everywhere. An inlay that gives a spacing also keeps its own
+  lines half of that apart.
+- `drift` gives the design's drift another direction. It keeps its strength, which is 1 if the design
+  has no drift. Whirls, sources, sinks and grain act in every part.
+- `pen` gives all the inlay's lines to a pen that's named above, though a dye still wins. Otherwise
+  the pens take turns in each part, and bands needn't match across a seam.
+
 ## What's proved
 Every line is checked as it's accepted, and one that fails is left out. That check is proved to
 guarantee these, at a line's points and anywhere between them. They're about the path of the pen's
 centre. Its width isn't counted, so a pen that's wider than the gap can touch another line or an
 obstacle, and any pen can ink half its width into the margin.
-- **Separate lines never come closer than the gap.**
+- **Separate lines never come closer than the gap,** in one part or across a seam. In an inlay that
+  gives a spacing, they keep half of that apart too.
+- **No line crosses a seam, or comes within half the gap of one, and a bare ground gets no ink.**
 - **No line enters an obstacle, or comes within half the gap of it.** A place is inside if the
   outline goes around it, which for a box is proved to mean between its sides.
 - **No line is shorter than the minimum length, or leaves the margin.**
@@ -68,8 +92,9 @@ These are proved of what happens to the lines afterward:
 - **Every accepted line is drawn exactly once, in exactly one pen's layer,** however the strokes are
   reordered, and the layers hold nothing else. Sharing the lines out among the pens moves no point.
 - **A line that passes through a dye gets its pen,** and of several dyes, the last in the design wins.
-  Any other line gets the pen whose turn it is, by the line's number across the flow, and never a pen
-  with `band 0`. Giving the lines those numbers is only tested.
+  Any other line gets its inlay's pen, if it has one. The rest get the pen whose turn it is, by the
+  line's number across the flow, and never a pen with `band 0`. Giving the lines those numbers is
+  only tested.
 - **The SVG has each stroke's line, point for point,** from one end or the other, in exact
   millimetres, and nothing else to draw. src/svg_format.stet says what it holds, byte for byte. The
   command only saves the drawing of the design that it read, and never a blank one. The proof stops
@@ -80,8 +105,8 @@ These are proved of what happens to the lines afterward:
   only tested.
 
 That the page is filled isn't proved. What is proved is that a line, once traced, is kept if it meets
-the rules above with a little room to spare, and its steps are short enough. Where lines start, and
-how far they run, is only tested.
+the rules above with a little room to spare, and its steps are short enough. That a seam takes no
+more room than that is only tested, and so is where lines start, and how far they run.
 
 The proofs start from the design as it was read, and don't rule out a run that crashes or never ends.
 The compiler checks that making a print can't read the clock or anything else outside the design.
@@ -90,14 +115,18 @@ The compiler checks that making a print can't read the clock or anything else ou
 - Reading the design, and its defaults.
 - The shape of the flow, and that it goes around obstacles.
 - That a line doesn't crowd itself or turn too tightly.
-- That the page is filled, apart from where lines would be too short or turn too tightly.
+- That each part has its own spacing and drift, and that in a plain drift a line ends within that
+  spacing of the edge that it runs into.
+- That the samples with no inlay give the same bytes as they did before there were inlays.
+- That each part is filled, apart from where lines would be too short or turn too tightly.
 - That bands have their exact width and order where the flow is even, and that around one shape or
   one eddy, bands of up to 40 lines are at most two too wide.
-- Which pens get a warning.
+- Which pens and inlays get a warning.
 - That travel is short, and that a second run gives the same bytes.
 - That an SVG is replaced, that links are followed, and that a failed save leaves the old file whole.
 - That time grows in step with the size of the print. slow/growth.py checks it, and is run by hand.
 
 test/audit.py shares no code with the program. It measures the gap, the obstacles, the lengths, the
-margin, self-crowding, the filling and the dyes again, on the SVG files of the sample designs and 105
-random ones. On 15 of those, which are plain drifts, it checks every line's turn too.
+margin, the seams, self-crowding, the filling and the pens again, on the SVG files of the sample
+designs and 105 random ones. On 15 of those, which are plain drifts, it checks every line's turn too.
+test/audit_inlays.py does the same for 60 with random inlays, and on half of them checks where lines end.

@@ -2,7 +2,8 @@
 """Checks the rules in NOTES.md on the SVG that the built program writes.
 
 It's written from the spec and shares nothing with the program. It tries the sample designs and
-random ones, and measures in whole micrometres, with no tolerance.
+random ones, and measures in whole micrometres, with no tolerance. Only a line's distance from its
+own inlay's edge is sampled, in floats.
 """
 import math
 import os
