@@ -38,6 +38,9 @@ None.
 - Some pen needs a band of 1 or more, even if the ground is bare and every inlay has its own pen.
 - Where an inlay's rim fills a notch, there's no seam. One may still show where the rims only just
   meet, by a hundredth of a millimetre or so, or along a slit in a polygon with no rim.
+- A line that passes within half the gap of an inlay's corner, without running into it, is broken
+  there too. Its pieces keep the gap, so with a gap near the spacing, one may end a little more than
+  the spacing from the corner.
 - An inlay with no width, such as a bar of radius 0, gets no line, but still cuts a seam.
 - An inlay in which nothing flows gets the same warning as one that's too small. One may be too small
   for its own spacing, if it's under about half of that long, since steps grow with the spacing.

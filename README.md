@@ -129,4 +129,4 @@ The compiler checks that making a print can't read the clock or anything else ou
 test/audit.py shares no code with the program. It measures the gap, the obstacles, the lengths, the
 margin, the seams, self-crowding, the filling and the pens again, on the SVG files of the sample
 designs and 105 random ones. On 15 of those, which are plain drifts, it checks every line's turn too.
-test/audit_inlays.py does the same for 60 with random inlays, and on half of them checks where lines end.
+test/audit_inlays.py does the same for 61 with inlays, and on half of them checks where lines end.

@@ -1,5 +1,6 @@
 #!/usr/bin/env python3
 """Runs the checks in audit.py on designs with random inlays, and checks that their edges are crisp."""
+import math
 import random
 import sys
 
@@ -25,22 +26,34 @@ def random_inlays(rng, gap):
     return "".join(rows)
 
 
-def audit_edges(rng):
+def plain_drift(angle, gap):
+    return f"page 70 50\nmargin 2\nspacing 1.4\ngap {gap / 1000}\ndrift {angle}\npen a #000\npen b #f00"
+
+
+def audit_edges(text):
     """In a plain drift, a line only ends at the margin or at its part's edge."""
-    gap = rng.choice([300, 700, 1400])
-    text = f"page 70 50\nmargin 2\nspacing 1.4\ngap {gap / 1000}\ndrift {rng.randrange(360)}\npen a #000\npen b #f00"
-    text += random_inlays(rng, gap)
     print(text, end="\n\n")
 
     design = read_design(text)
-    for line in pen_of_each_line(audit(text)):
+    lines = pen_of_each_line(audit(text))
+    for line in lines:
         part = part_at(line[0], design)
-        shape, spacing, _, _ = design.parts[part]
-        for x, y in (line[0], line[-1]):
+        shape, spacing, gap, _ = design.parts[part]
+
+        def depth(place):
+            own = [depth_in(shape, place)] if shape else []
+            return min(own + [-depth_in(later, place) for later in shapes_to_avoid(part, design)])
+
+        for (x, y), (u, v) in (line[:2], line[:-3:-1]):
             is_at_margin = min(x, y, design.width - x, design.height - y) <= design.margin + spacing
-            is_at_edge = shape and depth_in(shape, (x, y)) <= spacing
-            is_at_overlay = any(depth_in(later, (x, y)) >= -spacing for later in shapes_to_avoid(part, design))
-            assert is_at_margin or is_at_edge or is_at_overlay, f"a line ends early at {x, y}"
+            if is_at_margin or depth((x, y)) <= spacing:
+                continue
+
+            # A line that just misses a corner is broken there, and then its pieces have to keep the gap.
+            least = min(depth((x + (x - u) * i / 8, y + (y - v) * i / 8)) for i in range(64))
+            ends = [end for other in lines if other != line for end in (other[0], other[-1])]
+            is_at_piece = any(math.dist(end, (x, y)) <= gap + spacing * 0.3 for end in ends)
+            assert 0 < least < design.gap * 0.55 and is_at_piece, f"a line ends early at {x, y}"
 
 
 def main():
@@ -52,7 +65,10 @@ def main():
         audit(design)
 
     for _ in range(30):
-        audit_edges(rng)
+        gap = rng.choice([300, 700, 1400])
+        audit_edges(plain_drift(rng.randrange(360), gap) + random_inlays(rng, gap))
+
+    audit_edges(plain_drift(202, 1400) + "\ninlay polygon 68.928 9.288 46.569 40.200 44.916 27.570 49.230 17.712")
 
 
 if __name__ == "__main__":
