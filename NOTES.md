@@ -18,6 +18,10 @@ None.
 10. An inlay that gives a spacing keeps its own lines at least half of that apart.
 11. A design with no `inlay` or `ground` line gives the SVG that it gave before there were inlays,
     byte for byte.
+12. Simplifying only leaves points out. It never loses a line, moves an end or changes a pen.
+13. No line strays more than `simplify`'s tolerance from the path that it has without it.
+14. Rules 1 to 10 hold of the lines as they're saved. A point stays if leaving it out would break one.
+15. A design without `simplify` gives the SVG that it gave before there was one, byte for byte.
 
 ## Other rules
 - Lengths are rounded to a thousandth of a millimetre as they're read. They go up to 10 m, which
@@ -62,7 +66,13 @@ None.
   turn. The default minimum length drops those.
 - Where an inlay that's thinner than the spacing cuts a row, and what's left on one side is too short
   to keep, a line beside it may be out of turn.
-- A dye stains a line if any of its path is in the circle or on its edge.
+- A dye stains a line if any of its path is in the circle or on its edge. That's the path that it has
+  without `simplify`, so a saved line may just miss its dye, or just touch another.
+- `simplify`'s tolerance is rounded down to a thousandth of a millimetre, so that it's never exceeded.
+- However large the tolerance, a simplified line strays at most a quarter of its part's spacing, and
+  uses at most half of the room that it has to spare from a neighbour. So a small ring stays a ring,
+  and a gap that's near the spacing saves fewer points.
+- A simplified line doesn't crowd itself either, but its corners aren't held to the limit on turns.
 - Layers are in the order of the design's pens, and are labelled as in "1 navy". A pen with nothing
   to draw has an empty layer, so the numbers don't shift.
 - Each pen's travel is counted from the page's top left corner, and a line may be drawn from either end.
