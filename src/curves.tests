@@ -32,6 +32,15 @@ pub fn self_crowding(points: [Point], gap: Int) -> Point? {
   none
 }
 
+pub fn distance_to_path(point: Point, path: [Point]) -> F64 {
+  var least = F64.infinity()
+  for i in 1..path.size {
+    least = min(least, distance_to_step(point.vector(), path[i - 1].vector(), path[i].vector()))
+  }
+
+  least
+}
+
 fn distance_to_step(place: Vector, start: Vector, end: Vector) -> F64 {
   span = end - start
   way = (span.dot(place - start) / max(span.dot(span), 1.0)).clamp(0.0, 1.0)
