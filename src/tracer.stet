@@ -7,24 +7,23 @@ import ./sheet { Sheet }
 // How far a step's end may be put to one side by rounding to micrometres.
 const rounding_slip = 3.0
 
-pub type Tracer {
-  field: Field,
-  step: F64,
-  tightest_radius: F64,
-  min_turn_cosine: F64,
-  neck: Size,  // How many points behind its tip a line starts to keep clear of itself.
-}
+pub type Tracer { field: Field, step: F64, tightest_radius: F64, min_turn_cosine: F64, neck: Size }
+
+// Closing a ring stretches its steps a little, and so does rounding their ends to micrometres.
+fn step_length(rules: sheet.Rules) -> Int { 2 * rules.half_step * 24 / 25 - 2 }
+
+// How many points behind its tip a line starts to keep clear of itself.
+pub fn neck(rules: sheet.Rules) -> Size { 2 * rules.clearance() / step_length(rules) + 1 }
 
 pub fn Tracer.new(take field: Field, rules: sheet.Rules, spacing: Int) -> Tracer {
-  // Closing a ring stretches its steps a little, and so does rounding their ends to micrometres.
-  step = 2 * rules.half_step * 24 / 25 - 2
+  step = step_length(rules)
   tightest_radius = F64(spacing) / 2.0
   Tracer {
     field,
     step: F64(step),
     tightest_radius,
     min_turn_cosine: (F64(step) / tightest_radius).cos(),
-    neck: 2 * rules.clearance() / step + 1,
+    neck: neck(rules),
   }
 }
 
