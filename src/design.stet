@@ -40,6 +40,7 @@ pub data Design {
   inlays: List<Inlay> = [],
   is_ground_bare: Bool = false,
   palette: Palette = Palette.plain(),
+  tolerance: Length? = none,  // How far a saved line may stray, if lines are simplified.
 }
 
 // The parts from this one on are drawn.

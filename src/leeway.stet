@@ -11,6 +11,7 @@ data Mark { point: Point, line: Size, index: Size }
 
 // The points of one part's lines, filed in square cells.
 pub type Survey {
+  pub readonly part: Size,
   rules: Rules,
   most: Length,  // No leeway is more than this.
   cell_size: Radius,
@@ -31,7 +32,7 @@ pub fn Survey.new(print: Print, part: Size, tolerance: Length) -> Survey {
     }
   }
 
-  Survey { rules, most, cell_size, cells }
+  Survey { part, rules, most, cell_size, cells }
 }
 
 // `points` are those of the print's line with this number.

@@ -324,3 +324,55 @@ test "each inlay with no line gets a warning, in order, after the pens' warnings
     )
   })
 }
+
+test "a simplified upright line is just its two ends" with scenarios {
+  with_tool(() => {
+    expect run_command("", input: upright_design + "simplify 1\n") == CommandResult {
+      stdout: upright_svg.replace(" 2.5,1.522 2.5,2 2.5,2.478", ""),
+      stderr: tiny_summary,
+    }
+  })
+}
+
+test "a print with an inlay is simplified in each part" with scenarios {
+  with_tool(() => {
+    result = run_command("", input: """
+      simplify 0.001
+      page 24 12
+      margin 1
+      spacing 4
+      gap 1
+      min-length 1
+      drift 0
+      pen a #000
+      pen b #c33 band 0
+      inlay box 14 0 24 12 drift 90 pen b
+      """)
+    expect result.exit_code == 0
+    expect result.stdout == """
+      <svg xmlns="http://www.w3.org/2000/svg" xmlns:inkscape="http://www.inkscape.org/namespaces/inkscape" width="24mm" height="12mm" viewBox="0 0 24 12">
+      <g id="pen1" inkscape:groupmode="layer" inkscape:label="1 a" fill="none" stroke="#000" stroke-width="0.3" stroke-linecap="round" stroke-linejoin="round">
+      <polyline points="1.006,2 13.434,2"/>
+      <polyline points="13.434,6 1.006,6"/>
+      <polyline points="1.006,10 13.434,10"/>
+      </g>
+      <g id="pen2" inkscape:groupmode="layer" inkscape:label="2 b" fill="none" stroke="#c33" stroke-width="0.3" stroke-linecap="round" stroke-linejoin="round">
+      <polyline points="14.595,1.396 14.595,10.956"/>
+      <polyline points="18.5,10.78 18.5,1.22"/>
+      <polyline points="22.5,1.22 22.5,10.78"/>
+      </g>
+      </svg>
+
+      """
+  })
+}
+
+test "a tolerance that's out of range, or a second one, is refused" with scenarios {
+  with_tool(() => {
+    wrong = each("0", "1.001")
+    expect run_command("", input: "drift 0\nsimplify {wrong}\n")
+      == refusal(1, "line 2: the tolerance should be from 0.001 to 1, but is '{wrong}'")
+    expect run_command("", input: "simplify 0.01\ndrift 0\nsimplify 0.01\n")
+      == refusal(1, "line 3: simplify is given twice")
+  })
+}

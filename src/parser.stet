@@ -32,6 +32,7 @@ table Keyword | word: Str    | is_single: Bool {
   dye         | "dye"        | false
   inlay       | "inlay"      | false
   ground      | "ground"     | true
+  simplify    | "simplify"   | true
 }
 
 // What's been read so far. The optional settings have defaults that depend on each other.
@@ -54,6 +55,7 @@ type Draft {
   pens: List<Pen> = [],
   dyes: List<Dye> = [],
   fills: List<Fill> = [],
+  tolerance: Length? = none,
 }
 
 pub fn parse(text: Str) -> Design {
@@ -110,6 +112,7 @@ fn Draft.read(edit self, edit statement: Statement, line_number: Int) {
       if finish.text != "bare" { fail finish.should_be("bare") }
       @is_ground_bare = true
     }
+    :simplify => @tolerance = tolerance(statement.value("the tolerance"))
   }
 
   _ = statement.options([])
@@ -122,6 +125,13 @@ fn strength(options: Options, unless_given: F64 = 1.0) -> F64 {
 fn heading(degrees: Value) -> Vector {
   angle = degrees.number(-360.0, 360.0).to_radians()
   vec2(angle.cos(), angle.sin())
+}
+
+// It's rounded down, since no line may stray further than the design says.
+fn tolerance(value: Value) -> Length {
+  millimetres = value.number(0.001, 1.0)
+  nearest = value.length()
+  if F64(nearest) / 1000.0 > millimetres { nearest - 1 } else { nearest }
 }
 
 fn read_grain(edit statement: Statement) -> Grain {
@@ -294,5 +304,6 @@ fn Draft.finish(self) -> Design {
     }),
     is_ground_bare: @is_ground_bare,
     palette: @palette(),
+    tolerance: @tolerance,
   }
 }

@@ -255,3 +255,23 @@ test "an inlay's pen is one that's named above" {
   expect mistake_in("inlay box 1 2 3 4 strength 2")
     == "line 1: expected rim or spacing or drift or pen, but found 'strength'"
 }
+
+test "a tolerance is from 0.001 to 1, and is only given once" {
+  expect parse("").tolerance is none
+  wrong = each("0", "0.0009", "1.0001", "1.001", "-0.5", "1e308")
+  expect mistake_in("drift 0\nsimplify {wrong}\n")
+    == "line 2: the tolerance should be from 0.001 to 1, but is '{wrong}'"
+  expect mistake_in("simplify") == "line 1: the tolerance is missing"
+  expect mistake_in("simplify fine") == "line 1: the tolerance should be a number, but is 'fine'"
+  expect mistake_in("simplify 1 1") == "line 1: expected the end of the line, but found '1'"
+  expect mistake_in("simplify 0.01\ndrift 0\nsimplify 0.01\n") == "line 3: simplify is given twice"
+}
+
+test "a tolerance is read exactly, and is never rounded up" {
+  for micrometres in 1..=1000 {
+    expect parse("simplify {millimetres(micrometres)}").tolerance == micrometres
+    if micrometres < 1000 {
+      expect parse("simplify {millimetres(micrometres)}9").tolerance == micrometres
+    }
+  }
+}

@@ -4,11 +4,14 @@ import ./geometry { Point, path_length }
 import ./palette { Pen }
 import ./print { Print }
 import ./route { Stroke, times_drawn }
+import ./simplify { Simplified, simplify }
 
 pub data Layer { pen: Pen, strokes: List<Stroke> }
 
-// There's a layer for each pen, in the design's order, even if it has nothing to draw.
-pub data Plot { print: Print, layers: List<Layer> }
+// There's a layer for each pen, in the design's order, even if it has nothing to draw. Pens and
+// strokes go by the lines as they were traced, so simplifying can't change them.
+pub data Plot { print: Print, layers: List<Layer>, simplified: List<Simplified>? }
+  where if simplified is some(lines) { lines.size == print.lines.size }
 
 // It can't read a clock or the system's random numbers, so a design always gives the same plot.
 pub fn Plot.new(design: Design) -> Plot uses nothing {
@@ -45,24 +48,30 @@ pub fn Plot.new(design: Design) -> Plot uses nothing {
     layers.push(Layer { pen: design.palette.pens[index], strokes: route.plan(print.lines, share) })
   }
 
-  Plot { print, layers }
+  simplified = design.tolerance.map(tolerance => simplify(print, tolerance))
+  Plot { print, layers, simplified }
+}
+
+// The points that are saved of one of the print's lines.
+pub fn Plot.saved_points(self, line: Size) -> [Point] {
+  if @simplified is some(lines) { lines[line].points } else { @print.lines[line].points }
 }
 
 // A stroke's points, in the order that the pen visits them.
 pub fn Plot.points_of(self, stroke: Stroke) -> List<Point> {
   require stroke.line < @print.lines.size
-  claim result.size == @print.lines[stroke.line].points.size
-  claim every i, point in @print.lines[stroke.line].points {
+  claim result.size == @saved_points(stroke.line).size
+  claim every i, point in @saved_points(stroke.line) {
     result[if stroke.is_reversed { result.size - 1 - i } else { i }] == point
   }
 
-  points = @print.lines[stroke.line].points
+  points = @saved_points(stroke.line)
   if stroke.is_reversed { points.reversed() } else { copy points }
 }
 
 // What a pen has to do, as in "navy: 12 lines, 3.40 m drawn, 0.25 m of travel".
 pub fn Plot.summary(self, layer: Layer) -> Text {
-  drawn = layer.strokes.sum(stroke => path_length(@print.lines[stroke.line].points))
+  drawn = layer.strokes.sum(stroke => path_length(@saved_points(stroke.line)))
   count = layer.strokes.size.with_noun("line", "lines")
   "{layer.pen.name}: {count}, {metres(drawn)} drawn, {metres(route.travel(layer.strokes))} of travel"
 }

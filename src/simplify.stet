@@ -1,8 +1,23 @@
 // Leaves points out of a line. Each point has a leeway, which is how far from it the straight
 // stretch that replaces it may pass.
 import ./geometry { Length, Point, cross, distance_squared, dot, path_length }
+import ./leeway { Survey }
+import ./print { Print }
 
 pub data Simplified { points: List<Point> }
+
+// Each of the print's lines, in the same order.
+pub fn simplify(print: Print, tolerance: Length) -> List<Simplified> {
+  var lines = List<Simplified>(), survey = Survey(print, print.design.first_part(), tolerance)
+  for number, line in print.lines {
+    if line.part != survey.part { survey = Survey(print, line.part, tolerance) }
+    lines.push(
+      Simplified(line.points, survey.leeways(number, line.points), print.design.min_length)
+    )
+  }
+
+  lines
+}
 
 // A stretch is shorter than the curve that it replaces, so a line that's only just long enough has
 // to follow its curves more closely.

@@ -1,5 +1,7 @@
 import ./curves { distance_to_path }
 import ./geometry { Coordinate }
+import ./plot { Plot }
+import ./prints { Pool, print_of }
 
 fn path(pairs: [(Coordinate, Coordinate)]) -> List<Point> { pairs.map(((x, y)) => Point { x, y }) }
 
@@ -53,4 +55,61 @@ test "any scribble keeps its ends and its length, and passes near each point" (
   }
 
   expect found == saved.size
+}
+
+fn drawn(plot: Plot) -> List<List<Point>> {
+  plot.layers.flat_map(layer => layer.strokes.map(stroke => plot.points_of(stroke)))
+}
+
+// Returns the lines that are drawn.
+fn expect_same_print(design: Str, tolerance: F64) -> List<List<Point>> {
+  (whole, light) = (print_of(design), print_of("{design}simplify {tolerance}"))
+  expect light.layers == whole.layers and light.warnings() == whole.warnings()
+
+  (traced, saved) = (drawn(whole), drawn(light))
+  for i, line in saved {
+    expect line.first() == traced[i].first() and line.last() == traced[i].last()
+    expect line.all(point => traced[i].has(point))
+    expect traced[i].all(point => distance_to_path(point, line) <= 1000.0 * tolerance + 1e-9)
+    if line.first() == line.last() { expect line.size >= 4 }
+  }
+
+  saved
+}
+
+test "a whirl has the same 117 lines, in at most 6,000 points" {
+  lines = expect_same_print("page 150 150\nmargin 10\nwhirl 75 75 radius 30\n", 0.05)
+  expect lines.size == 117 and lines.sum(line => line.size) <= 6000
+}
+
+test "a grain in two pens has the same 73 lines, in at most 3,000 points" {
+  lines = expect_same_print(
+    "page 210 148\nmargin 10\nspacing 2\ngap 0.5\nmin-length 0\ndrift 0\ngrain 60 strength 0.15\npen oak #c08a45 band 3\npen walnut #5b3a1e\n",
+    0.05,
+  )
+  expect lines.size == 73 and lines.sum(line => line.size) <= 3000
+}
+
+test "it's the same print between any two whirls" (pool: Pool) {
+  _ = expect_same_print(pool.design(), each(0.002, 1.0))
+}
+
+test "a ring that's much smaller than the tolerance is still a ring" {
+  lines =
+    expect_same_print("page 3 3\nmargin 0\nspacing 0.2\ngap 0.025\nwhirl 1.5 1.5 radius 1\n", 1.0)
+  expect lines.count(line => line.first() == line.last()) >= 5
+}
+
+test "level and upright lines are just their ends, however little room they have" {
+  design = "page 30 30\nmargin 1\nspacing 1\ngap 1\ndrift {each(0, 90, 180, 270)}\n"
+  lines = expect_same_print("{design}inlay box 10 10 20 20\n", each(0.001, 1.0))
+  expect lines.all(line => line.size == 2)
+}
+
+test "a pen's ink is that of its lines as they're saved" {
+  design = "page 150 150\nmargin 10\nwhirl 75 75 radius 30\n"
+  (whole, light) = (print_of(design), print_of("{design}simplify 1"))
+  ink = (F64(drawn(light).sum(line => path_length(line))) / 1e6).to_fixed(2)
+  expect light.summary(light.layers[0]).contains(", {ink} m drawn, ")
+  expect not whole.summary(whole.layers[0]).contains(", {ink} m drawn, ")
 }

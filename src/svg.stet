@@ -52,12 +52,12 @@ fn group(pen: Pen, number: Int, content: Html) -> Html {
 }
 
 fn layer_group(plot: Plot, layer: Layer, number: Int) -> Html {
-  claim result.text() == layer_text(plot.print.lines, layer, number)
+  claim result.text() == layer_text(plot, layer, number)
 
   polylines = layer.strokes.map(stroke => polyline(plot.points_of(stroke)))
 
   prove polylines.flat_map(polyline => polyline.text().bytes)
-    == layer.strokes.flat_map(stroke => svg_format.stroke_text(plot.print.lines, stroke))
+    == layer.strokes.flat_map(stroke => svg_format.stroke_text(plot, stroke))
   group(layer.pen, number, joined(polylines))
 }
 

@@ -3,7 +3,6 @@ import ./geometry { Point }
 import ./palette { Pen }
 import ./plot { Layer, Plot }
 import ./route { Stroke }
-import ./sheet { Line }
 
 // The exact length, with no more decimal places than it needs.
 pub spec fn millimetres_text(micrometres: Int) -> [u8] {
@@ -21,10 +20,12 @@ pub spec fn polyline_text(points: [Point]) -> [u8] {
   `<polyline points="`.bytes + pairs_text(points) + "\"/>\n"
 }
 
-// All of the line's points, from one end or the other.
-pub spec fn stroke_text(lines: [Line], stroke: Stroke) -> [u8] {
-  line = lines.get(stroke.line) else return []
-  polyline_text(if stroke.is_reversed { line.points.reversed() } else { line.points })
+// All of the line's saved points, from one end or the other.
+pub spec fn stroke_text(plot: Plot, stroke: Stroke) -> [u8] {
+  if stroke.line >= plot.print.lines.size { return [] }
+
+  points = plot.saved_points(stroke.line)
+  polyline_text(if stroke.is_reversed { points.reversed() } else { points })
 }
 
 pub spec fn group_text(pen: Pen, number: Int, content: [u8]) -> [u8] {
@@ -41,13 +42,13 @@ pub spec fn group_text(pen: Pen, number: Int, content: [u8]) -> [u8] {
     + "</g>\n"
 }
 
-pub spec fn layer_text(lines: [Line], layer: Layer, number: Int) -> [u8] {
-  group_text(layer.pen, number, layer.strokes.flat_map(stroke => stroke_text(lines, stroke)))
+pub spec fn layer_text(plot: Plot, layer: Layer, number: Int) -> [u8] {
+  group_text(layer.pen, number, layer.strokes.flat_map(stroke => stroke_text(plot, stroke)))
 }
 
 // Layers are numbered from 1.
 pub spec fn layers_text(plot: Plot) -> [u8] {
-  range_list(0, plot.layers.size).flat_map(i => layer_text(plot.print.lines, plot.layers[i], i + 1))
+  range_list(0, plot.layers.size).flat_map(i => layer_text(plot, plot.layers[i], i + 1))
 }
 
 // The view box is the size of the page, so a unit is a millimetre.
