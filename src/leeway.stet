@@ -49,7 +49,9 @@ pub fn Survey.leeways(self, line: Size, points: [Point]) -> List<Length> {
 
     // The nearest point may come this way too, so each only gets half of what's spare.
     var leeway = max(room - clearance, 0) / 2
-    while leeway > 0 and not @rules.allow_disc(points[index], leeway) { leeway /= 2 }
+
+    // Each try looks at every edge, so halving would be too slow where all the lines hug one.
+    while leeway > 0 and not @rules.allow_disc(points[index], leeway) { leeway /= 4 }
     leeway
   })
 }

@@ -29,6 +29,14 @@ pub fn Region.surrounds(self, point: Point, reach: Radius) -> Bool {
   @overlays.all(shape => misses_disc(shape, point, reach))
 }
 
+// This misses a disc that only several pieces of the inlay cover together, but is much quicker to
+// say no.
+pub fn Region.plainly_surrounds(self, point: Point, reach: Radius) -> Bool {
+  if @inlay is some(shape) and not one_piece_covers(shape, point, reach) { return false }
+
+  @overlays.all(shape => misses_disc(shape, point, reach))
+}
+
 fn misses_disc(shape: Obstacle, center: Point, radius: Int) -> Bool {
   require 0 <= radius <= 1 << 30
   claim if result { covers_none_within(shape, center, radius) }

@@ -80,7 +80,7 @@ pub fn Rules.allow_point(self, point: Point) -> Bool {
 // Whether every place within `radius` of `center` is far enough from the seams and the obstacles.
 pub fn Rules.allow_disc(self, center: Point, radius: Length) -> Bool {
   room = @seam_room() + radius
-  @region.surrounds(center, room)
+  @region.plainly_surrounds(center, room)
     and @obstacles.all(
       obstacle => obstacle.is_clear_of(center, (obstacle.rim + room) * (obstacle.rim + room))
     )
