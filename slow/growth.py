@@ -1,5 +1,5 @@
 #!/usr/bin/env python3
-"""Checks README.md's promise that half the spacing takes four times as long.
+"""Checks README.md's promises that half the spacing takes four times as long, and `simplify` under twice.
 
 It takes a few minutes, and needs a quiet machine, so the gate doesn't run it:
 
@@ -42,8 +42,14 @@ def main():
         if fine > MAX_GROWTH * coarse:
             too_slow.append(name)
 
+        for tolerance in (0.001, 1):
+            simplified = seconds(f"{kind}\nsimplify {tolerance}", 0.75)
+            print(f"  with simplify {tolerance}: {simplified / fine:.1f} times as long again", flush=True)
+            if simplified > 2 * fine:
+                too_slow.append(f"{name} with simplify {tolerance}")
+
     if too_slow:
-        sys.exit(f"grows too fast: {', '.join(too_slow)}")
+        sys.exit(f"too slow: {', '.join(too_slow)}")
 
 
 if __name__ == "__main__":

@@ -1,5 +1,6 @@
 #!/bin/sh
-# A design with no inlay gives the SVG that it gave before there were inlays, byte for byte.
+# The samples give the SVGs that they gave before there was `simplify`, byte for byte. For those with
+# no inlay, that's also what they gave before there were inlays.
 set -eu
 
 expect_checksum() {
@@ -8,5 +9,6 @@ expect_checksum() {
 }
 
 expect_checksum hair '2935091186 2405013'
+expect_checksum moon '2495169914 721403'
 expect_checksum plank '1862442385 2153156'
 expect_checksum river '3442272808 1542492'
