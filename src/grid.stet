@@ -93,7 +93,7 @@ pub fn Grid.is_clear(self, center: Point, radius: Radius) -> Bool {
   true
 }
 
-proof fn near_is_in_range(center: Int, at: Int, aside: Int, radius: Radius, cell_size: Radius) {
+pub proof fn near_is_in_range(center: Int, at: Int, aside: Int, radius: Radius, cell_size: Radius) {
   require square(center - at) + square(aside) < square(radius)
   claim (center - radius).floor_div(cell_size)
     <= at.floor_div(cell_size)

@@ -1,10 +1,27 @@
 // Works out how far each point of a part's lines could be moved, in any direction and all at once,
 // without breaking a rule. A simplified line that stays within that breaks none either.
-import ./geometry { Length, Point, distance_squared }
+import ./geometry { Length, Point, distance_squared, square }
 import ./grid { Radius, cell_of }
 import ./print { Print }
 import ./sheet { Rules }
 import ./tracer
+
+// Whether one of a line's points has this much room to spare. The points of other lines may move as
+// well, so it needs twice that from them.
+pub spec fn has_leeway(print: Print, line: Size, point: Point, leeway: Length) -> Bool {
+  require line < print.lines.size
+
+  part = print.lines[line].part
+  rules = print.design.rules(part)
+  leeway == 0
+    or (rules.allow_disc(point, leeway) and every number, other in print.lines {
+      if number != line and other.part == part {
+        every near in other.points {
+          distance_squared(point, near) >= square(rules.clearance() + 2 * leeway)
+        }
+      }
+    })
+}
 
 // A point, and which of which line it is.
 data Mark { point: Point, line: Size, index: Size }
@@ -18,57 +35,165 @@ pub type Survey {
   cells: Map<(Int, Int), List<Mark>>,
 }
 
+spec fn Survey.has(self, mark: Mark) -> Bool {
+  @cells.get(cell_of(mark.point, @cell_size)) is some(marks) and marks.has(mark)
+}
+
+spec fn Survey.has_line(self, line: Size, points: [Point]) -> Bool {
+  every index, point in points { @has(Mark { point, line, index }) }
+}
+
+pub spec fn Survey.is_of(self, print: Print, tolerance: Int) -> Bool {
+  @part <= print.design.inlays.size
+    and @rules == print.design.rules(@part)
+    and @most <= tolerance
+    and every line, traced in print.lines {
+      if traced.part == @part { @has_line(line, traced.points) }
+    }
+}
+
 pub fn Survey.new(print: Print, part: Size, tolerance: Length) -> Survey {
+  claim result.part == part and result.is_of(print, tolerance)
+
   rules = print.design.rules(part)
 
   // A ring can be as narrow as the spacing, and any more leeway could flatten it.
   most = min(tolerance, print.design.spacing_of(part) / 4)
   cell_size = 2 * (rules.clearance() + 2 * most)
-  var cells = Map<(Int, Int), List<Mark>>()
+  var survey = Survey { part, rules, most, cell_size, cells: Map() }
   for line, traced in print.lines {
-    if traced.part != part { continue }
-    for index, point in traced.points {
-      cells.get_or_insert(cell_of(point, cell_size), []).push(Mark { point, line, index })
-    }
+    if traced.part == part { survey.add_line(line, traced.points) }
   }
 
-  Survey { part, rules, most, cell_size, cells }
+  survey
 }
 
-// `points` are those of the print's line with this number.
-pub fn Survey.leeways(self, line: Size, points: [Point]) -> List<Length> {
-  clearance = @rules.clearance()
-  neck = tracer.neck(@rules)
-  round = if points.first() == points.last() { points.size - 1 } else { Int.max_value() }
-  List.filled_by(points.size, index => {
-    // A line has to keep clear of itself too, but only beyond its neck, either way round a ring.
-    room = @room_at(points[index], clearance + 2 * @most, mark => {
-      apart = (mark.index - index).abs()
-      mark.line != line or min(apart, round - apart) > neck
-    })
+fn Survey.add_line(edit self, line: Size, points: [Point]) {
+  claim @has_line(line, points)
+  claim every mark: Mark {
+    if (old self).has(mark) { @has(mark) }
+  }
 
-    // The nearest point may come this way too, so each only gets half of what's spare.
-    var leeway = max(room - clearance, 0) / 2
-
-    // Each try looks at every edge, so halving would be too slow where all the lines hug one.
-    while leeway > 0 and not @rules.allow_disc(points[index], leeway) { leeway /= 4 }
-    leeway
-  })
+  for index, point in points {
+    @cells.get_or_insert(cell_of(point, @cell_size), []).push(Mark { point, line, index })
+  }
 }
 
-// The distance to the nearest mark that counts, rounded down, or `reach` if that's less.
-fn Survey.room_at(self, center: Point, reach: Radius, counts: fn(Mark) -> Bool) -> Int {
-  var least = reach * reach
-  for column in (center.x - reach).floor_div(@cell_size)
-      ..(center.x + reach).floor_div(@cell_size) + 1 {
-    for row in (center.y - reach).floor_div(@cell_size)
-        ..(center.y + reach).floor_div(@cell_size) + 1 {
-      for mark in (@cells.get((column, row)) else continue) {
-        squared = distance_squared(center, mark.point)
-        if squared < least and counts(mark) { least = squared }
+// One for each of the line's points.
+pub fn Survey.leeways(self, print: Print, line: Size) -> List<Length> {
+  require line < print.lines.size, print.lines[line].part == @part
+  claim result.size == print.lines[line].points.size
+  claim every tolerance: Int {
+    if @is_of(print, tolerance) {
+      every i, point in print.lines[line].points {
+        result[i] <= tolerance and has_leeway(print, line, point, result[i])
       }
     }
   }
 
+  points = print.lines[line].points
+  neck = Neck {
+    size: tracer.neck(@rules),
+    round: if points.first() == points.last() { points.size - 1 } else { Int.max_value() },
+  }
+
+  List.filled_by(points.size, index => @leeway_of(Mark { point: points[index], line, index }, neck))
+}
+
+// A line has to keep clear of itself too, but not of the points that are within `size` steps. A
+// ring comes back to the same point after `round` steps.
+data Neck { size: Size, round: Int }
+
+fn Neck.joins(self, one: Mark, other: Mark) -> Bool {
+  steps = (one.index - other.index).abs()
+  one.line == other.line and min(steps, @round - steps) <= @size
+}
+
+fn Survey.leeway_of(self, mark: Mark, neck: Neck) -> Length {
+  claim result <= @most
+  claim if result > 0 {
+    @rules.allow_disc(mark.point, result) and every other: Mark {
+      if @has(other) and other.line != mark.line {
+        distance_squared(mark.point, other.point) >= square(@rules.clearance() + 2 * result)
+      }
+    }
+  }
+
+  clearance = @rules.clearance()
+  room = @room_at(mark, neck, clearance + 2 * @most)
+  var leeway = max(room - clearance, 0) / 2
+
+  // Each try looks at every edge, so halving would be too slow where all the lines hug one.
+  while leeway > 0 and not @rules.allow_disc(mark.point, leeway) { leeway /= 4 }
+  leeway
+}
+
+// The distance to the nearest mark that's beyond the neck, rounded down, or `reach` if that's less.
+fn Survey.room_at(self, mark: Mark, neck: Neck, reach: Radius) -> Int {
+  claim 0 <= result <= reach
+  claim every other: Mark {
+    if @has(other) and other.line != mark.line {
+      distance_squared(mark.point, other.point) >= square(result)
+    }
+  }
+
+  center = mark.point
+  left = (center.x - reach).floor_div(@cell_size)
+  right = (center.x + reach).floor_div(@cell_size)
+  top = (center.y - reach).floor_div(@cell_size)
+  bottom = (center.y + reach).floor_div(@cell_size)
+  var least = reach * reach
+  for column in left..right + 1 {
+    invariant 0 <= least <= square(reach) and every other: Mark {
+      if @has(other)
+          and other.line != mark.line
+          and left <= cell_of(other.point, @cell_size).0 < column
+          and top <= cell_of(other.point, @cell_size).1 <= bottom {
+        distance_squared(center, other.point) >= least
+      }
+    }
+
+    spec before = least
+    for row in top..bottom + 1 {
+      invariant 0 <= least <= before and every other: Mark {
+        if @has(other)
+            and other.line != mark.line
+            and cell_of(other.point, @cell_size).0 == column
+            and top <= cell_of(other.point, @cell_size).1 < row {
+          distance_squared(center, other.point) >= least
+        }
+      }
+
+      marks = @cells.get((column, row)) else continue
+      least = least_squared(marks, mark, neck, least)
+    }
+  }
+
+  prove every other: Mark {
+    if distance_squared(center, other.point) < square(reach) {
+      left <= cell_of(other.point, @cell_size).0 <= right
+        and top <= cell_of(other.point, @cell_size).1 <= bottom
+    }
+  } by {
+    grid.near_is_in_range(center.x, other.point.x, center.y - other.point.y, reach, @cell_size)
+    grid.near_is_in_range(center.y, other.point.y, center.x - other.point.x, reach, @cell_size)
+  }
+
   least.isqrt()
+}
+
+// The square of the distance to the nearest of `others` that's beyond the neck, or else `limit`.
+fn least_squared(others: [Mark], mark: Mark, neck: Neck, limit: Int) -> Int {
+  claim min(limit, 0) <= result <= limit
+  claim every other in others {
+    if other.line != mark.line { distance_squared(mark.point, other.point) >= result }
+  }
+
+  var least = limit
+  for other in others {
+    squared = distance_squared(mark.point, other.point)
+    if squared < least and not neck.joins(mark, other) { least = squared }
+  }
+
+  least
 }

@@ -2,7 +2,7 @@ import ./geometry { distance }
 import ./prints { Pool, print_of }
 
 fn leeways_in(print: Print, line: Size, tolerance: Length) -> List<Length> {
-  Survey(print, print.lines[line].part, tolerance).leeways(line, print.lines[line].points)
+  Survey(print, print.lines[line].part, tolerance).leeways(print, line)
 }
 
 // The leeway of the point that's nearest to a place, which is in millimetres.

@@ -4,7 +4,7 @@ import ./geometry { Point, path_length }
 import ./palette { Pen }
 import ./print { Print }
 import ./route { Stroke, times_drawn }
-import ./simplify { Simplified, simplify }
+import ./simplify { Simplified, are_simplified, simplify }
 
 pub data Layer { pen: Pen, strokes: List<Stroke> }
 
@@ -37,6 +37,14 @@ pub fn Plot.new(design: Design) -> Plot uses nothing {
   // A stroke goes from one end of its line to the other.
   claim every layer in result.layers {
     every stroke in layer.strokes { stroke.fits(result.print.lines) }
+  }
+
+  // Lines are saved as they were traced, unless the design asks for them to be simplified.
+  claim match design.tolerance {
+    none => every index, line in result.print.lines { result.saved_points(index) == line.points }
+    some(tolerance) => result.simplified is some(lines)
+      and are_simplified(result.print, lines, tolerance)
+      and every index, line in lines { result.saved_points(index) == line.points }
   }
 
   print = Print(design)
