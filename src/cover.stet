@@ -6,7 +6,7 @@ import ./obstacle { Obstacle }
 import ./spots { Fraction, Spot, scaled_distance_squared, spot_at, spot_between }
 import ./sweep { next_corner, quarter_turns }
 
-spec fn are_within(a: Spot, b: Spot, reach: Int) -> Bool {
+pub spec fn are_within(a: Spot, b: Spot, reach: Int) -> Bool {
   scaled_distance_squared(a, b) <= square(reach * a.scale * b.scale)
 }
 
