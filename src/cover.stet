@@ -53,7 +53,7 @@ pub proof fn squares_keep_order(a: Int, b: Int) {
   claim (a.abs() <= b.abs()) == (square(a) <= square(b))
 }
 
-proof fn reaches_add(a: Spot, b: Spot, c: Spot, first: Int, second: Int) {
+pub proof fn reaches_add(a: Spot, b: Spot, c: Spot, first: Int, second: Int) {
   require a.scale > 0, b.scale > 0, c.scale > 0, first >= 0, second >= 0
   require are_within(a, b, first), are_within(b, c, second)
   claim are_within(a, c, first + second)

@@ -176,7 +176,7 @@ pub proof fn swings_cancel(corners: [Point], edges: Int, from: Point, to: Spot, 
   if edges > 1 { swings_cancel(corners, edges - 1, from, to, reach) }
 }
 
-proof fn step_has_a_near_end(start: Point, end: Point, way: Fraction, half_step: Int) {
+pub proof fn step_has_a_near_end(start: Point, end: Point, way: Fraction, half_step: Int) {
   require way.is_proper(), distance_squared(start, end) <= 4 * square(half_step)
   claim is_within(
     spot_between(start, end, way),

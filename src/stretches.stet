@@ -7,7 +7,7 @@ import ./spots { Fraction, Spot, spot_between }
 
 // The spot that's `on_step` of the way along a step is level with the one that's `way` along the
 // stretch.
-spec fn are_level(
+pub spec fn are_level(
   before: Point,
   after: Point,
   on_step: Fraction,
@@ -20,7 +20,7 @@ spec fn are_level(
     == way.part * distance_squared(start, end) * on_step.whole
 }
 
-proof fn level_spots_are_near(
+pub proof fn level_spots_are_near(
   before: Point,
   after: Point,
   on_step: Fraction,
@@ -81,13 +81,13 @@ proof fn blend_is_between(first: Int, last: Int, way: Fraction, limit_squared: I
   scaling_keeps_order(first * last, limit_squared, 2 * rest * way.part)
 }
 
-proof fn cancel(low: Int, high: Int, factor: Int) {
+pub proof fn cancel(low: Int, high: Int, factor: Int) {
   require low * factor <= high * factor, factor > 0
   claim low <= high
 }
 
 // A stretch's ends are on it, so they lie beside it too.
-proof fn all_lie_beside(
+pub proof fn all_lie_beside(
   points: [Point],
   leeways: [Length],
   first: Int,
@@ -108,14 +108,14 @@ proof fn all_lie_beside(
 }
 
 // Whether a step moves forward along the stretch, and passes the spot that's `way` along it.
-spec fn passes(before: Point, after: Point, start: Point, end: Point, way: Fraction) -> Bool {
+pub spec fn passes(before: Point, after: Point, start: Point, end: Point, way: Fraction) -> Bool {
   dot(start, end, before) < dot(start, end, after)
     and dot(start, end, before) * way.whole <= way.part * distance_squared(start, end)
     and way.part * distance_squared(start, end) <= dot(start, end, after) * way.whole
 }
 
 // How far along that step the spot is.
-spec fn way_on_step(
+pub spec fn way_on_step(
   before: Point,
   after: Point,
   start: Point,
@@ -130,7 +130,7 @@ spec fn way_on_step(
 
 // The end of a step that passes the spot. The points get from one end of the stretch to the other,
 // so there always is one. It's looked for from `at` back.
-spec fn passing_step(points: [Point], first: Int, last: Int, way: Fraction, at: Int) -> Int {
+pub spec fn passing_step(points: [Point], first: Int, last: Int, way: Fraction, at: Int) -> Int {
   require 0 <= first < at <= last < points.size, way.is_proper()
   require dot(points[first], points[last], points[at]) > 0
   require way.part * distance_squared(points[first], points[last])
