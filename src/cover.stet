@@ -3,7 +3,7 @@
 import ./geometry { Point, is_clear_of_edge, square }
 import ./moves { is_within }
 import ./obstacle { Obstacle }
-import ./spots { Fraction, Spot, scaled_distance_squared, spot_at, spot_between }
+import ./spots { Fraction, Spot, are_apart, scaled_distance_squared, spot_at, spot_between }
 import ./sweep { next_corner, quarter_turns }
 
 pub spec fn are_within(a: Spot, b: Spot, reach: Int) -> Bool {
@@ -41,6 +41,9 @@ proof fn lengths_add(x: Int, y: Int, first: Int, u: Int, v: Int, second: Int) {
   require first >= 0, square(x) + square(y) <= square(first)
   require second >= 0, square(u) + square(v) <= square(second)
   claim square(x + u) + square(y + v) <= square(first + second)
+  claim if square(u) + square(v) < square(second) {
+    square(x + u) + square(y + v) < square(first + second)
+  }
 
   spec dot = x * u + y * v
   prove square(dot) + square(x * v - y * u) == (square(x) + square(y)) * (square(u) + square(v))
@@ -84,8 +87,66 @@ pub proof fn reaches_add(a: Spot, b: Spot, c: Spot, first: Int, second: Int) {
   )
 }
 
+// A point that moves by at most `reach` gets at most that much nearer to anything.
+pub proof fn moved_point_stays_apart(
+  moved: Spot,
+  point: Point,
+  reach: Int,
+  other: Spot,
+  limit: Int,
+) {
+  require other.scale > 0, reach >= 0, limit >= 0, is_within(moved, point, reach)
+  require are_apart(spot_at(point), other, square(limit + reach))
+  claim are_apart(moved, other, square(limit))
+
+  spec scale = moved.scale * other.scale
+  scaling_keeps_order(
+    scaled_distance_squared(spot_at(point), moved),
+    square(reach * moved.scale),
+    square(other.scale),
+  )
+  scaling_keeps_order(
+    square((limit + reach) * other.scale),
+    scaled_distance_squared(spot_at(point), other),
+    square(moved.scale),
+  )
+  if not are_apart(moved, other, square(limit)) {
+    lengths_add(
+      (point.x * moved.scale - moved.x) * other.scale,
+      (point.y * moved.scale - moved.y) * other.scale,
+      reach * scale,
+      moved.x * other.scale - other.x * moved.scale,
+      moved.y * other.scale - other.y * moved.scale,
+      limit * scale,
+    )
+  }
+}
+
+// The same with no reach, for a limit that needn't be a square.
+pub proof fn unmoved_point_stays_apart(same: Spot, point: Point, other: Spot, limit_squared: Int) {
+  require is_within(same, point, 0), are_apart(spot_at(point), other, limit_squared)
+  claim are_apart(same, other, limit_squared)
+
+  squares_keep_order(same.x - point.x * same.scale, 0)
+  squares_keep_order(same.y - point.y * same.scale, 0)
+  prove same.x == point.x * same.scale and same.y == point.y * same.scale
+  prove scaled_distance_squared(same, other)
+    == scaled_distance_squared(spot_at(point), other) * square(same.scale)
+  scaling_keeps_order(
+    limit_squared * square(other.scale),
+    scaled_distance_squared(spot_at(point), other),
+    square(same.scale),
+  )
+}
+
 // A disc that no edge reaches is all inside the outline, or all outside.
-proof fn disc_is_on_one_side(shape: Obstacle, center: Point, radius: Int, limit: Int, spot: Spot) {
+pub proof fn disc_is_on_one_side(
+  shape: Obstacle,
+  center: Point,
+  radius: Int,
+  limit: Int,
+  spot: Spot,
+) {
   require is_within(spot, center, radius), limit > square(radius), limit <= 1 << 62
   require every edge in 0..shape.corners.size {
     is_clear_of_edge(center, shape.corners[edge], shape.edge_end(edge), limit)

@@ -32,6 +32,12 @@ pub fn Region.surrounds(self, point: Point, reach: Radius) -> Bool {
 // This misses a disc that only several pieces of the inlay cover together, but is much quicker to
 // say no.
 pub fn Region.plainly_surrounds(self, point: Point, reach: Radius) -> Bool {
+  claim if result {
+    every spot: Spot {
+      if is_within(spot, point, reach) { @has(spot) }
+    }
+  }
+
   if @inlay is some(shape) and not one_piece_covers(shape, point, reach) { return false }
 
   @overlays.all(shape => misses_disc(shape, point, reach))
