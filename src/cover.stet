@@ -127,6 +127,7 @@ pub proof fn unmoved_point_stays_apart(same: Spot, point: Point, other: Spot, li
   require is_within(same, point, 0), are_apart(spot_at(point), other, limit_squared)
   claim are_apart(same, other, limit_squared)
 
+  // Two squares only add up to 0 if both are 0.
   squares_keep_order(same.x - point.x * same.scale, 0)
   squares_keep_order(same.y - point.y * same.scale, 0)
   prove same.x == point.x * same.scale and same.y == point.y * same.scale

@@ -102,8 +102,6 @@ proof fn parabola_dips_little(
   spec dip = curve * ((at - low) * (high - at))
   prove (quadratic(at, 1, constant, linear, curve) + dip) * (high - low)
     == first * (high - at) + last * (at - low)
-  scaling_keeps_order(limit + spare, first, high - at)
-  scaling_keeps_order(limit + spare, last, at - low)
   cancel(limit + spare, quadratic(at, 1, constant, linear, curve) + dip, high - low)
   prove 4 * ((at - low) * (high - at)) + square(2 * at - low - high) == square(high - low)
   scaling_keeps_order(4 * ((at - low) * (high - at)), square(high - low), curve)
@@ -227,8 +225,9 @@ pub proof fn stretch_keeps_away(
       and is_within(spot_at(end), end, leeways[last])
     spots.step_keeps_away(start, end, way, other, limit_squared, half_step)
   } else {
-    prove lies_beside(points[first + 1], start, end, leeways[first + 1])
     spec i = passing_step(points, first, last, way, last)
+
+    // Both of the step's feet are in their discs.
     foot_is_within_leeway(points, leeways, first, last, i - 1)
     foot_is_within_leeway(points, leeways, first, last, i)
     between_feet_keeps_away(
@@ -277,7 +276,6 @@ proof fn half_is_short(slide: Int, span: Int, scale: Int, length: Int, half_step
 
   squares_keep_order(2 * slide, span * scale)
   scaling_keeps_order(square(span), 4 * square(half_step) * length, square(scale))
-  scaling_keeps_order(square(slide), square(half_step) * length * square(scale), length)
 }
 
 proof fn a_foot_is_near(
@@ -323,7 +321,6 @@ pub proof fn stretch_is_near_a_point(
     moves.step_has_a_near_end(start, end, way, half_step)
     reaches_through(spot, spot_at(points[i]), points[i], half_step, leeways[i])
   } else {
-    prove lies_beside(points[first + 1], start, end, leeways[first + 1])
     spec step = passing_step(points, first, last, way, last)
     a_foot_is_near(points[step - 1], points[step], start, end, way, half_step)
     spec i = if are_within(spot, foot(points[step], start, end), half_step) {
@@ -333,6 +330,8 @@ pub proof fn stretch_is_near_a_point(
     }
 
     foot_is_within_leeway(points, leeways, first, last, i)
+
+    // It's half a step to the foot, and a leeway from there to the point.
     reaches_through(spot, foot(points[i], start, end), points[i], half_step, leeways[i])
   }
 }

@@ -165,7 +165,6 @@ proof fn disc_keeps_away(point: Point, leeway: Int, other: Spot, room: Int, limi
     if is_within(spot, point, leeway) { are_apart(spot, other, limit_squared) }
   } by {
     cover.moved_point_stays_apart(spot, point, leeway, other, room)
-    scaling_keeps_order(limit_squared, square(room), square(spot.scale * other.scale))
   }
 }
 
@@ -245,7 +244,6 @@ proof fn lines_of_a_part_keep_apart(
 
   spec rules = rules_of(print, one.line)
   spec limit_squared = square(gap) + square(rules.half_step)
-  squares_keep_order(gap, rules.line_gap())
   prove every i, point in print.lines[one.line].points {
     is_disc_apart(point, lines[one.line].leeways[i], spot_of(lines, other), limit_squared)
   } by {
@@ -320,7 +318,6 @@ proof fn discs_keep_apart(
   require distance_squared(center, point) >= square(clearance + 2 * max(radius, leeway))
   claim is_disc_apart(point, leeway, spot, limit_squared)
 
-  squares_keep_order(clearance + leeway + radius, clearance + 2 * max(radius, leeway))
   cover.moved_point_stays_apart(spot, center, radius, spot_at(point), clearance + leeway)
   disc_keeps_away(point, leeway, spot, clearance, limit_squared)
 }
@@ -442,10 +439,6 @@ proof fn near_a_point_is_outside(
     square(obstacle.rim + rules.seam_room() + leeway)
   }
 
-  prove square(obstacle.rim + rules.halo()) >= 1 and square(rules.halo()) >= 1
-  squares_keep_order(rules.seam_room(), rules.half_step)
-  squares_keep_order(obstacle.rim + rules.seam_room() + leeway, rules.half_step + leeway)
-  prove obstacle.is_clear_of(point, limit_squared)
   cover.disc_is_on_one_side(obstacle, point, rules.half_step + leeway, limit_squared, spot)
 }
 

@@ -58,7 +58,6 @@ pub fn simplify(print: Print, tolerance: Length) -> List<Simplified> {
   var lines = List<Simplified>(), survey = Survey(print, print.design.first_part(), tolerance)
   for number, line in print.lines {
     invariant survey.is_of(print, tolerance) and lines.size == number
-    invariant every earlier, done in lines { done.stands_for(print, earlier, tolerance) }
 
     if line.part != survey.part { survey = Survey(print, line.part, tolerance) }
     lines.push(Simplified(line.points, survey.leeways(print, number), print.design.min_length))

@@ -63,8 +63,9 @@ proof fn sideways_is_short(x: Int, y: Int, u: Int, v: Int, across: Int, scale: I
   claim square(x) + square(y) <= square(reach * scale)
 
   spec length = square(u) + square(v)
+
+  // This is Lagrange's identity.
   prove (square(x) + square(y)) * length == square(u * x + v * y) + square(u * y - v * x)
-  prove square(u * y - v * x) == square(across) * square(scale)
   scaling_keeps_order(square(across), square(reach) * length, square(scale))
   cancel(square(x) + square(y), square(reach * scale), length)
 }
@@ -78,7 +79,6 @@ proof fn blend_is_between(first: Int, last: Int, way: Fraction, limit_squared: I
   prove 2 * first * last <= 2 * limit_squared by { prove square(first - last) >= 0 }
   scaling_keeps_order(square(first), limit_squared, square(rest))
   scaling_keeps_order(square(last), limit_squared, square(way.part))
-  scaling_keeps_order(first * last, limit_squared, 2 * rest * way.part)
 }
 
 pub proof fn cancel(low: Int, high: Int, factor: Int) {
@@ -99,7 +99,6 @@ pub proof fn all_lie_beside(
   require first <= i <= last, leeways[i] <= reach
   claim lies_beside(points[i], points[first], points[last], reach)
 
-  squares_keep_order(leeways[i], reach)
   scaling_keeps_order(
     square(leeways[i]),
     square(reach),
@@ -179,7 +178,6 @@ pub proof fn stretch_is_near_path(
   if last == first + 1 {
     is_near_at(spot_between(start, end, way), start, end, way, reach)
   } else {
-    prove lies_beside(points[first + 1], start, end, leeways[first + 1])
     spec i = passing_step(points, first, last, way, last)
     spec on_step = way_on_step(points[i - 1], points[i], start, end, way)
     all_lie_beside(points, leeways, first, last, i - 1, reach)
@@ -209,11 +207,7 @@ pub proof fn step_is_near_stretch(
 
   spec start = points[first]
   spec end = points[last]
-  spec spot = spot_between(points[i - 1], points[i], on_step)
-  if last == first + 1 {
-    is_near_at(spot, start, end, on_step, reach)
-  } else {
-    prove lies_beside(points[first + 1], start, end, leeways[first + 1])
+  if last > first + 1 {
     all_lie_beside(points, leeways, first, last, i - 1, reach)
     all_lie_beside(points, leeways, first, last, i, reach)
     spec rest = on_step.whole - on_step.part
@@ -222,9 +216,6 @@ pub proof fn step_is_near_stretch(
       whole: distance_squared(start, end) * on_step.whole,
     }
 
-    scaling_keeps_order(dot(start, end, points[i - 1]), distance_squared(start, end), rest)
-    scaling_keeps_order(dot(start, end, points[i]), distance_squared(start, end), on_step.part)
     level_spots_are_near(points[i - 1], points[i], on_step, start, end, way, reach)
-    is_near_at(spot, start, end, way, reach)
   }
 }
