@@ -52,6 +52,7 @@ A line ends with LF, CRLF or a lone CR.
 | `dye X Y radius R pen NAME` | Gives a pen that's named above to every line that passes through this circle | |
 | `inlay SHAPE [spacing S] [drift DEGREES] [pen NAME]` | Fills a `circle`, `bar`, `box` or `polygon` with its own lines. The shape is written as an obstacle is | the design's spacing, drift and pens |
 | `ground bare` | Leaves the paper outside the inlays undrawn | |
+| `simplify T` | Saves each line with fewer points, at most T from its full path. T is from 0.001 to 1 | every point is saved |
 
 A whirl or a source has its strength at its radius, so that's about where it gives way to a drift of
 the same strength. The flow parts in front of an obstacle, runs along its sides and closes behind it.
@@ -76,6 +77,18 @@ along every side.
 - `pen` gives all the inlay's lines to a pen that's named above, though a dye still wins. Otherwise
   the pens take turns in each part, and bands needn't match across a seam.
 
+### Lighter files
+    simplify 0.01
+
+That takes the plank sample from 143,000 points to 16,000. It's the same print, with the same lines,
+pens, order, direction and warnings, and each pen's ink is that of its lines as they're saved. A line
+keeps both its ends, and no point is moved or added. A level or upright line becomes just its ends.
+
+A point stays if cutting its corner could take a line too near another, an obstacle or a seam, or
+make it shorter than the minimum length. So a large T saves less than you might expect, most of all
+where the gap is near the spacing. A print usually takes up to a third longer to make, and one at the
+size limit takes about half as much memory again.
+
 ## What's proved
 Every line is checked as it's accepted, and one that fails is left out. That check is proved to
 guarantee these, at a line's points and anywhere between them. They're about the path of the pen's
@@ -91,11 +104,15 @@ obstacle, and any pen can ink half its width into the margin.
 These are proved of what happens to the lines afterward:
 - **Every accepted line is drawn exactly once, in exactly one pen's layer,** however the strokes are
   reordered, and the layers hold nothing else. Sharing the lines out among the pens moves no point.
+- **Simplifying only leaves points out.** Each line keeps its ends, and its other saved points are
+  in their order. Every part of it is within T of its full path, and every part of that path is
+  within T of it. Without `simplify`, every point is saved.
+- **Simplified lines keep all four rules above too,** at their points and anywhere between them.
 - **A line that passes through a dye gets its pen,** and of several dyes, the last in the design wins.
-  Any other line gets its inlay's pen, if it has one. The rest get the pen whose turn it is, by the
-  line's number across the flow, and never a pen with `band 0`. Giving the lines those numbers is
-  only tested.
-- **The SVG has each stroke's line, point for point,** from one end or the other, in exact
+  That goes by its full path, with or without `simplify`. Any other line gets its inlay's pen, if it
+  has one. The rest get the pen whose turn it is, by the line's number across the flow, and never a
+  pen with `band 0`. Giving the lines those numbers is only tested.
+- **The SVG has each stroke's saved line, point for point,** from one end or the other, in exact
   millimetres, and nothing else to draw. src/svg_format.stet says what it holds, byte for byte. The
   command only saves the drawing of the design that it read, and never a blank one. The proof stops
   short of the last two steps: replacing characters that XML forbids, and writing the bytes out.
@@ -114,19 +131,26 @@ The compiler checks that making a print can't read the clock or anything else ou
 ## What's only tested
 - Reading the design, and its defaults.
 - The shape of the flow, and that it goes around obstacles.
-- That a line doesn't crowd itself or turn too tightly.
+- That a line doesn't crowd itself, simplified or not, and that its full path doesn't turn too tightly.
 - That each part has its own spacing and drift, and that in a plain drift a line ends within that
   spacing of the edge that it runs into.
-- That the samples with no inlay give the same bytes as they did before there were inlays.
+- That the samples give the same bytes as they did before there were inlays and `simplify`.
+- How many points `simplify` leaves out, that a level or upright line is just its ends, and that a
+  ring isn't flattened.
+- That a design has the same lines, pens, order and warnings with `simplify` as without it, and that
+  the reported ink is that of the saved lines.
 - That each part is filled, apart from where lines would be too short or turn too tightly.
 - That bands have their exact width and order where the flow is even, and that around one shape or
   one eddy, bands of up to 40 lines are at most two too wide.
 - Which pens and inlays get a warning.
 - That travel is short, and that a second run gives the same bytes.
 - That an SVG is replaced, that links are followed, and that a failed save leaves the old file whole.
-- That time grows in step with the size of the print. slow/growth.py checks it, and is run by hand.
+- That time grows in step with the size of the print, and that `simplify` at most doubles it.
+  slow/growth.py checks those, and is run by hand.
 
 test/audit.py shares no code with the program. It measures the gap, the obstacles, the lengths, the
 margin, the seams, self-crowding, the filling and the pens again, on the SVG files of the sample
 designs and 105 random ones. On 15 of those, which are plain drifts, it checks every line's turn too.
 test/audit_inlays.py does the same for 61 with inlays, and on half of them checks where lines end.
+test/audit_simplify.py compares the samples and 104 other designs with their simplified prints, and
+measures the rules again on the lines as they're saved.
