@@ -61,6 +61,19 @@ fn drawn(plot: Plot) -> List<List<Point>> {
   plot.layers.flat_map(layer => layer.strokes.map(stroke => plot.points_of(stroke)))
 }
 
+fn expect_only_left_out(traced: [Point], saved: [Point], micrometres: F64) {
+  var found = 1
+  for point in traced[1..traced.size - 1] {
+    if found < saved.size - 1 and point == saved[found] {
+      found += 1
+    } else {
+      expect distance_to_path(point, saved[found - 1..found + 1]) <= micrometres + 1e-9
+    }
+  }
+
+  expect found == saved.size - 1
+}
+
 // Returns the lines that are drawn.
 fn expect_same_print(design: Str, tolerance: F64) -> List<List<Point>> {
   (whole, light) = (print_of(design), print_of("{design}simplify {tolerance}"))
@@ -69,8 +82,7 @@ fn expect_same_print(design: Str, tolerance: F64) -> List<List<Point>> {
   (traced, saved) = (drawn(whole), drawn(light))
   for i, line in saved {
     expect line.first() == traced[i].first() and line.last() == traced[i].last()
-    expect line.all(point => traced[i].has(point))
-    expect traced[i].all(point => distance_to_path(point, line) <= 1000.0 * tolerance + 1e-9)
+    expect_only_left_out(traced[i], line, 1000.0 * tolerance)
     if line.first() == line.last() { expect line.size >= 4 }
   }
 
