@@ -90,43 +90,47 @@ where the gap is near the spacing. A print usually takes up to a third longer to
 size limit takes about half as much memory again.
 
 ## What's proved
-Every line is checked as it's accepted, and one that fails is left out. That check is proved to
-guarantee these, at a line's points and anywhere between them. They're about the path of the pen's
-centre. Its width isn't counted, so a pen that's wider than the gap can touch another line or an
-obstacle, and any pen can ink half its width into the margin.
-- **Separate lines never come closer than the gap,** in one part or across a seam. In an inlay that
-  gives a spacing, they keep half of that apart too.
+Four rules are proved of every saved line, at its points and anywhere between them, with or without
+`simplify`. They're about the path of the pen's centre. Its width isn't counted, so a pen that's
+wider than the gap can touch another line or an obstacle, and any pen can ink half its width into the
+margin.
+- **Separate lines never come closer than the gap,** even across a seam. In an inlay that gives a
+  spacing, they keep half of that apart too.
 - **No line crosses a seam, or comes within half the gap of one, and a bare ground gets no ink.**
 - **No line enters an obstacle, or comes within half the gap of it.** A place is inside if the
   outline goes around it, which for a box is proved to mean between its sides.
-- **No line is shorter than the minimum length, or leaves the margin.**
+- **No line is shorter than the minimum length, or goes into the margin.**
 
-These are proved of what happens to the lines afterward:
+Each line is checked as it's accepted, and one that could break those rules is left out. So they don't
+say that the page is filled, which is only tested. It's proved that a traced line is kept if its
+steps are short enough, and it keeps the rules with up to a fifth of the spacing to spare. That isn't
+proved beside a seam, and nor is where lines start, or how far they run.
+
+These are proved too:
 - **Every accepted line is drawn exactly once, in exactly one pen's layer,** however the strokes are
   reordered, and the layers hold nothing else. Sharing the lines out among the pens moves no point.
 - **Simplifying only leaves points out.** Each line keeps its ends, and its other saved points are
-  in their order. Every part of it is within T of its full path, and every part of that path is
-  within T of it. Without `simplify`, every point is saved.
-- **Simplified lines keep all four rules above too,** at their points and anywhere between them.
+  in their order. The saved line and its full path are nowhere more than T apart. Without `simplify`,
+  every point is saved.
 - **A line that passes through a dye gets its pen,** and of several dyes, the last in the design wins.
   That goes by its full path, with or without `simplify`. Any other line gets its inlay's pen, if it
-  has one. The rest get the pen whose turn it is, by the line's number across the flow, and never a
-  pen with `band 0`. Giving the lines those numbers is only tested.
-- **The SVG has each stroke's saved line, point for point,** from one end or the other, in exact
-  millimetres, and nothing else to draw. src/svg_format.stet says what it holds, byte for byte. The
-  command only saves the drawing of the design that it read, and never a blank one. The proof stops
-  short of the last two steps: replacing characters that XML forbids, and writing the bytes out.
-- **A print is only saved over a plain file that was just seen to be empty or to begin with `<`.**
-  That no design begins so is only tested.
+  has one.
+- **The remaining lines get the pen whose turn it is,** and never a pen with `band 0`. Turns go by a
+  number that each line is given. Numbering the lines across the flow is only tested, so the width
+  and order of the bands on the page aren't proved.
+- **The SVG has each saved line, point for point,** from one end or the other, in exact millimetres,
+  and nothing else to draw. src/svg_format.stet says what it holds, byte for byte. The command only
+  saves the drawing of the design that it read, and never a blank one. The proof stops short of the
+  last two steps: replacing characters that XML forbids, and writing the bytes out.
+- **`--out` only replaces a plain file if it's empty or begins with `<`,** when it's looked at just
+  before saving. A file that's put there during the save isn't protected. That no design begins with
+  `<` is only tested.
 - **No line is traced for a print that's over the size limit.** That one within it is accepted is
   only tested.
 
-That the page is filled isn't proved. What is proved is that a line, once traced, is kept if it meets
-the rules above with a little room to spare, and its steps are short enough. That a seam takes no
-more room than that is only tested, and so is where lines start, and how far they run.
-
 The proofs start from the design as it was read, and don't rule out a run that crashes or never ends.
-The compiler checks that making a print can't read the clock or anything else outside the design.
+They don't cover the reported ink and travel, or the warnings. The compiler checks that making a
+print can't read the clock or anything else outside the design.
 
 ## What's only tested
 - Reading the design, and its defaults.
