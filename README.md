@@ -103,8 +103,9 @@ margin.
 
 Each line is checked as it's accepted, and one that could break those rules is left out. So they don't
 say that the page is filled, which is only tested. It's proved that a traced line is kept if its
-steps are short enough, and it keeps the rules with up to a fifth of the spacing to spare. That isn't
-proved beside a seam, and nor is where lines start, or how far they run.
+steps are short enough, and it keeps the rules with room to spare: a fifth of the spacing from other
+lines and obstacles, and a micrometre of length for each step. How much room a seam takes is only
+tested, and so is where lines start, and how far they run.
 
 These are proved too:
 - **Every accepted line is drawn exactly once, in exactly one pen's layer,** however the strokes are
