@@ -86,3 +86,80 @@ to try, which is where it would matter.
   `width 0.7`, lines touch the paper's edge, so 0.35 mm of ink is off the page.
 
 A simplified line that misses its dye does no harm that I could see. The worst missed by 0.1 mm.
+
+## 2027-01-07, a second look, of 779479f
+The code is the same, so the four bugs above still stand. I looked where that review didn't. Nothing
+panicked, and no design was lost.
+
+What I tried, on the built program:
+- Bands that are too narrow or out of order, with up to six pens, in a dozen flows.
+- Hundreds or thousands of obstacles, obstacles' corners, whirls and dyes. A0 posters with many or
+  detailed shapes, or with 265,000 dashes. Prints near the size limit took at most 1.7 GB.
+- Pictures of about 40 designs: a shape given twice or inside another, frames, a bow tie, whirls
+  inside shapes, tiny gaps and long minimum lengths. The amount of ink around 400 random whirls.
+- `simplify 1` where every line hugs a seam or an obstacle, which took at most 1.6 times as long.
+- Other seeds, and the reported travel, which matched the SVG.
+- Six runs saving to one file at once, and a save that's interrupted. Hard, dangling and looping
+  links, `..` after a link, long and non-UTF-8 names, closed streams, and piping it into itself.
+
+### Bugs, worst first
+**1. Around a source or a spiral, the pens don't take turns, and one can get no line at all.**
+
+    source 148 105 radius 30
+    pen a #000 band 20
+    pen b #c33 band 20
+    pen c #08f band 20
+    pen d #0a0 band 20
+
+README.md says that "pens take turns across the flow, for N lines each", and that bands "keep their
+width", or are a line or two wider. So each pen should get about a quarter of the 460 lines. They got
+280, 30, 0 and 150, with no warning. Pen c got no line with nine of the seeds from 1 to 10, and three
+with the other. Clockwise from the left, 85 mm from the source, the runs begin a2 b3 a19 b2 a11 d9 a1
+d12 a1 d20 a3 d4. None of pen b's is over four lines wide. NOTES.md lets a band that's too wide be
+broken up, but doesn't let a pen lose its turn. The same shows in these:
+
+| Design | Pens' bands | Lines that each got |
+|-|-|-|
+| That source | 200, 1 | 426, 34, where the second should get two or three |
+| That source, with `whirl 148 105 radius 30` | 10, 10, 10, 10 | 149, 25, 2, 163 |
+| `whirl 148 105 radius 30 pull 0.2` | 20, 20, 20, 20 | 22, 137, 18, 0 |
+| designs/hair.comb, with pens added | 20, 20, 20, 20 | 293, 144, 12, 72 |
+
+Bands of 1 or 3 around that source are shared out evenly.
+
+**2. One small, detailed shape makes a poster take minutes.** This is a 30 mm disc in a corner of an
+A0 sheet, with 2,000 corners, as a traced logo might have:
+
+    python3 -c "
+    from math import cos, sin, tau
+    print('page 1189 841\nspacing 0.7\ndrift 10')
+    print('polygon', *(f'{1100 + 15 * cos(i * tau / 2000):.3f} {780 + 15 * sin(i * tau / 2000):.3f}'
+                       for i in range(2000)))
+    " | tmp/main -o logo.svg
+
+README.md says that a busy A0 poster takes about ten seconds. With `circle 1100 780 radius 15` in the
+polygon's place, it's nearly the same picture, and takes 11 s. With the polygon it took 243 s, though
+that covers under a thousandth of the page. As an inlay, with `drift 90`, it took 231 s. Many plain
+obstacles are as slow: 560 circles of radius 3, 40 mm apart on that page, took 318 s. README.md only
+warns of inlays. I ran three of these at a time, on four cores.
+
+**3. Another seed can give the very same print.** README.md says that "another seed gives another
+print of the same design". With `drift 0`, the seeds from 1 to 20 all give the same bytes. So they do
+with `drift 90`, and with `drift 0` and `inlay box 70 44 140 104 drift 90`. `drift 30`, a whirl and a
+source do vary. It does little harm, and it may be the sentence that should change.
+
+### For the owner to decide
+- **Should a spiral's turns keep the spacing, and not just the gap?** With `spacing 4`, `gap 0.3` and
+  `whirl 148 105 radius 30 pull 0.002`, the rings are 4 mm apart out to 37 mm from the eye, and then
+  at once 0.5 mm apart. It shows as a dark ring with a hard edge, and doubles the page's ink. No rule
+  is broken, but it isn't "evenly spaced". With the default gap and `pull 0.003`, the step is from
+  1.4 mm to 0.8. A small gap is what README.md advises for a dark inlay.
+- **Should the flow inside a frame follow the drift?** With `drift 0` and this hollow box, the window
+  fills with six whirls that nobody placed. NOTES.md only speaks of a backwater in a deep notch. A
+  frame of four bars gets none.
+
+      polygon 60 40 240 40 240 170 60 170 60 40 70 50 70 160 230 160 230 50 70 50
+
+- **Should an obstacle that hides nothing more change the flow?** With `drift 0`, giving
+  `box 110 70 180 140` twice makes the lines swing wider, and there are 207 of them in place of 188.
+  `box -100 0 -1 210` is wholly off the page, but turns `drift 45` nearly upright at the left margin.
