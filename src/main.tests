@@ -376,3 +376,16 @@ test "a tolerance that's out of range, or a second one, is refused" with scenari
       == refusal(1, "line 3: simplify is given twice")
   })
 }
+
+test "the reported ink is the SVG's, even where every step slants" with scenarios {
+  (design, summary) = each(
+    ("drift 45\n", "black: 221 lines, 34.24 m drawn"),
+    ("page 50 50\nmargin 5\nspacing 0.05\ndrift 45\n", "black: 1,139 lines, 32.32 m drawn"),
+  )
+
+  with_tool(() => {
+    result = run_command("-o print.svg", input: design)
+    expect result.exit_code == 0 and result.stdout == ""
+    expect result.stderr.starts_with(summary)
+  })
+}
