@@ -32,6 +32,15 @@ pub fn self_crowding(points: [Point], gap: Int) -> Point? {
   none
 }
 
+pub fn length_in_metres(points: [Point]) -> F64 {
+  var metres = 0.0
+  for i in 1..points.size {
+    metres += F64(points[i].x - points[i - 1].x).hypot(F64(points[i].y - points[i - 1].y)) / 1e6
+  }
+
+  metres
+}
+
 pub fn distance_to_path(point: Point, path: [Point]) -> F64 {
   var least = F64.infinity()
   for i in 1..path.size {

@@ -1,5 +1,5 @@
 import vectors { vec2 }
-import ./curves { self_crowding, tight_turn }
+import ./curves { length_in_metres, self_crowding, tight_turn }
 import ./design { ground }
 import ./geometry { distance }
 import ./palette { Palette }
@@ -31,6 +31,43 @@ test "two pens share a ruled page, and each goes back and forth" {
     "red: 3 lines, 3.00 m drawn, 0.09 m of travel",
     "blue: 2 lines, 2.00 m drawn, 0.07 m of travel",
   ]
+}
+
+fn expect_true_figures(plot: Plot) {
+  for layer in plot.layers {
+    var ink = 0.0, travel = 0.0, pen = Point { x: 0, y: 0 }
+    for stroke in layer.strokes {
+      points = plot.points_of(stroke)
+      ink += length_in_metres(points)
+      travel += length_in_metres([pen, points[0]])
+      pen = points[points.size - 1]
+    }
+
+    [reported_ink, reported_travel] = plot.summary(layer)
+        .words()
+        .filter_map(word => if word.contains(".") { word.to_float() } else { none })
+      else panic("a summary has two lengths")
+    expect (reported_ink - ink).abs() < 0.005_001
+    expect (reported_travel - travel).abs() < 0.005_001
+  }
+}
+
+// The spacing is fine, so that there are many steps and any error in measuring one adds up.
+test "each pen's ink and travel are those of its saved lines, to the nearest 0.01 m" (
+  angle: Degrees,
+  has_whirl: Bool,
+  is_simplified: Bool,
+) {
+  var design = "page 9 9\nmargin 0\nspacing 0.05\ndrift {angle}\npen a #000 band 3\npen b #c33\n"
+  if has_whirl { design.add("whirl 4 5 radius 2\n") }
+  if is_simplified { design.add("simplify 0.001\n") }
+  expect_true_figures(print_of(design))
+}
+
+test "the figures are as true of a great many dashes" {
+  plot = print_of("page 4 1500\nmargin 1.9\nspacing 0.05\nmin-length 0\ndrift 20\n")
+  expect plot.print.lines.size > 25_000
+  expect_true_figures(plot)
 }
 
 // Shapes with a flat side to the left, and the x that's 10 mm in front of it.

@@ -1,4 +1,4 @@
-import ./curves { distance_to_path }
+import ./curves { distance_to_path, length_in_metres }
 import ./geometry { Coordinate }
 import ./plot { Plot }
 import ./prints { Pool, print_of }
@@ -121,7 +121,7 @@ test "level and upright lines are just their ends, however little room they have
 test "a pen's ink is that of its lines as they're saved" {
   design = "page 150 150\nmargin 10\nwhirl 75 75 radius 30\n"
   (whole, light) = (print_of(design), print_of("{design}simplify 1"))
-  ink = (F64(drawn(light).sum(line => path_length(line))) / 1e6).to_fixed(2)
+  ink = drawn(light).sum(line => length_in_metres(line)).to_fixed(2)
   expect light.summary(light.layers[0]).contains(", {ink} m drawn, ")
   expect not whole.summary(whole.layers[0]).contains(", {ink} m drawn, ")
 }
