@@ -9,10 +9,11 @@ that are filled with their own lines, for round prints, silhouettes or a dark mo
     out/comb designs/plank.comb -o plank.svg
     printf 'drift 10\nwhirl 100 100 radius 40\ncircle 200 110 radius 25\n' | out/comb > quick.svg
 
-It prints each pen's lines, ink and travel on standard error. After those comes a warning for each
-pen that draws and is wider than the gap, since its ink may touch other lines and obstacles, and then
-one for each inlay that gets no line. It exits with 1 for a mistake in the design, 2 for a wrong
-option or a file that it can't read, and 3 if it can't save.
+It prints each pen's lines, ink and travel on standard error. The ink is the length of the pen's lines
+as they're saved, to the nearest 0.01 m. After those comes a warning for each pen that draws and is
+wider than the gap, since its ink may touch other lines and obstacles, and then one for each inlay
+that gets no line. It exits with 1 for a mistake in the design, 2 for a wrong option or a file that it
+can't read, and 3 if it can't save.
 
 An A4 print takes under a second, and a busy A0 poster about ten. Half the spacing takes four times
 the time, memory and disk. So it's a mistake if the area inside the margin is more than 5,000,000
@@ -142,8 +143,8 @@ print can't read the clock or anything else outside the design.
 - That the samples give the same bytes as they did before there were inlays and `simplify`.
 - How many points `simplify` leaves out, that a level or upright line is just its ends, and that a
   ring isn't flattened.
-- That a design has the same lines, pens, order and warnings with `simplify` as without it, and that
-  the reported ink is that of the saved lines.
+- That a design has the same lines, pens, order and warnings with `simplify` as without it.
+- That the reported ink and travel are those of the saved lines.
 - That each part is filled, apart from where lines would be too short or turn too tightly.
 - That bands have their exact width and order where the flow is even, and that around one shape or
   one eddy, bands of up to 40 lines are at most two too wide.

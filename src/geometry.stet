@@ -42,6 +42,9 @@ pub fn distance_squared(a: Point, b: Point) -> Int {
   (a.x - b.x) * (a.x - b.x) + (a.y - b.y) * (a.y - b.y)
 }
 
+// For figures that are reported. A sum of `distance`s would lose up to a micrometre for each.
+pub fn unrounded_distance(a: Point, b: Point) -> F64 { F64(distance_squared(a, b)).sqrt() }
+
 // Rounds down, so a path is never shorter than `path_length` says.
 pub fn distance(a: Point, b: Point) -> Int {
   claim square(result) <= distance_squared(a, b) < square(result + 1)

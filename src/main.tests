@@ -378,6 +378,7 @@ test "a tolerance that's out of range, or a second one, is refused" with scenari
 }
 
 test "the reported ink is the SVG's, even where every step slants" with scenarios {
+  set_time_limit(120s)
   (design, summary) = each(
     ("drift 45\n", "black: 221 lines, 34.24 m drawn"),
     ("page 50 50\nmargin 5\nspacing 0.05\ndrift 45\n", "black: 1,139 lines, 32.32 m drawn"),

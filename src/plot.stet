@@ -1,6 +1,6 @@
 // A finished print: the accepted lines, and what each pen does with them.
 import ./design { Design }
-import ./geometry { Point, path_length }
+import ./geometry { Point, unrounded_distance }
 import ./palette { Pen }
 import ./print { Print }
 import ./route { Stroke, times_drawn }
@@ -79,7 +79,7 @@ pub fn Plot.points_of(self, stroke: Stroke) -> List<Point> {
 
 // What a pen has to do, as in "navy: 12 lines, 3.40 m drawn, 0.25 m of travel".
 pub fn Plot.summary(self, layer: Layer) -> Text {
-  drawn = layer.strokes.sum(stroke => path_length(@saved_points(stroke.line)))
+  drawn = layer.strokes.sum(stroke => ink_along(@saved_points(stroke.line)))
   count = layer.strokes.size.with_noun("line", "lines")
   "{layer.pen.name}: {count}, {metres(drawn)} drawn, {metres(route.travel(layer.strokes))} of travel"
 }
@@ -98,4 +98,10 @@ fn Plot.pen_warnings(self) -> List<Text> {
     )
 }
 
-fn metres(micrometres: Int) -> Text { "{(F64(micrometres) / 1e6).to_fixed(2)} m" }
+fn ink_along(points: [Point]) -> F64 {
+  var length = 0.0
+  for i in 1..points.size { length += unrounded_distance(points[i - 1], points[i]) }
+  length
+}
+
+fn metres(micrometres: F64) -> Text { "{(micrometres / 1e6).to_fixed(2)} m" }

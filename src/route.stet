@@ -1,7 +1,7 @@
 // Orders one pen's lines, and chooses which end each starts from, to shorten the travel with the
 // pen lifted. The pen sets out from the page's top left corner.
 import ./ends { Ends }
-import ./geometry { Point, distance, distance_squared }
+import ./geometry { Point, distance, distance_squared, unrounded_distance }
 import ./sheet { Line }
 
 const home = Point { x: 0, y: 0 }
@@ -56,9 +56,12 @@ pub fn plan(lines: [Line], share: [Size]) -> List<Stroke> {
   strokes
 }
 
-pub fn travel(strokes: [Stroke]) -> Int {
-  var total = 0
-  for i, stroke in strokes { total += distance(pen_before(strokes, i), stroke.start) }
+pub fn travel(strokes: [Stroke]) -> F64 {
+  var total = 0.0
+  for i, stroke in strokes {
+    total += unrounded_distance(pen_before(strokes, i), stroke.start)
+  }
+
   total
 }
 

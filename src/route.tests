@@ -10,12 +10,17 @@ test "ruled lines are drawn back and forth, from the top" {
   strokes = plan_all([20, 0, 30, 10].map(y => line_between(0, y, 1000, y)))
   expect strokes.map(stroke => (stroke.line, stroke.is_reversed))
     == [(1, false), (3, true), (0, false), (2, true)]
-  expect travel(strokes) == 30
+  expect travel(strokes) == 30.0
+}
+
+test "a slanting move isn't rounded down, which would add up over many" {
+  strokes = plan_all(List.filled_by(101, i => line_between(i, i, i, i)))
+  expect 141.0 < travel(strokes) < 142.0
 }
 
 test "a stroke isn't left behind for a long trip back" {
   // The nearest first would be 10, 20, 30, -15 and then 100, for 190.
-  expect travel(plan_all([10, 20, 30, 100, -15].map(x => line_between(x, 0, x, 0)))) == 130
+  expect travel(plan_all([10, 20, 30, 100, -15].map(x => line_between(x, 0, x, 0)))) == 130.0
 }
 
 test "every line is drawn once from end to end, with no more travel than by nearest first" (
@@ -36,7 +41,12 @@ test "every line is drawn once from end to end, with no more travel than by near
 
   var by_nearest = List.filled_by(lines.size, line => Stroke(lines, line))
   order_by_nearest(edit by_nearest)
-  expect travel(strokes) <= travel(by_nearest)
+  expect rounded_travel(strokes) <= rounded_travel(by_nearest)
+}
+
+// Strokes are ordered by whole micrometres.
+fn rounded_travel(strokes: [Stroke]) -> Int {
+  List.filled_by(strokes.size, i => distance(pen_before(strokes, i), strokes[i].start)).sum()
 }
 
 test "a poster's worth of short lines is ordered without a long wait" {
@@ -48,7 +58,7 @@ test "a poster's worth of short lines is ordered without a long wait" {
 
   var strokes = List.filled_by(lines.size, line => Stroke(lines, line))
   order_by_nearest(edit strokes)
-  expect travel(strokes) < 2000 * lines.size
+  expect travel(strokes) < 2000.0 * F64(lines.size)
 }
 
 // Looks at every stroke that's left, each time. Of several as near, it takes the first.
