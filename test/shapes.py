@@ -2,6 +2,7 @@
 """Checks that shapes only cost time where they are, by comparing each print with a plainer one."""
 import math
 import os
+import random
 import resource
 import subprocess
 import sys
@@ -14,15 +15,29 @@ def seconds(design):
     return resource.getrusage(resource.RUSAGE_CHILDREN).ru_utime - before
 
 
-def disc(x, y, radius, corners):
+def disc(x, y, radius, corners, petals=0):
     angles = [i * math.tau / corners for i in range(corners)]
-    return "polygon " + " ".join(f"{x + radius * math.cos(a):.3f} {y + radius * math.sin(a):.3f}" for a in angles)
+    places = [(a, radius * (1 + math.sin(petals * a) / 4)) for a in angles]
+    return "polygon " + " ".join(f"{x + r * math.cos(a):.3f} {y + r * math.sin(a):.3f}" for a, r in places)
+
+
+def random_page(rng):
+    """A poster with some of the things that look at its shapes."""
+    extras = ["simplify 0.05", "pen a #000 band 3\npen b #c33", "whirl 500 400 radius 90", "inlay box 100 100 900 700"]
+    return "\n".join([f"page 1189 841\nspacing 3\ndrift {rng.randrange(360)}", *rng.sample(extras, rng.randint(1, 4)), ""])
 
 
 def comparisons():
     """Yields a name, a plain design, designs to compare with it, and how many times as long those may take."""
     poster, logo = "page 1189 841\nspacing 2\ndrift 10\n", disc(1100, 780, 15, 2000)
     yield "a logo on a poster", poster + "circle 1100 780 radius 15", [poster + logo, f"{poster}inlay {logo} drift 90"], 3
+
+    rng = random.Random(1)
+    for _ in range(5):
+        page, x, y, radius = random_page(rng), rng.randint(-50, 1240), rng.randint(-50, 890), rng.randint(2, 6)
+        shape = f"{disc(x, y, radius, rng.randint(500, 1500), petals=rng.randrange(6))} rim {rng.choice([0, 1])}"
+        for use in ("", "inlay "):
+            yield f"a detailed {use or 'obstacle '}at {x, y}", f"{page}{use}circle {x} {y} radius {radius}", [page + use + shape], 3
 
 
 def main():
