@@ -32,6 +32,21 @@ pub fn Area.has(self, point: Point) -> Bool {
 
 pub fn Area.is_empty(self) -> Bool { not @has(@top_left) }
 
+pub fn Area.grown_to(self, point: Point) -> Area {
+  Area {
+    top_left: Point { x: min(@top_left.x, point.x), y: min(@top_left.y, point.y) },
+    bottom_right: Point { x: max(@bottom_right.x, point.x), y: max(@bottom_right.y, point.y) },
+  }
+}
+
+// How far a point is beyond the side that it's furthest beyond. It's positive just if it's outside.
+pub fn Area.distance_beyond(self, point: Point) -> Int {
+  max(
+    max(@top_left.x - point.x, point.x - @bottom_right.x),
+    max(@top_left.y - point.y, point.y - @bottom_right.y),
+  )
+}
+
 pub fn Area.middle(self) -> Point {
   Point { x: (@top_left.x + @bottom_right.x) / 2, y: (@top_left.y + @bottom_right.y) / 2 }
 }

@@ -5,7 +5,16 @@ import ./spots { Spot, spot_at }
 import ./sweep { hits_eye, quarter_turns, sight, sweep_along }
 
 pub type Corners = List<Point> where it.size > 0
-pub data Obstacle { corners: Corners, rim: Length = 0 }
+
+// `bounds` is the least rectangle that holds the corners.
+pub type Obstacle { pub readonly corners: Corners, pub readonly rim: Length, bounds: Area }
+  claim every corner in @corners { @bounds.has(corner) }
+
+pub fn Obstacle.new(take corners: Corners, rim: Length = 0) -> Obstacle {
+  var bounds = Area { top_left: corners[0], bottom_right: corners[0] }
+  for corner in corners { bounds = bounds.grown_to(corner) }
+  Obstacle { corners, rim, bounds }
+}
 
 // Each corner begins an edge, which ends at the next corner.
 pub fn Obstacle.edge_end(self, edge: Size) -> Point {
@@ -17,16 +26,14 @@ pub fn Obstacle.edge_end(self, edge: Size) -> Point {
 
 // As much of `area` as is in the shape's bounding box.
 pub fn Obstacle.bounds_in(self, area: Area) -> Area {
-  xs = @corners.map(corner => corner.x).sorted()
-  ys = @corners.map(corner => corner.y).sorted()
   Area {
     top_left: Point {
-      x: max(xs[0] - @rim, area.top_left.x),
-      y: max(ys[0] - @rim, area.top_left.y),
+      x: max(@bounds.top_left.x - @rim, area.top_left.x),
+      y: max(@bounds.top_left.y - @rim, area.top_left.y),
     },
     bottom_right: Point {
-      x: min(xs[xs.size - 1] + @rim, area.bottom_right.x),
-      y: min(ys[ys.size - 1] + @rim, area.bottom_right.y),
+      x: min(@bounds.bottom_right.x + @rim, area.bottom_right.x),
+      y: min(@bounds.bottom_right.y + @rim, area.bottom_right.y),
     },
   }
 }
@@ -37,6 +44,10 @@ pub fn Obstacle.is_clear_of(self, point: Point, limit_squared: Int) -> Bool {
     == (@winding_number(point) == 0 and every edge in 0..@corners.size {
       is_clear_of_edge(point, @corners[edge], @edge_end(edge), limit_squared)
     })
+
+  // Most of the page is far from a shape, and there its corners cost no time.
+  beyond = @bounds.distance_beyond(point)
+  if beyond > 0 and beyond * beyond >= limit_squared { return true }
 
   for edge, corner in @corners {
     if not is_clear_of_edge(point, corner, @edge_end(edge), limit_squared) { return false }

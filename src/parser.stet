@@ -180,7 +180,7 @@ fn read_shape(kind: Value, edit statement: Statement, others: [Str]) -> (Obstacl
     options.get("rim")?.length() else 0
   }
 
-  (Obstacle { corners, rim }, options)
+  (Obstacle(corners, rim), options)
 }
 
 fn read_box(edit statement: Statement) -> List<Point> {

@@ -13,7 +13,7 @@ const with_disc = Design {
   gap: 1000,
   min_length: 0,
   drift: vec2(1.0, 0.0),
-  inlays: [Inlay { shape: Obstacle { corners: [middle], rim: 10_000 }, line_number: 1 }],
+  inlays: [Inlay { shape: Obstacle([middle], rim: 10_000), line_number: 1 }],
 }
 
 test "lines run straight up to an inlay's edge, and stop on both sides of it" {

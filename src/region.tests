@@ -5,7 +5,7 @@ import ./geometry { Length, max_length }
 fn at(x: Coordinate, y: Coordinate) -> Point { Point { x, y } }
 
 fn polygon(corners: [(Int, Int)], rim: Length = 0) -> Obstacle {
-  Obstacle { corners: corners.map(((x, y)) => at(x, y)), rim }
+  Obstacle(corners.map(((x, y)) => at(x, y)), rim)
 }
 
 fn box(left: Int, top: Int, right: Int, bottom: Int, rim: Length = 0) -> Obstacle {

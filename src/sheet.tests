@@ -3,7 +3,7 @@ import ./geometry { Coordinate }
 fn empty_sheet() -> Sheet {
   Sheet(Rules {
     area: Area { top_left: Point { x: 0, y: 0 }, bottom_right: Point { x: 1000, y: 1000 } },
-    obstacles: [Obstacle { corners: [Point { x: 500, y: 800 }], rim: 100 }],
+    obstacles: [Obstacle([Point { x: 500, y: 800 }], rim: 100)],
     gap: 100,
     min_length: 200,
     half_step: 25,
