@@ -32,6 +32,10 @@ def comparisons():
     poster, logo = "page 1189 841\nspacing 2\ndrift 10\n", disc(1100, 780, 15, 2000)
     yield "a logo on a poster", poster + "circle 1100 780 radius 15", [poster + logo, f"{poster}inlay {logo} drift 90"], 3
 
+    card = "drift 0\nspacing 0.7\nmin-length 1\npen a #000\npen b #c33\n"
+    tiles = [f"inlay box {x} {y} {x + 3} {y + 3} drift {90 * ((x + y) % 2)}\n" for x in range(15, 282, 3) for y in range(15, 195, 3)]
+    yield "a mosaic", card, [card + "".join(tiles)], 20  # The plain page takes half a second.
+
     rng = random.Random(1)
     for _ in range(5):
         page, x, y, radius = random_page(rng), rng.randint(-50, 1240), rng.randint(-50, 890), rng.randint(2, 6)
