@@ -27,6 +27,18 @@ def random_page(rng):
     return "\n".join([f"page 1189 841\nspacing 3\ndrift {rng.randrange(360)}", *rng.sample(extras, rng.randint(1, 4)), ""])
 
 
+def random_mosaic(rng):
+    """Thousands of inlays in any order. They may overlap, or leave ground between them."""
+    size, pitch = rng.choice([1.6, 3, 4, 5]), 4
+    inlays = []
+    for x in range(15, 282, pitch):
+        for y in range(15, 195, pitch):
+            shapes = [f"box {x} {y} {x + size} {y + size}", f"circle {x} {y} radius {size / 2}", disc(x, y, size / 2, 5)]
+            inlays.append(f"inlay {rng.choice(shapes)} drift {rng.randrange(360)}\n")
+    rng.shuffle(inlays)
+    return "".join(inlays + rng.sample(["simplify 0.05\n", "ground bare\n", "grain 50\n"], rng.randint(0, 2)))
+
+
 def comparisons():
     """Yields a name, a plain design, designs to compare with it, and how many times as long those may take."""
     poster, logo = "page 1189 841\nspacing 2\ndrift 10\n", disc(1100, 780, 15, 2000)
@@ -42,6 +54,8 @@ def comparisons():
         shape = f"{disc(x, y, radius, rng.randint(500, 1500), petals=rng.randrange(6))} rim {rng.choice([0, 1])}"
         for use in ("", "inlay "):
             yield f"a detailed {use or 'obstacle '}at {x, y}", f"{page}{use}circle {x} {y} radius {radius}", [page + use + shape], 3
+
+    yield "drawn mosaics", card, [card + random_mosaic(rng) for _ in range(3)], 20
 
 
 def main():
