@@ -86,7 +86,7 @@ fn seam_seeds(rules: sheet.Rules, spacing: Spacing) -> List<Point> {
   var places =
     rules.region.inlay.map(shape => shore(Outline(shape, 0.0), -offset, interval)) else []
   bounds = rules.bounds()
-  for shape in rules.region.overlays {
+  for shape in rules.region.overlays.list {
     if shape.bounds_in(bounds).is_empty() { continue }
     places.append(shore(Outline(shape, 0.0), offset, interval))
   }

@@ -6,6 +6,7 @@ import ./geometry { Area, Length, Point, Vector }
 import ./obstacle { Obstacle }
 import ./palette { Palette }
 import ./region { Region }
+import ./shapes { Shapes }
 import ./sheet { PositiveLength, Rules }
 import ./spots { Spot }
 
@@ -69,9 +70,13 @@ pub spec fn Design.is_within_size_limit(self) -> Bool {
 
 pub fn Design.rules(self, part: Size) -> Rules {
   require part <= @inlays.size
-  claim result.gap == @gap and result.min_length == @min_length and result.obstacles == @obstacles
+  claim result.gap == @gap
+    and result.min_length == @min_length
+    and result.obstacles.list == @obstacles
 
-  claim every spot: Spot { result.region.has(spot) == @is_in_part(spot, part) }
+  claim every spot: Spot {
+    if spot.scale > 0 { result.region.has(spot) == @is_in_part(spot, part) }
+  }
 
   // Rules ask for spare room by the step, so a long one would refuse lines that fit.
   claim 1 <= result.half_step <= @spacing_of(part) / 8
@@ -86,17 +91,26 @@ pub fn Design.rules(self, part: Size) -> Rules {
       top_left: Point { x: @margin, y: @margin },
       bottom_right: Point { x: @width - @margin, y: @height - @margin },
     },
-    obstacles: @obstacles,
-    region: Region {
-      inlay: @inlay(part)?.shape,
-      overlays: @inlays[part..].map(later => later.shape),
-    },
+    obstacles: Shapes(@obstacles),
+    region: @region(part),
     gap: @gap,
     own_gap: @inlay(part)?.spacing?.ceil_div(2) else 0,
     min_length: @min_length,
     // Steps of half a millimetre look smooth. Very fine or coarse prints scale them to suit.
     half_step: 250.clamp(spacing / 32, spacing / 8),
   }
+}
+
+// A part of a mosaic has thousands of later inlays, but only those that could cover it matter.
+fn Design.region(self, part: Size) -> Region {
+  inlay = @inlay(part)?.shape
+  var overlays = List<Obstacle>()
+  for later in @inlays[part..] {
+    if inlay is some(shape) and shape.is_apart_from(later.shape) { continue }
+    overlays.push(later.shape)
+  }
+
+  Region { inlay, overlays: Shapes(overlays) }
 }
 
 pub fn Design.field(self, part: Size) -> Field {

@@ -7,7 +7,11 @@ import ./sweep { hits_eye, quarter_turns, sight, sweep_along }
 pub type Corners = List<Point> where it.size > 0
 
 // `bounds` is the least rectangle that holds the corners.
-pub type Obstacle { pub readonly corners: Corners, pub readonly rim: Length, bounds: Area }
+pub type Obstacle {
+  pub readonly corners: Corners,
+  pub readonly rim: Length,
+  pub readonly bounds: Area,
+}
   claim every corner in @corners { @bounds.has(corner) }
 
 pub fn Obstacle.new(take corners: Corners, rim: Length = 0) -> Obstacle {
@@ -36,6 +40,15 @@ pub fn Obstacle.bounds_in(self, area: Area) -> Area {
       y: min(@bounds.bottom_right.y + @rim, area.bottom_right.y),
     },
   }
+}
+
+// Whether there's paper between two shapes' bounding boxes, with their rims.
+pub fn Obstacle.is_apart_from(self, other: Obstacle) -> Bool {
+  rims = @rim + other.rim
+  other.bounds.top_left.x - @bounds.bottom_right.x > rims
+    or other.bounds.top_left.y - @bounds.bottom_right.y > rims
+    or @bounds.top_left.x - other.bounds.bottom_right.x > rims
+    or @bounds.top_left.y - other.bounds.bottom_right.y > rims
 }
 
 // Whether `point` is outside the polygon, and at least the root of `limit_squared` from its edges.

@@ -240,7 +240,7 @@ pub proof fn no_ink_is_inside_an_obstacle(print: Print, ink: Ink, obstacle: Obst
 }
 
 proof fn allowed_point_is_outside(rules: Rules, obstacle: Obstacle, point: Point) {
-  require rules.allow_point(point), rules.obstacles.has(obstacle)
+  require rules.allow_point(point), rules.obstacles.list.has(obstacle)
   claim moves.is_far_from_outline(point, obstacle.corners, rules.half_step)
   claim quarter_turns(obstacle.corners, spot_at(point)) == 0
 

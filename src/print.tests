@@ -2,6 +2,8 @@ import vectors { vec2 }
 import ./geometry { Area, distance }
 import ./plot { Plot }
 import ./prints { bare_places, crossings, head_on_ends, print_of }
+import ./region { Region }
+import ./shapes { Shapes }
 
 const middle = Point { x: 30_000, y: 20_000 }
 
@@ -227,4 +229,30 @@ test "a hairline that slants across the ground doesn't put a line out of turn" {
   lines = crossings(print_of("page 70 50\nmargin 2\ndrift 0\n{pens}{inlays}"), :upright(32))
     .filter(line => line.along > 30.0)
   for i in 1..lines.size { expect lines[i].pen == (lines[i - 1].pen + 1) % 3 }
+}
+
+type Corner = Int where 0 <= it <= 8
+type Rim = Int where 0 <= it <= 2
+
+test "a part has the same paper without the later inlays that are apart from it" (
+  bars: List<(Corner, Corner, Corner, Corner, Rim)>,
+) {
+  inlays = bars.first_items(4).map(((x, y, u, v, rim)) => Inlay {
+    shape: Obstacle([Point { x: 3 * x, y: 3 * y }, Point { x: 3 * u, y: 3 * v }], 3 * rim),
+    line_number: 1,
+  })
+
+  for index, inlay in inlays {
+    region = Design { ..with_disc, inlays }.rules(index + 1).region
+    whole = Region {
+      inlay: inlay.shape,
+      overlays: Shapes(inlays[index + 1..].map(later => later.shape)),
+    }
+
+    for x in -6..=30 {
+      for y in -6..=30 {
+        expect region.surrounds(Point { x, y }, 1) == whole.surrounds(Point { x, y }, 1)
+      }
+    }
+  }
 }

@@ -4,17 +4,18 @@ import ./geometry { Coordinate, Point, is_clear_of_edge, square }
 import ./grid { Radius }
 import ./moves { is_within }
 import ./obstacle { Obstacle }
+import ./shapes { Shapes }
 import ./spots { Spot }
 
 // What the shape `inlay` covers, or for the ground the whole page, less what the `overlays` cover.
-pub data Region { inlay: Obstacle? = none, overlays: List<Obstacle> = [] }
+pub data Region { inlay: Obstacle? = none, overlays: Shapes = Shapes() }
 
 pub spec fn Region.has(self, spot: Spot) -> Bool {
   (if @inlay is some(shape) { covers(shape, spot) })
-    and every shape in @overlays { not covers(shape, spot) }
+    and every shape in @overlays.list { not covers(shape, spot) }
 }
 
-pub fn Region.is_whole_page(self) -> Bool { @inlay is none and @overlays.is_empty() }
+pub fn Region.is_whole_page(self) -> Bool { @inlay is none and @overlays.list.is_empty() }
 
 // Whether the region has all the paper within `reach` of `point`.
 pub fn Region.surrounds(self, point: Point, reach: Radius) -> Bool {
@@ -26,7 +27,7 @@ pub fn Region.surrounds(self, point: Point, reach: Radius) -> Bool {
 
   if @inlay is some(shape) and not covers_disc(shape, point, reach) { return false }
 
-  @overlays.all(shape => misses_disc(shape, point, reach))
+  all_miss_disc(@overlays, point, reach)
 }
 
 // This misses a disc that only several pieces of the inlay cover together, but is much quicker to
@@ -40,16 +41,20 @@ pub fn Region.plainly_surrounds(self, point: Point, reach: Radius) -> Bool {
 
   if @inlay is some(shape) and not one_piece_covers(shape, point, reach) { return false }
 
-  @overlays.all(shape => misses_disc(shape, point, reach))
+  all_miss_disc(@overlays, point, reach)
 }
 
-fn misses_disc(shape: Obstacle, center: Point, radius: Int) -> Bool {
-  require 0 <= radius <= 1 << 30
-  claim if result { covers_none_within(shape, center, radius) }
+fn all_miss_disc(shapes: Shapes, center: Point, radius: Radius) -> Bool {
+  claim if result {
+    every shape in shapes.list { covers_none_within(shape, center, radius) }
+  }
 
-  if not shape.is_clear_of(center, (shape.rim + radius) * (shape.rim + radius) + 1) { return false }
+  if not shapes.are_clear_of(center, radius, spare: 1) { return false }
 
-  proof cover.shape_misses_disc(shape, center, radius)
+  prove every shape in shapes.list { covers_none_within(shape, center, radius) } by {
+    cover.shape_misses_disc(shape, center, radius)
+  }
+
   true
 }
 
@@ -66,7 +71,7 @@ fn covers_disc(shape: Obstacle, center: Point, radius: Radius) -> Bool {
     disc_is_in_tile(center, radius, spot)
   }
 
-  not misses_disc(shape, center, 0)
+  not shape.is_clear_of(center, shape.rim * shape.rim + 1)
     and covers_tile(shape, center, radius, Tile { middle: center, half: radius })
 }
 

@@ -364,7 +364,7 @@ proof fn disc_keeps_off_edge(
   edge: Size,
   way: Fraction,
 ) {
-  require is_allowed(rules, point, leeway), rules.obstacles.has(obstacle)
+  require is_allowed(rules, point, leeway), rules.obstacles.list.has(obstacle)
   require edge < obstacle.corners.size, way.is_proper()
 
   spec start = obstacle.corners[edge]
@@ -429,7 +429,7 @@ proof fn near_a_point_is_outside(
   obstacle: Obstacle,
   spot: Spot,
 ) {
-  require is_allowed(rules, point, leeway), rules.obstacles.has(obstacle)
+  require is_allowed(rules, point, leeway), rules.obstacles.list.has(obstacle)
   require is_within(spot, point, rules.half_step + leeway)
   claim quarter_turns(obstacle.corners, spot) == 0
 

@@ -2,14 +2,14 @@
 // get onto the sheet through `add`, so the claims on Sheet hold for every part.
 import ./geometry { Area, Length, Point, distance, distance_squared, path_length, square }
 import ./grid { Grid, Radius }
-import ./obstacle { Obstacle }
 import ./region { Region }
+import ./shapes { Shapes }
 
 pub type PositiveLength = Int where 1 <= it <= geometry.max_length
 
 pub data Rules {
   area: Area,
-  obstacles: List<Obstacle>,
+  obstacles: Shapes,
   region: Region = Region {},
   gap: PositiveLength,
   own_gap: Length = 0,  // The part's own lines keep this far apart too, so that it doesn't streak.
@@ -71,19 +71,15 @@ pub fn Rules.has_seam_between(self, start: Point, end: Point) -> Bool {
 
 // Whether a line may have this point, leaving other lines aside.
 pub fn Rules.allow_point(self, point: Point) -> Bool {
-  @area.has(point) and @is_clear_of_seams(point) and @obstacles.all(obstacle => {
-    reach = obstacle.rim + @halo()
-    obstacle.is_clear_of(point, reach * reach + @half_step * @half_step)
-  })
+  @area.has(point)
+    and @is_clear_of_seams(point)
+    and @obstacles.are_clear_of(point, @halo(), spare: @half_step)
 }
 
 // Whether every place within `radius` of `center` is far enough from the seams and the obstacles.
 pub fn Rules.allow_disc(self, center: Point, radius: Length) -> Bool {
   room = @seam_room() + radius
-  @region.plainly_surrounds(center, room)
-    and @obstacles.all(
-      obstacle => obstacle.is_clear_of(center, (obstacle.rim + room) * (obstacle.rim + room))
-    )
+  @region.plainly_surrounds(center, room) and @obstacles.are_clear_of(center, room)
 }
 
 // Whether the sheet may have this line, leaving other lines aside.

@@ -1,0 +1,59 @@
+// A list of shapes, grouped so that it's quick to tell whether a point is clear of them all.
+import ./geometry { Area, Length, Point, square }
+import ./obstacle { Obstacle }
+
+// `bounds` holds all the shapes' corners, and `rim` is the widest of their rims.
+type Group { shapes: List<Obstacle>, bounds: Area, rim: Length }
+  claim every shape in @shapes {
+    shape.rim <= @rim
+      and @bounds.has(shape.bounds.top_left)
+      and @bounds.has(shape.bounds.bottom_right)
+  }
+
+fn Group.new(shapes: [Obstacle]) -> Group {
+  require not shapes.is_empty()
+  claim result.shapes == shapes
+
+  var bounds = shapes[0].bounds, rim: Length = 0
+  for shape in shapes {
+    bounds = bounds.grown_to(shape.bounds.top_left).grown_to(shape.bounds.bottom_right)
+    rim = max(rim, shape.rim)
+  }
+
+  Group { shapes, bounds, rim }
+}
+
+pub type Shapes { pub readonly list: List<Obstacle>, groups: List<Group> }
+  claim every shape in @list {
+    any group in @groups { group.shapes.has(shape) }
+  }
+  claim every group in @groups {
+    every shape in group.shapes { @list.has(shape) }
+  }
+
+// The groups are strips down the page, and there are about as many as each has shapes.
+pub fn Shapes.new(take list: List<Obstacle> = []) -> Shapes {
+  claim result.list == old list
+
+  sorted = list.sorted_by(shape => (shape.bounds.top_left.x, shape.bounds.top_left.y))
+  Shapes { groups: sorted.chunks(list.size.isqrt() + 1).map(shapes => Group(shapes)), list }
+}
+
+// Whether a point is outside every shape, and at least `room` from its rim. It needs `spare` more
+// than that, in the sense of Pythagoras.
+pub fn Shapes.are_clear_of(self, point: Point, room: Int, spare: Length = 0) -> Bool {
+  require 0 <= room <= 1 << 30
+  claim result == every shape in @list {
+    shape.is_clear_of(point, square(shape.rim + room) + square(spare))
+  }
+
+  for group in @groups {
+    if group.bounds.distance_beyond(point) > group.rim + room + spare { continue }
+    for shape in group.shapes {
+      reach = shape.rim + room
+      if not shape.is_clear_of(point, reach * reach + spare * spare) { return false }
+    }
+  }
+
+  true
+}
