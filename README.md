@@ -19,7 +19,13 @@ An A4 print takes under a second, and a busy A0 poster about ten. Half the spaci
 the time, memory and disk. So it's a mistake if the area inside the margin is more than 5,000,000
 times the square of the design's finest spacing, whatever the obstacles and inlays cover. A0 at
 0.5 mm is within that. A print at the limit takes about 1.6 GB, and from half a minute to a few
-minutes. Thousands of inlays, or of corners in one, make an A4 print take about ten seconds.
+minutes. Thousands of inlays, or of corners in one, make an A4 print take up to about ten seconds.
+
+Obstacles cost time where they steer the flow. A polygon's corners count for about four times its
+width around it, so a 30 mm logo of 2,000 corners makes an A0 poster take two or three times as long.
+They count on the whole page if a whirl or a source is in a notch of any shape. Every circle steers
+the whole page, so at `spacing 0.7` each adds about a quarter of a second to an A0 poster, and 560 of
+them take over two minutes.
 
 `--out` replaces an existing plain file only if it's empty or its first byte is `<`, as an SVG's is.
 Otherwise the command exits with 2 before any line is traced, and leaves the file untouched, so a
@@ -151,6 +157,8 @@ print can't read the clock or anything else outside the design.
 - Which pens and inlays get a warning.
 - That travel is short, and that a second run gives the same bytes.
 - That an SVG is replaced, that links are followed, and that a failed save leaves the old file whole.
+- That a small, detailed shape at most triples a poster's time, and that a mosaic takes at most twenty
+  times as long as a plain page. test/shapes.py checks those.
 - That time grows in step with the size of the print, and that `simplify` at most doubles it.
   slow/growth.py checks those, and is run by hand.
 

@@ -1,4 +1,5 @@
 // Which way the comb runs at each place on the page.
+import arrays
 import math { tau }
 import random
 import vectors { vec2 }
@@ -107,6 +108,50 @@ fn Drag.add_wall(edit self, outline: Outline, place: Vector) {
   @add(blend, 2.0 * size * size / (nearest * (nearest + 2.0 * size)) / total_weight)
 }
 
+const lanes = 4
+
+// Circles side by side, so that the processor can work out all their drags at once.
+data CircleRow { x: [F64; lanes], y: [F64; lanes], rim: [F64; lanes], size: [F64; lanes] }
+
+// As many whole rows as the first circles make. A bar or a polygon whose corners all coincide is a
+// circle too, but its drag rounds differently, so the rows stop there.
+fn rows_of(circles: [Outline]) -> List<CircleRow> {
+  count = circles.find_where(circle => circle.edges.size > 1) else circles.size
+  circles[..count - count % lanes].chunks(lanes).map(row => CircleRow {
+    x: arrays.filled_by(lane => row[lane].edges[0].start.x),
+    y: arrays.filled_by(lane => row[lane].edges[0].start.y),
+    rim: arrays.filled_by(lane => row[lane].rim),
+    size: arrays.filled_by(lane => row[lane].size),
+  })
+}
+
+// This is `add_wall` for each circle in turn. It has to round in just the same way, or lines would
+// move, so the weight isn't cancelled and the far circles aren't left out.
+simd fn drag_of(rows: [CircleRow], place: Vector) -> Drag {
+  var drag = Drag {}
+  for row in rows {
+    var xx = [0.0; lanes], xy = [0.0; lanes], yy = [0.0; lanes]
+    for lane in 0..lanes {
+      away = place - vec2(row.x[lane], row.y[lane])
+      distance = max(away.length(), 1.0)
+      depth = max(distance - row.rim[lane], 1.0)
+      weight = 1.0 / depth.powi(4)
+      along = Drag.along(away / distance)
+      size = row.size[lane]
+      strength = 2.0 * size * size / (depth * (depth + 2.0 * size)) / weight
+      xx[lane] = along.xx * weight * strength
+      xy[lane] = along.xy * weight * strength
+      yy[lane] = along.yy * weight * strength
+    }
+
+    for lane in 0..lanes {
+      drag.add(Drag { xx: xx[lane], xy: xy[lane], yy: yy[lane] }, 1.0)
+    }
+  }
+
+  drag
+}
+
 // An obstacle that isn't a circle. `eddy_shifts` has the outline's `shift` of each eddy's center.
 data Bank { outline: Outline, eddy_shifts: List<Vector> }
 
@@ -169,6 +214,7 @@ pub type Field {
   sheltered_eddies: List<Eddy>,
   waves: List<Wave>,
   circles: List<Outline>,
+  circle_rows: List<CircleRow>,
   banks: List<Bank>,
 }
 
@@ -181,6 +227,7 @@ pub fn Field.new(
   waves: [Wave] = [],
 ) -> Field {
   outlines = obstacles.map(obstacle => Outline(obstacle, standoff))
+  circles = outlines.filter(outline => outline.is_circle())
   others = outlines.filter(outline => not outline.is_circle())
   var open_eddies = List<Eddy>(), sheltered_eddies = List<Eddy>()
   for eddy in eddies {
@@ -191,7 +238,8 @@ pub fn Field.new(
   Field {
     drift,
     banks: others.map(outline => Bank(outline, open_eddies)),
-    circles: outlines.filter(outline => outline.is_circle()),
+    circle_rows: rows_of(circles),
+    circles,
     eddies: open_eddies,
     sheltered_eddies,
     waves,
@@ -210,10 +258,15 @@ data Shift { bank: Size, offset: Vector, weight: F64 }
 // say. Otherwise two that face each other would cancel out, and the flow would part at neither.
 data Steering { turn: Vector, drag: Drag, shifts: List<Shift>, total_weight: F64 }
 
-fn Field.steering_at(self, place: Vector) -> Steering {
-  var drag = Drag {}
-  for circle in @circles { drag.add_wall(circle, place) }
+// Every circle drags on the whole page.
+fn Field.circles_drag_at(self, place: Vector) -> Drag {
+  var drag = drag_of(@circle_rows, place)
+  for circle in @circles[lanes * @circle_rows.size..] { drag.add_wall(circle, place) }
+  drag
+}
 
+fn Field.steering_at(self, place: Vector) -> Steering {
+  var drag = @circles_drag_at(place)
   var turning = vec2(0.0, 0.0), sign = 1.0, shifts = List<Shift>(), total_weight = 1.0
   for index, bank in @banks {
     sway = bank.sway_at(place)
@@ -250,9 +303,8 @@ fn Field.eddy_flow_at(self, eddy: Size, place: Vector, steering: Steering) -> Ve
 }
 
 fn Field.sheltered_flow_at(self, place: Vector) -> Vector {
-  var flow = vec2(0.0, 0.0), drag = Drag {}
+  var flow = vec2(0.0, 0.0), drag = @circles_drag_at(place)
   for eddy in @sheltered_eddies { flow += eddy.flow_at(place) }
-  for circle in @circles { drag.add_wall(circle, place) }
   for bank in @banks { drag.add_wall(bank.outline, place) }
   drag.bend(flow) / drag.factor()
 }
