@@ -10,7 +10,7 @@ pub spec fn are_within(a: Spot, b: Spot, reach: Int) -> Bool {
   scaled_distance_squared(a, b) <= square(reach * a.scale * b.scale)
 }
 
-spec fn rim_covers(shape: Obstacle, edge: Int, way: Fraction, spot: Spot) -> Bool {
+pub spec fn rim_covers(shape: Obstacle, edge: Int, way: Fraction, spot: Spot) -> Bool {
   require 0 <= edge < shape.corners.size
 
   on_edge = spot_between(shape.corners[edge], next_corner(shape.corners, edge), way)

@@ -103,11 +103,24 @@ pub fn Design.rules(self, part: Size) -> Rules {
 
 // A part of a mosaic has thousands of later inlays, but only those that could cover it matter.
 fn Design.region(self, part: Size) -> Region {
+  require part <= @inlays.size
+  claim every spot: Spot {
+    if spot.scale > 0 { result.has(spot) == @is_in_part(spot, part) }
+  }
+
   inlay = @inlay(part)?.shape
   var overlays = List<Obstacle>()
-  for later in @inlays[part..] {
-    if inlay is some(shape) and shape.is_apart_from(later.shape) { continue }
-    overlays.push(later.shape)
+  for index in part..@inlays.size {
+    invariant every spot: Spot {
+      if spot.scale > 0 and (if inlay is some(shape) { covers(shape, spot) }) {
+        (every shape in overlays { not covers(shape, spot) })
+          == every done in part..index { not covers(@inlays[done].shape, spot) }
+      }
+    }
+
+    later = @inlays[index].shape
+    if inlay is some(shape) and shape.is_apart_from(later) { continue }
+    overlays.push(later)
   }
 
   Region { inlay, overlays: Shapes(overlays) }

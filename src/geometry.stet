@@ -41,9 +41,14 @@ pub fn Area.grown_to(self, point: Point) -> Area {
 
 // How far a point is beyond the side that it's furthest beyond. It's positive just if it's outside.
 pub fn Area.distance_beyond(self, point: Point) -> Int {
+  @distance_to(Area { top_left: point, bottom_right: point })
+}
+
+// The width of the widest level or upright strip between two areas, if there's one.
+pub fn Area.distance_to(self, other: Area) -> Int {
   max(
-    max(@top_left.x - point.x, point.x - @bottom_right.x),
-    max(@top_left.y - point.y, point.y - @bottom_right.y),
+    max(@top_left.x - other.bottom_right.x, other.top_left.x - @bottom_right.x),
+    max(@top_left.y - other.bottom_right.y, other.top_left.y - @bottom_right.y),
   )
 }
 

@@ -1,6 +1,8 @@
 // Solid shapes. Each is a polygon with a rim around it, so a circle has one corner, a bar with
 // round ends has two, and a box has four and no rim.
+import ./cover { covers }
 import ./geometry { Area, Length, Point, cross, is_clear_of_edge }
+import ./outside
 import ./spots { Spot, spot_at }
 import ./sweep { hits_eye, quarter_turns, sight, sweep_along }
 
@@ -44,11 +46,22 @@ pub fn Obstacle.bounds_in(self, area: Area) -> Area {
 
 // Whether there's paper between two shapes' bounding boxes, with their rims.
 pub fn Obstacle.is_apart_from(self, other: Obstacle) -> Bool {
+  claim if result {
+    every spot: Spot {
+      if spot.scale > 0 { not (covers(self, spot) and covers(other, spot)) }
+    }
+  }
+
   rims = @rim + other.rim
-  other.bounds.top_left.x - @bounds.bottom_right.x > rims
-    or other.bounds.top_left.y - @bounds.bottom_right.y > rims
-    or @bounds.top_left.x - other.bounds.bottom_right.x > rims
-    or @bounds.top_left.y - other.bounds.bottom_right.y > rims
+  prove every spot: Spot {
+    if spot.scale > 0 and @bounds.distance_to(other.bounds) > rims {
+      not (covers(self, spot) and covers(other, spot))
+    }
+  } by {
+    outside.shapes_apart_share_no_paper(self, other, spot)
+  }
+
+  @bounds.distance_to(other.bounds) > rims
 }
 
 // Whether `point` is outside the polygon, and at least the root of `limit_squared` from its edges.
@@ -60,7 +73,10 @@ pub fn Obstacle.is_clear_of(self, point: Point, limit_squared: Int) -> Bool {
 
   // Most of the page is far from a shape, and there its corners cost no time.
   beyond = @bounds.distance_beyond(point)
-  if beyond > 0 and beyond * beyond >= limit_squared { return true }
+  if beyond > 0 and beyond * beyond >= limit_squared {
+    proof outside.far_point_is_clear(self, point, limit_squared)
+    return true
+  }
 
   for edge, corner in @corners {
     if not is_clear_of_edge(point, corner, @edge_end(edge), limit_squared) { return false }

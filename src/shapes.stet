@@ -1,6 +1,7 @@
 // A list of shapes, grouped so that it's quick to tell whether a point is clear of them all.
 import ./geometry { Area, Length, Point, square }
 import ./obstacle { Obstacle }
+import ./outside
 
 // `bounds` holds all the shapes' corners, and `rim` is the widest of their rims.
 type Group { shapes: List<Obstacle>, bounds: Area, rim: Length }
@@ -36,7 +37,19 @@ pub fn Shapes.new(take list: List<Obstacle> = []) -> Shapes {
   claim result.list == old list
 
   sorted = list.sorted_by(shape => (shape.bounds.top_left.x, shape.bounds.top_left.y))
-  Shapes { groups: sorted.chunks(list.size.isqrt() + 1).map(shapes => Group(shapes)), list }
+  group_size = list.size.isqrt() + 1
+  var groups = List<Group>(), done: Size = 0
+  while done < sorted.size {
+    invariant done <= sorted.size and every shape in sorted[..done] {
+      any group in groups { group.shapes.has(shape) }
+    }
+
+    end = min(done + group_size, sorted.size)
+    groups.push(Group(sorted[done..end]))
+    done = end
+  }
+
+  Shapes { list, groups }
 }
 
 // Whether a point is outside every shape, and at least `room` from its rim. It needs `spare` more
@@ -47,8 +60,23 @@ pub fn Shapes.are_clear_of(self, point: Point, room: Int, spare: Length = 0) -> 
     shape.is_clear_of(point, square(shape.rim + room) + square(spare))
   }
 
-  for group in @groups {
-    if group.bounds.distance_beyond(point) > group.rim + room + spare { continue }
+  for done, group in @groups {
+    invariant every earlier in @groups[..done] {
+      every shape in earlier.shapes {
+        shape.is_clear_of(point, square(shape.rim + room) + square(spare))
+      }
+    }
+
+    if group.bounds.distance_beyond(point) > group.rim + room + spare {
+      prove every shape in group.shapes {
+        shape.is_clear_of(point, square(shape.rim + room) + square(spare))
+      } by {
+        far_shape_is_clear(shape, point, room, spare)
+      }
+
+      continue
+    }
+
     for shape in group.shapes {
       reach = shape.rim + room
       if not shape.is_clear_of(point, reach * reach + spare * spare) { return false }
@@ -56,4 +84,11 @@ pub fn Shapes.are_clear_of(self, point: Point, room: Int, spare: Length = 0) -> 
   }
 
   true
+}
+
+proof fn far_shape_is_clear(shape: Obstacle, point: Point, room: Int, spare: Length) {
+  require room >= 0, shape.bounds.distance_beyond(point) > shape.rim + room + spare
+  claim shape.is_clear_of(point, square(shape.rim + room) + square(spare))
+
+  outside.far_point_is_clear(shape, point, square(shape.rim + room) + square(spare))
 }
