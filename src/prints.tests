@@ -70,6 +70,42 @@ pub fn widest_band(plot: Plot, ruler: Ruler, pen: Size) -> Int {
   widest
 }
 
+// So many lines in a row have this pen.
+pub data Run { pen: Size, lines: Int }
+
+pub fn runs_of(pens: [Size]) -> List<Run> {
+  pens.chunks_by(pen => pen).map(run => Run { pen: run[0], lines: run.size })
+}
+
+// The runs that are met on the way around a circle, which is in millimetres.
+pub fn runs_around(plot: Plot, x: Int, y: Int, radius: Int) -> List<Run> {
+  center = Point { x: 1000 * x, y: 1000 * y }
+  var found = List<(F64, Size)>()
+  for pen, layer in plot.layers {
+    for stroke in layer.strokes {
+      points = plot.print.lines[stroke.line].points
+      is_inside = points.map(point => distance(point, center) < 1000 * radius)
+      for i in 1..points.size {
+        offset = points[i].vector() - center.vector()
+        if is_inside[i - 1] != is_inside[i] { found.push((offset.y.atan2(offset.x), pen)) }
+      }
+    }
+  }
+
+  pens = found.sorted_by(crossing => crossing.0).map(crossing => crossing.1)
+  start = pens.find_where(pen => pen != pens[0]) else 0
+  runs_of(pens[start..] + pens[..start])
+}
+
+// Whether each pen is followed by the next, all the way around in one direction or the other.
+pub fn go_round_in_order(runs: [Run], pen_count: Int) -> Bool {
+  steps = List.filled_by(
+    runs.size,
+    i => (runs[(i + 1) % runs.size].pen - runs[i].pen).floor_mod(pen_count),
+  )
+  steps.all(step => step == 1) or steps.all(step => step == pen_count - 1)
+}
+
 // The ends that are within 2 mm of an outline, and point within 45 degrees of straight at it.
 pub fn head_on_ends(plot: Plot) -> Int {
   var count = 0
