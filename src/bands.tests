@@ -1,6 +1,8 @@
 // How the pens share whole prints in which the flow spreads, gathers or goes around.
 import ./plot { Plot }
-import ./prints { Ruler, go_round_in_order, print_of, runs_around, widest_band }
+import ./prints {
+  Ruler, crossings, go_round_in_order, print_of, runs_around, runs_of, small_page, widest_band,
+}
 
 fn with_pens(design: Str, bands: [Int]) -> Plot {
   print_of(
@@ -43,3 +45,52 @@ test "four pens share the hair sample" {
 }
 
 const hair: Str = embed "../designs/hair.comb"
+
+type Middle = Int where 52 <= it <= 68
+type WideBand = Int where 10 <= it <= 20
+type WideBands = List<WideBand> where 3 <= it.size <= 4
+type Tenths = Int where 4 <= it <= 20
+type Spreading = source | sink | spiral(Tenths, Bool, Bool)
+
+fn Spreading.line(self, x: Int, y: Int) -> Text {
+  match self {
+    :source => "source {x} {y} radius 20\n"
+    :sink => "sink {x} {y} radius 20\n"
+    :spiral(tenths, is_inward, is_clockwise) => {
+      pull = F64(if is_inward { tenths } else { -tenths }) / 10.0
+      "whirl {x} {y} radius 20 pull {pull} strength {if is_clockwise { 1 } else { -1 }}\n"
+    }
+  }
+}
+
+test "all the way around any source, sink or spiral, the pens take whole turns in their order" (
+  eddy: Spreading,
+  x: Middle,
+  y: Middle,
+  seed: u8,
+  bands: WideBands,
+) {
+  stone = each("", "circle {x} {y} radius 6\n")
+  plot =
+    with_pens("{small_page}seed {seed}\n{eddy.line(x, y)}{stone}", bands.map(band => Int(band)))
+  runs = runs_around(plot, x, y, 45)
+  expect runs.size >= bands.size and go_round_in_order(runs, bands.size)
+
+  // Some of a band's lines only start further out, and it may have to make room for a whole round.
+  expect runs.all(run => bands[run.pen] / 4 <= run.lines <= bands[run.pen] + 2)
+}
+
+test "in a drift, the pens take turns across a source's wake, and are exact beside its way" {
+  plot = with_pens("page 210 148\nmargin 10\ndrift 0\nsource 90 74 radius 20\n", [8; 3])
+  wake = runs_of(crossings(plot, :upright(195)).map(line => line.pen))
+  expect wake.size >= 9
+  for i in 1..wake.size { expect wake[i].pen == (wake[i - 1].pen + 1) % 3 }
+
+  // The flow parts at y = 74, where the bands on its two sides needn't match.
+  is_above = each(true, false)
+  side = crossings(plot, :upright(15))
+    .filter(line => if is_above { line.along < 72.0 } else { line.along > 76.0 })
+  runs = runs_of(side.map(line => line.pen))
+  expect runs.size >= 5 and runs[1..runs.size - 1].all(run => run.lines == 8)
+  for i in 1..runs.size { expect runs[i].pen == (runs[i - 1].pen + 1) % 3 }
+}
