@@ -16,12 +16,13 @@ None.
 9. No line crosses a seam. Each lies wholly in one part, at least half the gap from that part's
    edge, and a bare ground gets none. Rules 1 to 7 hold across the whole print, whatever its parts.
 10. An inlay that gives a spacing keeps its own lines at least half of that apart.
-11. A design with no `inlay` or `ground` line gives the SVG that it gave before there were inlays,
-    byte for byte.
+11. A design keeps its lines from one version to the next, point for point. One in which only a
+    single pen takes turns keeps its SVG, byte for byte.
 12. Simplifying only leaves points out. It never loses a line, moves an end or changes a pen.
 13. No line strays more than `simplify`'s tolerance from the path that it has without it.
 14. Rules 1 to 10 hold of the lines as they're saved. A point stays if leaving it out would break one.
-15. A design without `simplify` gives the SVG that it gave before there was one, byte for byte.
+15. Bands are exact where the flow is even, and dyes and inlays keep their pens.
+16. Each pen's reported ink is the length of its lines as they're saved.
 
 ## Other rules
 - Lengths are rounded to a thousandth of a millimetre as they're read. They go up to 10 m, which
@@ -62,6 +63,7 @@ None.
 - With or without an obstacle, a band that would get more than one line too wide is broken up by the
   next pen or the previous one, unless that would widen their bands as much. A band of over 30 lines
   is measured less closely.
+- An eddy that has under two lines for each pen going around it isn't given a whole round of pens.
 - Even in a plain drift, a dash that's under two spacings long and touches the margin may be out of
   turn. The default minimum length drops those.
 - Where an inlay that's thinner than the spacing cuts a row, and what's left on one side is too short

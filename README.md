@@ -63,9 +63,17 @@ A line ends with LF, CRLF or a lone CR.
 
 A whirl or a source has its strength at its radius, so that's about where it gives way to a drift of
 the same strength. The flow parts in front of an obstacle, runs along its sides and closes behind it.
-Bands keep their width with or without an obstacle. They're exact where the flow is even, but where
-lines start and end, a band may be a line or two wider. Where shapes overlap and the gap is near the
-spacing, it may be three lines too wide.
+
+### Bands
+The pens take turns in their order, in a drift and all the way around a source, a sink or a spiral.
+Bands are exact where the flow is even. Elsewhere a band is at most two lines too wide, and narrows
+where its lines end. These limits are left:
+- A band can narrow to nothing, as near the middle of a source. Its pen has no turn there.
+- Around a source, a sink or a spiral, all bands are narrowed to make whole rounds of the pens. That
+  takes them to about half their width at most, unless there are fewer lines than one round.
+- Where a flow parts or two flows meet, or where several eddies share lines, the bands on the two
+  sides needn't match. A pen may miss a turn there, or get a stray line that breaks up a wide band.
+- Where shapes overlap and the gap is near the spacing, a band may be three lines too wide.
 
 ### Inlays
     inlay circle 105 105 radius 88 spacing 2.4
@@ -146,7 +154,7 @@ print can't read the clock or anything else outside the design.
 - That a line doesn't crowd itself, simplified or not, and that its full path doesn't turn too tightly.
 - That each part has its own spacing and drift, and that in a plain drift a line ends within that
   spacing of the edge that it runs into.
-- That the samples give the same bytes as they did before there were inlays and `simplify`.
+- That the samples keep their lines, and give the same bytes as ever where only one pen takes turns.
 - How many points `simplify` leaves out, that a level or upright line is just its ends, and that a
   ring isn't flattened.
 - That a design has the same lines, pens, order and warnings with `simplify` as without it.
@@ -154,6 +162,7 @@ print can't read the clock or anything else outside the design.
 - That each part is filled, apart from where lines would be too short or turn too tightly.
 - That bands have their exact width and order where the flow is even, and that around one shape or
   one eddy, bands of up to 40 lines are at most two too wide.
+- That the pens keep their order around one source, sink or spiral, with bands of 10 to 20 lines.
 - Which pens and inlays get a warning.
 - That travel is short, and that a second run gives the same bytes.
 - That an SVG is replaced, that links are followed, and that a failed save leaves the old file whole.

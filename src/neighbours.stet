@@ -89,13 +89,20 @@ fn stations_along(points: [Point], line: Size, interval: F64) -> List<Station> {
 // Another line, and which side it's on, as 1 or -1.
 pub data Contact { line: Size, side: Int }
 
-// A line's neighbours. Each is listed once for every station at which it's the nearest.
+// Lines that meet at a wider angle than this, as at a corner or where flows collide, don't say
+// which of them comes first across the flow.
+const min_parallel_cosine = 0.8
+
+// The other lines that run along a line. Each is listed once for every station at which it's the
+// nearest.
 pub fn Neighbours.of(self, line: Size) -> List<Contact> {
   var contacts = List<Contact>()
   for station in @stations[@starts[line]..@starts[line + 1]] {
     for side, beside in station.beside {
-      other = beside else continue
-      contacts.push(Contact { line: @stations[other].line, side: 2 * side - 1 })
+      other = @stations[beside else continue]
+      if other.line != line and station.heading.dot(other.heading) >= min_parallel_cosine {
+        contacts.push(Contact { line: other.line, side: 2 * side - 1 })
+      }
     }
   }
 

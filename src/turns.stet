@@ -1,4 +1,5 @@
 // Ranks the lines of a finished print by how they lie, so that the pens take turns across them.
+import ./across { Borders, Lap, Way }
 import ./geometry { Point }
 import ./neighbours { Neighbours }
 import ./palette { Palette }
@@ -11,63 +12,92 @@ data Ranked { rank: Int, pen: Size }
 
 type Ranking { neighbours: Neighbours, lines: List<Ranked?> }
 
-// Each line is ranked after a neighbour, where it has one. The earliest go first, since they're the
-// longest and set the pattern.
 pub fn ranks(
   lines: [Line],
   palette: Palette,
   spacing: Int,
   has_seam_between: fn(Point, Point) -> Bool,
 ) -> List<Int> {
+  unranked: List<Ranked?> = List.filled(lines.size, none)
   var ranking = Ranking {
     neighbours: Neighbours(lines, spacing, has_seam_between),
-    lines: List.filled(lines.size, none),
+    lines: unranked,
   }
 
-  var is_reached = List.filled(lines.size, false), queue = Heap<Size>()
-  for first in 0..lines.size {
-    if is_reached[first] { continue }
-    is_reached[first] = true
-    queue.push(first, is_earlier)
-    while queue.pop(is_earlier) is some(line) {
-      ranking.lines[line] = ranking.best_near(line, ranking.count_on(line), palette).0
-      for contact in ranking.neighbours.of(line) {
-        if not replace(edit is_reached[contact.line], true) { queue.push(contact.line, is_earlier) }
-      }
-    }
+  borders = Borders(lines.size, line => ranking.neighbours.of(line))
+  for lap in borders.laps() { ranking.count_on(lap, borders, palette) }
+
+  // Where a narrow band's lines end, the bands on both sides of it join, and may be too wide. So
+  // the lines are put back, earliest first. Those are the longest, and leave it to short ones to
+  // give way.
+  counted = ranking.ranks()
+  ranking.lines = unranked
+  for line, rank in counted {
+    ranking.lines[line] = ranking.best_near(line, rank, :up, palette).0
   }
 
   // A line that came between two full bands had to widen one. Another in that band can often move.
   for line in reverse 0..lines.size {
-    (ranked, excess) = ranking.best_near(line, ranking.rank_of(line), palette)
+    (ranked, excess) = ranking.best_near(line, ranking.rank_of(line), :up, palette)
     if excess <= slack + 1 { ranking.lines[line] = ranked }
   }
 
-  List.filled_by(lines.size, line => ranking.rank_of(line))
+  ranking.ranks()
 }
 
 fn Ranking.rank_of(self, line: Size) -> Int {
-  @lines[line]?.rank else panic("every line is reached")
+  @lines[line]?.rank else panic("every line is in a lap")
 }
 
-fn is_earlier(line: Size, other: Size) -> Bool { line < other }
+fn Ranking.ranks(self) -> List<Int> { List.filled_by(@lines.size, line => @rank_of(line)) }
 
-// The rank that follows from the line's neighbours, along most of its length.
-fn Ranking.count_on(self, line: Size) -> Int {
-  var votes = Map<Int, Int>()
-  for contact in @neighbours.of(line) {
-    if @lines[contact.line] is some(other) { votes.increment(other.rank - contact.side) }
+// Each line is ranked beyond all that are just behind it. So a band has its full width where the
+// most lines run, and narrows where they end.
+fn Ranking.count_on(edit self, lap: Lap, borders: Borders, palette: Palette) {
+  way = lap.way
+  span = ranks_around(lap.length, palette)
+  var start: Int? = none
+  for line, depth in lap.depths {
+    last = borders.behind(line, way)
+        .filter_map((other, _) => @lines[other]?.rank)
+        .max_by(rank => rank * way.step)
+      else -way.step
+    first = start else last + way.step
+    start = first
+
+    // It may hurry on to keep the lap's pace, but never past a whole turn.
+    due = (first - last) * way.step + depth * span / lap.length
+    most = (next_turn(next_turn(last, way, palette), way, palette) - last).abs() - 1
+    @lines[line] = @best_near(line, last + way.step * due.clamp(1, most), way, palette).0
   }
-
-  votes.entry_list().max_by(vote => vote.value)?.key else 0
 }
 
-// Returns a rank for the line, and its excess. Where the flow spreads, the rank that's wanted would
-// widen a band without end, so the line may go to the next pen or the previous one.
-fn Ranking.best_near(self, line: Size, wanted: Int, palette: Palette) -> (Ranked, Int) {
-  turn = palette.turn_at(wanted)
+// A lap has whole rounds of the pens, so that they're still in order where its ends meet. One
+// that's too short to give them two lines each is left as it is.
+fn ranks_around(length: Int, palette: Palette) -> Int {
+  if length < 2 * palette.pens.count(pen => pen.band > 0) { return length }
+
+  length.round_up(palette.pens.sum(pen => Int(pen.band)))
+}
+
+// The nearest rank, going that way, that's in another turn.
+fn next_turn(rank: Int, way: Way, palette: Palette) -> Int {
+  turn = palette.turn_at(rank)
+  match way {
+    :up => turn.first + turn.band
+    :down => turn.first - 1
+  }
+}
+
+// Returns a rank for the line, and its excess. If the rank that's wanted would make a band too
+// wide, the line may go to the next pen or the previous one.
+fn Ranking.best_near(self, line: Size, wanted: Int, way: Way, palette: Palette) -> (Ranked, Int) {
   var best = wanted, least = Int.max_value()
-  for rank in [wanted, turn.first + turn.band, turn.first - 1] {
+  for rank in [
+    wanted,
+    next_turn(wanted, way, palette),
+    next_turn(wanted, way.opposite(), palette),
+  ] {
     excess = @excess(line, palette.turn_at(rank))
     if excess < least {
       best = rank
