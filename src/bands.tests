@@ -94,3 +94,33 @@ test "in a drift, the pens take turns across a source's wake, and are exact besi
   expect runs.size >= 5 and runs[1..runs.size - 1].all(run => run.lines == 8)
   for i in 1..runs.size { expect runs[i].pen == (runs[i - 1].pen + 1) % 3 }
 }
+
+// Unlike `widest_band`, this counts separate lines at any slant, and across any space.
+fn most_lines_in_a_row(plot: Plot, ruler: Ruler) -> Int {
+  bands = crossings(plot, ruler).chunks_by(line => line.pen)
+  bands.map(band => Set.of(band.map(line => line.line)).size).max() else 0
+}
+
+const broken_rings =
+  "page 210 148\nmargin 10\nspacing 1\ngap 0.9\ngrain 80\nwhirl 63 63 radius 25\nbox 77 39 103 22\n"
+
+test "a band around a whirl has at most 22 separate lines" {
+  (design, ruler) = each(
+    (broken_rings, Ruler.upright(63)),
+    ("whirl 210 80 radius 30\nsink 70 110 radius 25\n", Ruler.level(80)),
+  )
+
+  plot = with_pens(design, [20, 20])
+  expect most_lines_in_a_row(plot, ruler) <= 22 and widest_anywhere(plot, 4) <= 22
+}
+
+test "a spot at a whirl's eye doesn't leave a disc around it that's too wide" {
+  plot = with_pens(broken_rings, [20, 20])
+  for x in 58..=68 { expect most_lines_in_a_row(plot, :upright(x)) <= 22 }
+}
+
+test "the lines on both sides of a whirl's eye count toward one band" {
+  whirl = "spacing 1.4\ngap 1.26\nseed 772\nwhirl 42 44 radius 20 strength -1 pull 0.006\n"
+  plot = with_pens(small_page + whirl, [17; 3])
+  expect widest_band(plot, :upright(42), each(0..3)) <= 19
+}
