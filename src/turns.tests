@@ -1,3 +1,5 @@
+import math { tau }
+import vectors { vec2 }
 import ./palette { Band, Pen }
 
 fn palette_of(bands: [Band]) -> Palette {
@@ -31,4 +33,66 @@ test "lines that come in between others don't widen a band by more than one" {
 
 test "a print with no lines has no ranks" {
   expect ranks([], palette_of([1, 1]), 1000, (_, _) => false).is_empty()
+}
+
+// What comes next on the way out from a whirl's eye. A broken ring is two lines.
+type Laps = Int where 2 <= it <= 3
+type Winding = ring | broken_ring | spiral(Laps)
+type Windings = List<Winding> where 8 <= it.size <= 14
+type SomeBand = Int where 3 <= it <= 14
+
+// A clockwise line around (100 mm, 100 mm). Its radius grows by `pitch` in each lap.
+fn arc(radius: Int, from: F64, laps: F64, pitch: F64 = 0.0) -> Line {
+  steps =
+    (laps * tau * (F64(radius) + pitch * laps) / 300.0).ceil().to_int() else panic("it's finite")
+  Line {
+    points: List.filled_by(steps + 1, i => {
+      done = laps * F64(i) / F64(steps)
+      heading = vec2((tau * (from + done)).cos(), (tau * (from + done)).sin())
+      Point.nearest(vec2(1e5, 1e5) + heading * (F64(radius) + pitch * done))
+        else panic("it's on the page")
+    }),
+  }
+}
+
+test "straight through any whirl, a band has at most two separate lines too many" (
+  windings: Windings,
+  band: SomeBand,
+  is_clockwise: Bool,
+) {
+  var lines: List<Line> = [arc(700, 0.1, 1.0)], radius = 1700
+  for winding in windings {
+    match winding {
+      :ring => lines.push(arc(radius, 0.1, 1.0))
+      :broken_ring => lines.append([arc(radius, 0.3, 0.4), arc(radius, 0.8, 0.4)])
+      :spiral(laps) => {
+        lines.push(arc(radius, 0.25, F64(laps), pitch: 1000.0))
+        radius += 1000 * laps
+      }
+    }
+
+    radius += 1000
+  }
+
+  if not is_clockwise {
+    for edit line in lines { line.points.reverse() }
+  }
+
+  // These mark the print's edges, so that no ring seems to be cut off by the margin.
+  lines.append([level(0), level(200_000, from: 180_000, to: 200_000)])
+
+  palette = palette_of([band, band])
+  pens = ranks(lines, palette, 1000, (_, _) => false).map(rank => palette.turn_at(rank).pen)
+  var crossed = List<(Int, Size)>()
+  for index, Line { points, .. } in lines {
+    for i in 1..points.size {
+      if (points[i - 1].y < 100_000) != (points[i].y < 100_000) {
+        crossed.push((points[i].x, index))
+      }
+    }
+  }
+
+  for run in crossed.sorted().map(crossing => crossing.1).chunks_by(line => pens[line]) {
+    expect Set.of(run).size <= band + 2
+  }
 }
