@@ -63,6 +63,8 @@ None.
 - With or without an obstacle, a band that would get more than one line too wide is broken up by the
   next pen or the previous one, unless that would widen their bands as much. A band of over 30 lines
   is measured less closely.
+- Where a whirl's rings are broken, the lines on both sides of its eye count toward one band, so the
+  bands there may be half as many rings wide. Rings that only the margin breaks count once.
 - An eddy that has under two lines for each pen going around it isn't given a whole round of pens.
 - Even in a plain drift, a dash that's under two spacings long and touches the margin may be out of
   turn. The default minimum length drops those.

@@ -73,7 +73,11 @@ where its lines end. These limits are left:
   takes them to about half their width at most, unless there are fewer lines than one round.
 - Where a flow parts or two flows meet, or where several eddies share lines, the bands on the two
   sides needn't match. A pen may miss a turn there, or get a stray line that breaks up a wide band.
-- Where shapes overlap and the gap is near the spacing, a band may be three lines too wide.
+- A band's width is its separate lines, counted straight across the flow and through a whirl's eye. So
+  a spiral's own turns count as one line. A ruler that slants, or that goes into a curved band and out
+  again, can meet more. So can one through a place where two flows meet head-on.
+- Through the break where one line of a narrow band ends and the next starts, the bands on both sides
+  of it touch. In a busy flow, a band may rarely be three lines too wide.
 
 ### Inlays
     inlay circle 105 105 radius 88 spacing 2.4
@@ -162,7 +166,8 @@ print can't read the clock or anything else outside the design.
 - That each part is filled, apart from where lines would be too short or turn too tightly.
 - That bands have their exact width and order where the flow is even, and that around one shape or
   one eddy, bands of up to 40 lines are at most two too wide.
-- That the pens keep their order around one source, sink or spiral, with bands of 10 to 20 lines.
+- That the pens keep their order around one source, sink or spiral, with bands of 10 to 20 lines, and
+  that a band isn't too wide through a whirl's eye.
 - Which pens and inlays get a warning.
 - That travel is short, and that a second run gives the same bytes.
 - That an SVG is replaced, that links are followed, and that a failed save leaves the old file whole.

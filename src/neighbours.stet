@@ -7,7 +7,7 @@ import ./sheet { Line }
 data Station { line: Size, place: Vector, heading: Vector, beside: [Size?; 2] = [none, none] }
 
 // A line's stations run from its own start to the next line's.
-pub type Neighbours { stations: List<Station>, starts: List<Size> }
+pub type Neighbours { stations: List<Station>, pub readonly starts: List<Size> }
 
 // Lines aren't neighbours across a seam, which may hide one that would lie between them.
 pub fn Neighbours.new(
@@ -42,12 +42,16 @@ pub fn Neighbours.new(
           // level.
           is_level = station.heading.dot(offset).abs() < 0.6 * F64(spacing)
 
-          // Where a line comes back the other way, as a small ring does, it hides what's beyond.
-          is_own = stations[other].line == station.line
-          if is_own and station.heading.dot(stations[other].heading) >= 0.0 { continue }
+          // A line may come back beside itself, as a spiral or a small ring does.
+          if stations[other].line == station.line
+              and station.heading.dot(stations[other].heading) >= 0.0 {
+            count = starts[station.line + 1] - starts[station.line]
+            if are_in_a_row(index, other, count) { continue }
+          }
+
           if is_level and across.abs() < nearest[side] {
             nearest[side] = across.abs()
-            beside[side] = if is_own { none } else { other }
+            beside[side] = other
           }
         }
       }
@@ -62,6 +66,12 @@ pub fn Neighbours.new(
   }
 
   Neighbours { stations, starts }
+}
+
+// Whether two of a line's `count` stations are close along it, or would be if it were a ring.
+fn are_in_a_row(one: Size, other: Size, count: Int) -> Bool {
+  apart = (one - other).abs()
+  min(apart, count - 1 - apart) <= 2
 }
 
 fn point_at(place: Vector) -> Point { Point.nearest(place) else panic("a line is on the page") }
@@ -109,27 +119,18 @@ pub fn Neighbours.of(self, line: Size) -> List<Contact> {
   contacts
 }
 
-// The most lines that lie side by side anywhere along `line`, counting it and those that are alike.
-// Lines can go right around a source, so no more than `limit` are counted on each side.
-pub fn Neighbours.widest_run(self, line: Size, limit: Size, is_alike: fn(Size) -> Bool) -> Int {
-  // A run of many dozens of lines is slow to count, so it's counted at fewer places.
-  stride = 1 + limit / 64
-  var widest = 1
-  for start in @starts[line]..@starts[line + 1] by stride {
-    var width = 1
-    for first_side in 0..2 {
-      var at = start, side = first_side
-      for _ in 0..limit {
-        next = @stations[at].beside[side] else break
-        if @stations[next].line == line or not is_alike(@stations[next].line) { break }
-        if @stations[at].heading.dot(@stations[next].heading) < 0.0 { side = 1 - side }
-        at = next
-        width += 1
-      }
-    }
+// A walk across the flow is at a station, and is about to leave it by one side.
+pub data Walk { station: Size, side: Size }
 
-    widest = max(widest, width)
-  }
+pub fn Neighbours.line_at(self, walk: Walk) -> Size { @stations[walk.station].line }
 
-  widest
+pub fn Neighbours.step(self, walk: Walk) -> Walk? {
+  station = try @stations[walk.station].beside[walk.side]
+  is_reversed = @stations[walk.station].heading.dot(@stations[station].heading) < 0.0
+  Walk { station, side: if is_reversed { 1 - walk.side } else { walk.side } }
+}
+
+// Whether the next step is to the same line, coming back the other way around a whirl's eye.
+pub fn Neighbours.is_at_eye(self, walk: Walk) -> Bool {
+  @step(walk) is some(next) and next.side != walk.side and @line_at(next) == @line_at(walk)
 }

@@ -3,6 +3,7 @@ import ./across { Borders, Lap, Way }
 import ./geometry { Point }
 import ./neighbours { Neighbours }
 import ./palette { Palette }
+import ./runs { Runs }
 import ./sheet { Line }
 
 // How many lines too wide a band may get before another pen breaks it up.
@@ -10,7 +11,7 @@ const slack = 1
 
 data Ranked { rank: Int, pen: Size }
 
-type Ranking { neighbours: Neighbours, lines: List<Ranked?> }
+type Ranking { runs: Runs, lines: List<Ranked?> }
 
 pub fn ranks(
   lines: [Line],
@@ -18,13 +19,10 @@ pub fn ranks(
   spacing: Int,
   has_seam_between: fn(Point, Point) -> Bool,
 ) -> List<Int> {
+  neighbours = Neighbours(lines, spacing, has_seam_between)
+  borders = Borders(lines.size, line => neighbours.of(line))
   unranked: List<Ranked?> = List.filled(lines.size, none)
-  var ranking = Ranking {
-    neighbours: Neighbours(lines, spacing, has_seam_between),
-    lines: unranked,
-  }
-
-  borders = Borders(lines.size, line => ranking.neighbours.of(line))
+  var ranking = Ranking { runs: Runs(neighbours, lines, spacing), lines: unranked }
   for lap in borders.laps() { ranking.count_on(lap, borders, palette) }
 
   // Where a narrow band's lines end, the bands on both sides of it join, and may be too wide. So
@@ -89,8 +87,8 @@ fn next_turn(rank: Int, way: Way, palette: Palette) -> Int {
   }
 }
 
-// Returns a rank for the line, and its excess. If the rank that's wanted would make a band too
-// wide, the line may go to the next pen or the previous one.
+// Returns a rank for the line, and how many lines too wide its band would be. If the rank that's
+// wanted would make a band too wide, the line may go to the next pen or the previous one.
 fn Ranking.best_near(self, line: Size, wanted: Int, way: Way, palette: Palette) -> (Ranked, Int) {
   var best = wanted, least = Int.max_value()
   for rank in [
@@ -98,7 +96,8 @@ fn Ranking.best_near(self, line: Size, wanted: Int, way: Way, palette: Palette) 
     next_turn(wanted, way, palette),
     next_turn(wanted, way.opposite(), palette),
   ] {
-    excess = @excess(line, palette.turn_at(rank))
+    turn = palette.turn_at(rank)
+    excess = @runs.excess(line, turn.band, other => @lines[other]?.pen == turn.pen)
     if excess < least {
       best = rank
       least = excess
@@ -108,10 +107,4 @@ fn Ranking.best_near(self, line: Size, wanted: Int, way: Way, palette: Palette) 
   }
 
   (Ranked { rank: best, pen: palette.turn_at(best).pen }, least)
-}
-
-// How many lines too wide the band would be at its widest, if the line were in this turn.
-fn Ranking.excess(self, line: Size, turn: palette.Turn) -> Int {
-  limit = min(2 * turn.band + slack, @lines.size)
-  @neighbours.widest_run(line, limit, other => @lines[other]?.pen == turn.pen) - turn.band
 }
