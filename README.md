@@ -108,6 +108,14 @@ make it shorter than the minimum length. So a large T saves less than you might 
 where the gap is near the spacing. A print usually takes up to a third longer to make, and one at the
 size limit takes about half as much memory again.
 
+## Limits
+- A large obstacle flattens a whirl, even one that's well clear of it. An obstacle that's given twice,
+  or is off the page, still bends the flow.
+- A hollow polygon's window may fill with whirls that nobody placed. A frame of four bars gets none.
+- A spiral's own turns may come as near as the gap, and count as one line of a band.
+- `--out` replaces any file that begins with `<`, even if it isn't an SVG.
+- Paper that's left bare gets no warning, unless it's a whole inlay. Nor does ink in the margin.
+
 ## What's proved
 Four rules are proved of every saved line, at its points and anywhere between them, with or without
 `simplify`. They're about the path of the pen's centre. Its width isn't counted, so a pen that's
