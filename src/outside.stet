@@ -63,6 +63,7 @@ proof fn blend_is_beyond(
   spec blend = start * (way.whole - way.part) + end * way.part
   claim square(at * way.whole - blend * scale) >= square(room * way.whole)
 
+  // A blend of two numbers in a range is in that range too.
   prove low * way.whole <= blend <= high * way.whole
   prove (at * way.whole - blend * scale).abs() >= room * way.whole
   squares_keep_order(room * way.whole, at * way.whole - blend * scale)
