@@ -1,5 +1,4 @@
 // Which way the comb runs at each place on the page.
-import arrays
 import math { tau }
 import random
 import vectors { vec2 }
@@ -117,11 +116,16 @@ data CircleRow { x: [F64; lanes], y: [F64; lanes], rim: [F64; lanes], size: [F64
 // circle too, but its drag rounds differently, so the rows stop there.
 fn rows_of(circles: [Outline]) -> List<CircleRow> {
   count = circles.find_where(circle => circle.edges.size > 1) else circles.size
-  circles[..count - count % lanes].chunks(lanes).map(row => CircleRow {
-    x: arrays.filled_by(lane => row[lane].edges[0].start.x),
-    y: arrays.filled_by(lane => row[lane].edges[0].start.y),
-    rim: arrays.filled_by(lane => row[lane].rim),
-    size: arrays.filled_by(lane => row[lane].size),
+  circles[..count - count % lanes].chunks(lanes).map(members => {
+    var row = CircleRow { x: [0.0; lanes], y: [0.0; lanes], rim: [0.0; lanes], size: [0.0; lanes] }
+    for lane, circle in members {
+      row.x[lane] = circle.edges[0].start.x
+      row.y[lane] = circle.edges[0].start.y
+      row.rim[lane] = circle.rim
+      row.size[lane] = circle.size
+    }
+
+    row
   })
 }
 
