@@ -390,3 +390,31 @@ test "the reported ink is the SVG's, even where every step slants" with scenario
     expect result.stderr.starts_with(summary)
   })
 }
+
+// Each design in this folder has its exact print beside it.
+const answers = embed "../test/answers/"
+
+fn answer_file(name: Str) -> Text {
+  answers.first_where(file => file.0 == name)?.1.utf8() else panic("{name} is among the answers")
+}
+
+test "bands, dyes, eddies and obstacles give these exact prints" with scenarios {
+  name = each("exact_bands", "touching_dyes", "source", "whirl", "stones")
+  with_tool(() => {
+    result = run_command("", input: answer_file("{name}.comb"))
+    expect result.exit_code == 0 and result.stdout == answer_file("{name}.svg")
+  })
+}
+
+test "a lost design, a lost folder and a mistake each have their own exit code" with scenarios {
+  with_tool(() => {
+    expect run_command("lost.comb") == refusal(2, "\"lost.comb\": no such file or folder")
+
+    scenarios.write_file("design.comb", "page 40 40\nmargin 5\ndrift 0\n")
+    unsaved = run_command("design.comb -o lost/print.svg")
+    expect unsaved.exit_code == 3 and unsaved.stdout == "" and read_file("lost/print.svg") is none
+
+    expect run_command("", input: "drift 0\n\n# A knot.\nwhirl 100 100\n")
+      == refusal(1, "line 4: radius is missing")
+  })
+}
