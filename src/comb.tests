@@ -1,7 +1,7 @@
 import vectors { vec2 }
 import ./field { Eddy }
 import ./geometry { distance }
-import ./obstacle { Obstacle }
+import ./shape { Shape }
 import ./palette { Palette, Pen }
 
 const plain = Design {
@@ -30,7 +30,7 @@ test "lines still start beside each other when the gap is the whole spacing" {
 }
 
 test "a part of the page that's walled off is filled too" {
-  wall = Obstacle([Point { x: 0, y: 12_000 }, Point { x: 60_000, y: 12_000 }], rim: 3000)
+  wall = Shape([Point { x: 0, y: 12_000 }, Point { x: 60_000, y: 12_000 }], rim: 3000)
 
   lines = comb(Design { ..plain, obstacles: [wall] }).lines
   expect lines.any(line => line.points[0].y < 9000) and lines.any(line => line.points[0].y > 15_000)
@@ -44,7 +44,7 @@ test "no part of a busy page is left bald" {
       Eddy { center: middle, radius: 9000, spin: 1.0 },
       Eddy { center: Point { x: 12_000, y: 12_000 }, radius: 5000, outflow: 1.0 },
     ],
-    obstacles: [Obstacle([stone], rim: 4000)],
+    obstacles: [Shape([stone], rim: 4000)],
   })
 
   for x in 6000..55_000 by 1000 {
@@ -66,7 +66,7 @@ test "the seed alone decides where lines start" {
 }
 
 test "lines run close along an obstacle" {
-  sheet = comb(Design { ..plain, obstacles: [Obstacle([middle], rim: 8000)] })
+  sheet = comb(Design { ..plain, obstacles: [Shape([middle], rim: 8000)] })
   angle = F64(each(45, 70, 90, 120, 235, 270, 315)).to_radians()
   shore = Point.nearest(middle.vector() + vec2(angle.cos(), angle.sin()) * 8800.0)
     else panic("on the page")
@@ -108,7 +108,7 @@ test "any shapes at any scale give lines that keep their distance" (
       outflow: F64(outflow),
     }),
     obstacles: obstacles.map(
-      ((first, others, rim)) => Obstacle(
+      ((first, others, rim)) => Shape(
         [point_at(first, unit)] + others.map(spot => point_at(spot, unit)),
         rim: rim * unit / 4,
       )

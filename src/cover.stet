@@ -2,7 +2,7 @@
 // None of this is built into the program.
 import ./geometry { Point, is_clear_of_edge, square }
 import ./moves { is_within }
-import ./obstacle { Obstacle }
+import ./shape { Shape }
 import ./spots { Fraction, Spot, are_apart, scaled_distance_squared, spot_at, spot_between }
 import ./sweep { next_corner, quarter_turns }
 
@@ -10,7 +10,7 @@ pub spec fn are_within(a: Spot, b: Spot, reach: Int) -> Bool {
   scaled_distance_squared(a, b) <= square(reach * a.scale * b.scale)
 }
 
-pub spec fn rim_covers(shape: Obstacle, edge: Int, way: Fraction, spot: Spot) -> Bool {
+pub spec fn rim_covers(shape: Shape, edge: Int, way: Fraction, spot: Spot) -> Bool {
   require 0 <= edge < shape.corners.size
 
   on_edge = spot_between(shape.corners[edge], next_corner(shape.corners, edge), way)
@@ -18,19 +18,19 @@ pub spec fn rim_covers(shape: Obstacle, edge: Int, way: Fraction, spot: Spot) ->
 }
 
 // A shape covers what its outline goes around, and what's within its rim of an edge.
-pub spec fn covers(shape: Obstacle, spot: Spot) -> Bool {
+pub spec fn covers(shape: Shape, spot: Spot) -> Bool {
   quarter_turns(shape.corners, spot) != 0 or any edge in 0..shape.corners.size {
     any way: Fraction { rim_covers(shape, edge, way, spot) }
   }
 }
 
-pub spec fn covers_all_within(shape: Obstacle, center: Point, radius: Int) -> Bool {
+pub spec fn covers_all_within(shape: Shape, center: Point, radius: Int) -> Bool {
   every spot: Spot {
     if is_within(spot, center, radius) { covers(shape, spot) }
   }
 }
 
-pub spec fn covers_none_within(shape: Obstacle, center: Point, radius: Int) -> Bool {
+pub spec fn covers_none_within(shape: Shape, center: Point, radius: Int) -> Bool {
   every spot: Spot {
     if is_within(spot, center, radius) { not covers(shape, spot) }
   }
@@ -141,13 +141,7 @@ pub proof fn unmoved_point_stays_apart(same: Spot, point: Point, other: Spot, li
 }
 
 // A disc that no edge reaches is all inside the outline, or all outside.
-pub proof fn disc_is_on_one_side(
-  shape: Obstacle,
-  center: Point,
-  radius: Int,
-  limit: Int,
-  spot: Spot,
-) {
+pub proof fn disc_is_on_one_side(shape: Shape, center: Point, radius: Int, limit: Int, spot: Spot) {
   require is_within(spot, center, radius), limit > square(radius), limit <= 1 << 62
   require every edge in 0..shape.corners.size {
     is_clear_of_edge(center, shape.corners[edge], shape.edge_end(edge), limit)
@@ -168,7 +162,7 @@ pub proof fn disc_is_on_one_side(
   moves.swings_cancel(shape.corners, shape.corners.size, center, spot, radius)
 }
 
-pub proof fn polygon_covers_disc(shape: Obstacle, center: Point, radius: Int) {
+pub proof fn polygon_covers_disc(shape: Shape, center: Point, radius: Int) {
   require 0 <= radius < 1 << 31, shape.winding_number(center) != 0
   require every edge in 0..shape.corners.size {
     is_clear_of_edge(center, shape.corners[edge], shape.edge_end(edge), square(radius) + 1)
@@ -183,7 +177,7 @@ pub proof fn polygon_covers_disc(shape: Obstacle, center: Point, radius: Int) {
   }
 }
 
-pub proof fn rim_covers_disc(shape: Obstacle, edge: Size, center: Point, radius: Int) {
+pub proof fn rim_covers_disc(shape: Shape, edge: Size, center: Point, radius: Int) {
   require edge < shape.corners.size, 0 <= radius <= shape.rim
   require not is_clear_of_edge(
     center,
@@ -208,7 +202,7 @@ pub proof fn rim_covers_disc(shape: Obstacle, edge: Size, center: Point, radius:
 }
 
 proof fn near_edge_covers_disc(
-  shape: Obstacle,
+  shape: Shape,
   edge: Size,
   way: Fraction,
   center: Point,
@@ -230,7 +224,7 @@ proof fn near_edge_covers_disc(
 }
 
 proof fn far_edge_misses_spot(
-  shape: Obstacle,
+  shape: Shape,
   edge: Size,
   way: Fraction,
   center: Point,
@@ -254,7 +248,7 @@ proof fn far_edge_misses_spot(
   }
 }
 
-pub proof fn shape_misses_disc(shape: Obstacle, center: Point, radius: Int) {
+pub proof fn shape_misses_disc(shape: Shape, center: Point, radius: Int) {
   require 0 <= radius <= 1 << 30, shape.is_clear_of(center, square(shape.rim + radius) + 1)
   claim covers_none_within(shape, center, radius)
 

@@ -3,10 +3,10 @@ import random
 import ./cover { covers }
 import ./field { Eddy, Field, Grain, Wave }
 import ./geometry { Area, Length, Point, Vector }
-import ./obstacle { Obstacle }
+import ./shape { Shape }
 import ./palette { Palette }
 import ./region { Region }
-import ./shapes { Shapes }
+import ./shape_list { ShapeList }
 import ./sheet { PositiveLength, Rules }
 import ./spots { Spot }
 
@@ -17,7 +17,7 @@ pub type Spacing = Int where min_spacing <= it <= geometry.max_length
 
 // A shape that's filled with its own lines. What it doesn't give is the design's.
 pub data Inlay {
-  shape: Obstacle,
+  shape: Shape,
   line_number: Int,  // Where it is in the design's file.
   spacing: Spacing? = none,
   drift: Vector? = none,
@@ -37,7 +37,7 @@ pub data Design {
   drift: Vector,
   grains: List<Grain> = [],
   eddies: List<Eddy> = [],
-  obstacles: List<Obstacle> = [],
+  obstacles: List<Shape> = [],
   inlays: List<Inlay> = [],
   is_ground_bare: Bool = false,
   palette: Palette = Palette.plain(),
@@ -91,7 +91,7 @@ pub fn Design.rules(self, part: Size) -> Rules {
       top_left: Point { x: @margin, y: @margin },
       bottom_right: Point { x: @width - @margin, y: @height - @margin },
     },
-    obstacles: Shapes(@obstacles),
+    obstacles: ShapeList(@obstacles),
     region: @region(part),
     gap: @gap,
     own_gap: @inlay(part)?.spacing?.ceil_div(2) else 0,
@@ -109,7 +109,7 @@ fn Design.region(self, part: Size) -> Region {
   }
 
   inlay = @inlay(part)?.shape
-  var overlays = List<Obstacle>()
+  var overlays = List<Shape>()
   for index in part..@inlays.size {
     invariant every spot: Spot {
       if spot.scale > 0 and (if inlay is some(shape) { covers(shape, spot) }) {
@@ -123,7 +123,7 @@ fn Design.region(self, part: Size) -> Region {
     overlays.push(later)
   }
 
-  Region { inlay, overlays: Shapes(overlays) }
+  Region { inlay, overlays: ShapeList(overlays) }
 }
 
 pub fn Design.field(self, part: Size) -> Field {

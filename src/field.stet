@@ -3,7 +3,7 @@ import math { tau }
 import random
 import vectors { vec2 }
 import ./geometry { Point, Vector, mirror }
-import ./obstacle { Obstacle }
+import ./shape { Shape }
 import ./outline { Outline }
 import ./sheet { PositiveLength }
 
@@ -164,7 +164,7 @@ fn Bank.new(take outline: Outline, eddies: [Eddy]) -> Bank {
     center = eddy.center.vector()
 
     // An eddy that's inside the obstacle acts from its middle, so a whirl there rings it.
-    if outline.covers(eddy.center) { return outline.middle - center }
+    if outline.obstacle.has(eddy.center) { return outline.middle - center }
     outline.shift(center, outline.view_from(center))
   })
 
@@ -226,7 +226,7 @@ pub type Field {
 pub fn Field.new(
   drift: Vector,
   eddies: [Eddy],
-  obstacles: [Obstacle],
+  obstacles: [Shape],
   standoff: F64,
   waves: [Wave] = [],
 ) -> Field {

@@ -21,7 +21,7 @@ test "a source is as strong as the drift at its radius" {
 }
 
 test "the flow around a circle is an ideal fluid's" {
-  field = Field(eastward, [], [Obstacle([origin], rim: 1000)], 0.0)
+  field = Field(eastward, [], [Shape([origin], rim: 1000)], 0.0)
   x = each(-3000.0, -900.0, 0.0, 1500.0)
   y = each(-1100.0, 1300.0, 5000.0)
   pull = 1e6 / (x * x + y * y).powi(2)
@@ -30,7 +30,7 @@ test "the flow around a circle is an ideal fluid's" {
 
 test "the flow slides along a polygon's edge" {
   corners = [origin, Point { x: 9000, y: 9000 }, Point { x: 9000, y: 0 }]
-  field = Field(eastward, [], [Obstacle(corners)], 100.0)
+  field = Field(eastward, [], [Shape(corners)], 100.0)
   expect points_along(field, vec2(4000.0, 4142.0), vec2(1.0, 1.0))
 }
 
@@ -44,7 +44,7 @@ test "a light grain makes the drift wander both ways, but never turns it back" (
 }
 
 test "a source's flow closes behind a bar that's close in front of it" {
-  bar = Obstacle([Point { x: 0, y: -30_000 }, Point { x: 0, y: 30_000 }], rim: 2000)
+  bar = Shape([Point { x: 0, y: -30_000 }, Point { x: 0, y: 30_000 }], rim: 2000)
   source = Eddy { center: Point { x: -15_000, y: 0 }, radius: 30_000, outflow: 1.0 }
   field = Field(still, [source], [bar], 0.0)
   y = each(-25_000.0, -5000.0, 5000.0, 25_000.0)
@@ -54,18 +54,18 @@ test "a source's flow closes behind a bar that's close in front of it" {
 
 test "a lone circle only drags on a whirl's flow, and doesn't turn it" {
   whirl = Eddy { center: Point { x: -2000, y: -2000 }, radius: 1000, spin: 1.0 }
-  field = Field(still, [whirl], [Obstacle([origin], rim: 1000)], 0.0)
+  field = Field(still, [whirl], [Shape([origin], rim: 1000)], 0.0)
 
   // The whirl alone flows along (-1, 2) here. The circle scales x by 3/4, and y by 5/4.
   expect points_along(field, vec2(2000.0, 0.0), vec2(-3.0, 10.0))
 }
 
 test "circles drag in rows just as they do one by one, to the last bit" (seed: u16, count: u8) {
-  var rng = random.new(seed), obstacles = List<Obstacle>()
+  var rng = random.new(seed), obstacles = List<Shape>()
   for _ in 0..count {
     center = Point { x: rng.below(200_000) - 50_000, y: rng.below(200_000) }
     corners = if rng.below(40) == 0 { 3 } else { 1 }
-    obstacles.push(Obstacle(List.filled(corners, center), rng.below(20_000)))
+    obstacles.push(Shape(List.filled(corners, center), rng.below(20_000)))
   }
 
   field = Field(eastward, [], obstacles, 437.0)

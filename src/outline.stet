@@ -11,7 +11,7 @@
 import math { tau }
 import vectors { vec2 }
 import ./geometry { Point, Vector, mirror }
-import ./obstacle { Obstacle }
+import ./shape { Shape }
 
 pub data Edge { start: Vector, heading: Vector, length: F64 }
 
@@ -22,9 +22,9 @@ pub fn Edge.offset_to(self, place: Vector) -> Vector {
 }
 
 // `size` is the radius of a circle with as long an outline.
-pub data Outline { obstacle: Obstacle, edges: List<Edge>, rim: F64, size: F64, middle: Vector }
+pub data Outline { obstacle: Shape, edges: List<Edge>, rim: F64, size: F64, middle: Vector }
 
-pub fn Outline.new(obstacle: Obstacle, standoff: F64) -> Outline {
+pub fn Outline.new(obstacle: Shape, standoff: F64) -> Outline {
   var edges = List<Edge>(), middle = vec2(0.0, 0.0)
   for edge, corner in obstacle.corners {
     start = corner.vector()
@@ -38,10 +38,6 @@ pub fn Outline.new(obstacle: Obstacle, standoff: F64) -> Outline {
 }
 
 pub fn Outline.is_circle(self) -> Bool { @edges.all(edge => edge.length == 0.0) }
-
-pub fn Outline.covers(self, point: Point) -> Bool {
-  not @obstacle.is_clear_of(point, @obstacle.rim * @obstacle.rim + 1)
-}
 
 // A bar's second edge only retraces its first.
 fn Outline.distinct_edges(self) -> [Edge] {
@@ -151,7 +147,7 @@ pub fn Outline.shift(self, place: Vector, view: View) -> Vector {
 // Whether a point is in a notch. There the offsets from opposite
 // walls cancel, while beside a convex shape their mean is no shorter than the shortest of them.
 pub fn Outline.shelters(self, point: Point) -> Bool {
-  if @covers(point) { return false }
+  if @obstacle.has(point) { return false }
 
   place = point.vector()
   shrunk = @view_from(place).shrunk.length()

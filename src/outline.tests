@@ -1,5 +1,5 @@
 fn outline_of(corners: [(Int, Int)], rim: Int = 0) -> Outline {
-  Outline(Obstacle(corners.map(((x, y)) => Point { x, y }), rim), 500.0)
+  Outline(Shape(corners.map(((x, y)) => Point { x, y }), rim), 500.0)
 }
 
 const wedge = [(0, 0), (70_000, 30_000), (0, 60_000)]

@@ -2,7 +2,7 @@
 // needn't be looked at. None of this is built into the program.
 import ./cover { covers, squares_keep_order }
 import ./geometry { Area, Point, is_clear_of_edge, square }
-import ./obstacle { Obstacle }
+import ./shape { Shape }
 import ./spots { Fraction, Spot, are_apart, scaled_distance_squared, spot_at, spot_between }
 import ./sweep { next_corner, quarter_turns, sight, sweep_along }
 
@@ -26,7 +26,7 @@ proof fn edge_sweeps_its_bearings(bounds: Area, spot: Spot, start: Point, end: P
     == bearing(bounds, spot, end) - bearing(bounds, spot, start)
 }
 
-proof fn outline_sweeps_its_bearings(shape: Obstacle, spot: Spot, edges: Int) {
+proof fn outline_sweeps_its_bearings(shape: Shape, spot: Spot, edges: Int) {
   require spot.scale > 0, beyond(shape.bounds, spot) > 0, 0 <= edges <= shape.corners.size
   claim sweep_along(shape.corners, edges, spot)
     == bearing(
@@ -104,7 +104,7 @@ proof fn edge_is_clear(bounds: Area, point: Point, start: Point, end: Point, lim
   }
 }
 
-pub proof fn far_point_is_clear(shape: Obstacle, point: Point, limit_squared: Int) {
+pub proof fn far_point_is_clear(shape: Shape, point: Point, limit_squared: Int) {
   require shape.bounds.distance_beyond(point) > 0
   require limit_squared <= square(shape.bounds.distance_beyond(point))
   claim shape.winding_number(point) == 0
@@ -123,7 +123,7 @@ pub proof fn far_point_is_clear(shape: Obstacle, point: Point, limit_squared: In
   outline_sweeps_its_bearings(shape, spot_at(point), shape.corners.size)
 }
 
-proof fn far_edge_misses(shape: Obstacle, edge: Int, way: Fraction, spot: Spot) {
+proof fn far_edge_misses(shape: Shape, edge: Int, way: Fraction, spot: Spot) {
   require spot.scale > 0,
     beyond(shape.bounds, spot) > shape.rim * spot.scale,
     0 <= edge < shape.corners.size
@@ -135,7 +135,7 @@ proof fn far_edge_misses(shape: Obstacle, edge: Int, way: Fraction, spot: Spot) 
   }
 }
 
-proof fn far_spot_is_bare(shape: Obstacle, spot: Spot) {
+proof fn far_spot_is_bare(shape: Shape, spot: Spot) {
   require spot.scale > 0, beyond(shape.bounds, spot) > shape.rim * spot.scale
   claim not covers(shape, spot)
 
@@ -147,7 +147,7 @@ proof fn far_spot_is_bare(shape: Obstacle, spot: Spot) {
   }
 }
 
-pub proof fn shapes_apart_share_no_paper(one: Obstacle, other: Obstacle, spot: Spot) {
+pub proof fn shapes_apart_share_no_paper(one: Shape, other: Shape, spot: Spot) {
   require one.bounds.distance_to(other.bounds) > one.rim + other.rim, spot.scale > 0
   claim not (covers(one, spot) and covers(other, spot))
 

@@ -3,7 +3,7 @@ import vectors { vec2 }
 import ./design { Design, Inlay, Spacing, ground, min_spacing }
 import ./field { Eddy, Grain }
 import ./geometry { Length, Point, Vector, max_length }
-import ./obstacle { Obstacle }
+import ./shape { Shape }
 import ./palette { Dye, Fill, Palette, Pen, default_pen_width, is_color, max_band }
 import ./sheet { PositiveLength }
 import ./statement { Mistake, Options, Statement, Value }
@@ -49,7 +49,7 @@ type Draft {
   drift_strength: F64 = 1.0,
   grains: List<Grain> = [],
   eddies: List<Eddy> = [],
-  obstacles: List<Obstacle> = [],
+  obstacles: List<Shape> = [],
   inlays: List<Inlay> = [],
   is_ground_bare: Bool = false,
   pens: List<Pen> = [],
@@ -163,7 +163,7 @@ fn read_source(edit statement: Statement, sign: F64) -> Eddy {
 }
 
 // Reads the rest of the line, which may have the options in `others` as well as the shape's own.
-fn read_shape(kind: Value, edit statement: Statement, others: [Str]) -> (Obstacle, Options) {
+fn read_shape(kind: Value, edit statement: Statement, others: [Str]) -> (Shape, Options) {
   corners: List<Point> = match kind.text {
     "circle" => [statement.point()]
     "bar" => [statement.point(), statement.point()]
@@ -180,7 +180,7 @@ fn read_shape(kind: Value, edit statement: Statement, others: [Str]) -> (Obstacl
     options.get("rim")?.length() else 0
   }
 
-  (Obstacle(corners, rim), options)
+  (Shape(corners, rim), options)
 }
 
 fn read_box(edit statement: Statement) -> List<Point> {

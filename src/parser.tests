@@ -41,10 +41,10 @@ test "every kind of line is read" {
       Eddy { center: at(-1, -2), radius: 3000, outflow: -4.0 },
     ],
     obstacles: [
-      Obstacle([at(5, 6)], rim: 7000),
-      Obstacle([at(1, 2), at(3, 4)], rim: 1000),
-      Obstacle([at(1, 2), at(3, 2), at(3, 4), at(1, 4)]),
-      Obstacle([at(0, 0), at(9, 0), at(0, 9)], rim: 2000),
+      Shape([at(5, 6)], rim: 7000),
+      Shape([at(1, 2), at(3, 4)], rim: 1000),
+      Shape([at(1, 2), at(3, 2), at(3, 4), at(1, 4)]),
+      Shape([at(0, 0), at(9, 0), at(0, 9)], rim: 2000),
     ],
   }
 }
@@ -185,7 +185,7 @@ test "the size limit at the ends of the ranges, and with the defaults" {
 }
 
 test "a comment that a lone carriage return ends doesn't swallow a shape" {
-  expect parse("# note\rcircle 30 20 radius 5").obstacles == [Obstacle([at(30, 20)], rim: 5000)]
+  expect parse("# note\rcircle 30 20 radius 5").obstacles == [Shape([at(30, 20)], rim: 5000)]
 }
 
 table Ending | text: Str {

@@ -5,8 +5,8 @@ import ./geometry { distance }
 import ./palette { Palette }
 import ./parser
 import ./prints {
-  Crossing, Degrees, Flow, Pool, Reach, Rim, Ruler, Shape, Whirl, bare_places, card, crossings,
-  has_ink_near, head_on_ends, print_of, sheet_of, small_page, widest_band,
+  Crossing, Degrees, Flow, Pool, Reach, Rim, Ruler, ConvexShape, Whirl, bare_places, card,
+  crossings, has_ink_near, head_on_ends, print_of, sheet_of, small_page, widest_band,
 }
 import ./tracer { Tracer }
 
@@ -118,7 +118,7 @@ fn expect_turns(design: Str, bands: [Int]) {
 }
 
 test "around any shape, a band is at most two lines too wide" (
-  shape: Shape,
+  shape: ConvexShape,
   flow: Flow,
   bands: Bands,
 ) {
@@ -128,7 +128,7 @@ test "around any shape, a band is at most two lines too wide" (
 type WideBand = Int where 5 <= it <= 30
 
 test "around any shape, a wide band is at most two lines too wide" (
-  shape: Shape,
+  shape: ConvexShape,
   flow: Flow,
   wide: WideBand,
   other: AnyBand,
@@ -200,11 +200,11 @@ test "an even drift has exact bands in order, with or without an obstacle in the
 }
 
 test "a drift has exact bands in order on each side of a small shape" (
-  shape: Shape,
+  shape: ConvexShape,
   angle: Degrees,
   pens: Pens,
 ) {
-  small = Shape {
+  small = ConvexShape {
     ..shape,
     wide: shape.wide.ceil_div(5),
     tall: shape.tall.ceil_div(5),
@@ -271,13 +271,13 @@ test "a cup that opens toward the flow is filled" {
   expect has_ink_near(plot, 85, 74) and has_ink_near(plot, 100, 64) and has_ink_near(plot, 100, 84)
 }
 
-test "any flow goes around any convex shape" (shape: Shape, flow: Flow) {
+test "any flow goes around any convex shape" (shape: ConvexShape, flow: Flow) {
   expect head_on_ends(print_of(small_page + shape.line() + flow.line())) <= 6
 }
 
 test "a drift goes around a flat side that's square to it, whichever way it faces" {
   angle = 15 * each(0..24)
-  bar = Shape {
+  bar = ConvexShape {
     form: :bar((angle + 90) % 360),
     wide: 25,
     tall: 25,
@@ -355,7 +355,7 @@ test "no line turns too tightly between two whirls" (pool: Pool) {
   expect_no_tight_turn(pool.design(), 1000 * pool.spacing)
 }
 
-test "no line turns too tightly around any shape" (shape: Shape, flow: Flow) {
+test "no line turns too tightly around any shape" (shape: ConvexShape, flow: Flow) {
   expect_no_tight_turn("{small_page}spacing 3\nmin-length 0\n{shape.line()}{flow.line()}", 3000)
 }
 
@@ -380,7 +380,7 @@ test "a line isn't closed into a ring that would turn too tightly" {
   )
 }
 
-test "the page is filled around any shape, in any flow" (shape: Shape, flow: Flow) {
+test "the page is filled around any shape, in any flow" (shape: ConvexShape, flow: Flow) {
   design = small_page + shape.line() + flow.line()
   expect bare_places(print_of(design + "min-length 0"), 2100) == []
 

@@ -5,7 +5,7 @@ import ./cover { covers }
 import ./design { Design, Inlay, Spacing }
 import ./geometry { Point, path_length, square }
 import ./moves
-import ./obstacle { Obstacle }
+import ./shape { Shape }
 import ./sheet { Line, Rules, are_separate }
 import ./spots { Fraction, Spot, are_apart, halfway, spot_at, spot_between }
 import ./sweep { quarter_turns }
@@ -192,7 +192,7 @@ proof fn lines_of_a_part_keep_apart(print: Print, one: Ink, other: Ink, gap: Int
 pub proof fn lines_keep_off_obstacles(
   print: Print,
   ink: Ink,
-  obstacle: Obstacle,
+  obstacle: Shape,
   edge: Size,
   way: Fraction,
 ) {
@@ -223,7 +223,7 @@ pub proof fn lines_keep_off_obstacles(
 }
 
 // Nor does an obstacle's outline go around any ink.
-pub proof fn no_ink_is_inside_an_obstacle(print: Print, ink: Ink, obstacle: Obstacle) {
+pub proof fn no_ink_is_inside_an_obstacle(print: Print, ink: Ink, obstacle: Shape) {
   require print.has_ink(ink), print.design.obstacles.has(obstacle)
   claim quarter_turns(obstacle.corners, print.spot_of(ink)) == 0
 
@@ -239,7 +239,7 @@ pub proof fn no_ink_is_inside_an_obstacle(print: Print, ink: Ink, obstacle: Obst
   )
 }
 
-proof fn allowed_point_is_outside(rules: Rules, obstacle: Obstacle, point: Point) {
+proof fn allowed_point_is_outside(rules: Rules, obstacle: Shape, point: Point) {
   require rules.allow_point(point), rules.obstacles.list.has(obstacle)
   claim moves.is_far_from_outline(point, obstacle.corners, rules.half_step)
   claim quarter_turns(obstacle.corners, spot_at(point)) == 0
@@ -273,7 +273,7 @@ proof fn allowed_point_is_outside(rules: Rules, obstacle: Obstacle, point: Point
 pub proof fn no_ink_is_inside_a_box(
   print: Print,
   ink: Ink,
-  box: Obstacle,
+  box: Shape,
   first: Point,
   opposite: Point,
 ) {

@@ -3,7 +3,7 @@ import ./geometry { Area, distance }
 import ./plot { Plot }
 import ./prints { bare_places, crossings, head_on_ends, print_of }
 import ./region { Region }
-import ./shapes { Shapes }
+import ./shape_list { ShapeList }
 
 const middle = Point { x: 30_000, y: 20_000 }
 
@@ -15,7 +15,7 @@ const with_disc = Design {
   gap: 1000,
   min_length: 0,
   drift: vec2(1.0, 0.0),
-  inlays: [Inlay { shape: Obstacle([middle], rim: 10_000), line_number: 1 }],
+  inlays: [Inlay { shape: Shape([middle], rim: 10_000), line_number: 1 }],
 }
 
 test "lines run straight up to an inlay's edge, and stop on both sides of it" {
@@ -238,7 +238,7 @@ test "a part has the same paper without the later inlays that are apart from it"
   bars: List<(Corner, Corner, Corner, Corner, Rim)>,
 ) {
   inlays = bars.first_items(4).map(((x, y, u, v, rim)) => Inlay {
-    shape: Obstacle([Point { x: 3 * x, y: 3 * y }, Point { x: 3 * u, y: 3 * v }], 3 * rim),
+    shape: Shape([Point { x: 3 * x, y: 3 * y }, Point { x: 3 * u, y: 3 * v }], 3 * rim),
     line_number: 1,
   })
 
@@ -246,7 +246,7 @@ test "a part has the same paper without the later inlays that are apart from it"
     region = Design { ..with_disc, inlays }.rules(index + 1).region
     whole = Region {
       inlay: inlay.shape,
-      overlays: Shapes(inlays[index + 1..].map(later => later.shape)),
+      overlays: ShapeList(inlays[index + 1..].map(later => later.shape)),
     }
 
     for x in -6..=30 {

@@ -3,7 +3,7 @@ import vectors { vec2 }
 import ./design { ground }
 import ./geometry { Point, Vector, distance }
 import ./grid { Radius }
-import ./obstacle { Obstacle }
+import ./shape { Shape }
 import ./parser
 import ./plot { Plot }
 import ./sheet { Line, Sheet }
@@ -125,7 +125,7 @@ pub fn head_on_ends(plot: Plot) -> Int {
   count
 }
 
-fn way_to_edges(place: Vector, obstacle: Obstacle) -> Vector {
+fn way_to_edges(place: Vector, obstacle: Shape) -> Vector {
   ways = List.filled_by(obstacle.corners.size, edge => {
     start = obstacle.corners[edge].vector()
     span = obstacle.edge_end(edge).vector() - start
@@ -156,7 +156,7 @@ pub table Rim | millimetres: Int {
 // A polygon's corners are on an ellipse, so it's convex.
 pub type Form = circle | box | bar(Degrees) | polygon(Degrees, Degrees, Degrees, FewDegrees)
 pub type FewDegrees = List<Degrees> where it.size <= 5
-pub data Shape { form: Form, wide: Reach, tall: Reach, rim: Rim, is_reversed: Bool }
+pub data ConvexShape { form: Form, wide: Reach, tall: Reach, rim: Rim, is_reversed: Bool }
 
 fn place_at(angle: Degrees, wide: Int, tall: Int) -> Text {
   radians = F64(angle).to_radians()
@@ -165,7 +165,7 @@ fn place_at(angle: Degrees, wide: Int, tall: Int) -> Text {
   "{x.to_fixed(3)} {y.to_fixed(3)}"
 }
 
-pub fn Shape.line(self) -> Text {
+pub fn ConvexShape.line(self) -> Text {
   rim = @rim.millimetres
   match @form {
     :circle => "circle 60 60 radius {@wide}\n"

@@ -3,12 +3,12 @@ import ./cover { covers, covers_all_within, covers_none_within, squares_keep_ord
 import ./geometry { Coordinate, Point, is_clear_of_edge, square }
 import ./grid { Radius }
 import ./moves { is_within }
-import ./obstacle { Obstacle }
-import ./shapes { Shapes }
+import ./shape { Shape }
+import ./shape_list { ShapeList }
 import ./spots { Spot }
 
 // What the shape `inlay` covers, or for the ground the whole page, less what the `overlays` cover.
-pub data Region { inlay: Obstacle? = none, overlays: Shapes = Shapes() }
+pub data Region { inlay: Shape? = none, overlays: ShapeList = ShapeList() }
 
 pub spec fn Region.has(self, spot: Spot) -> Bool {
   (if @inlay is some(shape) { covers(shape, spot) })
@@ -44,11 +44,13 @@ pub fn Region.plainly_surrounds(self, point: Point, reach: Radius) -> Bool {
   all_miss_disc(@overlays, point, reach)
 }
 
-fn all_miss_disc(shapes: Shapes, center: Point, radius: Radius) -> Bool {
+fn all_miss_disc(shapes: ShapeList, center: Point, radius: Radius) -> Bool {
   claim if result {
     every shape in shapes.list { covers_none_within(shape, center, radius) }
   }
 
+  // A shape and a disc both include their edges, so if they were just `radius` apart, they would
+  // share a spot. The least room to spare rules that out.
   if not shapes.are_clear_of(center, radius, spare: 1) { return false }
 
   prove every shape in shapes.list { covers_none_within(shape, center, radius) } by {
@@ -60,7 +62,7 @@ fn all_miss_disc(shapes: Shapes, center: Point, radius: Radius) -> Bool {
 
 // A disc may only be covered by several pieces of a shape together, as where the rims of two sides
 // meet in a notch. There's no edge there, so there mustn't be a seam.
-fn covers_disc(shape: Obstacle, center: Point, radius: Radius) -> Bool {
+fn covers_disc(shape: Shape, center: Point, radius: Radius) -> Bool {
   claim if result { covers_all_within(shape, center, radius) }
 
   if one_piece_covers(shape, center, radius) { return true }
@@ -71,12 +73,11 @@ fn covers_disc(shape: Obstacle, center: Point, radius: Radius) -> Bool {
     disc_is_in_tile(center, radius, spot)
   }
 
-  not shape.is_clear_of(center, shape.rim * shape.rim + 1)
-    and covers_tile(shape, center, radius, Tile { middle: center, half: radius })
+  shape.has(center) and covers_tile(shape, center, radius, Tile { middle: center, half: radius })
 }
 
 // A shape's pieces are its polygon, and the rim around each edge.
-fn one_piece_covers(shape: Obstacle, center: Point, radius: Int) -> Bool {
+fn one_piece_covers(shape: Shape, center: Point, radius: Int) -> Bool {
   require 0 <= radius < 1 << 31
   claim if result { covers_all_within(shape, center, radius) }
 
@@ -111,7 +112,7 @@ spec fn Tile.has(self, spot: Spot) -> Bool {
 const max_fineness = 256
 
 // Whether the shape covers as much of the disc as is in the tile.
-fn covers_tile(shape: Obstacle, center: Point, radius: Radius, tile: Tile) -> Bool {
+fn covers_tile(shape: Shape, center: Point, radius: Radius, tile: Tile) -> Bool {
   claim if result {
     every spot: Spot {
       if tile.has(spot) and is_within(spot, center, radius) { covers(shape, spot) }

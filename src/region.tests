@@ -4,18 +4,18 @@ import ./geometry { Length, max_length }
 
 fn at(x: Coordinate, y: Coordinate) -> Point { Point { x, y } }
 
-fn polygon(corners: [(Int, Int)], rim: Length = 0) -> Obstacle {
-  Obstacle(corners.map(((x, y)) => at(x, y)), rim)
+fn polygon(corners: [(Int, Int)], rim: Length = 0) -> Shape {
+  Shape(corners.map(((x, y)) => at(x, y)), rim)
 }
 
-fn box(left: Int, top: Int, right: Int, bottom: Int, rim: Length = 0) -> Obstacle {
+fn box(left: Int, top: Int, right: Int, bottom: Int, rim: Length = 0) -> Shape {
   polygon([(left, top), (right, top), (right, bottom), (left, bottom)], rim)
 }
 
 test "a circle's seam is as wide on both sides" {
   circle = polygon([(0, 0)], rim: 5000)
   inside = Region { inlay: circle }
-  outside = Region { overlays: Shapes([circle]) }
+  outside = Region { overlays: ShapeList([circle]) }
   expect inside.surrounds(at(4599, 0), 400) and not inside.surrounds(at(4601, 0), 400)
   expect outside.surrounds(at(5401, 0), 400) and not outside.surrounds(at(5399, 0), 400)
 }
@@ -30,8 +30,8 @@ test "a box's seam is at the edge of its rim, however thin that is" {
 test "an outline that's hidden leaves no seam" {
   (under, over) = (box(0, 0, 5000, 5000), box(3000, -2000, 9000, 7000))
   expect Region { inlay: over }.surrounds(at(5000, 2500), 400)
-  expect not Region { inlay: under, overlays: Shapes([over]) }.surrounds(at(4000, 2500), 400)
-  expect Region { inlay: under, overlays: Shapes([over]) }.surrounds(at(2599, 2500), 400)
+  expect not Region { inlay: under, overlays: ShapeList([over]) }.surrounds(at(4000, 2500), 400)
+  expect Region { inlay: under, overlays: ShapeList([over]) }.surrounds(at(2599, 2500), 400)
 }
 
 test "a notch that the rim fills leaves no seam" {
@@ -65,7 +65,7 @@ type Corners = List<(Step, Step)> where 1 <= it.size <= 7
 test "a region has every place around a point that it surrounds" (corners: Corners, rim: Step) {
   shape = polygon(corners.map(((x, y)) => (500 * x, 500 * y)), rim: 100 * rim)
   is_inside = each(true, false)
-  region = if is_inside { Region { inlay: shape } } else { Region { overlays: Shapes([shape]) } }
+  region = if is_inside { Region { inlay: shape } } else { Region { overlays: ShapeList([shape]) } }
   for x in -1000..7000 by 330 {
     for y in -1000..7000 by 330 {
       if not region.surrounds(at(x, y), 400) { continue }

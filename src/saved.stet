@@ -5,7 +5,7 @@ import ./feet { has_short_steps, is_disc_apart }
 import ./geometry { Length, Point, distance_squared, path_length, square }
 import ./leeway { has_leeway }
 import ./moves { is_within }
-import ./obstacle { Obstacle }
+import ./shape { Shape }
 import ./print { Ink, Print }
 import ./sheet { Rules }
 import ./simplify { Simplified, are_simplified }
@@ -328,7 +328,7 @@ pub proof fn saved_lines_keep_off_obstacles(
   lines: [Simplified],
   tolerance: Int,
   ink: Ink,
-  obstacle: Obstacle,
+  obstacle: Shape,
   edge: Size,
   way: Fraction,
 ) {
@@ -360,7 +360,7 @@ proof fn disc_keeps_off_edge(
   rules: Rules,
   point: Point,
   leeway: Length,
-  obstacle: Obstacle,
+  obstacle: Shape,
   edge: Size,
   way: Fraction,
 ) {
@@ -396,7 +396,7 @@ pub proof fn no_saved_ink_is_inside_an_obstacle(
   lines: [Simplified],
   tolerance: Int,
   ink: Ink,
-  obstacle: Obstacle,
+  obstacle: Shape,
 ) {
   require are_simplified(print, lines, tolerance),
     has_ink(lines, ink),
@@ -426,7 +426,7 @@ proof fn near_a_point_is_outside(
   rules: Rules,
   point: Point,
   leeway: Length,
-  obstacle: Obstacle,
+  obstacle: Shape,
   spot: Spot,
 ) {
   require is_allowed(rules, point, leeway), rules.obstacles.list.has(obstacle)

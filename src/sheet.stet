@@ -3,13 +3,13 @@
 import ./geometry { Area, Length, Point, distance, distance_squared, path_length, square }
 import ./grid { Grid, Radius }
 import ./region { Region }
-import ./shapes { Shapes }
+import ./shape_list { ShapeList }
 
 pub type PositiveLength = Int where 1 <= it <= geometry.max_length
 
 pub data Rules {
   area: Area,
-  obstacles: Shapes,
+  obstacles: ShapeList,
   region: Region = Region {},
   gap: PositiveLength,
   own_gap: Length = 0,  // The part's own lines keep this far apart too, so that it doesn't streak.

@@ -1,10 +1,10 @@
 import ./geometry { Coordinate }
-import ./obstacle { Obstacle }
+import ./shape { Shape }
 
 fn empty_sheet() -> Sheet {
   Sheet(Rules {
     area: Area { top_left: Point { x: 0, y: 0 }, bottom_right: Point { x: 1000, y: 1000 } },
-    obstacles: Shapes([Obstacle([Point { x: 500, y: 800 }], rim: 100)]),
+    obstacles: ShapeList([Shape([Point { x: 500, y: 800 }], rim: 100)]),
     gap: 100,
     min_length: 200,
     half_step: 25,

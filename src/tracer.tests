@@ -1,7 +1,7 @@
 import vectors { vec2 }
 import ./field { Eddy }
 import ./geometry { Area, distance }
-import ./shapes { Shapes }
+import ./shape_list { ShapeList }
 import ./sheet { Line, Rules }
 
 const center = Point { x: 50_000, y: 50_000 }
@@ -9,7 +9,7 @@ const center = Point { x: 50_000, y: 50_000 }
 fn empty_sheet() -> Sheet {
   Sheet(Rules {
     area: Area { top_left: Point { x: 0, y: 0 }, bottom_right: Point { x: 100_000, y: 100_000 } },
-    obstacles: Shapes(),
+    obstacles: ShapeList(),
     gap: 1000,
     min_length: 0,
     half_step: 250,

@@ -1,17 +1,17 @@
 // A list of shapes, grouped so that it's quick to tell whether a point is clear of them all.
 import ./geometry { Area, Length, Point, square }
-import ./obstacle { Obstacle }
+import ./shape { Shape }
 import ./outside
 
 // `bounds` holds all the shapes' corners, and `rim` is the widest of their rims.
-type Group { shapes: List<Obstacle>, bounds: Area, rim: Length }
+type Group { shapes: List<Shape>, bounds: Area, rim: Length }
   claim every shape in @shapes {
     shape.rim <= @rim
       and @bounds.has(shape.bounds.top_left)
       and @bounds.has(shape.bounds.bottom_right)
   }
 
-fn Group.new(shapes: [Obstacle]) -> Group {
+fn Group.new(shapes: [Shape]) -> Group {
   require not shapes.is_empty()
   claim result.shapes == shapes
 
@@ -24,7 +24,7 @@ fn Group.new(shapes: [Obstacle]) -> Group {
   Group { shapes, bounds, rim }
 }
 
-pub type Shapes { pub readonly list: List<Obstacle>, groups: List<Group> }
+pub type ShapeList { pub readonly list: List<Shape>, groups: List<Group> }
   claim every shape in @list {
     any group in @groups { group.shapes.has(shape) }
   }
@@ -33,7 +33,7 @@ pub type Shapes { pub readonly list: List<Obstacle>, groups: List<Group> }
   }
 
 // The groups are strips down the page, and there are about as many as each has shapes.
-pub fn Shapes.new(take list: List<Obstacle> = []) -> Shapes {
+pub fn ShapeList.new(take list: List<Shape> = []) -> ShapeList {
   claim result.list == old list
 
   sorted = list.sorted_by(shape => (shape.bounds.top_left.x, shape.bounds.top_left.y))
@@ -49,12 +49,12 @@ pub fn Shapes.new(take list: List<Obstacle> = []) -> Shapes {
     done = end
   }
 
-  Shapes { list, groups }
+  ShapeList { list, groups }
 }
 
 // Whether a point is outside every shape, and at least `room` from its rim. It needs `spare` more
-// than that, in the sense of Pythagoras.
-pub fn Shapes.are_clear_of(self, point: Point, room: Int, spare: Length = 0) -> Bool {
+// than that, in the sense of Pythagoras: the square of `spare` is added to that of the distance.
+pub fn ShapeList.are_clear_of(self, point: Point, room: Int, spare: Length = 0) -> Bool {
   require 0 <= room <= 1 << 30
   claim result == every shape in @list {
     shape.is_clear_of(point, square(shape.rim + room) + square(spare))
@@ -86,7 +86,7 @@ pub fn Shapes.are_clear_of(self, point: Point, room: Int, spare: Length = 0) -> 
   true
 }
 
-proof fn far_shape_is_clear(shape: Obstacle, point: Point, room: Int, spare: Length) {
+proof fn far_shape_is_clear(shape: Shape, point: Point, room: Int, spare: Length) {
   require room >= 0, shape.bounds.distance_beyond(point) > shape.rim + room + spare
   claim shape.is_clear_of(point, square(shape.rim + room) + square(spare))
 

@@ -1,5 +1,5 @@
-// Solid shapes. Each is a polygon with a rim around it, so a circle has one corner, a bar with
-// round ends has two, and a box has four and no rim.
+// The shapes of obstacles and inlays. Each is a polygon with a rim around it, so a circle has one
+// corner, a bar with round ends has two, and a box has four.
 import ./cover { covers }
 import ./geometry { Area, Length, Point, cross, is_clear_of_edge }
 import ./outside
@@ -9,21 +9,21 @@ import ./sweep { hits_eye, quarter_turns, sight, sweep_along }
 pub type Corners = List<Point> where it.size > 0
 
 // `bounds` is the least rectangle that holds the corners.
-pub type Obstacle {
+pub type Shape {
   pub readonly corners: Corners,
   pub readonly rim: Length,
   pub readonly bounds: Area,
 }
   claim every corner in @corners { @bounds.has(corner) }
 
-pub fn Obstacle.new(take corners: Corners, rim: Length = 0) -> Obstacle {
+pub fn Shape.new(take corners: Corners, rim: Length = 0) -> Shape {
   var bounds = Area { top_left: corners[0], bottom_right: corners[0] }
   for corner in corners { bounds = bounds.grown_to(corner) }
-  Obstacle { corners, rim, bounds }
+  Shape { corners, rim, bounds }
 }
 
 // Each corner begins an edge, which ends at the next corner.
-pub fn Obstacle.edge_end(self, edge: Size) -> Point {
+pub fn Shape.edge_end(self, edge: Size) -> Point {
   require edge < @corners.size
   claim result == @corners[(edge + 1) % @corners.size]
 
@@ -31,7 +31,7 @@ pub fn Obstacle.edge_end(self, edge: Size) -> Point {
 }
 
 // As much of `area` as is in the shape's bounding box.
-pub fn Obstacle.bounds_in(self, area: Area) -> Area {
+pub fn Shape.bounds_in(self, area: Area) -> Area {
   Area {
     top_left: Point {
       x: max(@bounds.top_left.x - @rim, area.top_left.x),
@@ -45,7 +45,7 @@ pub fn Obstacle.bounds_in(self, area: Area) -> Area {
 }
 
 // Whether there's paper between two shapes' bounding boxes, with their rims.
-pub fn Obstacle.is_apart_from(self, other: Obstacle) -> Bool {
+pub fn Shape.is_apart_from(self, other: Shape) -> Bool {
   claim if result {
     every spot: Spot {
       if spot.scale > 0 { not (covers(self, spot) and covers(other, spot)) }
@@ -65,7 +65,7 @@ pub fn Obstacle.is_apart_from(self, other: Obstacle) -> Bool {
 }
 
 // Whether `point` is outside the polygon, and at least the root of `limit_squared` from its edges.
-pub fn Obstacle.is_clear_of(self, point: Point, limit_squared: Int) -> Bool {
+pub fn Shape.is_clear_of(self, point: Point, limit_squared: Int) -> Bool {
   claim result
     == (@winding_number(point) == 0 and every edge in 0..@corners.size {
       is_clear_of_edge(point, @corners[edge], @edge_end(edge), limit_squared)
@@ -85,15 +85,19 @@ pub fn Obstacle.is_clear_of(self, point: Point, limit_squared: Int) -> Bool {
   @winding_number(point) == 0
 }
 
+// Whether `point` is in the polygon or its rim. A point that's just the rim's width from an edge is
+// in it, and the limit is the least whole number that's more than the square of that.
+pub fn Shape.has(self, point: Point) -> Bool { not @is_clear_of(point, @rim * @rim + 1) }
+
 // Whether `point` is less than a micrometre from an edge.
-pub spec fn Obstacle.is_on_outline(self, point: Point) -> Bool {
+pub spec fn Shape.is_on_outline(self, point: Point) -> Bool {
   any edge in 0..@corners.size {
     not is_clear_of_edge(point, @corners[edge], @edge_end(edge), 1)
   }
 }
 
 // How many times the edges go around `point`. Where a polygon overlaps itself, it's still solid.
-pub fn Obstacle.winding_number(self, point: Point) -> Int {
+pub fn Shape.winding_number(self, point: Point) -> Int {
   claim if not @is_on_outline(point) { 4 * result == quarter_turns(@corners, spot_at(point)) }
 
   spec eye = spot_at(point)

@@ -3,10 +3,10 @@ import ./geometry { Coordinate }
 fn at(x: Coordinate, y: Coordinate) -> Point { Point { x, y } }
 
 test "a circle and a bar have no inside but their rims" {
-  circle = Obstacle([at(0, 0)])
+  circle = Shape([at(0, 0)])
   expect circle.is_clear_of(at(30, 40), 2500) and not circle.is_clear_of(at(30, 39), 2500)
 
-  bar = Obstacle([at(0, 0), at(0, 100)])
+  bar = Shape([at(0, 0), at(0, 100)])
   expect bar.is_clear_of(at(-10, 50), 100) and not bar.is_clear_of(at(-9, 50), 100)
 }
 
@@ -20,11 +20,11 @@ test "a notched polygon is solid inside, whichever way its corners run" {
   y = each(-1..=10)
   is_in_notch = 3 < x < 6 and y > 3
   is_solid = 0 <= x <= 9 and 0 <= y <= 9 and not is_in_notch
-  expect Obstacle(corners).is_clear_of(at(x, y), 1) == not is_solid
+  expect Shape(corners).is_clear_of(at(x, y), 1) == not is_solid
 }
 
 test "the middle of a star that crosses itself is solid" {
-  star = Obstacle([at(0, -100), at(59, 81), at(-95, -31), at(95, -31), at(-59, 81)])
+  star = Shape([at(0, -100), at(59, 81), at(-95, -31), at(95, -31), at(-59, 81)])
   expect not star.is_clear_of(at(0, 0), 1)
   expect star.is_clear_of(at(0, 70), 1)
 }
@@ -36,7 +36,7 @@ test "a point is as clear of a shape as of all its edges, near or far" (
   corners: FewCorners,
   limit: u8,
 ) {
-  shape = Obstacle(corners.map(((x, y)) => at(x, y)))
+  shape = Shape(corners.map(((x, y)) => at(x, y)))
   for x in -24..=24 {
     for y in -24..=24 {
       edges = List.filled_by(
@@ -48,4 +48,10 @@ test "a point is as clear of a shape as of all its edges, near or far" (
         == (not edges.has(false) and shape.winding_number(at(x, y)) == 0)
     }
   }
+}
+
+test "a shape has its inside, and its rim right to the edge" {
+  wedge = Shape([at(0, 0), at(100, 0), at(0, 100)], rim: 5)
+  expect wedge.has(at(30, 30)) and wedge.has(at(50, -5)) and wedge.has(at(-3, -4))
+  expect not wedge.has(at(50, -6)) and not wedge.has(at(-1, -5))
 }

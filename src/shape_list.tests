@@ -7,9 +7,9 @@ test "a point is as clear of a list of shapes as of each of them" (
   spare: Small,
 ) {
   list = bars.map(
-    ((x, y, wide, tall, rim)) => Obstacle([Point { x, y }, Point { x: x + wide, y: y - tall }], rim)
+    ((x, y, wide, tall, rim)) => Shape([Point { x, y }, Point { x: x + wide, y: y - tall }], rim)
   )
-  shapes = Shapes(list)
+  shapes = ShapeList(list)
   for x in -50..=50 {
     for y in -50..=50 by 3 {
       point = Point { x, y }
