@@ -1,12 +1,13 @@
 // Fills one part of the page, by starting each new line beside one that's already accepted. The
 // method is Jobard and Lefer's, from "Creating Evenly-Spaced Streamlines of Arbitrary Density".
 import random
-import ./design { Design, Spacing, ground }
+import ./design { Design, Spacing }
 import ./field { shore }
 import ./geometry { Point, distance_squared, path_length, square }
 import ./grid { Grid, Radius }
 import ./outline { Outline }
 import ./palette { Palette }
+import ./part { Part }
 import ./sheet { Line, Sheet }
 import ./tracer { Tracer }
 import ./turns
@@ -20,7 +21,7 @@ type Comb {
   rng: random.Rng,
 }
 
-pub fn comb(design: Design, part: Size = ground) -> Sheet {
+pub fn comb(design: Design, part: Part = :ground) -> Sheet {
   claim result.rules == design.rules(part)
 
   var sheet = Sheet(design.rules(part))
@@ -54,7 +55,7 @@ fn rank_lines(edit sheet: Sheet, palette: Palette, spacing: Spacing) {
   for line, rank in ranks { sheet.set_rank(line, rank) }
 }
 
-fn Comb.new(design: Design, part: Size, rules: sheet.Rules) -> Comb {
+fn Comb.new(design: Design, part: Part, rules: sheet.Rules) -> Comb {
   spacing = design.spacing_of(part)
   seed_offset = max(Int(spacing), rules.clearance() * 21 / 20)
   Comb {

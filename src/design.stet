@@ -5,6 +5,7 @@ import ./field { Eddy, Field, Grain, Wave }
 import ./geometry { Area, Length, Point, Vector }
 import ./shape { Shape }
 import ./palette { Palette }
+import ./part { Part }
 import ./region { Region }
 import ./shape_list { ShapeList }
 import ./sheet { PositiveLength, Rules }
@@ -22,9 +23,6 @@ pub data Inlay {
   spacing: Spacing? = none,
   drift: Vector? = none,
 }
-
-// A print's parts are numbered. The ground comes first, and then each inlay in the design's order.
-pub const ground = 0
 
 pub data Design {
   width: PositiveLength,
@@ -44,21 +42,40 @@ pub data Design {
   tolerance: Length? = none,  // How far a saved line may stray, if lines are simplified.
 }
 
-// The parts from this one on are drawn.
-pub fn Design.first_part(self) -> Size {
-  if @is_ground_bare { ground + 1 } else { ground }
+pub fn Design.has_part(self, part: Part) -> Bool { part is :ground or @inlay(part) is not none }
+
+pub spec fn Design.draws(self, part: Part) -> Bool {
+  @has_part(part) and not (part is :ground and @is_ground_bare)
 }
 
-pub fn Design.inlay(self, part: Size) -> read Inlay? { @inlays.get(part - 1) }
+// The ground comes first, and then each inlay in the design's order.
+pub fn Design.drawn_parts(self) -> List<Part> {
+  claim every part: Part { result.has(part) == @draws(part) }
+  claim every i in 0..result.size {
+    every j in 0..i { result[i] != result[j] }
+  }
+
+  inlays = List.filled_by(@inlays.size, index => Part.inlay(index))
+  prove every part: Part {
+    if part is :inlay(index) and index < inlays.size { inlays[index] == part }
+  }
+
+  if @is_ground_bare { inlays } else { [Part.ground] + inlays }
+}
+
+pub fn Design.inlay(self, part: Part) -> read Inlay? {
+  :inlay(index) = part else return none
+  @inlays.get(index)
+}
 
 // Each place belongs to the last inlay that covers it, or else to the ground.
-pub spec fn Design.is_in_part(self, spot: Spot, part: Int) -> Bool {
-  0 <= part <= @inlays.size
-    and (part == ground or covers(@inlays[part - 1].shape, spot))
-    and every later in part..@inlays.size { not covers(@inlays[later].shape, spot) }
+pub spec fn Design.is_in_part(self, spot: Spot, part: Part) -> Bool {
+  @has_part(part)
+    and (if part is :inlay(index) { covers(@inlays[index].shape, spot) })
+    and every later in part.first_overlay()..@inlays.size { not covers(@inlays[later].shape, spot) }
 }
 
-pub fn Design.spacing_of(self, part: Size) -> Spacing { @inlay(part)?.spacing else @spacing }
+pub fn Design.spacing_of(self, part: Part) -> Spacing { @inlay(part)?.spacing else @spacing }
 
 // Time and memory grow with how many squares of the spacing would cover the area inside the margin.
 pub spec fn Design.is_within_size_limit(self) -> Bool {
@@ -68,8 +85,8 @@ pub spec fn Design.is_within_size_limit(self) -> Bool {
   }
 }
 
-pub fn Design.rules(self, part: Size) -> Rules {
-  require part <= @inlays.size
+pub fn Design.rules(self, part: Part) -> Rules {
+  require @has_part(part)
   claim result.gap == @gap
     and result.min_length == @min_length
     and result.obstacles.list == @obstacles
@@ -102,19 +119,19 @@ pub fn Design.rules(self, part: Size) -> Rules {
 }
 
 // A part of a mosaic has thousands of later inlays, but only those that could cover it matter.
-fn Design.region(self, part: Size) -> Region {
-  require part <= @inlays.size
+fn Design.region(self, part: Part) -> Region {
+  require @has_part(part)
   claim every spot: Spot {
     if spot.scale > 0 { result.has(spot) == @is_in_part(spot, part) }
   }
 
   inlay = @inlay(part)?.shape
   var overlays = List<Shape>()
-  for index in part..@inlays.size {
+  for index in part.first_overlay()..@inlays.size {
     invariant every spot: Spot {
       if spot.scale > 0 and (if inlay is some(shape) { covers(shape, spot) }) {
         (every shape in overlays { not covers(shape, spot) })
-          == every done in part..index { not covers(@inlays[done].shape, spot) }
+          == every done in part.first_overlay()..index { not covers(@inlays[done].shape, spot) }
       }
     }
 
@@ -126,7 +143,7 @@ fn Design.region(self, part: Size) -> Region {
   Region { inlay, overlays: ShapeList(overlays) }
 }
 
-pub fn Design.field(self, part: Size) -> Field {
+pub fn Design.field(self, part: Part) -> Field {
   var rng = random.stream(@seed, 1), waves = List<Wave>()
   for grain in @grains { waves.append(grain.waves(edit rng)) }
 

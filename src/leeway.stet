@@ -2,6 +2,7 @@
 // without breaking a rule. A simplified line that stays within that breaks none either.
 import ./geometry { Length, Point, distance_squared, square }
 import ./grid { Radius, cell_of }
+import ./part { Part }
 import ./print { Print }
 import ./sheet { Rules }
 import ./tracer
@@ -28,7 +29,7 @@ data Mark { point: Point, line: Size, index: Size }
 
 // The points of one part's lines, filed in square cells.
 pub type Survey {
-  pub readonly part: Size,
+  pub readonly part: Part,
   rules: Rules,
   most: Length,  // No leeway is more than this.
   cell_size: Radius,
@@ -44,7 +45,7 @@ spec fn Survey.has_line(self, line: Size, points: [Point]) -> Bool {
 }
 
 pub spec fn Survey.is_of(self, print: Print, tolerance: Int) -> Bool {
-  @part <= print.design.inlays.size
+  print.design.has_part(@part)
     and @rules == print.design.rules(@part)
     and @most <= tolerance
     and every line, traced in print.lines {
@@ -52,7 +53,7 @@ pub spec fn Survey.is_of(self, print: Print, tolerance: Int) -> Bool {
     }
 }
 
-pub fn Survey.new(print: Print, part: Size, tolerance: Length) -> Survey {
+pub fn Survey.new(print: Print, part: Part, tolerance: Length) -> Survey {
   claim result.part == part and result.is_of(print, tolerance)
 
   rules = print.design.rules(part)

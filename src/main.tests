@@ -284,7 +284,7 @@ test "a lone carriage return ends a comment" with scenarios {
 
 test "no line fits on a bare ground, if no inlay gets one" with scenarios {
   with_tool(() => {
-    inlays = each("", "circle 105 74 radius 31\ninlay circle 105 74 radius 30\n")
+    inlays = each("", "simplify 1\n", "circle 105 74 radius 31\ninlay circle 105 74 radius 30\n")
     expect run_command("", input: "page 210 148\nmargin 10\ndrift 0\nground bare\n{inlays}")
       == refusal(
         1,

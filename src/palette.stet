@@ -1,5 +1,6 @@
 // Decides which pen draws each line.
 import ./geometry { Length, Point, is_clear_of_edge, square }
+import ./part { Part }
 import ./sheet { Line }
 import ./spots { comes_within }
 
@@ -22,12 +23,12 @@ pub data Pen { name: Text, color: Color, width: Length = default_pen_width, band
 pub data Dye { center: Point, radius: Length, pen: Size }
 
 // An inlay's own pen, which draws all the lines of that part.
-pub data Fill { part: Size, pen: Size }
+pub data InlayPen { part: Part, pen: Size }
 
-pub data Palette { pens: List<Pen>, dyes: List<Dye> = [], fills: List<Fill> = [] }
+pub data Palette { pens: List<Pen>, dyes: List<Dye> = [], inlay_pens: List<InlayPen> = [] }
   where pens.any(pen => pen.band > 0)
     and dyes.all(dye => dye.pen < pens.size)
-    and fills.all(fill => fill.pen < pens.size)
+    and inlay_pens.all(own => own.pen < pens.size)
 
 pub fn Palette.plain() -> Palette { Palette { pens: [Pen { name: "black", color: "#000" }] } }
 
@@ -101,8 +102,8 @@ pub fn Palette.pen_for(self, line: Line) -> Size {
   }
 
   claim if every dye in @dyes { not dye.touches(line) } {
-    if any fill in @fills { fill.part == line.part } {
-      @fills.has(Fill { part: line.part, pen: result })
+    if any own in @inlay_pens { own.part == line.part } {
+      @inlay_pens.has(InlayPen { part: line.part, pen: result })
     } else {
       @is_turn_of(result, line.rank)
     }
@@ -110,12 +111,12 @@ pub fn Palette.pen_for(self, line: Line) -> Size {
 
   // A pen that takes no turn only draws its own dyes and inlays.
   claim if @pens[result].band == 0 {
-    @fills.has(Fill { part: line.part, pen: result })
+    @inlay_pens.has(InlayPen { part: line.part, pen: result })
       or any dye in @dyes { dye.pen == result and dye.touches(line) }
   }
 
   if @dyes.last_where(dye => dye.stains(line)) is some(dye) { return dye.pen }
-  if @fills.first_where(fill => fill.part == line.part) is some(fill) { return fill.pen }
+  if @inlay_pens.first_where(own => own.part == line.part) is some(own) { return own.pen }
 
   @turn_at(line.rank).pen
 }

@@ -1,10 +1,10 @@
 // Reads a design file. README.md describes the format.
 import vectors { vec2 }
-import ./design { Design, Inlay, Spacing, ground, min_spacing }
+import ./design { Design, Inlay, Spacing, min_spacing }
 import ./field { Eddy, Grain }
 import ./geometry { Length, Point, Vector, max_length }
 import ./shape { Shape }
-import ./palette { Dye, Fill, Palette, Pen, default_pen_width, is_color, max_band }
+import ./palette { Dye, InlayPen, Palette, Pen, default_pen_width, is_color, max_band }
 import ./sheet { PositiveLength }
 import ./statement { Mistake, Options, Statement, Value }
 
@@ -54,7 +54,7 @@ type Draft {
   is_ground_bare: Bool = false,
   pens: List<Pen> = [],
   dyes: List<Dye> = [],
-  fills: List<Fill> = [],
+  inlay_pens: List<InlayPen> = [],
   tolerance: Length? = none,
 }
 
@@ -202,6 +202,7 @@ fn read_polygon(edit statement: Statement) -> List<Point> {
 fn Draft.read_inlay(edit self, edit statement: Statement, line_number: Int) {
   (shape, options) =
     read_shape(statement.value("the shape"), edit statement, ["spacing", "drift", "pen"])
+  index = @inlays.size
   @inlays.push(Inlay {
     shape,
     line_number,
@@ -210,7 +211,7 @@ fn Draft.read_inlay(edit self, edit statement: Statement, line_number: Int) {
   })
 
   if options.get("pen") is some(name) {
-    @fills.push(Fill { part: ground + @inlays.size, pen: find_pen(name, @pens) })
+    @inlay_pens.push(InlayPen { part: :inlay(index), pen: find_pen(name, @pens) })
   }
 }
 
@@ -250,7 +251,7 @@ fn Draft.palette(self) -> Palette {
     fail Mistake { message: "some pen needs a band of 1 or more" }
   }
 
-  Palette { pens: @pens, dyes: @dyes, fills: @fills }
+  Palette { pens: @pens, dyes: @dyes, inlay_pens: @inlay_pens }
 }
 
 fn Draft.finish(self) -> Design {

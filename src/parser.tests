@@ -247,8 +247,8 @@ test "an inlay's drift has the strength of the design's, or else 1" {
 
 test "an inlay's pen is one that's named above" {
   pens = "pen a #000\npen b #f00 band 0\n"
-  expect parse("{pens}inlay box 1 2 3 4\ninlay polygon 0 0 9 0 0 9 pen b rim 1").palette.fills
-    == [Fill { part: 2, pen: 1 }]
+  expect parse("{pens}inlay box 1 2 3 4\ninlay polygon 0 0 9 0 0 9 pen b rim 1").palette.inlay_pens
+    == [InlayPen { part: :inlay(1), pen: 1 }]
   expect mistake_in("inlay box 1 2 3 4 pen a\n{pens}")
     == "line 1: pen should be one that's named above, but is 'a'"
   expect mistake_in("inlay box 1 2 3 4 strength 2")

@@ -1,6 +1,5 @@
 import vectors { vec2 }
 import ./curves { length_in_metres, self_crowding, tight_turn }
-import ./design { ground }
 import ./geometry { distance }
 import ./palette { Palette }
 import ./parser
@@ -403,8 +402,8 @@ test "the page is filled between two whirls" (pool: Pool) { expect_filled_unless
 fn expect_filled_unless_choppy(pool: Pool) {
   design = parser.parse(pool.design())
   plot = Plot(design)
-  sheet = sheet_of(plot, ground)
-  tracer = Tracer(design.field(ground), sheet.rules, design.spacing)
+  sheet = sheet_of(plot, :ground)
+  tracer = Tracer(design.field(:ground), sheet.rules, design.spacing)
   offsets = List.filled_by(25, i => (i - 12) * design.spacing / 16)
   unexplained = bare_places(plot, design.spacing * 3 / 2).filter(place => {
     seeds = offsets.flat_map(x => offsets.map(y => Point { x: place.x + x, y: place.y + y }))

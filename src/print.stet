@@ -5,6 +5,7 @@ import ./cover { covers }
 import ./design { Design, Inlay, Spacing }
 import ./geometry { Point, path_length, square }
 import ./moves
+import ./part { Part }
 import ./shape { Shape }
 import ./sheet { Line, Rules, are_separate }
 import ./spots { Fraction, Spot, are_apart, halfway, spot_at, spot_between }
@@ -12,8 +13,7 @@ import ./sweep { quarter_turns }
 
 pub type Print { pub readonly design: Design, pub readonly lines: List<Line> }
   claim every line in @lines {
-    @design.first_part() <= line.part <= @design.inlays.size
-      and @design.rules(line.part).are_kept_by(line.points)
+    @design.draws(line.part) and @design.rules(line.part).are_kept_by(line.points)
   }
   claim every i in 0..@lines.size {
     every j in 0..i {
@@ -27,14 +27,21 @@ pub fn Print.new(design: Design) -> Print {
   claim identical(result.design, design)
 
   // It has just the lines that each part's sheet accepted.
-  claim every part in design.first_part()..design.inlays.size + 1 {
-    result.lines.filter(line => line.part == part) == lines_of(design, part)
+  claim every part: Part {
+    if design.draws(part) {
+      result.lines.filter(line => line.part == part) == lines_of(design, part)
+    }
   }
 
+  parts = design.drawn_parts()
   var lines = List<Line>()
-  for part in design.first_part()..design.inlays.size + 1 {
+  for done, part in parts {
     invariant every line in lines {
-      design.first_part() <= line.part < part and design.rules(line.part).are_kept_by(line.points)
+      parts[..done].has(line.part) and design.rules(line.part).are_kept_by(line.points)
+    }
+
+    invariant every earlier in parts[..done] {
+      lines.filter(line => line.part == earlier) == lines_of(design, earlier)
     }
 
     lines.append(lines_of(design, part))
@@ -43,7 +50,7 @@ pub fn Print.new(design: Design) -> Print {
   Print { design, lines }
 }
 
-fn lines_of(design: Design, part: Size) -> List<Line> {
+fn lines_of(design: Design, part: Part) -> List<Line> {
   claim result.size == comb(design, part).lines.size
   claim every i, line in comb(design, part).lines { result[i] == Line { ..line, part } }
   claim every line in result {
@@ -66,7 +73,7 @@ pub fn Print.empty_inlays(self) -> List<Inlay> {
   drawn = Set.of(@lines.map(line => line.part))
   var empty = List<Inlay>()
   for index, inlay in @design.inlays {
-    if not drawn.has(index + 1) { empty.push(inlay) }
+    if not drawn.has(:inlay(index)) { empty.push(inlay) }
   }
 
   empty
@@ -161,7 +168,7 @@ pub proof fn an_inlay_keeps_half_its_spacing(
 ) {
   require print.has_ink(one), print.has_ink(other), one.line != other.line
   require inlay < print.design.inlays.size, print.design.inlays[inlay].spacing == spacing
-  require print.lines[one.line].part == inlay + 1, print.lines[other.line].part == inlay + 1
+  require print.lines[one.line].part == :inlay(inlay), print.lines[other.line].part == :inlay(inlay)
   claim are_apart(print.spot_of(one), print.spot_of(other), square(spacing.ceil_div(2)))
 
   lines_of_a_part_keep_apart(print, one, other, spacing.ceil_div(2))

@@ -20,20 +20,20 @@ const with_disc = Design {
 
 test "lines run straight up to an inlay's edge, and stop on both sides of it" {
   lines = Print(with_disc).lines
-  expect lines.count(line => line.part == 1) == 9
+  expect lines.count(line => line.part == :inlay(0)) == 9
   for line in lines {
     expect line.points.all(point => point.y == line.points[0].y)
     for end in [line.points[0], line.points[line.points.size - 1]] {
       depth = 10_000 - distance(end, middle)
       is_at_margin = end.x < 5500 or end.x > 54_500
-      expect is_at_margin or 500 <= (if line.part == 1 { depth } else { -depth }) <= 1100
+      expect is_at_margin or 500 <= (if line.part == :inlay(0) { depth } else { -depth }) <= 1100
     }
   }
 }
 
 test "a bare ground gets no line, and leaves the inlay's as they were" {
   expect Print(Design { ..with_disc, is_ground_bare: true }).lines
-    == Print(with_disc).lines.filter(line => line.part == 1)
+    == Print(with_disc).lines.filter(line => line.part == :inlay(0))
 }
 
 test "a round print is a disc of lines" {
@@ -48,7 +48,7 @@ test "a round print is a disc of lines" {
     """)
   center = Point { x: 75_000, y: 75_000 }
   expect plot.print.lines.all(line => line.points.all(point => distance(point, center) < 59_650))
-  expect bare_places(plot, 2100, part: 1) == []
+  expect bare_places(plot, 2100, part: :inlay(0)) == []
 }
 
 test "each part is ruled at its own spacing" {
@@ -93,7 +93,7 @@ test "an inlay's own drift goes around an obstacle" {
   }
 
   expect plot.print.lines.all(line => line.points.all(point => inside.has(point)))
-  expect bare_places(plot, 4500, part: 1) == [] and head_on_ends(plot) <= 6
+  expect bare_places(plot, 4500, part: :inlay(0)) == [] and head_on_ends(plot) <= 6
 
   // The lines part above the bar, and crowd past its ends.
   above = crossings(plot, :level(62))
@@ -182,9 +182,9 @@ type Tenths = Int where 0 <= it < 40
 test "a part that's much narrower than its spacing still gets its line" (shift: Tenths) {
   top = 30.0 + F64(shift) / 10.0
   (inlays, part) = each(
-    ("inlay box 0 0 90 {top}\ninlay box 0 {top + 1.2} 90 90", 0),
-    ("inlay box 0 {top} 90 90\ninlay box 0 {top + 1.2} 90 90", 1),
-    ("inlay polygon 0 {top} 90 {top} 90 90 89 {top + 1.2} 0 {top + 1.2}", 1),
+    ("inlay box 0 0 90 {top}\ninlay box 0 {top + 1.2} 90 90", Part.ground),
+    ("inlay box 0 {top} 90 90\ninlay box 0 {top + 1.2} 90 90", Part.inlay(0)),
+    ("inlay polygon 0 {top} 90 {top} 90 90 89 {top + 1.2} 0 {top + 1.2}", Part.inlay(0)),
   )
 
   lines = print_of("page 90 90\nspacing 4\ngap 0.7\ndrift 0\n{inlays}").print.lines
@@ -192,7 +192,7 @@ test "a part that's much narrower than its spacing still gets its line" (shift: 
 }
 
 // Expects a part's level lines, which are `spacing` apart, to go to the first three pens in turn.
-fn expect_turns_by_row(plot: Plot, part: Size, spacing: Int) {
+fn expect_turns_by_row(plot: Plot, part: Part, spacing: Int) {
   var phases = Set<Int>()
   for pen, layer in plot.layers {
     for stroke in layer.strokes {
@@ -210,15 +210,15 @@ const three_pens =
 test "pens take turns in each part, by its own spacing" {
   spacing = each(1, 6)
   plot = print_of("{three_pens}inlay circle 45 30 radius 20 spacing {spacing}")
-  expect_turns_by_row(plot, 0, 2000)
-  expect_turns_by_row(plot, 1, 1000 * spacing)
+  expect_turns_by_row(plot, :ground, 2000)
+  expect_turns_by_row(plot, :inlay(0), 1000 * spacing)
 }
 
 test "a row that a thin inlay hides most of still has its turn" {
   y = each(14, 26, 30, 36)
   expect_turns_by_row(
     print_of("{three_pens}min-length 4\ninlay bar 12 {y} 78 {y} radius 0.5"),
-    0,
+    :ground,
     2000,
   )
 }
@@ -243,7 +243,7 @@ test "a part has the same paper without the later inlays that are apart from it"
   })
 
   for index, inlay in inlays {
-    region = Design { ..with_disc, inlays }.rules(index + 1).region
+    region = Design { ..with_disc, inlays }.rules(:inlay(index)).region
     whole = Region {
       inlay: inlay.shape,
       overlays: ShapeList(inlays[index + 1..].map(later => later.shape)),

@@ -1,10 +1,10 @@
 // Helpers that measure a finished print, as someone would with a ruler.
 import vectors { vec2 }
-import ./design { ground }
 import ./geometry { Point, Vector, distance }
 import ./grid { Radius }
 import ./shape { Shape }
 import ./parser
+import ./part { Part }
 import ./plot { Plot }
 import ./sheet { Line, Sheet }
 
@@ -228,7 +228,7 @@ pub fn Pool.design(self) -> Text {
 }
 
 // One part's lines, back on a sheet that has its rules.
-pub fn sheet_of(plot: Plot, part: Size) -> Sheet {
+pub fn sheet_of(plot: Plot, part: Part) -> Sheet {
   var sheet = Sheet(plot.print.design.rules(part))
   for line in plot.print.lines {
     if line.part == part { expect sheet.add(line) }
@@ -239,7 +239,7 @@ pub fn sheet_of(plot: Plot, part: Size) -> Sheet {
 
 // The places where a line could go, but there's no ink within `reach` micrometres. They're looked
 // for every millimetre, leaving out a border of 2 mm inside the margin.
-pub fn bare_places(plot: Plot, reach: Radius, part: Size = ground) -> List<Point> {
+pub fn bare_places(plot: Plot, reach: Radius, part: Part = :ground) -> List<Point> {
   sheet = sheet_of(plot, part)
   area = sheet.rules.area
   var places = List<Point>()

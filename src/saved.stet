@@ -220,7 +220,7 @@ pub proof fn a_saved_inlay_keeps_half_its_spacing(
     has_ink(lines, other),
     one.line != other.line
   require inlay < print.design.inlays.size, print.design.inlays[inlay].spacing == spacing
-  require print.lines[one.line].part == inlay + 1, print.lines[other.line].part == inlay + 1
+  require print.lines[one.line].part == :inlay(inlay), print.lines[other.line].part == :inlay(inlay)
   claim are_apart(spot_of(lines, one), spot_of(lines, other), square(spacing.ceil_div(2)))
 
   lines_of_a_part_keep_apart(print, lines, tolerance, one, other, spacing.ceil_div(2))

@@ -2,6 +2,7 @@
 // get onto the sheet through `add`, so the claims on Sheet hold for every part.
 import ./geometry { Area, Length, Point, distance, distance_squared, path_length, square }
 import ./grid { Grid, Radius }
+import ./part { Part }
 import ./region { Region }
 import ./shape_list { ShapeList }
 
@@ -19,7 +20,7 @@ pub data Rules {
 
 // `rank` counts lines across the flow. It's usually one more or one less than a neighbour's.
 // `part` is given to a line when it joins the print.
-pub data Line { points: List<Point>, rank: Int = 0, part: Size = 0 }
+pub data Line { points: List<Point>, rank: Int = 0, part: Part = :ground }
 
 // A rectangle that holds all of the part that's inside the margin.
 pub fn Rules.bounds(self) -> Area {

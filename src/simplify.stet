@@ -55,7 +55,8 @@ pub spec fn are_simplified(print: Print, lines: [Simplified], tolerance: Int) ->
 pub fn simplify(print: Print, tolerance: Length) -> List<Simplified> {
   claim are_simplified(print, result, tolerance)
 
-  var lines = List<Simplified>(), survey = Survey(print, print.design.first_part(), tolerance)
+  first = print.lines.first() else return []
+  var lines = List<Simplified>(), survey = Survey(print, first.part, tolerance)
   for number, line in print.lines {
     invariant survey.is_of(print, tolerance) and lines.size == number
 
