@@ -17,7 +17,7 @@ type Comb {
   seed_offset: F64,   // How far beside a line its neighbours start.
   seed_room: Radius,  // How much room a seed needs. It's a little less, to allow for curves.
   // Lines that were too short. A seed on one would only trace it again.
-  rejects: Grid,
+  rejects: Grid<Point>,
   rng: random.Rng,
 }
 

@@ -1,7 +1,7 @@
 // Works out how far each point of a part's lines could be moved, in any direction and all at once,
 // without breaking a rule. A simplified line that stays within that breaks none either.
 import ./geometry { Length, Point, distance_squared, square }
-import ./grid { Radius, cell_of }
+import ./grid { Grid, Placed }
 import ./part { Part }
 import ./print { Print }
 import ./sheet { Rules }
@@ -27,21 +27,20 @@ pub spec fn has_leeway(print: Print, line: Size, point: Point, leeway: Length) -
 // A point, and which of which line it is.
 data Mark { point: Point, line: Size, index: Size }
 
-// The points of one part's lines, filed in square cells.
+Mark is Placed {
+  fn place(self) -> Point { @point }
+}
+
+// The points of one part's lines.
 pub type Survey {
   pub readonly part: Part,
   rules: Rules,
   most: Length,  // No leeway is more than this.
-  cell_size: Radius,
-  cells: Map<(Int, Int), List<Mark>>,
-}
-
-spec fn Survey.has(self, mark: Mark) -> Bool {
-  @cells.get(cell_of(mark.point, @cell_size)) is some(marks) and marks.has(mark)
+  marks: Grid<Mark>,
 }
 
 spec fn Survey.has_line(self, line: Size, points: [Point]) -> Bool {
-  every index, point in points { @has(Mark { point, line, index }) }
+  every index, point in points { @marks.has(Mark { point, line, index }) }
 }
 
 pub spec fn Survey.is_of(self, print: Print, tolerance: Int) -> Bool {
@@ -60,8 +59,7 @@ pub fn Survey.new(print: Print, part: Part, tolerance: Length) -> Survey {
 
   // A ring can be as narrow as the spacing, and any more leeway could flatten it.
   most = min(tolerance, print.design.spacing_of(part) / 4)
-  cell_size = 2 * (rules.clearance() + 2 * most)
-  var survey = Survey { part, rules, most, cell_size, cells: Map() }
+  var survey = Survey { part, rules, most, marks: Grid(2 * (rules.clearance() + 2 * most)) }
   for line, traced in print.lines {
     if traced.part == part { survey.add_line(line, traced.points) }
   }
@@ -72,12 +70,10 @@ pub fn Survey.new(print: Print, part: Part, tolerance: Length) -> Survey {
 fn Survey.add_line(edit self, line: Size, points: [Point]) {
   claim @has_line(line, points)
   claim every mark: Mark {
-    if (old self).has(mark) { @has(mark) }
+    if (old @marks).has(mark) { @marks.has(mark) }
   }
 
-  for index, point in points {
-    @cells.get_or_insert(cell_of(point, @cell_size), []).push(Mark { point, line, index })
-  }
+  for index, point in points { @marks.add(Mark { point, line, index }) }
 }
 
 // One for each of the line's points.
@@ -114,87 +110,18 @@ fn Survey.leeway_of(self, mark: Mark, neck: Neck) -> Length {
   claim result <= @most
   claim if result > 0 {
     @rules.allow_disc(mark.point, result) and every other: Mark {
-      if @has(other) and other.line != mark.line {
+      if @marks.has(other) and other.line != mark.line {
         distance_squared(mark.point, other.point) >= square(@rules.clearance() + 2 * result)
       }
     }
   }
 
   clearance = @rules.clearance()
-  room = @room_at(mark, neck, clearance + 2 * @most)
+  room = @marks.room_at(mark.point, clearance + 2 * @most, other => not neck.joins(mark, other))
   var leeway = max(room - clearance, 0) / 2
 
   // Each try looks at every edge, so halving would be too slow where all the lines hug one.
   while leeway > 0 and not @rules.allow_disc(mark.point, leeway) { leeway /= 4 }
+  prove if leeway > 0 { square(clearance + 2 * leeway) <= square(room) }
   leeway
-}
-
-// The distance to the nearest mark that's beyond the neck, rounded down, or `reach` if that's less.
-fn Survey.room_at(self, mark: Mark, neck: Neck, reach: Radius) -> Int {
-  claim 0 <= result <= reach
-  claim every other: Mark {
-    if @has(other) and other.line != mark.line {
-      distance_squared(mark.point, other.point) >= square(result)
-    }
-  }
-
-  center = mark.point
-  left = (center.x - reach).floor_div(@cell_size)
-  right = (center.x + reach).floor_div(@cell_size)
-  top = (center.y - reach).floor_div(@cell_size)
-  bottom = (center.y + reach).floor_div(@cell_size)
-  var least = reach * reach
-  for column in left..right + 1 {
-    invariant 0 <= least <= square(reach) and every other: Mark {
-      if @has(other)
-          and other.line != mark.line
-          and left <= cell_of(other.point, @cell_size).0 < column
-          and top <= cell_of(other.point, @cell_size).1 <= bottom {
-        distance_squared(center, other.point) >= least
-      }
-    }
-
-    spec before = least
-    for row in top..bottom + 1 {
-      invariant 0 <= least <= before and every other: Mark {
-        if @has(other)
-            and other.line != mark.line
-            and cell_of(other.point, @cell_size).0 == column
-            and top <= cell_of(other.point, @cell_size).1 < row {
-          distance_squared(center, other.point) >= least
-        }
-      }
-
-      marks = @cells.get((column, row)) else continue
-      least = least_squared(marks, mark, neck, least)
-    }
-  }
-
-  prove every other: Mark {
-    if distance_squared(center, other.point) < square(reach) {
-      left <= cell_of(other.point, @cell_size).0 <= right
-        and top <= cell_of(other.point, @cell_size).1 <= bottom
-    }
-  } by {
-    grid.near_is_in_range(center.x, other.point.x, center.y - other.point.y, reach, @cell_size)
-    grid.near_is_in_range(center.y, other.point.y, center.x - other.point.x, reach, @cell_size)
-  }
-
-  least.isqrt()
-}
-
-// The square of the distance to the nearest of `others` that's beyond the neck, or else `limit`.
-fn least_squared(others: [Mark], mark: Mark, neck: Neck, limit: Int) -> Int {
-  claim min(limit, 0) <= result <= limit
-  claim every other in others {
-    if other.line != mark.line { distance_squared(mark.point, other.point) >= result }
-  }
-
-  var least = limit
-  for other in others {
-    squared = distance_squared(mark.point, other.point)
-    if squared < least and not neck.joins(mark, other) { least = squared }
-  }
-
-  least
 }

@@ -110,7 +110,7 @@ pub spec fn are_separate(one: [Point], other: [Point], clearance: Int) -> Bool {
   }
 }
 
-pub type Sheet { pub readonly rules: Rules, pub readonly lines: List<Line>, ink: Grid }
+pub type Sheet { pub readonly rules: Rules, pub readonly lines: List<Line>, ink: Grid<Point> }
   claim every line in @lines { @rules.are_kept_by(line.points) }
   claim every i in 0..@lines.size {
     every j in 0..i {
@@ -129,7 +129,7 @@ pub type Sheet { pub readonly rules: Rules, pub readonly lines: List<Line>, ink:
 pub fn Sheet.new(take rules: Rules) -> Sheet {
   claim result.lines.is_empty() and result.rules == old rules
 
-  ink = Grid(3 * Int(rules.line_gap()) + 4 * rules.half_step)
+  ink = Grid<Point>(3 * Int(rules.line_gap()) + 4 * rules.half_step)
   Sheet { rules, lines: [], ink }
 }
 

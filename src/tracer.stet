@@ -51,7 +51,7 @@ fn Tracer.grow(self, sheet: Sheet, edit points: List<Point>, step: F64) {
   claim (old points).is_prefix_of(points)
 
   clearance = sheet.rules.clearance()
-  var body = Grid(2 * clearance), place = points[points.size - 1].vector()
+  var body = Grid<Point>(2 * clearance), place = points[points.size - 1].vector()
   body.add_all(points[..max(points.size - @neck, 0)])
   var heading = @field.direction_at(place) else return
 
@@ -129,7 +129,7 @@ fn Tracer.close_ring(self, points: [Point]) -> List<Point>? {
 // adds some that weren't traced.
 fn Tracer.is_pinched(self, ring: [Point], clearance: Radius) -> Bool {
   count = ring.size - 1
-  var body = Grid(2 * clearance)
+  var body = Grid<Point>(2 * clearance)
   for i in @neck + 1..count {
     if i > 2 * @neck { body.add(ring[i - @neck - 1]) }
     if not body.is_clear(ring[i], clearance) { return true }
