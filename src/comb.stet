@@ -10,7 +10,7 @@ import ./palette { Palette }
 import ./part { Part }
 import ./sheet { Line, Sheet }
 import ./tracer { Tracer }
-import ./turns
+import ./bands/turns
 
 type Comb {
   tracer: Tracer,

@@ -1,8 +1,9 @@
 // Counts how many separate lines of a band lie side by side. A run goes on through a spiral's other
 // turns, and across a whirl's eye.
-import ./geometry { Area }
+import ../geometry { Area }
+import ../sheet { Line }
 import ./neighbours { Neighbours, Walk }
-import ./sheet { Line }
+import ./side { Side }
 
 pub type Runs {
   neighbours: Neighbours,
@@ -18,7 +19,7 @@ pub fn Runs.new(take neighbours: Neighbours, lines: [Line], spacing: Int) -> Run
 fn count_from_eyes(neighbours: Neighbours, line_count: Size) -> List<Size?> {
   var from_eye: List<Size?> = List.filled(line_count, none), queue = Deque<(Size, Size)>()
   for station in 0..neighbours.starts[line_count] {
-    for side in 0..2 {
+    for side in Side.all {
       walk = Walk { station, side }
       if neighbours.is_at_eye(walk) { queue.push_back((neighbours.line_at(walk), 0)) }
     }
@@ -59,7 +60,7 @@ pub fn Runs.excess(self, line: Size, band: Size, is_alike: fn(Size) -> Bool) -> 
   var widest = band, run = List<Size>()
   for station in @neighbours.starts[line]..@neighbours.starts[line + 1] by stride {
     run.clear()
-    for side in 0..2 {
+    for side in Side.all {
       @follow(Walk { station, side }, band, other => other == line or is_alike(other), edit run)
     }
 

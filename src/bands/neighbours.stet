@@ -1,9 +1,9 @@
 // Which lines lie side by side in a finished print, and where.
-import ./geometry { Point, Vector }
-import ./sheet { Line }
+import ../geometry { Point, Vector }
+import ../sheet { Line }
+import ./side { Side }
 
 // A place on a line. `beside` has the nearest station across the flow on each side, if there's one.
-// Side 1 is the one that `heading.perpendicular()` points to, and side 0 is the other.
 data Station { line: Size, place: Vector, heading: Vector, beside: [Size?; 2] = [none, none] }
 
 // A line's stations run from its own start to the next line's.
@@ -36,7 +36,7 @@ pub fn Neighbours.new(
         for other in (cells.get((x, y)) else continue) {
           offset = stations[other].place - station.place
           across = station.heading.cross(offset)
-          side = if across > 0.0 { 1 } else { 0 }
+          side = Int(if across > 0.0 { Side.right } else { Side.left })
 
           // Stations are up to a spacing apart, so a line that passes by has one this near to
           // level.
@@ -96,8 +96,8 @@ fn stations_along(points: [Point], line: Size, interval: F64) -> List<Station> {
   stations
 }
 
-// Another line, and which side it's on, as 1 or -1.
-pub data Contact { line: Size, side: Int }
+// Another line, and which side it's on.
+pub data Contact { line: Size, side: Side }
 
 // Lines that meet at a wider angle than this, as at a corner or where flows collide, don't say
 // which of them comes first across the flow.
@@ -108,10 +108,10 @@ const min_parallel_cosine = 0.8
 pub fn Neighbours.of(self, line: Size) -> List<Contact> {
   var contacts = List<Contact>()
   for station in @stations[@starts[line]..@starts[line + 1]] {
-    for side, beside in station.beside {
-      other = @stations[beside else continue]
+    for side in Side.all {
+      other = @stations[station.beside[Int(side)] else continue]
       if other.line != line and station.heading.dot(other.heading) >= min_parallel_cosine {
-        contacts.push(Contact { line: other.line, side: 2 * side - 1 })
+        contacts.push(Contact { line: other.line, side })
       }
     }
   }
@@ -120,14 +120,14 @@ pub fn Neighbours.of(self, line: Size) -> List<Contact> {
 }
 
 // A walk across the flow is at a station, and is about to leave it by one side.
-pub data Walk { station: Size, side: Size }
+pub data Walk { station: Size, side: Side }
 
 pub fn Neighbours.line_at(self, walk: Walk) -> Size { @stations[walk.station].line }
 
 pub fn Neighbours.step(self, walk: Walk) -> Walk? {
-  station = try @stations[walk.station].beside[walk.side]
+  station = try @stations[walk.station].beside[Int(walk.side)]
   is_reversed = @stations[walk.station].heading.dot(@stations[station].heading) < 0.0
-  Walk { station, side: if is_reversed { 1 - walk.side } else { walk.side } }
+  Walk { station, side: if is_reversed { walk.side.opposite() } else { walk.side } }
 }
 
 // Whether the next step is to the same line, coming back the other way around a whirl's eye.

@@ -1,6 +1,6 @@
 import math { tau }
 import vectors { vec2 }
-import ./palette { Band, Pen }
+import ../palette { Band, Pen }
 
 fn palette_of(bands: [Band]) -> Palette {
   Palette { pens: bands.map(band => Pen { name: "ink", color: "#000", band }) }

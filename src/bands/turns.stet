@@ -1,10 +1,11 @@
 // Ranks the lines of a finished print by how they lie, so that the pens take turns across them.
-import ./across { Borders, Lap, Way }
-import ./geometry { Point }
+import ../geometry { Point }
+import ../palette { Palette }
+import ../sheet { Line }
+import ./across { Borders, Lap }
 import ./neighbours { Neighbours }
-import ./palette { Palette }
 import ./runs { Runs }
-import ./sheet { Line }
+import ./side { Side }
 
 // How many lines too wide a band may get before another pen breaks it up.
 const slack = 1
@@ -31,12 +32,12 @@ pub fn ranks(
   counted = ranking.ranks()
   ranking.lines = unranked
   for line, rank in counted {
-    ranking.lines[line] = ranking.best_near(line, rank, :up, palette).0
+    ranking.lines[line] = ranking.best_near(line, rank, :right, palette).0
   }
 
   // A line that came between two full bands had to widen one. Another in that band can often move.
   for line in reverse 0..lines.size {
-    (ranked, excess) = ranking.best_near(line, ranking.rank_of(line), :up, palette)
+    (ranked, excess) = ranking.best_near(line, ranking.rank_of(line), :right, palette)
     if excess <= slack + 1 { ranking.lines[line] = ranked }
   }
 
@@ -52,21 +53,21 @@ fn Ranking.ranks(self) -> List<Int> { List.filled_by(@lines.size, line => @rank_
 // Each line is ranked beyond all that are just behind it. So a band has its full width where the
 // most lines run, and narrows where they end.
 fn Ranking.count_on(edit self, lap: Lap, borders: Borders, palette: Palette) {
-  way = lap.way
+  toward = lap.toward
   span = ranks_around(lap.length, palette)
   var start: Int? = none
   for line, depth in lap.depths {
-    last = borders.behind(line, way)
+    last = borders.behind(line, toward)
         .filter_map((other, _) => @lines[other]?.rank)
-        .max_by(rank => rank * way.step)
-      else -way.step
-    first = start else last + way.step
+        .max_by(rank => rank * toward.step)
+      else -toward.step
+    first = start else last + toward.step
     start = first
 
     // It may hurry on to keep the lap's pace, but never past a whole turn.
-    due = (first - last) * way.step + depth * span / lap.length
-    most = (next_turn(next_turn(last, way, palette), way, palette) - last).abs() - 1
-    @lines[line] = @best_near(line, last + way.step * due.clamp(1, most), way, palette).0
+    due = (first - last) * toward.step + depth * span / lap.length
+    most = (next_turn(next_turn(last, toward, palette), toward, palette) - last).abs() - 1
+    @lines[line] = @best_near(line, last + toward.step * due.clamp(1, most), toward, palette).0
   }
 }
 
@@ -78,23 +79,29 @@ fn ranks_around(length: Int, palette: Palette) -> Int {
   length.round_up(palette.pens.sum(pen => Int(pen.band)))
 }
 
-// The nearest rank, going that way, that's in another turn.
-fn next_turn(rank: Int, way: Way, palette: Palette) -> Int {
+// The nearest rank, going toward that side, that's in another turn.
+fn next_turn(rank: Int, toward: Side, palette: Palette) -> Int {
   turn = palette.turn_at(rank)
-  match way {
-    :up => turn.first + turn.band
-    :down => turn.first - 1
+  match toward {
+    :right => turn.first + turn.band
+    :left => turn.first - 1
   }
 }
 
 // Returns a rank for the line, and how many lines too wide its band would be. If the rank that's
 // wanted would make a band too wide, the line may go to the next pen or the previous one.
-fn Ranking.best_near(self, line: Size, wanted: Int, way: Way, palette: Palette) -> (Ranked, Int) {
+fn Ranking.best_near(
+  self,
+  line: Size,
+  wanted: Int,
+  toward: Side,
+  palette: Palette,
+) -> (Ranked, Int) {
   var best = wanted, least = Int.max_value()
   for rank in [
     wanted,
-    next_turn(wanted, way, palette),
-    next_turn(wanted, way.opposite(), palette),
+    next_turn(wanted, toward, palette),
+    next_turn(wanted, toward.opposite(), palette),
   ] {
     turn = palette.turn_at(rank)
     excess = @runs.excess(line, turn.band, other => @lines[other]?.pen == turn.pen)
