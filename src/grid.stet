@@ -55,6 +55,12 @@ pub fn Grid.remove(edit self, item: T) {
   if items.is_empty() { _ = @cells.swap_remove(cell) }
 }
 
+pub inline fn Grid.visit_all(self, visit: fn(T)) {
+  for _, items in @cells {
+    for item in items { visit(item) }
+  }
+}
+
 // A rectangle of cells, which includes its last column and row.
 data Block { left: Int, right: Int, top: Int, bottom: Int }
 

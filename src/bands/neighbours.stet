@@ -1,10 +1,18 @@
 // Which lines lie side by side in a finished print, and where.
 import ../geometry { Point, Vector }
+import ../grid { Grid, Placed }
 import ../sheet { Line }
 import ./side { Side }
 
 // A place on a line. `beside` has the nearest station across the flow on each side, if there's one.
-data Station { line: Size, place: Vector, heading: Vector, beside: [Size?; 2] = [none, none] }
+data Station { line: Size, heading: Vector, beside: [Size?; 2] = [none, none] }
+
+// Where a station is. That only matters until its neighbours have been found.
+data Pin { point: Point, station: Size }
+
+Pin is Placed {
+  fn place(self) -> Point { @point }
+}
 
 // A line's stations run from its own start to the next line's.
 pub type Neighbours { stations: List<Station>, pub readonly starts: List<Size> }
@@ -15,85 +23,88 @@ pub fn Neighbours.new(
   spacing: Int,
   has_seam_between: fn(Point, Point) -> Bool,
 ) -> Neighbours {
-  var stations = List<Station>(), starts: List<Size> = [0]
+  var neighbours = Neighbours { stations: [], starts: [0] }, pins = Grid<Pin>(reach(spacing))
   for index, line in lines {
-    stations.append(stations_along(line.points, index, F64(spacing)))
-    starts.push(stations.size)
+    neighbours.add_line(index, line.points, F64(spacing), edit pins)
   }
 
-  reach = 5 * spacing / 2  // Any wider space would have had a line started in it.
-  var cells = Map<(Int, Int), List<Size>>()
-  for index, station in stations {
-    cells.get_or_insert(cell_of(station.place, reach), []).push(index)
-  }
-
-  for index in 0..stations.size {
-    station = stations[index]
-    (column, row) = cell_of(station.place, reach)
-    var nearest = [F64(reach); 2], beside: [Size?; 2] = [none, none]
-    for x in column - 1..=column + 1 {
-      for y in row - 1..=row + 1 {
-        for other in (cells.get((x, y)) else continue) {
-          offset = stations[other].place - station.place
-          across = station.heading.cross(offset)
-          side = Int(if across > 0.0 { Side.right } else { Side.left })
-
-          // Stations are up to a spacing apart, so a line that passes by has one this near to
-          // level.
-          is_level = station.heading.dot(offset).abs() < 0.6 * F64(spacing)
-
-          // A line may come back beside itself, as a spiral or a small ring does.
-          if stations[other].line == station.line
-              and station.heading.dot(stations[other].heading) >= 0.0 {
-            count = starts[station.line + 1] - starts[station.line]
-            if are_in_a_row(index, other, count) { continue }
-          }
-
-          if is_level and across.abs() < nearest[side] {
-            nearest[side] = across.abs()
-            beside[side] = other
-          }
-        }
+  pins.visit_all(pin => {
+    for side, nearest in neighbours.nearest_beside(pin, pins, spacing) {
+      if nearest is some(other) and not has_seam_between(pin.point, other.point) {
+        neighbours.stations[pin.station].beside[side] = other.station
       }
     }
+  })
 
-    for side in 0..2 {
-      other = stations[beside[side] else continue]
-      if has_seam_between(point_at(station.place), point_at(other.place)) { beside[side] = none }
-    }
-
-    stations[index].beside = beside
-  }
-
-  Neighbours { stations, starts }
+  neighbours
 }
 
-// Whether two of a line's `count` stations are close along it, or would be if it were a ring.
-fn are_in_a_row(one: Size, other: Size, count: Int) -> Bool {
+// How far apart neighbours can be. Any wider space would have had a line started in it.
+fn reach(spacing: Int) -> Int { 5 * spacing / 2 }
+
+// Puts stations at both ends of a line, and no more than `interval` apart.
+fn Neighbours.add_line(
+  edit self,
+  line: Size,
+  points: [Point],
+  interval: F64,
+  edit pins: Grid<Pin>,
+) {
+  var last: Vector? = none
+  for i in 1..points.size {
+    (start, end) = (points[i - 1].vector(), points[i].vector())
+    station = Station { line, heading: (end - start).normalize_or_zero() }
+    is_due = last.map(place => (end - place).length() > interval) else true
+    if is_due {
+      @add_station(station, points[i - 1], edit pins)
+      last = start
+    }
+
+    if i == points.size - 1 { @add_station(station, points[i], edit pins) }
+  }
+
+  @starts.push(@stations.size)
+}
+
+fn Neighbours.add_station(edit self, station: Station, point: Point, edit pins: Grid<Pin>) {
+  pins.add(Pin { point, station: @stations.size })
+  @stations.push(station)
+}
+
+// For each side, the nearest station that's about straight across the flow from this one.
+fn Neighbours.nearest_beside(self, pin: Pin, pins: Grid<Pin>, spacing: Int) -> [Pin?; 2] {
+  heading = @stations[pin.station].heading
+  var least = [F64(reach(spacing)); 2], nearest: [Pin?; 2] = [none, none]
+  pins.visit_around(pin.point, reach(spacing), other => {
+    offset = other.point.vector() - pin.point.vector()
+    across = heading.cross(offset)
+    side = Int(if across > 0.0 { Side.right } else { Side.left })
+
+    // Stations are up to a spacing apart, so a line that passes by has one this near to level.
+    is_level = heading.dot(offset).abs() < 0.6 * F64(spacing)
+    if is_level and across.abs() < least[side] and not @are_in_a_row(pin.station, other.station) {
+      least[side] = across.abs()
+      nearest[side] = other
+    }
+  })
+
+  nearest
+}
+
+// Whether two stations follow closely along one line, or would if it were a ring. Any others of
+// that line can be neighbours, since it may come back beside itself, as a spiral or a small ring
+// does.
+fn Neighbours.are_in_a_row(self, one: Size, other: Size) -> Bool {
+  line = @stations[one].line
+  if @stations[other].line != line or @are_opposed(one, other) { return false }
+
+  count = @starts[line + 1] - @starts[line]
   apart = (one - other).abs()
   min(apart, count - 1 - apart) <= 2
 }
 
-fn point_at(place: Vector) -> Point { Point.nearest(place) else panic("a line is on the page") }
-
-fn cell_of(place: Vector, size: Int) -> (Int, Int) {
-  point = point_at(place)
-  (point.x / size, point.y / size)
-}
-
-// Stations at both ends of a line, and no more than `interval` apart.
-fn stations_along(points: [Point], line: Size, interval: F64) -> List<Station> {
-  var stations = List<Station>()
-  for i in 1..points.size {
-    start = points[i - 1].vector()
-    end = points[i].vector()
-    heading = (end - start).normalize_or_zero()
-    is_due = stations.last().map(last => (end - last.place).length() > interval) else true
-    if is_due { stations.push(Station { line, place: start, heading }) }
-    if i == points.size - 1 { stations.push(Station { line, place: end, heading }) }
-  }
-
-  stations
+fn Neighbours.are_opposed(self, one: Size, other: Size) -> Bool {
+  @stations[one].heading.dot(@stations[other].heading) < 0.0
 }
 
 // Another line, and which side it's on.
@@ -126,7 +137,7 @@ pub fn Neighbours.line_at(self, walk: Walk) -> Size { @stations[walk.station].li
 
 pub fn Neighbours.step(self, walk: Walk) -> Walk? {
   station = try @stations[walk.station].beside[Int(walk.side)]
-  is_reversed = @stations[walk.station].heading.dot(@stations[station].heading) < 0.0
+  is_reversed = @are_opposed(walk.station, station)
   Walk { station, side: if is_reversed { walk.side.opposite() } else { walk.side } }
 }
 
