@@ -36,6 +36,8 @@ pub fn Borders.behind(self, line: Size, toward: Side) -> read Map<Size, Int> {
 // it, and `length` is the longest that goes all the way around.
 pub data Lap { toward: Side, depths: Map<Size, Int>, length: Int }
 
+pub fn Lap.first_line(self) -> Size { @depths.key_at(0) }
+
 // Every line is in one lap. The count goes right from the first line as far as it can, then left
 // from all that it has reached, and so on. So a lap only has earlier ones behind it, and none
 // ahead.

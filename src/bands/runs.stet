@@ -73,18 +73,28 @@ pub fn Runs.excess(self, line: Size, band: Size, is_alike: fn(Size) -> Bool) -> 
   widest - band
 }
 
+// A walk may never leave its band, since lines can go right around a source. So it's cut short, but
+// generously: a spiral is crossed at each of its turns, and this allows eight crossings for each
+// line of the band. Four more give a narrow band room to show its excess. Neither number is
+// exact, but changing one can change a line's pen.
+fn max_crossings(band: Size) -> Int { 8 * band + 4 }
+
+// A spot of other pens at an eye doesn't end a band if it's narrower than the band, which would
+// still look like a disc. Its width is twice its radius, both counted in lines.
+fn max_spot_radius(band: Size) -> Int { band / 2 }
+
+// It's two radii across a spot. Twice that allows for a spiral's turns, which are one line.
+fn max_spot_crossings(radius: Int) -> Int { 4 * radius }
+
 // Adds the lines that a walk crosses until the band ends.
 fn Runs.follow(self, start: Walk, band: Size, is_in_band: fn(Size) -> Bool, edit run: List<Size>) {
   var walk = start, is_beyond_eye = false
-
-  // Lines can go right around a source, and a spiral's are crossed again and again.
-  for _ in 0..8 * band + 4 {
+  for _ in 0..max_crossings(band) {
     if @neighbours.is_at_eye(walk) { is_beyond_eye = true }
     walk = @neighbours.step(walk) else return
 
-    // A small spot at the eye doesn't end a band, which would still look like a disc.
     if not is_in_band(@neighbours.line_at(walk)) {
-      walk = @past_spot(walk, band / 2, is_in_band) else return
+      walk = @past_spot(walk, max_spot_radius(band), is_in_band) else return
       is_beyond_eye = true
     }
 
@@ -98,7 +108,7 @@ fn Runs.follow(self, start: Walk, band: Size, is_in_band: fn(Size) -> Bool, edit
 // of the eye.
 fn Runs.past_spot(self, start: Walk, radius: Int, is_in_band: fn(Size) -> Bool) -> Walk? {
   var walk = start, has_crossed = false
-  for _ in 0..4 * radius {
+  for _ in 0..max_spot_crossings(radius) {
     line = @neighbours.line_at(walk)
     if is_in_band(line) {
       return if has_crossed { walk } else { none }
