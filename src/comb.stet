@@ -1,16 +1,15 @@
 // Fills one part of the page, by starting each new line beside one that's already accepted. The
 // method is Jobard and Lefer's, from "Creating Evenly-Spaced Streamlines of Arbitrary Density".
 import random
+import ./bands/turns
 import ./design { Design, Spacing }
-import ./field { shore }
 import ./geometry { Point, distance_squared, path_length, square }
 import ./grid { Grid, Radius }
-import ./outline { Outline }
 import ./palette { Palette }
 import ./part { Part }
+import ./seeds
 import ./sheet { Line, Sheet }
 import ./tracer { Tracer }
-import ./bands/turns
 
 type Comb {
   tracer: Tracer,
@@ -29,12 +28,10 @@ pub fn comb(design: Design, part: Part = :ground) -> Sheet {
   spacing = design.spacing_of(part)
 
   // The lines along the obstacles go first, so that nothing is in their way and shapes are crisp.
-  for seed in design.field(part).shores(F64(spacing)).filter_map(Point.nearest) {
-    comb.try_seed(edit sheet, seed)
-  }
+  for seed in seeds.along_obstacles(sheet.rules, spacing) { comb.try_seed(edit sheet, seed) }
 
-  comb.fill(edit sheet, first_seeds(sheet.rules, spacing))
-  comb.fill(edit sheet, seam_seeds(sheet.rules, spacing))
+  comb.fill(edit sheet, seeds.across_part(sheet.rules, spacing))
+  comb.fill(edit sheet, seeds.along_seams(sheet.rules, spacing))
 
   if design.palette.has_turns() { rank_lines(edit sheet, design.palette, spacing) }
 
@@ -65,34 +62,6 @@ fn Comb.new(design: Design, part: Part, rules: sheet.Rules) -> Comb {
     rejects: Grid(spacing),
     rng: random.new(design.seed),
   }
-}
-
-// The middle of the part, and then a lattice, for the places that spreading can't reach.
-fn first_seeds(rules: sheet.Rules, spacing: Spacing) -> List<Point> {
-  bounds = rules.bounds()
-  var seeds: List<Point> = [bounds.middle()]
-  for y in Int(bounds.top_left.y)..=bounds.bottom_right.y by spacing {
-    for x in Int(bounds.top_left.x)..=bounds.bottom_right.x by spacing {
-      seeds.push(Point { x, y })
-    }
-  }
-
-  seeds
-}
-
-// Places just clear of the part's seams, since the lattice can miss a strip that's narrower than
-// the spacing.
-fn seam_seeds(rules: sheet.Rules, spacing: Spacing) -> List<Point> {
-  (offset, interval) = (F64(rules.seam_room()) * 17.0 / 16.0, F64(spacing))
-  var places =
-    rules.region.inlay.map(shape => shore(Outline(shape, 0.0), -offset, interval)) else []
-  bounds = rules.bounds()
-  for shape in rules.region.overlays.list {
-    if shape.bounds_in(bounds).is_empty() { continue }
-    places.append(shore(Outline(shape, 0.0), offset, interval))
-  }
-
-  places.filter_map(Point.nearest)
 }
 
 // Whether a place needs no further line: there's no room at it, or one was tried there and refused.

@@ -147,9 +147,6 @@ pub fn Design.field(self, part: Part) -> Field {
   var rng = random.stream(@seed, 1), waves = List<Wave>()
   for grain in @grains { waves.append(grain.waves(edit rng)) }
 
-  // The flow is steered clear of the room that the rules need, so that lines slide past an obstacle
-  // instead of ending at it.
-  rules = @rules(part)
   drift = @inlay(part)?.drift else @drift
-  Field(drift, @eddies, @obstacles, F64(rules.halo() + rules.half_step), waves)
+  Field(drift, @eddies, @obstacles, @rules(part).standoff(), waves)
 }

@@ -184,32 +184,6 @@ fn Bank.sway_at(self, place: Vector) -> F64 {
 
 const no_turn = vec2(1.0, 0.0)
 
-// Places that are `offset` outside the outline, or inside if that's negative, about `interval`
-// apart. Some are on the wrong side, or nearer to another part of it.
-pub fn shore(outline: Outline, offset: F64, interval: F64) -> List<Vector> {
-  reach = (outline.rim + offset).abs()
-  var places = List<Vector>()
-  for edge in outline.edges {
-    aside = edge.heading.perpendicular() * reach
-    for way in fractions(edge.length / interval) {
-      places.push(edge.start + edge.heading * (edge.length * way) + aside)
-      places.push(edge.start + edge.heading * (edge.length * way) - aside)
-    }
-
-    for way in fractions(tau * reach / interval) {
-      places.push(edge.start + vec2((tau * way).cos(), (tau * way).sin()) * reach)
-    }
-  }
-
-  places
-}
-
-// The middles of about `count` equal parts of the range from 0 to 1.
-fn fractions(count: F64) -> List<F64> {
-  parts = count.ceil().to_int() else panic("a design's lengths are finite")
-  List.filled_by(parts, i => (F64(i) + 0.5) / F64(parts))
-}
-
 pub type Field {
   drift: Vector,
   eddies: List<Eddy>,
@@ -322,10 +296,4 @@ pub fn Field.direction_at(self, place: Vector) -> Vector? {
   flow = steering.drag.bend(flow.rotate(steering.turn))
   if not @sheltered_eddies.is_empty() { flow += @sheltered_flow_at(place) * steering.drag.factor() }
   flow.normalize()
-}
-
-// Places from which a line would run close along an obstacle, about `spacing` apart.
-pub fn Field.shores(self, spacing: F64) -> List<Vector> {
-  outlines = @circles + @banks.map(bank => bank.outline)
-  outlines.flat_map(outline => shore(outline, spacing / 16.0, spacing))
 }

@@ -40,6 +40,10 @@ pub fn Rules.clearance(self) -> Radius {
 // Lines stay half the gap from an obstacle, so a pen as wide as the gap still leaves it clean.
 pub fn Rules.halo(self) -> Length { @gap.ceil_div(2) }
 
+// How far the flow is steered clear of an obstacle. It's the room that the rules need, so that
+// lines slide past instead of ending there.
+pub fn Rules.standoff(self) -> F64 { F64(@halo() + @half_step) }
+
 // How far a line's points must be from the edge of their part. It's a little over half the gap,
 // since a line can be closer between its points.
 pub fn Rules.seam_room(self) -> Radius {
