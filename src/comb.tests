@@ -1,5 +1,5 @@
 import vectors { vec2 }
-import ./field { Eddy }
+import ./eddy { Eddy }
 import ./geometry { distance }
 import ./shape { Shape }
 import ./palette { Palette, Pen }

@@ -1,9 +1,11 @@
 // What the artist asked for.
 import random
 import ./cover { covers }
-import ./field { Eddy, Field, Grain, Wave }
+import ./eddy { Eddy }
+import ./field { Field }
 import ./geometry { Area, Length, Point, Vector }
 import ./shape { Shape }
+import ./grain { Grain, Wave }
 import ./palette { Palette }
 import ./part { Part }
 import ./region { Region }

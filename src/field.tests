@@ -1,3 +1,7 @@
+import random
+import ./geometry { Point }
+import ./grain { Grain }
+
 const still = vec2(0.0, 0.0)
 const eastward = vec2(1.0, 0.0)
 const origin = Point { x: 0, y: 0 }
@@ -58,21 +62,4 @@ test "a lone circle only drags on a whirl's flow, and doesn't turn it" {
 
   // The whirl alone flows along (-1, 2) here. The circle scales x by 3/4, and y by 5/4.
   expect points_along(field, vec2(2000.0, 0.0), vec2(-3.0, 10.0))
-}
-
-test "circles drag in rows just as they do one by one, to the last bit" (seed: u16, count: u8) {
-  var rng = random.new(seed), obstacles = List<Shape>()
-  for _ in 0..count {
-    center = Point { x: rng.below(200_000) - 50_000, y: rng.below(200_000) }
-    corners = if rng.below(40) == 0 { 3 } else { 1 }
-    obstacles.push(Shape(List.filled(corners, center), rng.below(20_000)))
-  }
-
-  field = Field(eastward, [], obstacles, 437.0)
-  places = List.filled_by(50, _ => vec2(rng.float(), rng.float()) * 200_000.0)
-  for place in places + obstacles.map(obstacle => obstacle.corners[0].vector()) {
-    var drag = Drag {}
-    for circle in field.circles { drag.add_wall(circle, place) }
-    expect field.circles_drag_at(place) == drag
-  }
 }

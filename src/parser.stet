@@ -1,8 +1,9 @@
 // Reads a design file. README.md describes the format.
 import vectors { vec2 }
 import ./design { Design, Inlay, Spacing, min_spacing }
-import ./field { Eddy, Grain }
+import ./eddy { Eddy }
 import ./geometry { Length, Point, Vector, max_length }
+import ./grain { Grain }
 import ./shape { Shape }
 import ./palette { Dye, InlayPen, Palette, Pen, default_pen_width, is_color, max_band }
 import ./sheet { PositiveLength }

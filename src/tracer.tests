@@ -1,5 +1,5 @@
 import vectors { vec2 }
-import ./field { Eddy }
+import ./eddy { Eddy }
 import ./geometry { Area, distance }
 import ./shape_list { ShapeList }
 import ./sheet { Line, Rules }
