@@ -147,7 +147,7 @@ These are proved too:
   number that each line is given. Numbering the lines across the flow is only tested, so the width
   and order of the bands on the page aren't proved.
 - **The SVG has each saved line, point for point,** from one end or the other, in exact millimetres,
-  and nothing else to draw. src/svg_format.stet says what it holds, byte for byte. The command only
+  and nothing else to draw. src/proofs/svg_format.stet says what it holds, byte for byte. The command only
   saves the drawing of the design that it read, and never a blank one. The proof stops short of the
   last two steps: replacing characters that XML forbids, and writing the bytes out.
 - **`--out` only replaces a plain file if it's empty or begins with `<`,** when it's looked at just

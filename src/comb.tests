@@ -1,8 +1,8 @@
 import vectors { vec2 }
 import ./eddy { Eddy }
 import ./geometry { distance }
-import ./shape { Shape }
 import ./palette { Palette, Pen }
+import ./shape { Shape }
 
 const plain = Design {
   width: 60_000,

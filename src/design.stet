@@ -1,17 +1,17 @@
 // What the artist asked for.
 import random
-import ./cover { covers }
 import ./eddy { Eddy }
 import ./field { Field }
 import ./geometry { Area, Length, Point, Vector }
-import ./shape { Shape }
 import ./grain { Grain, Wave }
 import ./palette { Palette }
 import ./part { Part }
+import ./proofs/cover { covers }
+import ./proofs/spots { Spot }
 import ./region { Region }
+import ./shape { Shape }
 import ./shape_list { ShapeList }
 import ./sheet { PositiveLength, Rules }
-import ./spots { Spot }
 
 // Finer than any pen, and coarse enough that a step is many micrometres long.
 pub const min_spacing = 50

@@ -1,8 +1,8 @@
 // Decides which pen draws each line.
 import ./geometry { Length, Point, is_clear_of_edge, square }
 import ./part { Part }
+import ./proofs/spots { comes_within }
 import ./sheet { Line }
-import ./spots { comes_within }
 
 pub type Color = Text where is_color(it)
 

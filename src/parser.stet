@@ -4,8 +4,8 @@ import ./design { Design, Inlay, Spacing, min_spacing }
 import ./eddy { Eddy }
 import ./geometry { Length, Point, Vector, max_length }
 import ./grain { Grain }
-import ./shape { Shape }
 import ./palette { Dye, InlayPen, Palette, Pen, default_pen_width, is_color, max_band }
+import ./shape { Shape }
 import ./sheet { PositiveLength }
 import ./statement { Mistake, Options, Statement, Value }
 

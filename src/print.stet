@@ -1,15 +1,15 @@
 // All the lines of a print. Each part of it is combed on a sheet of its own, by its own rules, and
 // the proofs here show what that comes to for the whole print.
 import ./comb { comb }
-import ./cover { covers }
 import ./design { Design, Inlay, Spacing }
 import ./geometry { Point, path_length, square }
-import ./moves
 import ./part { Part }
+import ./proofs/cover { covers }
+import ./proofs/moves
+import ./proofs/spots { Fraction, Spot, are_apart, halfway, spot_at, spot_between }
+import ./proofs/sweep { quarter_turns }
 import ./shape { Shape }
 import ./sheet { Line, Rules, are_separate }
-import ./spots { Fraction, Spot, are_apart, halfway, spot_at, spot_between }
-import ./sweep { quarter_turns }
 
 pub type Print { pub readonly design: Design, pub readonly lines: List<Line> }
   claim every line in @lines {

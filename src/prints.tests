@@ -2,10 +2,10 @@
 import vectors { vec2 }
 import ./geometry { Point, Vector, distance }
 import ./grid { Radius }
-import ./shape { Shape }
 import ./parser
 import ./part { Part }
 import ./plot { Plot }
+import ./shape { Shape }
 import ./sheet { Line, Sheet }
 
 pub fn print_of(design: Str) -> Plot {

@@ -1,11 +1,11 @@
 // The paper that belongs to one part of a print, and whether a point is clear of its edge.
-import ./cover { covers, covers_all_within, covers_none_within, squares_keep_order }
 import ./geometry { Coordinate, Point, is_clear_of_edge, square }
 import ./grid { Radius }
-import ./moves { is_within }
+import ./proofs/cover { covers, covers_all_within, covers_none_within, squares_keep_order }
+import ./proofs/moves { is_in_disc }
+import ./proofs/spots { Spot }
 import ./shape { Shape }
 import ./shape_list { ShapeList }
-import ./spots { Spot }
 
 // What the shape `inlay` covers, or for the ground the whole page, less what the `overlays` cover.
 pub data Region { inlay: Shape? = none, overlays: ShapeList = ShapeList() }
@@ -21,7 +21,7 @@ pub fn Region.is_whole_page(self) -> Bool { @inlay is none and @overlays.list.is
 pub fn Region.surrounds(self, point: Point, reach: Radius) -> Bool {
   claim if result {
     every spot: Spot {
-      if is_within(spot, point, reach) { @has(spot) }
+      if is_in_disc(spot, point, reach) { @has(spot) }
     }
   }
 
@@ -35,7 +35,7 @@ pub fn Region.surrounds(self, point: Point, reach: Radius) -> Bool {
 pub fn Region.plainly_surrounds(self, point: Point, reach: Radius) -> Bool {
   claim if result {
     every spot: Spot {
-      if is_within(spot, point, reach) { @has(spot) }
+      if is_in_disc(spot, point, reach) { @has(spot) }
     }
   }
 
@@ -68,7 +68,7 @@ fn covers_disc(shape: Shape, center: Point, radius: Radius) -> Bool {
   if one_piece_covers(shape, center, radius) { return true }
 
   prove every spot: Spot {
-    if is_within(spot, center, radius) { Tile { middle: center, half: radius }.has(spot) }
+    if is_in_disc(spot, center, radius) { Tile { middle: center, half: radius }.has(spot) }
   } by {
     disc_is_in_tile(center, radius, spot)
   }
@@ -115,7 +115,7 @@ const max_fineness = 256
 fn covers_tile(shape: Shape, center: Point, radius: Radius, tile: Tile) -> Bool {
   claim if result {
     every spot: Spot {
-      if tile.has(spot) and is_within(spot, center, radius) { covers(shape, spot) }
+      if tile.has(spot) and is_in_disc(spot, center, radius) { covers(shape, spot) }
     }
   }
 
@@ -123,7 +123,7 @@ fn covers_tile(shape: Shape, center: Point, radius: Radius, tile: Tile) -> Bool 
   down = max((tile.middle.y - center.y).abs() - tile.half, 0)
   if across * across + down * down > radius * radius {
     prove every spot: Spot {
-      if tile.has(spot) { not is_within(spot, center, radius) }
+      if tile.has(spot) { not is_in_disc(spot, center, radius) }
     } by {
       far_tile_misses_disc(tile, center, radius, across, down, spot)
     }
@@ -134,7 +134,7 @@ fn covers_tile(shape: Shape, center: Point, radius: Radius, tile: Tile) -> Bool 
   to_corners = (3 * tile.half).ceil_div(2)
   if one_piece_covers(shape, tile.middle, to_corners) {
     prove every spot: Spot {
-      if tile.has(spot) { is_within(spot, tile.middle, to_corners) }
+      if tile.has(spot) { is_in_disc(spot, tile.middle, to_corners) }
     } by {
       tile_is_in_disc(tile, to_corners, spot)
     }
@@ -172,7 +172,7 @@ fn Tile.quarters(self) -> [Tile; 4]? {
 }
 
 proof fn disc_is_in_tile(center: Point, radius: Radius, spot: Spot) {
-  require is_within(spot, center, radius)
+  require is_in_disc(spot, center, radius)
   claim Tile { middle: center, half: radius }.has(spot)
 
   squares_keep_order(spot.x - center.x * spot.scale, radius * spot.scale)
@@ -181,7 +181,7 @@ proof fn disc_is_in_tile(center: Point, radius: Radius, spot: Spot) {
 
 proof fn tile_is_in_disc(tile: Tile, radius: Int, spot: Spot) {
   require tile.has(spot), 2 * radius >= 3 * tile.half
-  claim is_within(spot, tile.middle, radius)
+  claim is_in_disc(spot, tile.middle, radius)
 
   squares_keep_order(spot.x - tile.middle.x * spot.scale, tile.half * spot.scale)
   squares_keep_order(spot.y - tile.middle.y * spot.scale, tile.half * spot.scale)
@@ -198,7 +198,7 @@ proof fn far_tile_misses_disc(
   require tile.has(spot), square(across) + square(down) > square(radius)
   require across == max((tile.middle.x - center.x).abs() - tile.half, 0)
   require down == max((tile.middle.y - center.y).abs() - tile.half, 0)
-  claim not is_within(spot, center, radius)
+  claim not is_in_disc(spot, center, radius)
 
   prove (spot.x - center.x * spot.scale).abs() >= across * spot.scale
   prove (spot.y - center.y * spot.scale).abs() >= down * spot.scale

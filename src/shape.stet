@@ -1,10 +1,10 @@
 // The shapes of obstacles and inlays. Each is a polygon with a rim around it, so a circle has one
 // corner, a bar with round ends has two, and a box has four.
-import ./cover { covers }
 import ./geometry { Area, Length, Point, cross, is_clear_of_edge }
-import ./outside
-import ./spots { Spot, spot_at }
-import ./sweep { hits_eye, quarter_turns, sight, sweep_along }
+import ./proofs/cover { covers }
+import ./proofs/outside
+import ./proofs/spots { Spot, spot_at }
+import ./proofs/sweep { hits_eye, quarter_turns, sight, sweep_along }
 
 pub type Corners = List<Point> where it.size > 0
 

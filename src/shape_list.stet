@@ -1,7 +1,7 @@
 // A list of shapes, grouped so that it's quick to tell whether a point is clear of them all.
 import ./geometry { Area, Length, Point, square }
+import ./proofs/outside
 import ./shape { Shape }
-import ./outside
 
 // `bounds` holds all the shapes' corners, and `rim` is the widest of their rims.
 type Group { shapes: List<Shape>, bounds: Area, rim: Length }

@@ -5,7 +5,7 @@ import ./design { Design }
 import ./geometry { Coordinate, Point }
 import ./palette { Pen }
 import ./plot { Layer, Plot }
-import ./svg_format {
+import ./proofs/svg_format {
   group_text, layer_text, layers_text, millimetres_text, page_text, pairs_text, polyline_text,
 }
 

@@ -1,8 +1,8 @@
 // Where a straight stretch lies, compared with the traced steps that it replaces. None of this is
 // built into the program.
+import ../geometry { Length, Point, cross, distance_squared, dot, square }
+import ../simplify { lies_beside, may_join }
 import ./cover { are_within, squares_keep_order }
-import ./geometry { Length, Point, cross, distance_squared, dot, square }
-import ./simplify { lies_beside, may_join }
 import ./spots { Fraction, Spot, spot_between }
 
 // The spot that's `on_step` of the way along a step is level with the one that's `way` along the

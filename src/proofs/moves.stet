@@ -1,6 +1,6 @@
 // A spot that moves without reaching an outline is as far inside it as before. So what's known of a
 // line's points also holds of the ink between them. None of this is built into the program.
-import ./geometry { Point, distance_squared, square }
+import ../geometry { Point, distance_squared, square }
 import ./spots { Fraction, Spot, are_apart, spot_at, spot_between }
 import ./sweep { Sight, hits_eye, next_corner, quarter_turns, sight, sweep, sweep_along }
 
@@ -107,7 +107,7 @@ pub proof fn clear_is_far(point: Point, start: Point, end: Point, limit_squared:
   }
 }
 
-pub spec fn is_within(spot: Spot, point: Point, reach: Int) -> Bool {
+pub spec fn is_in_disc(spot: Spot, point: Point, reach: Int) -> Bool {
   spot.scale > 0
     and square(spot.x - point.x * spot.scale) + square(spot.y - point.y * spot.scale)
       <= square(reach * spot.scale)
@@ -133,7 +133,7 @@ proof fn apart_is_beyond(point: Point, start: Point, end: Point, way: Fraction, 
 }
 
 proof fn edge_sweep_after_move(start: Point, end: Point, from: Point, to: Spot, reach: Int) {
-  require is_far_from_edge(from, start, end, reach), is_within(to, from, reach)
+  require is_far_from_edge(from, start, end, reach), is_in_disc(to, from, reach)
   claim sweep(sight(to, start), sight(to, end))
     == sweep(sight(spot_at(from), start), sight(spot_at(from), end))
       + swing_of(end, from, to)
@@ -166,7 +166,7 @@ pub spec fn is_far_from_outline(point: Point, corners: [Point], reach: Int) -> B
 // Each corner ends one edge and starts the next, so its swings cancel.
 pub proof fn swings_cancel(corners: [Point], edges: Int, from: Point, to: Spot, reach: Int) {
   require 1 <= edges <= corners.size
-  require is_far_from_outline(from, corners, reach), is_within(to, from, reach)
+  require is_far_from_outline(from, corners, reach), is_in_disc(to, from, reach)
   claim sweep_along(corners, edges, to)
     == sweep_along(corners, edges, spot_at(from))
       + swing_of(next_corner(corners, edges - 1), from, to)
@@ -178,7 +178,7 @@ pub proof fn swings_cancel(corners: [Point], edges: Int, from: Point, to: Spot, 
 
 pub proof fn step_has_a_near_end(start: Point, end: Point, way: Fraction, half_step: Int) {
   require way.is_proper(), distance_squared(start, end) <= 4 * square(half_step)
-  claim is_within(
+  claim is_in_disc(
     spot_between(start, end, way),
     if 2 * way.part <= way.whole { start } else { end },
     half_step,

@@ -1,7 +1,7 @@
 // What it means to be inside an outline. Stand at a spot, and turn to watch someone walk once along
 // the outline. If you end up having turned around, you're inside. The code counts crossings of a
 // ray instead, so this is a separate account. None of it is built into the program.
-import ./geometry { Point }
+import ../geometry { Point }
 import ./spots { Spot }
 
 // The way from a spot to a point, in units of the spot's scale.

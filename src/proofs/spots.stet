@@ -1,7 +1,7 @@
 // The code only tests a line's points, but the pen draws all that lies between them. This module
 // gives claims a name for those places, and proves how much extra room the points need. None of it
 // is built into the program.
-import ./geometry { Point, cross, distance_squared, dot, is_clear_of_edge, square }
+import ../geometry { Point, cross, distance_squared, dot, is_clear_of_edge, square }
 
 pub spec data Fraction { part: Int, whole: Int }
 

@@ -1,8 +1,8 @@
 // Which paper a shape covers, and why a test at one point settles that for a whole disc around it.
 // None of this is built into the program.
-import ./geometry { Point, is_clear_of_edge, square }
-import ./moves { is_within }
-import ./shape { Shape }
+import ../geometry { Point, is_clear_of_edge, square }
+import ../shape { Shape }
+import ./moves { is_in_disc }
 import ./spots { Fraction, Spot, are_apart, scaled_distance_squared, spot_at, spot_between }
 import ./sweep { next_corner, quarter_turns }
 
@@ -26,13 +26,13 @@ pub spec fn covers(shape: Shape, spot: Spot) -> Bool {
 
 pub spec fn covers_all_within(shape: Shape, center: Point, radius: Int) -> Bool {
   every spot: Spot {
-    if is_within(spot, center, radius) { covers(shape, spot) }
+    if is_in_disc(spot, center, radius) { covers(shape, spot) }
   }
 }
 
 pub spec fn covers_none_within(shape: Shape, center: Point, radius: Int) -> Bool {
   every spot: Spot {
-    if is_within(spot, center, radius) { not covers(shape, spot) }
+    if is_in_disc(spot, center, radius) { not covers(shape, spot) }
   }
 }
 
@@ -95,7 +95,7 @@ pub proof fn moved_point_stays_apart(
   other: Spot,
   limit: Int,
 ) {
-  require other.scale > 0, reach >= 0, limit >= 0, is_within(moved, point, reach)
+  require other.scale > 0, reach >= 0, limit >= 0, is_in_disc(moved, point, reach)
   require are_apart(spot_at(point), other, square(limit + reach))
   claim are_apart(moved, other, square(limit))
 
@@ -124,7 +124,7 @@ pub proof fn moved_point_stays_apart(
 
 // The same with no reach, for a limit that needn't be a square.
 pub proof fn unmoved_point_stays_apart(same: Spot, point: Point, other: Spot, limit_squared: Int) {
-  require is_within(same, point, 0), are_apart(spot_at(point), other, limit_squared)
+  require is_in_disc(same, point, 0), are_apart(spot_at(point), other, limit_squared)
   claim are_apart(same, other, limit_squared)
 
   // Two squares only add up to 0 if both are 0.
@@ -142,7 +142,7 @@ pub proof fn unmoved_point_stays_apart(same: Spot, point: Point, other: Spot, li
 
 // A disc that no edge reaches is all inside the outline, or all outside.
 pub proof fn disc_is_on_one_side(shape: Shape, center: Point, radius: Int, limit: Int, spot: Spot) {
-  require is_within(spot, center, radius), limit > square(radius), limit <= 1 << 62
+  require is_in_disc(spot, center, radius), limit > square(radius), limit <= 1 << 62
   require every edge in 0..shape.corners.size {
     is_clear_of_edge(center, shape.corners[edge], shape.edge_end(edge), limit)
   }
@@ -171,7 +171,7 @@ pub proof fn polygon_covers_disc(shape: Shape, center: Point, radius: Int) {
   claim covers_all_within(shape, center, radius)
 
   prove every spot: Spot {
-    if is_within(spot, center, radius) { covers(shape, spot) }
+    if is_in_disc(spot, center, radius) { covers(shape, spot) }
   } by {
     disc_is_on_one_side(shape, center, radius, square(radius) + 1, spot)
   }
@@ -217,7 +217,7 @@ proof fn near_edge_covers_disc(
   claim covers_all_within(shape, center, radius)
 
   prove every spot: Spot {
-    if is_within(spot, center, radius) { covers(shape, spot) }
+    if is_in_disc(spot, center, radius) { covers(shape, spot) }
   } by {
     reaches_add(spot, spot_at(center), on_edge, radius, shape.rim - radius)
   }
@@ -231,7 +231,7 @@ proof fn far_edge_misses_spot(
   radius: Int,
   spot: Spot,
 ) {
-  require edge < shape.corners.size, 0 <= radius <= 1 << 30, is_within(spot, center, radius)
+  require edge < shape.corners.size, 0 <= radius <= 1 << 30, is_in_disc(spot, center, radius)
   require is_clear_of_edge(
     center,
     shape.corners[edge],
@@ -253,7 +253,7 @@ pub proof fn shape_misses_disc(shape: Shape, center: Point, radius: Int) {
   claim covers_none_within(shape, center, radius)
 
   prove every spot: Spot {
-    if is_within(spot, center, radius) { not covers(shape, spot) }
+    if is_in_disc(spot, center, radius) { not covers(shape, spot) }
   } by {
     disc_is_on_one_side(shape, center, radius, square(shape.rim + radius) + 1, spot)
     prove every edge in 0..shape.corners.size {

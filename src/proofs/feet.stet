@@ -2,10 +2,10 @@
 // is within its point's leeway, and feet are no further from one to the next than the points are.
 // So a stretch needs no more room around its feet than a traced line does around its points. None
 // of this is built into the program.
+import ../geometry { Length, Point, cross, distance_squared, dot, square }
+import ../simplify { lies_beside, may_join }
 import ./cover { are_within, squares_keep_order }
-import ./geometry { Length, Point, cross, distance_squared, dot, square }
-import ./moves { is_within }
-import ./simplify { lies_beside, may_join }
+import ./moves { is_in_disc }
 import ./spots { Fraction, Spot, are_apart, scaled_distance_squared, spot_at, spot_between }
 import ./stretches { all_lie_beside, cancel, passes, passing_step, way_on_step }
 
@@ -19,7 +19,7 @@ spec fn foot(point: Point, start: Point, end: Point) -> Spot {
 
 proof fn foot_is_within_leeway(points: [Point], leeways: [Length], first: Int, last: Int, i: Int) {
   require may_join(points, leeways, first, last), points[first] != points[last], first <= i <= last
-  claim is_within(foot(points[i], points[first], points[last]), points[i], leeways[i])
+  claim is_in_disc(foot(points[i], points[first], points[last]), points[i], leeways[i])
 
   spec way = way_to_foot(points[i], points[first], points[last])
   all_lie_beside(points, leeways, first, last, i, leeways[i])
@@ -189,7 +189,7 @@ proof fn between_feet_keeps_away(
 // `other`.
 pub spec fn is_disc_apart(point: Point, leeway: Int, other: Spot, limit_squared: Int) -> Bool {
   every spot: Spot {
-    if is_within(spot, point, leeway) { are_apart(spot, other, limit_squared) }
+    if is_in_disc(spot, point, leeway) { are_apart(spot, other, limit_squared) }
   }
 }
 
@@ -221,8 +221,8 @@ pub proof fn stretch_keeps_away(
   spec start = points[first]
   spec end = points[last]
   if last == first + 1 {
-    prove is_within(spot_at(start), start, leeways[first])
-      and is_within(spot_at(end), end, leeways[last])
+    prove is_in_disc(spot_at(start), start, leeways[first])
+      and is_in_disc(spot_at(end), end, leeways[last])
     spots.step_keeps_away(start, end, way, other, limit_squared, half_step)
   } else {
     spec i = passing_step(points, first, last, way, last)
@@ -314,7 +314,7 @@ pub proof fn stretch_is_near_a_point(
   spec start = points[first]
   spec end = points[last]
   spec spot = spot_between(start, end, way)
-  claim any i, point in points { is_within(spot, point, half_step + leeways[i]) }
+  claim any i, point in points { is_in_disc(spot, point, half_step + leeways[i]) }
 
   if last == first + 1 {
     spec i = if 2 * way.part <= way.whole { first } else { last }
@@ -338,8 +338,8 @@ pub proof fn stretch_is_near_a_point(
 
 proof fn reaches_through(spot: Spot, between: Spot, point: Point, first: Int, second: Int) {
   require spot.scale > 0, first >= 0, second >= 0
-  require are_within(spot, between, first), is_within(between, point, second)
-  claim is_within(spot, point, first + second)
+  require are_within(spot, between, first), is_in_disc(between, point, second)
+  claim is_in_disc(spot, point, first + second)
 
   cover.reaches_add(spot, between, spot_at(point), first, second)
 }

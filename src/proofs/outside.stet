@@ -1,8 +1,8 @@
 // Why a shape's bounds settle things for a place that's well outside them, so that its edges
 // needn't be looked at. None of this is built into the program.
+import ../geometry { Area, Point, is_clear_of_edge, square }
+import ../shape { Shape }
 import ./cover { covers, squares_keep_order }
-import ./geometry { Area, Point, is_clear_of_edge, square }
-import ./shape { Shape }
 import ./spots { Fraction, Spot, are_apart, scaled_distance_squared, spot_at, spot_between }
 import ./sweep { next_corner, quarter_turns, sight, sweep_along }
 

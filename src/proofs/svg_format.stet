@@ -1,8 +1,8 @@
 // What a print's SVG says, byte for byte. It's for claims, and isn't built into the program.
-import ./geometry { Point }
-import ./palette { Pen }
-import ./plot { Layer, Plot }
-import ./route { Stroke }
+import ../geometry { Point }
+import ../palette { Pen }
+import ../plot { Layer, Plot }
+import ../route { Stroke }
 
 // The exact length, with no more decimal places than it needs.
 pub spec fn millimetres_text(micrometres: Int) -> [u8] {

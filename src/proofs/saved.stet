@@ -1,14 +1,14 @@
 // What holds of a print's lines once they're simplified. None of it is built into the program.
+import ../design { Spacing }
+import ../geometry { Length, Point, distance_squared, path_length, square }
+import ../leeway { has_leeway }
+import ../print { Ink, Print }
+import ../shape { Shape }
+import ../sheet { Rules }
+import ../simplify { Simplified, are_simplified }
 import ./cover { covers, squares_keep_order }
-import ./design { Spacing }
 import ./feet { has_short_steps, is_disc_apart }
-import ./geometry { Length, Point, distance_squared, path_length, square }
-import ./leeway { has_leeway }
-import ./moves { is_within }
-import ./shape { Shape }
-import ./print { Ink, Print }
-import ./sheet { Rules }
-import ./simplify { Simplified, are_simplified }
+import ./moves { is_in_disc }
 import ./spots { Fraction, Spot, are_apart, halfway, spot_at, spot_between }
 import ./stretches { is_near_path }
 import ./sweep { quarter_turns }
@@ -145,7 +145,7 @@ proof fn disc_keeps_off_seams(rules: Rules, point: Point, leeway: Length, outsid
   require is_allowed(rules, point, leeway), outside.scale > 0, not rules.region.has(outside)
   claim is_disc_apart(point, leeway, outside, square(rules.halo()) + square(rules.half_step))
 
-  prove not is_within(outside, point, rules.seam_room() + leeway)
+  prove not is_in_disc(outside, point, rules.seam_room() + leeway)
 
   disc_keeps_away(
     point,
@@ -162,7 +162,7 @@ proof fn disc_keeps_away(point: Point, leeway: Int, other: Spot, room: Int, limi
   claim is_disc_apart(point, leeway, other, limit_squared)
 
   prove every spot: Spot {
-    if is_within(spot, point, leeway) { are_apart(spot, other, limit_squared) }
+    if is_in_disc(spot, point, leeway) { are_apart(spot, other, limit_squared) }
   } by {
     cover.moved_point_stays_apart(spot, point, leeway, other, room)
   }
@@ -248,7 +248,7 @@ proof fn lines_of_a_part_keep_apart(
     is_disc_apart(point, lines[one.line].leeways[i], spot_of(lines, other), limit_squared)
   } by {
     prove every spot: Spot {
-      if is_within(spot, point, lines[one.line].leeways[i]) {
+      if is_in_disc(spot, point, lines[one.line].leeways[i]) {
         are_apart(spot, spot_of(lines, other), limit_squared)
       }
     } by {
@@ -281,7 +281,7 @@ proof fn ink_keeps_off_disc(
   spec center = print.lines[line].points[index]
   spec radius = lines[line].leeways[index]
 
-  require is_within(spot, center, radius),
+  require is_in_disc(spot, center, radius),
     limit_squared + square(rules.half_step) <= square(rules.clearance())
 
   claim are_apart(spot, spot_of(lines, ink), limit_squared)
@@ -314,7 +314,7 @@ proof fn discs_keep_apart(
   clearance: Int,
   limit_squared: Int,
 ) {
-  require clearance >= 0, limit_squared <= square(clearance), is_within(spot, center, radius)
+  require clearance >= 0, limit_squared <= square(clearance), is_in_disc(spot, center, radius)
   require distance_squared(center, point) >= square(clearance + 2 * max(radius, leeway))
   claim is_disc_apart(point, leeway, spot, limit_squared)
 
@@ -375,7 +375,7 @@ proof fn disc_keeps_off_edge(
   if leeway == 0 {
     spots.edge_keeps_away(point, start, end, way, limit_squared)
     prove every spot: Spot {
-      if is_within(spot, point, 0) {
+      if is_in_disc(spot, point, 0) {
         are_apart(spot, spot_between(start, end, way), limit_squared)
       }
     } by {
@@ -414,7 +414,7 @@ pub proof fn no_saved_ink_is_inside_an_obstacle(
     rules.half_step,
   )
   prove every i, point in print.lines[ink.line].points {
-    if is_within(spot_of(lines, ink), point, rules.half_step + line.leeways[i]) {
+    if is_in_disc(spot_of(lines, ink), point, rules.half_step + line.leeways[i]) {
       quarter_turns(obstacle.corners, spot_of(lines, ink)) == 0
     }
   } by {
@@ -430,7 +430,7 @@ proof fn near_a_point_is_outside(
   spot: Spot,
 ) {
   require is_allowed(rules, point, leeway), rules.obstacles.list.has(obstacle)
-  require is_within(spot, point, rules.half_step + leeway)
+  require is_in_disc(spot, point, rules.half_step + leeway)
   claim quarter_turns(obstacle.corners, spot) == 0
 
   spec limit_squared = if leeway == 0 {
