@@ -1,7 +1,7 @@
 // Decides which pen draws each line.
 import ./geometry { Length, Point, is_clear_of_edge, square }
 import ./part { Part }
-import ./proofs/spots { comes_within }
+import ./proofs/spots { edge_comes_nearer }
 import ./sheet { Line }
 
 pub type Color = Text where is_color(it)
@@ -35,7 +35,7 @@ pub fn Palette.plain() -> Palette { Palette { pens: [Pen { name: "black", color:
 // Whether any of the line's ink is in the circle or on its edge.
 spec fn Dye.touches(self, line: Line) -> Bool {
   any i in 1..line.points.size {
-    comes_within(@center, line.points[i - 1], line.points[i], square(@radius) + 1)
+    edge_comes_nearer(@center, line.points[i - 1], line.points[i], square(@radius) + 1)
   }
 }
 

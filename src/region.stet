@@ -2,8 +2,7 @@
 import ./geometry { Coordinate, Point, is_clear_of_edge, square }
 import ./grid { Radius }
 import ./proofs/cover { covers, covers_all_within, covers_none_within, squares_keep_order }
-import ./proofs/moves { is_in_disc }
-import ./proofs/spots { Spot }
+import ./proofs/spots { Spot, is_in_disc }
 import ./shape { Shape }
 import ./shape_list { ShapeList }
 

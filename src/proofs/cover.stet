@@ -2,13 +2,11 @@
 // None of this is built into the program.
 import ../geometry { Point, is_clear_of_edge, square }
 import ../shape { Shape }
-import ./moves { is_in_disc }
-import ./spots { Fraction, Spot, are_apart, scaled_distance_squared, spot_at, spot_between }
-import ./sweep { next_corner, quarter_turns }
-
-pub spec fn are_within(a: Spot, b: Spot, reach: Int) -> Bool {
-  scaled_distance_squared(a, b) <= square(reach * a.scale * b.scale)
+import ./moves
+import ./spots {
+  Fraction, Spot, are_apart, are_within, is_in_disc, scaled_distance_squared, spot_at, spot_between,
 }
+import ./sweep { next_corner, quarter_turns }
 
 pub spec fn rim_covers(shape: Shape, edge: Int, way: Fraction, spot: Spot) -> Bool {
   require 0 <= edge < shape.corners.size
@@ -100,6 +98,7 @@ pub proof fn moved_point_stays_apart(
   claim are_apart(moved, other, square(limit))
 
   spec scale = moved.scale * other.scale
+  prove scaled_distance_squared(spot_at(point), moved) <= square(reach * moved.scale)
   scaling_keeps_order(
     scaled_distance_squared(spot_at(point), moved),
     square(reach * moved.scale),

@@ -4,9 +4,11 @@
 // of this is built into the program.
 import ../geometry { Length, Point, cross, distance_squared, dot, square }
 import ../simplify { lies_beside, may_join }
-import ./cover { are_within, squares_keep_order }
-import ./moves { is_in_disc }
-import ./spots { Fraction, Spot, are_apart, scaled_distance_squared, spot_at, spot_between }
+import ./cover { squares_keep_order }
+import ./moves
+import ./spots {
+  Fraction, Spot, are_apart, are_within, is_in_disc, scaled_distance_squared, spot_at, spot_between,
+}
 import ./stretches { all_lie_beside, cancel, passes, passing_step, way_on_step }
 
 spec fn way_to_foot(point: Point, start: Point, end: Point) -> Fraction {

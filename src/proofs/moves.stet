@@ -1,7 +1,7 @@
 // A spot that moves without reaching an outline is as far inside it as before. So what's known of a
 // line's points also holds of the ink between them. None of this is built into the program.
 import ../geometry { Point, distance_squared, square }
-import ./spots { Fraction, Spot, are_apart, spot_at, spot_between }
+import ./spots { Fraction, Spot, are_apart, is_in_disc, spot_at, spot_between }
 import ./sweep { Sight, hits_eye, next_corner, quarter_turns, sight, sweep, sweep_along }
 
 // The same sight, once the eye has moved by x and y.
@@ -107,12 +107,6 @@ pub proof fn clear_is_far(point: Point, start: Point, end: Point, limit_squared:
   }
 }
 
-pub spec fn is_in_disc(spot: Spot, point: Point, reach: Int) -> Bool {
-  spot.scale > 0
-    and square(spot.x - point.x * spot.scale) + square(spot.y - point.y * spot.scale)
-      <= square(reach * spot.scale)
-}
-
 spec fn swing_of(corner: Point, from: Point, to: Spot) -> Int {
   swing(
     scaled(sight(spot_at(from), corner), to.scale),
@@ -185,6 +179,11 @@ pub proof fn step_has_a_near_end(start: Point, end: Point, way: Fraction, half_s
   )
 
   spec near = min(way.part, way.whole - way.part)
+  spec spot = spot_between(start, end, way)
+  prove spots.scaled_distance_squared(spot, spot_at(start))
+    == distance_squared(start, end) * square(way.part)
+  prove spots.scaled_distance_squared(spot, spot_at(end))
+    == distance_squared(start, end) * square(way.whole - way.part)
   scaling_keeps_order(distance_squared(start, end), 4 * square(half_step), square(near))
   prove 4 * square(near) <= square(way.whole)
   scaling_keeps_order(4 * square(near), square(way.whole), square(half_step))

@@ -8,8 +8,7 @@ import ../sheet { Rules }
 import ../simplify { Simplified, are_simplified }
 import ./cover { covers, squares_keep_order }
 import ./feet { has_short_steps, is_disc_apart }
-import ./moves { is_in_disc }
-import ./spots { Fraction, Spot, are_apart, halfway, spot_at, spot_between }
+import ./spots { Fraction, Spot, are_apart, halfway, is_in_disc, spot_at, spot_between }
 import ./stretches { is_near_path }
 import ./sweep { quarter_turns }
 

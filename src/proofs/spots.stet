@@ -26,6 +26,23 @@ pub spec fn are_apart(a: Spot, b: Spot, limit_squared: Int) -> Bool {
   scaled_distance_squared(a, b) >= limit_squared * square(a.scale * b.scale)
 }
 
+// Whether two spots are at most `reach` from each other.
+pub spec fn are_within(a: Spot, b: Spot, reach: Int) -> Bool {
+  scaled_distance_squared(a, b) <= square(reach * a.scale * b.scale)
+}
+
+// A disc includes its edge.
+pub spec fn is_in_disc(spot: Spot, center: Point, radius: Int) -> Bool {
+  spot.scale > 0 and are_within(spot, spot_at(center), radius)
+}
+
+// Whether some of an edge is nearer to `point` than the root of `limit_squared`.
+pub spec fn edge_comes_nearer(point: Point, start: Point, end: Point, limit_squared: Int) -> Bool {
+  any way: Fraction {
+    way.is_proper() and not are_apart(spot_at(point), spot_between(start, end, way), limit_squared)
+  }
+}
+
 pub spec fn scaled_distance_squared(a: Spot, b: Spot) -> Int {
   square(a.x * b.scale - b.x * a.scale) + square(a.y * b.scale - b.y * a.scale)
 }
@@ -106,11 +123,6 @@ proof fn blend_dips_little(
   scaling_keeps_order(0, square(way.part - rest), spare)
 }
 
-proof fn scaling_keeps_order(low: Int, high: Int, factor: Int) {
-  require low <= high, factor >= 0
-  claim low * factor <= high * factor
-}
-
 // Two steps keep their distance if each pair of their ends has half of both steps to spare.
 pub proof fn steps_keep_apart(
   a: Point,
@@ -177,17 +189,10 @@ proof fn foot_is_nearest(actual: Int, edge: Int, across: Int, whole: Int, slide:
   claim actual >= limit * whole
 }
 
-// Whether some of an edge is nearer to `point` than the root of `limit_squared`.
-pub spec fn comes_within(point: Point, start: Point, end: Point, limit_squared: Int) -> Bool {
-  any way: Fraction {
-    way.is_proper() and not are_apart(spot_at(point), spot_between(start, end, way), limit_squared)
-  }
-}
-
 // `is_clear_of_edge` doesn't refuse more than it has to, either.
 pub proof fn edge_test_is_exact(point: Point, start: Point, end: Point, limit_squared: Int) {
   claim is_clear_of_edge(point, start, end, limit_squared)
-    == not comes_within(point, start, end, limit_squared)
+    == not edge_comes_nearer(point, start, end, limit_squared)
 
   if is_clear_of_edge(point, start, end, limit_squared) {
     prove every way: Fraction {
@@ -217,7 +222,7 @@ pub proof fn edge_test_is_exact(point: Point, start: Point, end: Point, limit_sq
 proof fn is_near_at(point: Point, start: Point, end: Point, way: Fraction, limit_squared: Int) {
   require way.is_proper(),
     not are_apart(spot_at(point), spot_between(start, end, way), limit_squared)
-  claim comes_within(point, start, end, limit_squared)
+  claim edge_comes_nearer(point, start, end, limit_squared)
 }
 
 proof fn distance_by_pythagoras(point: Point, start: Point, end: Point, way: Fraction) {

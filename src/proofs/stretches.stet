@@ -2,8 +2,8 @@
 // built into the program.
 import ../geometry { Length, Point, cross, distance_squared, dot, square }
 import ../simplify { lies_beside, may_join }
-import ./cover { are_within, squares_keep_order }
-import ./spots { Fraction, Spot, spot_between }
+import ./cover { squares_keep_order }
+import ./spots { Fraction, Spot, are_within, spot_between }
 
 // The spot that's `on_step` of the way along a step is level with the one that's `way` along the
 // stretch.
