@@ -10,8 +10,14 @@ pub data Layer { pen: Pen, strokes: List<Stroke> }
 
 // There's a layer for each pen, in the design's order, even if it has nothing to draw. Pens and
 // strokes go by the lines as they were traced, so simplifying can't change them.
-pub data Plot { print: Print, layers: List<Layer>, simplified: List<Simplified>? }
-  where if simplified is some(lines) { lines.size == print.lines.size }
+pub type Plot {
+  pub readonly print: Print,
+  pub readonly layers: List<Layer>,
+  pub readonly simplified: List<Simplified>?,
+}
+  claim if @simplified is some(lines) {
+    @print.design.tolerance is some(tolerance) and are_simplified(@print, lines, tolerance)
+  }
 
 // It can't read a clock or the system's random numbers, so a design always gives the same plot.
 pub fn Plot.new(design: Design) -> Plot uses nothing {

@@ -1,8 +1,9 @@
 import vectors { vec2 }
-import ./geometry { Area, distance }
+import ./geometry { Area, Point, distance }
 import ./plot { Plot }
 import ./prints { bare_places, crossings, head_on_ends, print_of }
 import ./region { Region }
+import ./shape { Shape }
 import ./shape_list { ShapeList }
 
 const middle = Point { x: 30_000, y: 20_000 }

@@ -188,27 +188,3 @@ pub proof fn step_has_a_near_end(start: Point, end: Point, way: Fraction, half_s
   prove 4 * square(near) <= square(way.whole)
   scaling_keeps_order(4 * square(near), square(way.whole), square(half_step))
 }
-
-// All of a step is outside an outline if its ends are, with half the step to spare.
-pub proof fn step_stays_outside(
-  corners: [Point],
-  start: Point,
-  end: Point,
-  way: Fraction,
-  half_step: Int,
-) {
-  require corners.size > 0, way.is_proper(), distance_squared(start, end) <= 4 * square(half_step)
-  require is_far_from_outline(start, corners, half_step),
-    quarter_turns(corners, spot_at(start)) == 0
-  require is_far_from_outline(end, corners, half_step), quarter_turns(corners, spot_at(end)) == 0
-  claim quarter_turns(corners, spot_between(start, end, way)) == 0
-
-  step_has_a_near_end(start, end, way, half_step)
-  swings_cancel(
-    corners,
-    corners.size,
-    if 2 * way.part <= way.whole { start } else { end },
-    spot_between(start, end, way),
-    half_step,
-  )
-}

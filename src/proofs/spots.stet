@@ -123,28 +123,9 @@ proof fn blend_dips_little(
   scaling_keeps_order(0, square(way.part - rest), spare)
 }
 
-// Two steps keep their distance if each pair of their ends has half of both steps to spare.
-pub proof fn steps_keep_apart(
-  a: Point,
-  b: Point,
-  way_ab: Fraction,
-  c: Point,
-  d: Point,
-  way_cd: Fraction,
-  limit_squared: Int,
-  half_step: Int,
-) {
-  require way_ab.is_proper(), distance_squared(a, b) <= 4 * square(half_step)
-  require way_cd.is_proper(), distance_squared(c, d) <= 4 * square(half_step)
-  require min(distance_squared(a, c), distance_squared(a, d))
-    >= limit_squared + 2 * square(half_step)
-  require min(distance_squared(b, c), distance_squared(b, d))
-    >= limit_squared + 2 * square(half_step)
-  claim are_apart(spot_between(a, b, way_ab), spot_between(c, d, way_cd), limit_squared)
-
-  step_keeps_away(c, d, way_cd, spot_at(a), limit_squared + square(half_step), half_step)
-  step_keeps_away(c, d, way_cd, spot_at(b), limit_squared + square(half_step), half_step)
-  step_keeps_away(a, b, way_ab, spot_between(c, d, way_cd), limit_squared, half_step)
+pub proof fn blend_is_in_range(low: Int, high: Int, start: Int, end: Int, way: Fraction) {
+  require way.is_proper(), low <= start <= high, low <= end <= high
+  claim low * way.whole <= start * (way.whole - way.part) + end * way.part <= high * way.whole
 }
 
 // `is_clear_of_edge` means what it says.
