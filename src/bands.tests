@@ -1,14 +1,7 @@
 // How the pens share whole prints in which the flow spreads, gathers or goes around.
+import ./measures { Ruler, crossings, go_round_in_order, runs_around, runs_of, widest_band }
 import ./plot { Plot }
-import ./prints {
-  Ruler, crossings, go_round_in_order, print_of, runs_around, runs_of, small_page, widest_band,
-}
-
-fn with_pens(design: Str, bands: [Int]) -> Plot {
-  print_of(
-    design + List.filled_by(bands.size, pen => "pen p{pen} #000 band {bands[pen]}\n").join("")
-  )
-}
+import ./trial_designs { Spreading, print_with_bands, small_page }
 
 fn shares(plot: Plot) -> List<Int> { plot.layers.map(layer => layer.strokes.size) }
 
@@ -26,7 +19,7 @@ fn widest_anywhere(plot: Plot, interval: Int) -> Int {
 }
 
 test "four pens take turns around a source" {
-  plot = with_pens("source 148 105 radius 30\n", [20; 4])
+  plot = print_with_bands("source 148 105 radius 30\n", [20; 4])
   expect shares(plot).sum() == 460 and shares(plot).all(lines => lines >= 90)
 
   runs = runs_around(plot, 148, 105, 85)
@@ -34,45 +27,32 @@ test "four pens take turns around a source" {
 }
 
 test "four pens take turns around a spiral" {
-  plot = with_pens("whirl 148 105 radius 30 pull 0.2\n", [20; 4])
+  plot = print_with_bands("whirl 148 105 radius 30 pull 0.2\n", [20; 4])
   expect shares(plot).sum() == 177 and shares(plot).all(lines => lines >= 30)
   expect widest_anywhere(plot, 4) <= 22 and go_round_in_order(runs_around(plot, 148, 105, 85), 4)
 }
 
 test "four pens share the hair sample" {
-  plot = with_pens(hair, [20; 4])
+  plot = print_with_bands(hair, [20; 4])
   expect shares(plot).sum() == 521 and shares(plot).all(lines => lines >= 100)
 }
 
 const hair: Str = embed "../designs/hair.comb"
 
 type Middle = Int where 52 <= it <= 68
-type WideBand = Int where 10 <= it <= 20
-type WideBands = List<WideBand> where 3 <= it.size <= 4
-type Tenths = Int where 4 <= it <= 20
-type Spreading = source | sink | spiral(Tenths, Bool, Bool)
-
-fn Spreading.line(self, x: Int, y: Int) -> Text {
-  match self {
-    :source => "source {x} {y} radius 20\n"
-    :sink => "sink {x} {y} radius 20\n"
-    :spiral(tenths, is_inward, is_clockwise) => {
-      pull = F64(if is_inward { tenths } else { -tenths }) / 10.0
-      "whirl {x} {y} radius 20 pull {pull} strength {if is_clockwise { 1 } else { -1 }}\n"
-    }
-  }
-}
+type MiddlingBand = Int where 10 <= it <= 20
+type MiddlingBands = List<MiddlingBand> where 3 <= it.size <= 4
 
 test "all the way around any source, sink or spiral, the pens take whole turns in their order" (
   eddy: Spreading,
   x: Middle,
   y: Middle,
   seed: u8,
-  bands: WideBands,
+  bands: MiddlingBands,
 ) {
   stone = each("", "circle {x} {y} radius 6\n")
-  plot =
-    with_pens("{small_page}seed {seed}\n{eddy.line(x, y)}{stone}", bands.map(band => Int(band)))
+  design = "{small_page}seed {seed}\n" + eddy.line("{x} {y}") + stone
+  plot = print_with_bands(design, bands.map(band => Int(band)))
   runs = runs_around(plot, x, y, 45)
   expect runs.size >= bands.size and go_round_in_order(runs, bands.size)
 
@@ -81,7 +61,7 @@ test "all the way around any source, sink or spiral, the pens take whole turns i
 }
 
 test "in a drift, the pens take turns across a source's wake, and are exact beside its way" {
-  plot = with_pens("page 210 148\nmargin 10\ndrift 0\nsource 90 74 radius 20\n", [8; 3])
+  plot = print_with_bands("page 210 148\nmargin 10\ndrift 0\nsource 90 74 radius 20\n", [8; 3])
   wake = runs_of(crossings(plot, :upright(195)).map(line => line.pen))
   expect wake.size >= 9
   for i in 1..wake.size { expect wake[i].pen == (wake[i - 1].pen + 1) % 3 }
@@ -110,17 +90,17 @@ test "a band around a whirl has at most 22 separate lines" {
     ("whirl 210 80 radius 30\nsink 70 110 radius 25\n", Ruler.level(80)),
   )
 
-  plot = with_pens(design, [20, 20])
+  plot = print_with_bands(design, [20, 20])
   expect most_lines_in_a_row(plot, ruler) <= 22 and widest_anywhere(plot, 4) <= 22
 }
 
 test "a spot at a whirl's eye doesn't leave a disc around it that's too wide" {
-  plot = with_pens(broken_rings, [20, 20])
+  plot = print_with_bands(broken_rings, [20, 20])
   for x in 58..=68 { expect most_lines_in_a_row(plot, :upright(x)) <= 22 }
 }
 
 test "the lines on both sides of a whirl's eye count toward one band" {
   whirl = "spacing 1.4\ngap 1.26\nseed 772\nwhirl 42 44 radius 20 strength -1 pull 0.006\n"
-  plot = with_pens(small_page + whirl, [17; 3])
+  plot = print_with_bands(small_page + whirl, [17; 3])
   expect widest_band(plot, :upright(42), each(0..3)) <= 19
 }

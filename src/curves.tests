@@ -23,7 +23,7 @@ pub fn self_crowding(points: [Point], gap: Int) -> Point? {
       direct = max(along[j - 1] - along[i], along[i] - along[j])
       around = along[along.size - 1] - direct - (along[j] - along[j - 1])
       between = if is_ring(points) { min(direct, around) } else { direct }
-      if between > neck and distance_to_step(places[i], places[j - 1], places[j]) < F64(gap) {
+      if between > neck and way_to_step(places[i], places[j - 1], places[j]).length() < F64(gap) {
         return point
       }
     }
@@ -44,16 +44,18 @@ pub fn length_in_metres(points: [Point]) -> F64 {
 pub fn distance_to_path(point: Point, path: [Point]) -> F64 {
   var least = F64.infinity()
   for i in 1..path.size {
-    least = min(least, distance_to_step(point.vector(), path[i - 1].vector(), path[i].vector()))
+    way = way_to_step(point.vector(), path[i - 1].vector(), path[i].vector())
+    least = min(least, way.length())
   }
 
   least
 }
 
-fn distance_to_step(place: Vector, start: Vector, end: Vector) -> F64 {
+// The offset from a place to the nearest part of a step, or of a shape's edge.
+pub fn way_to_step(place: Vector, start: Vector, end: Vector) -> Vector {
   span = end - start
   way = (span.dot(place - start) / max(span.dot(span), 1.0)).clamp(0.0, 1.0)
-  (start + span * way - place).length()
+  start + span * way - place
 }
 
 // A point where a line turns more tightly than a circle whose diameter is the spacing.

@@ -1,5 +1,5 @@
 import ./geometry { distance }
-import ./prints { Pool, print_of }
+import ./trial_designs { Pool, print_of }
 
 fn leeways_in(print: Print, line: Size, tolerance: Length) -> List<Length> {
   Survey(print, print.lines[line].part, tolerance).leeways(print, line)

@@ -1,13 +1,16 @@
 import vectors { vec2 }
 import ./curves { length_in_metres, self_crowding, tight_turn }
 import ./geometry { distance }
+import ./measures {
+  Crossing, Ruler, bare_places, crossings, has_ink_near, head_on_ends, sheet_of, widest_band,
+}
 import ./palette { Palette }
 import ./parser
-import ./prints {
-  Crossing, Degrees, Flow, Pool, Reach, Rim, Ruler, ConvexShape, Whirl, bare_places, card,
-  crossings, has_ink_near, head_on_ends, print_of, sheet_of, small_page, widest_band,
-}
 import ./tracer { Tracer }
+import ./trial_designs {
+  ConvexShape, Degrees, EddyKind, Flow, PlacedEddy, Pool, Rim, Whirl, card, print_of,
+  print_with_bands, small_page,
+}
 
 test "two pens share a ruled page, and each goes back and forth" {
   plot = Plot(Design {
@@ -96,13 +99,8 @@ test "beside a source, with no obstacle, a band of 4 is at most 6 lines wide" {
 type NarrowBand = Int where 1 <= it <= 4
 type Bands = List<NarrowBand> where 2 <= it.size <= 3
 
-fn print_with(design: Str, bands: [Int]) -> Plot {
-  pens = List.filled_by(bands.size, pen => "pen p{pen} #000 band {bands[pen]}\n")
-  print_of(small_page + design + pens.join(""))
-}
-
 fn expect_turns(design: Str, bands: [Int]) {
-  plot = print_with(design, bands)
+  plot = print_with_bands(small_page + design, bands)
   for at in 20..=100 by 10 {
     // One ruler can slip through the break where a line ends and another of its pen takes over.
     for (one, other) in [
@@ -135,22 +133,12 @@ test "around any shape, a wide band is at most two lines too wide" (
   expect_turns(shape.line() + flow.line(), [wide, other])
 }
 
-// An eddy anywhere on the page, alone or in a drift.
-type Place = Int where 10 <= it <= 110
-type EddyKind = source | sink | whirl
-data Eddy { kind: EddyKind, x: Place, y: Place, radius: Reach, drift: Degrees? }
-
-fn Eddy.lines(self) -> Text {
-  drift = @drift.map(angle => "drift {angle}\n") else ""
-  "{@kind.name} {@x} {@y} radius {@radius}\n{drift}"
-}
-
-test "with no obstacle, a band is at most two lines too wide" (eddy: Eddy, bands: Bands) {
+test "with no obstacle, a band is at most two lines too wide" (eddy: PlacedEddy, bands: Bands) {
   expect_turns(eddy.lines(), bands.map(band => Int(band)))
 }
 
 test "with no obstacle, a wide band is at most two lines too wide" (
-  eddy: Eddy,
+  eddy: PlacedEddy,
   wide: WideBand,
   other: AnyBand,
 ) {
@@ -194,7 +182,7 @@ test "an even drift has exact bands in order, with or without an obstacle in the
   pens: Pens,
 ) {
   obstacle = each("", "circle 3 3 radius 1\n", "box 2 2 4 4\n")
-  plot = print_with("drift {angle}\n{obstacle}", pens.bands())
+  plot = print_with_bands("{small_page}drift {angle}\n{obstacle}", pens.bands())
   expect_exact_turns(across_drift(plot, angle), pens.bands())
 }
 
@@ -210,19 +198,21 @@ test "a drift has exact bands in order on each side of a small shape" (
     rim: :slight,
   }
 
-  lines = across_drift(print_with("drift {angle}\n{small.line()}", pens.bands()), angle)
+  lines =
+    across_drift(print_with_bands("{small_page}drift {angle}\n{small.line()}", pens.bands()), angle)
   expect_exact_turns(lines.filter(line => line.along < 44.0), pens.bands())
   expect_exact_turns(lines.filter(line => line.along > 76.0), pens.bands())
 }
 
 test "the rings around an obstacle have exact bands in order" (pens: Pens) {
   shape = each("circle 60 60 radius 10", "box 50 50 70 70 rim 1")
-  plot = print_with("whirl 60 60 radius 20\n{shape}\n", pens.bands())
+  plot = print_with_bands("{small_page}whirl 60 60 radius 20\n{shape}\n", pens.bands())
   expect_exact_turns(crossings(plot, :upright(60)).filter(line => line.along < 50.0), pens.bands())
 }
 
 fn expect_exact_rings(x: Int, y: Int, is_clockwise: Bool, bands: [Int]) {
-  plot = print_with("whirl {x} {y} radius 20 strength {if is_clockwise { 1 } else { -1 }}\n", bands)
+  whirl = EddyKind.whirl.line("{x} {y}", strength: if is_clockwise { 1 } else { -1 })
+  plot = print_with_bands(small_page + whirl, bands)
 
   // These are the ones that flow to the right.
   lines = crossings(plot, :upright(x)).filter(line => (line.along < F64(y)) == is_clockwise)

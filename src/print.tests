@@ -1,10 +1,11 @@
 import vectors { vec2 }
 import ./geometry { Area, Point, distance }
+import ./measures { bare_places, crossings, head_on_ends }
 import ./plot { Plot }
-import ./prints { bare_places, crossings, head_on_ends, print_of }
 import ./region { Region }
 import ./shape { Shape }
 import ./shape_list { ShapeList }
+import ./trial_designs { print_of }
 
 const middle = Point { x: 30_000, y: 20_000 }
 
@@ -177,10 +178,10 @@ test "a later inlay covers an earlier one, and a dye wins over an inlay's pen" {
   }
 }
 
-type Tenths = Int where 0 <= it < 40
+type ShiftInTenths = Int where 0 <= it < 40
 
 // The lattice of seeds is 4 mm apart, and each strip only has 0.3 mm in which a line may run.
-test "a part that's much narrower than its spacing still gets its line" (shift: Tenths) {
+test "a part that's much narrower than its spacing still gets its line" (shift: ShiftInTenths) {
   top = 30.0 + F64(shift) / 10.0
   (inlays, part) = each(
     ("inlay box 0 0 90 {top}\ninlay box 0 {top + 1.2} 90 90", Part.ground),
@@ -233,10 +234,10 @@ test "a hairline that slants across the ground doesn't put a line out of turn" {
 }
 
 type Corner = Int where 0 <= it <= 8
-type Rim = Int where 0 <= it <= 2
+type BarRadius = Int where 0 <= it <= 2
 
 test "a part has the same paper without the later inlays that are apart from it" (
-  bars: List<(Corner, Corner, Corner, Corner, Rim)>,
+  bars: List<(Corner, Corner, Corner, Corner, BarRadius)>,
 ) {
   inlays = bars.first_items(4).map(((x, y, u, v, rim)) => Inlay {
     shape: Shape([Point { x: 3 * x, y: 3 * y }, Point { x: 3 * u, y: 3 * v }], 3 * rim),

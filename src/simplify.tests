@@ -1,7 +1,7 @@
 import ./curves { distance_to_path, length_in_metres }
 import ./geometry { Coordinate }
 import ./plot { Plot }
-import ./prints { Pool, print_of }
+import ./trial_designs { Pool, print_of }
 
 fn path(pairs: [(Coordinate, Coordinate)]) -> List<Point> { pairs.map(((x, y)) => Point { x, y }) }
 

@@ -1,19 +1,12 @@
 // Helpers that measure a finished print, as someone would with a ruler.
 import vectors { vec2 }
+import ./curves { way_to_step }
 import ./geometry { Point, Vector, distance }
 import ./grid { Radius }
-import ./parser
 import ./part { Part }
 import ./plot { Plot }
 import ./shape { Shape }
 import ./sheet { Line, Sheet }
-
-pub fn print_of(design: Str) -> Plot {
-  Plot(parser.parse(design) catch e { panic("{e.message}") })
-}
-
-// A4 folded in half, with two pens.
-pub const card = "page 210 148\nmargin 10\npen a #000\npen b #c33\n"
 
 // `along` is how far along the ruler a line crosses it, in millimetres. `degrees` is how far from
 // square it is, and is positive if the line leans toward the ruler's far end.
@@ -126,11 +119,10 @@ pub fn head_on_ends(plot: Plot) -> Int {
 }
 
 fn way_to_edges(place: Vector, obstacle: Shape) -> Vector {
-  ways = List.filled_by(obstacle.corners.size, edge => {
-    start = obstacle.corners[edge].vector()
-    span = obstacle.edge_end(edge).vector() - start
-    start + span * (span.dot(place - start) / max(span.dot(span), 1.0)).clamp(0.0, 1.0) - place
-  })
+  ways = List.filled_by(
+    obstacle.corners.size,
+    edge => way_to_step(place, obstacle.corners[edge].vector(), obstacle.edge_end(edge).vector()),
+  )
 
   ways.min_by(way => way.length()) else panic("an obstacle has a corner")
 }
@@ -139,92 +131,6 @@ fn way_to_edges(place: Vector, obstacle: Shape) -> Vector {
 pub fn has_ink_near(plot: Plot, x: Int, y: Int) -> Bool {
   place = Point { x: 1000 * x, y: 1000 * y }
   plot.print.lines.any(line => line.points.any(point => distance(point, place) <= 3000))
-}
-
-// Designs to draw at random. A shape is in the middle of this page, and well inside its margin.
-pub const small_page = "page 120 120\nmargin 5\n"
-
-pub type Degrees = Int where 0 <= it < 360
-pub type Reach = Int where 1 <= it <= 25
-
-pub table Rim | millimetres: Int {
-  sharp       | 0
-  slight      | 1
-  thick       | 8
-}
-
-// A polygon's corners are on an ellipse, so it's convex.
-pub type Form = circle | box | bar(Degrees) | polygon(Degrees, Degrees, Degrees, FewDegrees)
-pub type FewDegrees = List<Degrees> where it.size <= 5
-pub data ConvexShape { form: Form, wide: Reach, tall: Reach, rim: Rim, is_reversed: Bool }
-
-fn place_at(angle: Degrees, wide: Int, tall: Int) -> Text {
-  radians = F64(angle).to_radians()
-  x = 60.0 + F64(wide) * radians.cos()
-  y = 60.0 + F64(tall) * radians.sin()
-  "{x.to_fixed(3)} {y.to_fixed(3)}"
-}
-
-pub fn ConvexShape.line(self) -> Text {
-  rim = @rim.millimetres
-  match @form {
-    :circle => "circle 60 60 radius {@wide}\n"
-    :box => "box {60 - @wide} {60 - @tall} {60 + @wide} {60 + @tall} rim {rim}\n"
-    :bar(angle) => {
-      ends = [angle, (angle + 180) % 360].map(end => place_at(end, @wide, @tall))
-      "bar {ends.join(" ")} radius {rim}\n"
-    }
-    :polygon(first, second, third, more) => {
-      var angles = (more + [first, second, third]).sorted()
-      if @is_reversed { angles.reverse() }
-      "polygon {angles.map(angle => place_at(angle, @wide, @tall)).join(" ")} rim {rim}\n"
-    }
-  }
-}
-
-// An eddy is outside the shape, in the given direction from it.
-pub type Flow = drift(Degrees) | whirl(Degrees) | source(Degrees) | sink(Degrees)
-
-pub fn Flow.line(self) -> Text {
-  match self {
-    :drift(angle) => "drift {angle}\n"
-    :whirl(angle) => "whirl {place_at(angle, 50, 50)} radius 20\n"
-    :source(angle) => "source {place_at(angle, 50, 50)} radius 20\n"
-    :sink(angle) => "sink {place_at(angle, 50, 50)} radius 20\n"
-  }
-}
-
-pub table Pull | amount: F64 {
-  ringed       | 0.0
-  slight       | 0.01
-  outward      | -0.04
-  spiral       | 0.1
-}
-
-pub type Quarters = Int where 1 <= it <= 4
-pub type Millimetres = Int where 1 <= it <= 3
-pub data Whirl { offset: Reach, radius: Reach, pull: Pull }
-
-// A small page with a whirl on each side, for lines that come back past themselves: spirals, and
-// rings with a waist.
-pub data Pool {
-  spacing: Millimetres,
-  gap: Quarters,  // Of the spacing.
-  left: Whirl,
-  right: Whirl,
-  has_grain: Bool,
-  has_box: Bool,
-  seed: u8,
-}
-
-pub fn Pool.design(self) -> Text {
-  var design = "page 70 50\nmargin 1\nmin-length 0\nseed {@seed}\n"
-  design.add("spacing {@spacing}\ngap {F64(@spacing * @gap) / 4.0}\n")
-  design.add("whirl {35 - @left.offset} 26 radius {@left.radius} pull {@left.pull.amount}\n")
-  design.add("whirl {35 + @right.offset} 25 radius {@right.radius} pull {@right.pull.amount}\n")
-  if @has_grain { design.add("grain 12 strength 0.2\n") }
-  if @has_box { design.add("box 30 3 40 12\n") }
-  design
 }
 
 // One part's lines, back on a sheet that has its rules.
