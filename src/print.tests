@@ -1,3 +1,4 @@
+// How a print is divided into parts. bands.tests has the pens' turns in them.
 import vectors { vec2 }
 import ./geometry { Area, Point, distance }
 import ./measures { bare_places, crossings, head_on_ends }
@@ -191,46 +192,6 @@ test "a part that's much narrower than its spacing still gets its line" (shift: 
 
   lines = print_of("page 90 90\nspacing 4\ngap 0.7\ndrift 0\n{inlays}").print.lines
   expect lines.count(line => line.part == part) == 1
-}
-
-// Expects a part's level lines, which are `spacing` apart, to go to the first three pens in turn.
-fn expect_turns_by_row(plot: Plot, part: Part, spacing: Int) {
-  var phases = Set<Int>()
-  for pen, layer in plot.layers {
-    for stroke in layer.strokes {
-      line = plot.print.lines[stroke.line]
-      if line.part == part { phases.add((line.points[0].y / spacing - pen).floor_mod(3)) }
-    }
-  }
-
-  expect phases.size == 1
-}
-
-const three_pens =
-  "page 90 60\nmargin 5\nspacing 2\ngap 0.5\ndrift 0\npen a #000\npen b #f00\npen c #00f\n"
-
-test "pens take turns in each part, by its own spacing" {
-  spacing = each(1, 6)
-  plot = print_of("{three_pens}inlay circle 45 30 radius 20 spacing {spacing}")
-  expect_turns_by_row(plot, :ground, 2000)
-  expect_turns_by_row(plot, :inlay(0), 1000 * spacing)
-}
-
-test "a row that a thin inlay hides most of still has its turn" {
-  y = each(14, 26, 30, 36)
-  expect_turns_by_row(
-    print_of("{three_pens}min-length 4\ninlay bar 12 {y} 78 {y} radius 0.5"),
-    :ground,
-    2000,
-  )
-}
-
-test "a hairline that slants across the ground doesn't put a line out of turn" {
-  pens = "pen a #000\npen b #f00\npen c #00f\n"
-  inlays = "inlay polygon 19.104 13.556 34.688 -1.844 43.607 39.151 rim 0.1\ninlay bar 74.241 -1.026 24.268 34.211 radius 0"
-  lines = crossings(print_of("page 70 50\nmargin 2\ndrift 0\n{pens}{inlays}"), :upright(32))
-    .filter(line => line.along > 30.0)
-  for i in 1..lines.size { expect lines[i].pen == (lines[i - 1].pen + 1) % 3 }
 }
 
 type Corner = Int where 0 <= it <= 8

@@ -16,6 +16,13 @@ pub fn print_with_bands(design: Str, bands: [Int]) -> Plot {
 // A4 folded in half, with two pens.
 pub const card = "page 210 148\nmargin 10\npen a #000\npen b #c33\n"
 
+// Shapes with a flat side to the left, and the x that's 10 mm in front of it.
+pub table FlatSide | shape: Str                    | front: Int {
+  box              | "box 70 44 140 104"           | 60
+  bar              | "bar 105 44 105 104 radius 5" | 90
+  triangle         | "polygon 70 44 140 74 70 104" | 60
+}
+
 // A shape is in the middle of this page, and well inside its margin.
 pub const small_page = "page 120 120\nmargin 5\n"
 
