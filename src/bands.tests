@@ -1,6 +1,7 @@
 // How the pens take turns in whole prints: in even flows, around shapes and eddies, and in inlays.
 import ./measures {
-  Crossing, Ruler, crossings, go_round_in_order, runs_around, runs_of, widest_band,
+  Crossing, Ruler, Run, are_separate_lines, crossings, go_round_in_order, runs_along, runs_around,
+  runs_side_by_side, widest,
 }
 import ./part { Part }
 import ./plot { Plot }
@@ -88,11 +89,11 @@ fn expect_exact_rings(x: Int, y: Int, is_clockwise: Bool, bands: [Int]) {
   expect_exact_turns(lines, bands)
 }
 
-type MiddlePlace = Int where 30 <= it <= 90
+type NearMiddle = Int where 30 <= it <= 90
 
 test "the rings of a lone whirl have exact bands in order, right to its eye" (
-  x: MiddlePlace,
-  y: MiddlePlace,
+  x: NearMiddle,
+  y: NearMiddle,
   is_clockwise: Bool,
   pens: Pens,
 ) {
@@ -106,8 +107,8 @@ test "a whirl's smallest ring isn't ranked by what lies beyond its far side" {
 test "the pens take turns in front of a flat side" {
   flat = each(FlatSide.all)
   lines = crossings(print_of("{card}drift 0\n{flat.shape}"), :upright(flat.front))
-  expect lines.size > 60
-  expect lines.chunks_by(line => line.pen).map(band => band.size).max() is some(1..=4)
+  expect lines.size > 60 and are_separate_lines(lines)
+  expect widest(runs_along(lines)) is 1..=4
 }
 
 test "beside a source, with no obstacle, a band of 4 is at most 6 lines wide" {
@@ -115,9 +116,9 @@ test "beside a source, with no obstacle, a band of 4 is at most 6 lines wide" {
     "page 210 148\nmargin 10\nsource 105 74 radius 30\npen a #000 band 4\npen b #c33 band 4\n"
   )
 
-  bands = crossings(plot, :upright(120)).chunks_by(line => line.pen).map(band => band.size)
-  expect bands.sum() == 53
-  expect bands.max() is some(4..=6)
+  lines = crossings(plot, :upright(120))
+  expect lines.size == 53 and are_separate_lines(lines)
+  expect widest(runs_along(lines)) is 4..=6
 }
 
 fn expect_turns(design: Str, bands: [Int]) {
@@ -128,8 +129,9 @@ fn expect_turns(design: Str, bands: [Int]) {
       (Ruler.upright(at), Ruler.upright(at + 3)),
       (Ruler.level(at), Ruler.level(at + 3)),
     ] {
+      on_rulers = [one, other].map(ruler => runs_side_by_side(crossings(plot, ruler)))
       for pen, band in bands {
-        expect min(widest_band(plot, one, pen), widest_band(plot, other, pen)) <= band + 2
+        expect on_rulers.any(runs => widest(runs.filter(run => run.pen == pen)) <= band + 2)
       }
     }
   }
@@ -184,15 +186,14 @@ fn shares(plot: Plot) -> List<Int> { plot.layers.map(layer => layer.strokes.size
 
 // The widest band on any upright or level ruler that's a multiple of `interval` from the edge.
 fn widest_anywhere(plot: Plot, interval: Int) -> Int {
-  var widest = 0
+  var runs = List<Run>()
   for at in 0..plot.print.design.width / 1000 by interval {
-    for pen in 0..plot.layers.size {
-      widest =
-        max(widest, max(widest_band(plot, :upright(at), pen), widest_band(plot, :level(at), pen)))
+    for ruler in [Ruler.upright(at), Ruler.level(at)] {
+      runs.append(runs_side_by_side(crossings(plot, ruler)))
     }
   }
 
-  widest
+  widest(runs)
 }
 
 test "four pens take turns around a source" {
@@ -200,7 +201,7 @@ test "four pens take turns around a source" {
   expect shares(plot).sum() == 460 and shares(plot).all(lines => lines >= 90)
 
   runs = runs_around(plot, 148, 105, 85)
-  expect runs.size <= 30 and runs.all(run => run.lines <= 22) and go_round_in_order(runs, 4)
+  expect runs.size <= 30 and runs.all(run => run.width <= 22) and go_round_in_order(runs, 4)
 }
 
 test "four pens take turns around a spiral" {
@@ -216,12 +217,12 @@ test "four pens share the hair sample" {
 
 const hair: Str = embed "../designs/hair.comb"
 
-type Middle = Int where 52 <= it <= 68
+type AtMiddle = Int where 52 <= it <= 68
 
 test "all the way around any source, sink or spiral, the pens take whole turns in their order" (
   eddy: Spreading,
-  x: Middle,
-  y: Middle,
+  x: AtMiddle,
+  y: AtMiddle,
   seed: u8,
   bands: MiddlingBands,
 ) {
@@ -232,12 +233,12 @@ test "all the way around any source, sink or spiral, the pens take whole turns i
   expect runs.size >= bands.size and go_round_in_order(runs, bands.size)
 
   // Some of a band's lines only start further out, and it may have to make room for a whole round.
-  expect runs.all(run => bands[run.pen] / 4 <= run.lines <= bands[run.pen] + 2)
+  expect runs.all(run => bands[run.pen] / 4 <= run.width <= bands[run.pen] + 2)
 }
 
 test "in a drift, the pens take turns across a source's wake, and are exact beside its way" {
   plot = print_with_bands("page 210 148\nmargin 10\ndrift 0\nsource 90 74 radius 20\n", [8; 3])
-  wake = runs_of(crossings(plot, :upright(195)).map(line => line.pen))
+  wake = runs_along(crossings(plot, :upright(195)))
   expect wake.size >= 9
   for i in 1..wake.size { expect wake[i].pen == (wake[i - 1].pen + 1) % 3 }
 
@@ -245,15 +246,10 @@ test "in a drift, the pens take turns across a source's wake, and are exact besi
   is_above = each(true, false)
   side = crossings(plot, :upright(15))
     .filter(line => if is_above { line.along < 72.0 } else { line.along > 76.0 })
-  runs = runs_of(side.map(line => line.pen))
-  expect runs.size >= 5 and runs[1..runs.size - 1].all(run => run.lines == 8)
+  runs = runs_along(side)
+  expect are_separate_lines(side)
+  expect runs.size >= 5 and runs[1..runs.size - 1].all(run => run.width == 8)
   for i in 1..runs.size { expect runs[i].pen == (runs[i - 1].pen + 1) % 3 }
-}
-
-// Unlike `widest_band`, this counts separate lines at any slant, and across any space.
-fn most_lines_in_a_row(plot: Plot, ruler: Ruler) -> Int {
-  bands = crossings(plot, ruler).chunks_by(line => line.pen)
-  bands.map(band => Set.of(band.map(line => line.line)).size).max() else 0
 }
 
 const broken_rings =
@@ -266,18 +262,20 @@ test "a band around a whirl has at most 22 separate lines" {
   )
 
   plot = print_with_bands(design, [20, 20])
-  expect most_lines_in_a_row(plot, ruler) <= 22 and widest_anywhere(plot, 4) <= 22
+  expect widest(runs_along(crossings(plot, ruler))) <= 22 and widest_anywhere(plot, 4) <= 22
 }
 
 test "a spot at a whirl's eye doesn't leave a disc around it that's too wide" {
   plot = print_with_bands(broken_rings, [20, 20])
-  for x in 58..=68 { expect most_lines_in_a_row(plot, :upright(x)) <= 22 }
+  for x in 58..=68 {
+    expect widest(runs_along(crossings(plot, :upright(x)))) <= 22
+  }
 }
 
 test "the lines on both sides of a whirl's eye count toward one band" {
   whirl = "spacing 1.4\ngap 1.26\nseed 772\nwhirl 42 44 radius 20 strength -1 pull 0.006\n"
   plot = print_with_bands(small_page + whirl, [17; 3])
-  expect widest_band(plot, :upright(42), each(0..3)) <= 19
+  expect widest(runs_side_by_side(crossings(plot, :upright(42)))) <= 19
 }
 
 // Expects a part's level lines, which are `spacing` apart, to go to the first three pens in turn.

@@ -24,70 +24,100 @@ fn Ruler.measure(self, point: Point) -> Vector {
   }
 }
 
-pub fn crossings(plot: Plot, ruler: Ruler) -> List<Crossing> {
+// `pens` has each line's pen.
+pub fn Ruler.crossings(self, lines: [Line], pens: [Size]) -> List<Crossing> {
   var found = List<Crossing>()
-  for pen, layer in plot.layers {
-    for stroke in layer.strokes {
-      points = plot.print.lines[stroke.line].points
-      for i in 1..points.size {
-        start = ruler.measure(points[i - 1])
-        end = ruler.measure(points[i])
-        if (start.x < 0.0) == (end.x < 0.0) { continue }
+  for line, Line { points, .. } in lines {
+    for i in 1..points.size {
+      start = @measure(points[i - 1])
+      end = @measure(points[i])
+      if (start.x < 0.0) == (end.x < 0.0) { continue }
 
-        slope = (end.y - start.y) / (end.x - start.x)
-        found.push(Crossing {
-          along: start.y - slope * start.x,
-          degrees: slope.atan().to_degrees(),
-          line: stroke.line,
-          pen,
-        })
-      }
+      slope = (end.y - start.y) / (end.x - start.x)
+      found.push(Crossing {
+        along: start.y - slope * start.x,
+        degrees: slope.atan().to_degrees(),
+        line,
+        pen: pens[line],
+      })
     }
   }
 
   found.sorted_by(crossing => crossing.along)
 }
 
-// The most neighbouring lines on the ruler that share a pen. Lines that slant aren't counted, since
-// the ruler may meet them one after another and not side by side, and nor are those across a shape.
-pub fn widest_band(plot: Plot, ruler: Ruler, pen: Size) -> Int {
-  var widest = 0, band = Set<Size>(), last = 0.0
-  for crossing in crossings(plot, ruler) {
-    is_in_band = crossing.pen == pen and crossing.degrees.abs() < 30.0
-    if not is_in_band or crossing.along - last > 3.5 { band = Set() }
-    if is_in_band { band.add(crossing.line) }  // A ring crosses twice, but is one line.
-    widest = max(widest, band.size)
-    last = crossing.along
+pub fn crossings(plot: Plot, ruler: Ruler) -> List<Crossing> {
+  ruler.crossings(plot.print.lines, pens_of(plot))
+}
+
+// The pen whose layer has each line.
+fn pens_of(plot: Plot) -> List<Size> {
+  var pens: List<Size?> = List.filled(plot.print.lines.size, none)
+  for pen, layer in plot.layers {
+    for stroke in layer.strokes { pens[stroke.line] = pen }
   }
 
-  widest
+  pens.map(pen => pen else panic("every line is drawn"))
 }
 
-// So many lines in a row have this pen.
-pub data Run { pen: Size, lines: Int }
+// A band, where something cuts across it. Its width is how many separate lines it has there, so a
+// ring or a spiral that's met again only counts once.
+pub data Run { pen: Size, width: Int }
 
-pub fn runs_of(pens: [Size]) -> List<Run> {
-  pens.chunks_by(pen => pen).map(run => Run { pen: run[0], lines: run.size })
+// Each pair is a line that's met, and its pen.
+fn runs_of(met: [(Size, Size)]) -> List<Run> {
+  met
+    .chunks_by(((_, pen)) => pen)
+    .map(run => Run { pen: run[0].1, width: Set.of(run.map(((line, _)) => line)).size })
 }
 
-// The runs that are met on the way around a circle, which is in millimetres.
-pub fn runs_around(plot: Plot, x: Int, y: Int, radius: Int) -> List<Run> {
-  center = Point { x: 1000 * x, y: 1000 * y }
-  var found = List<(F64, Size)>()
-  for pen, layer in plot.layers {
-    for stroke in layer.strokes {
-      points = plot.print.lines[stroke.line].points
-      is_inside = points.map(point => distance(point, center) < 1000 * radius)
-      for i in 1..points.size {
-        offset = points[i].vector() - center.vector()
-        if is_inside[i - 1] != is_inside[i] { found.push((offset.y.atan2(offset.x), pen)) }
-      }
+pub fn widest(runs: [Run]) -> Int { runs.map(run => run.width).max() else 0 }
+
+// A run goes on at any slant, and across any space.
+pub fn runs_along(crossings: [Crossing]) -> List<Run> {
+  runs_of(crossings.map(crossing => (crossing.line, crossing.pen)))
+}
+
+// Here a run ends at a space, such as a shape leaves. It also ends at a line that slants, since the
+// ruler may meet those one after another and not side by side.
+pub fn runs_side_by_side(crossings: [Crossing]) -> List<Run> {
+  var runs = List<Run>()
+  for square in crossings.split_where(crossing => crossing.degrees.abs() >= 30.0) {
+    var start: Size = 0
+    for end in 1..=square.size {
+      if end < square.size and square[end].along - square[end - 1].along <= 3.5 { continue }
+
+      runs.append(runs_along(square[start..end]))
+      start = end
     }
   }
 
-  pens = found.sorted_by(crossing => crossing.0).map(crossing => crossing.1)
-  start = pens.find_where(pen => pen != pens[0]) else 0
-  runs_of(pens[start..] + pens[..start])
+  runs
+}
+
+// Whether no line is met twice, so that the runs' widths count every crossing.
+pub fn are_separate_lines(crossings: [Crossing]) -> Bool {
+  Set.of(crossings.map(crossing => crossing.line)).size == crossings.size
+}
+
+// The runs on the way around a circle, which is in millimetres. No line may cross it twice.
+pub fn runs_around(plot: Plot, x: Int, y: Int, radius: Int) -> List<Run> {
+  center = Point { x: 1000 * x, y: 1000 * y }
+  var found = List<(F64, Size)>()
+  for line, Line { points, .. } in plot.print.lines {
+    is_inside = points.map(point => distance(point, center) < 1000 * radius)
+    for i in 1..points.size {
+      offset = points[i].vector() - center.vector()
+      if is_inside[i - 1] != is_inside[i] { found.push((offset.y.atan2(offset.x), line)) }
+    }
+  }
+
+  pens = pens_of(plot)
+  met = found.sorted_by(((angle, _)) => angle).map(((_, line)) => (line, pens[line]))
+  expect Set.of(met).size == met.size
+
+  start = met.find_where(((_, pen)) => pen != met[0].1) else 0
+  runs_of(met[start..] + met[..start])
 }
 
 // Whether each pen is followed by the next, all the way around in one direction or the other.

@@ -1,5 +1,6 @@
 import math { tau }
 import vectors { vec2 }
+import ../measures { Crossing, Ruler, runs_along, widest }
 import ../palette { Band, Pen }
 
 fn palette_of(bands: [Band]) -> Palette {
@@ -9,6 +10,13 @@ fn palette_of(bands: [Band]) -> Palette {
 // A level line, whose points are 500 apart.
 fn level(y: Int, from: Int = 0, to: Int = 20_000) -> Line {
   Line { points: List.filled_by((to - from) / 500 + 1, i => Point { x: from + 500 * i, y }) }
+}
+
+// Ranks lines whose spacing is 1 mm, and lays a ruler on them.
+fn crossings_of(lines: [Line], bands: [Band], ruler: Ruler) -> List<Crossing> {
+  palette = palette_of(bands)
+  pens = ranks(lines, palette, 1000, (_, _) => false).map(rank => palette.turn_at(rank).pen)
+  ruler.crossings(lines, pens)
 }
 
 test "lines are ranked by where they lie, whatever order they came in" {
@@ -25,10 +33,9 @@ test "lines that come in between others don't widen a band by more than one" {
   // Two lines are neighbours on the left. On the right, they part and six more lie between them.
   bent = Line { points: level(1000, to: 9000).points + level(7000, from: 11_000).points }
   lines = [level(0), bent] + List.filled_by(6, i => level(1000 + 1000 * i, from: 11_000))
-  palette = palette_of([3, 3])
-  pens = ranks(lines, palette, 1000, (_, _) => false).map(rank => palette.turn_at(rank).pen)
-  across = [0, 2, 3, 4, 5, 6, 7, 1].map(line => pens[line])
-  expect across.chunks_by(pen => pen).all(band => band.size <= 4)
+  across = crossings_of(lines, [3, 3], :upright(15))
+  expect across.map(crossing => crossing.line) == [0, 2, 3, 4, 5, 6, 7, 1]
+  expect widest(runs_along(across)) <= 4
 }
 
 test "a print with no lines has no ranks" {
@@ -81,18 +88,5 @@ test "straight through any whirl, a band has at most two separate lines too many
   // These mark the print's edges, so that no ring seems to be cut off by the margin.
   lines.append([level(0), level(200_000, from: 180_000, to: 200_000)])
 
-  palette = palette_of([band, band])
-  pens = ranks(lines, palette, 1000, (_, _) => false).map(rank => palette.turn_at(rank).pen)
-  var crossed = List<(Int, Size)>()
-  for index, Line { points, .. } in lines {
-    for i in 1..points.size {
-      if (points[i - 1].y < 100_000) != (points[i].y < 100_000) {
-        crossed.push((points[i].x, index))
-      }
-    }
-  }
-
-  for run in crossed.sorted().map(crossing => crossing.1).chunks_by(line => pens[line]) {
-    expect Set.of(run).size <= band + 2
-  }
+  expect widest(runs_along(crossings_of(lines, [band, band], :level(100)))) <= band + 2
 }
