@@ -140,16 +140,20 @@ def read_design(design):
 
 
 def check_gap(lines, gap):
-    size = gap + max(math.ceil(math.dist(a, b)) for line in lines for a, b in zip(line, line[1:])) * 2
+    """A simplified line's stretches may be long, so each is filed by places that are up to 1 mm apart along it."""
+    size = gap + 1002  # Ink is within half a millimetre of such a place, and a micrometre for rounding.
     cells = defaultdict(list)
     for line in lines:
-        steps = [(a[0] // size, a[1] // size, a, b) for a, b in zip(line, line[1:])]
-        for column, row, a, b in steps:
-            for cell in ((column + i, row + j) for i in (-1, 0, 1) for j in (-1, 0, 1)):
-                for c, d in cells.get(cell, ()):
-                    assert not are_near(a, b, c, d, gap), f"lines crowd at {a}"
-        for column, row, a, b in steps:
-            cells[column, row].append((a, b))
+        filed = []
+        for a, b in zip(line, line[1:]):
+            count = int(math.dist(a, b) // 1000) + 1
+            own = {((a[0] + (b[0] - a[0]) * i // count) // size, (a[1] + (b[1] - a[1]) * i // count) // size) for i in range(count + 1)}
+            nearby = {(column + i, row + j) for column, row in own for i in (-1, 0, 1) for j in (-1, 0, 1)}
+            for c, d in {stretch for cell in nearby for stretch in cells.get(cell, ())}:
+                assert not are_near(a, b, c, d, gap), f"lines crowd between {a} and {b}"
+            filed += [(cell, (a, b)) for cell in own]
+        for cell, stretch in filed:
+            cells[cell].append(stretch)
 
 
 def check_self_crowding(line, gap):

@@ -1,14 +1,12 @@
 #!/usr/bin/env python3
 """Compares simplified prints with whole ones, and checks the rules in NOTES.md on the lines as saved."""
-import math
 import random
 import sys
-from collections import defaultdict
 from pathlib import Path
 
 sys.dont_write_bytecode = True
 from audit import (
-    are_near, check_inside, check_line, check_self_crowding, comb, lines_in, micrometres, random_design, read_design, side
+    check_gap, check_inside, check_line, check_self_crowding, comb, lines_in, micrometres, random_design, read_design, side
 )
 from audit_inlays import random_inlays
 
@@ -35,23 +33,6 @@ def check_only_left_out(whole, light, tolerance):
         places.append(b)
         first = last
     return places
-
-
-def check_gap(lines, gap):
-    """As in audit.py, but a stretch may be long, so it's filed in each cell along its way."""
-    size = gap + 2000
-    cells = defaultdict(list)
-    for line in lines:
-        filed = []
-        for a, b in zip(line, line[1:]):
-            count = math.ceil(math.dist(a, b) / 1000) + 1
-            own = {tuple((a[axis] + (b[axis] - a[axis]) * i // count) // size for axis in (0, 1)) for i in range(count + 1)}
-            around = {(column + i, row + j) for column, row in own for i in (-1, 0, 1) for j in (-1, 0, 1)}
-            for c, d in {stretch for cell in around for stretch in cells.get(cell, ())}:
-                assert not are_near(a, b, c, d, gap), f"lines crowd between {a} and {b}"
-            filed += [(cell, (a, b)) for cell in own]
-        for cell, stretch in filed:
-            cells[cell].append(stretch)
 
 
 def audit(text, tolerance):
