@@ -41,7 +41,6 @@ fn group(pen: Pen, number: Int, content: Html) -> Html {
   claim result.text() == group_text(pen, number, content.text())
 
   name = "{number} {pen.name}"
-  prove name == signed_decimal(number) + " " + pen.name
   label = markup.attribute_text(name)  // It's only ever shown as text.
   width = millimetres(pen.width)
   """

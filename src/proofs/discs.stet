@@ -3,7 +3,7 @@
 import ../geometry { Length, Point, distance_squared, square }
 import ../shape { Shape }
 import ../sheet { Rules }
-import ./cover { squares_keep_order }
+import ./cover
 import ./feet { is_disc_apart }
 import ./spots { Fraction, Spot, are_apart, is_in_disc, spot_at, spot_between }
 import ./sweep { quarter_turns }
@@ -83,8 +83,8 @@ pub proof fn disc_keeps_off_edge(
     }
   } else {
     spec room = obstacle.rim + rules.seam_room()
-    squares_keep_order(rules.halo(), rules.seam_room())
-    scaling_keeps_order(rules.halo(), rules.seam_room(), obstacle.rim)
+
+    // The point is its leeway further from the edge than any of its disc has to be.
     spots.edge_keeps_away(point, start, end, way, square(room + leeway))
     disc_keeps_away(point, leeway, spot_between(start, end, way), room, limit_squared)
   }

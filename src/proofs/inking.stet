@@ -93,7 +93,6 @@ pub proof fn ink_is_near_a_disc(plot: Plot, ink: Ink) {
     is_in_disc(spot_of(plot, ink), point, half_step + leeways[i])
   }
 
-  stretch_may_join(plot, ink.line, ink.point)
   spec first = traced_index(plot, ink.line, ink.point - 1)
   spec last = traced_index(plot, ink.line, ink.point)
   feet.stretch_is_near_a_point(traced, leeways, first, last, ink.way, half_step)

@@ -148,7 +148,6 @@ proof fn edge_sweep_after_move(start: Point, end: Point, from: Point, to: Spot, 
 
   any_move(scaled(first, to.scale), scaled(last, to.scale), square(reach * to.scale), x, y)
   scaling_keeps_sweep(first, last, to.scale)
-  prove sight(to, end) == moved(scaled(last, to.scale), x, y)
 }
 
 pub spec fn is_far_from_outline(point: Point, corners: [Point], reach: Int) -> Bool {
@@ -180,6 +179,8 @@ pub proof fn step_has_a_near_end(start: Point, end: Point, way: Fraction, half_s
 
   spec near = min(way.part, way.whole - way.part)
   spec spot = spot_between(start, end, way)
+
+  // The spot's distance from each end is its share of the step.
   prove spots.scaled_distance_squared(spot, spot_at(start))
     == distance_squared(start, end) * square(way.part)
   prove spots.scaled_distance_squared(spot, spot_at(end))

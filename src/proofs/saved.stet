@@ -178,11 +178,9 @@ pub proof fn all_ink_is_inside_the_margin(plot: Plot, ink: Ink) {
   claim design.margin * spot.scale <= spot.x <= (design.width - design.margin) * spot.scale
   claim design.margin * spot.scale <= spot.y <= (design.height - design.margin) * spot.scale
 
-  spec area = rules_of(plot, ink.line).area
   spec start = plot.saved_points(ink.line)[ink.point - 1]
   spec end = plot.saved_points(ink.line)[ink.point]
   stretch_may_join(plot, ink.line, ink.point)
-  prove area.has(start) and area.has(end)
   spots.blend_is_in_range(design.margin, design.width - design.margin, start.x, end.x, ink.way)
   spots.blend_is_in_range(design.margin, design.height - design.margin, start.y, end.y, ink.way)
 }

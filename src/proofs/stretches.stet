@@ -66,7 +66,6 @@ proof fn sideways_is_short(x: Int, y: Int, u: Int, v: Int, across: Int, scale: I
 
   // This is Lagrange's identity.
   prove (square(x) + square(y)) * length == square(u * x + v * y) + square(u * y - v * x)
-  scaling_keeps_order(square(across), square(reach) * length, square(scale))
   cancel(square(x) + square(y), square(reach * scale), length)
 }
 
@@ -78,6 +77,8 @@ proof fn blend_is_between(first: Int, last: Int, way: Fraction, limit_squared: I
   spec rest = way.whole - way.part
   prove 2 * first * last <= 2 * limit_squared by { prove square(first - last) >= 0 }
   scaling_keeps_order(square(first), limit_squared, square(rest))
+
+  // The same goes for the other end.
   scaling_keeps_order(square(last), limit_squared, square(way.part))
 }
 
